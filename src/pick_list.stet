@@ -1,0 +1,78 @@
+// An order's pick list, which says what has become of each ordered unit.
+import ./units { Millimetres, ShelfId }
+
+// The units that an order wants from one shelf.
+pub type Line {
+  pub readonly shelf: ShelfId,
+  pub readonly position: Millimetres,
+  pub readonly ordered: Size,
+  pub readonly picked: Size = 0,
+  pub readonly missing: Size = 0,
+  pub readonly recount: Size = 0,
+}
+  // No unit is counted twice.
+  claim @picked + @missing + @recount <= @ordered
+
+pub fn Line.new(shelf: ShelfId, position: Millimetres, ordered: Size) -> Line {
+  Line { shelf, position, ordered }
+}
+
+// How many units are still to be dealt with.
+pub fn Line.open(self) -> Int { @ordered - @picked - @missing - @recount }
+
+// What a picker finds on reaching for a unit.
+pub type Outcome = picked | shelf_empty
+
+// The lines are in the order that a cart reaches their shelves.
+pub type PickList { pub readonly lines: List<Line> }
+
+pub fn PickList.new(lines: [Line]) -> PickList {
+  PickList { lines: lines.sorted_by(line => line.position) }
+}
+
+pub fn PickList.next_line(self) -> Line? { @lines.first_where(line => line.open() > 0) }
+
+pub fn PickList.open(self) -> Int { @lines.sum(line => line.open()) }
+
+pub fn PickList.is_complete(self) -> Bool {
+  claim result == every line in @lines { line.picked + line.missing + line.recount == line.ordered }
+
+  @lines.all(line => line.open() == 0)
+}
+
+// Whether the two lists are for the same units, whatever has become of them.
+pub spec fn is_same_order(a: PickList, b: PickList) -> Bool {
+  a.lines.size == b.lines.size and every i, line in a.lines {
+    line.shelf == b.lines[i].shelf and line.ordered == b.lines[i].ordered
+  }
+}
+
+// Records one reach for the next line. An empty shelf settles all that's left of that line.
+pub fn PickList.record(edit self, outcome: Outcome) {
+  claim is_same_order(self, old self)
+
+  next =
+    @lines.find_where(line => line.open() > 0) else panic("a complete list has nothing to pick")
+  edit line = @lines[next]
+  match outcome {
+    :picked => line.picked += 1
+    :shelf_empty => line.missing += line.open()
+  }
+}
+
+// Brings an old copy of a list up to date with a cart that has reached `position`. Any open unit up
+// to there may be in the cart already. None beyond it can be, since carts only go forward.
+pub fn PickList.flag_for_recount(edit self, position: Millimetres) {
+  claim is_same_order(self, old self)
+  claim every i, line in @lines {
+    line.picked == (old @lines)[i].picked and line.missing == (old @lines)[i].missing
+  }
+
+  claim every i, line in @lines {
+    if line.position <= position { line.open() == 0 } else { line == (old @lines)[i] }
+  }
+
+  for edit line in @lines {
+    if line.position <= position { line.recount += line.open() }
+  }
+}
