@@ -1,0 +1,162 @@
+// The rules that each picker's handheld follows. It knows only what its picker scans, what the
+// radio brings, and the time.
+import ./messages { Ask, Envelope, Grant, Message }
+import ./pick_list { Outcome }
+import ./units { CartId, Millimetres, PickerId, ShelfId }
+
+const resend_interval = 1s
+
+// What the screen tells the picker to do with the cart in hand.
+pub type Instruction = wait | push_to(Millimetres) | pick(ShelfId) | drop_off
+
+// What every handheld is told before the shift.
+pub data Setup { team_size: Size, packing_at: Millimetres }
+
+data CartInHand { cart: CartId, position: Millimetres, is_closed: Bool = false }
+
+pub type Handheld {
+  pub readonly id: PickerId,
+  setup: Setup,
+  in_hand: CartInHand? = none,
+  // There can be several, since a picker who lets go of a cart keeps its list until someone asks.
+  pub readonly held: Map<CartId, Grant> = Map(),
+  // Grants that were passed on, in case they have to be sent again.
+  pub readonly passed: Map<CartId, Grant> = Map(),
+  pub readonly open_ask: Ask? = none,
+  pub readonly last_asked_at: Duration = 0s,
+  next_send_at: Duration = 0s,
+}
+
+pub fn Handheld.new(id: PickerId, setup: Setup) -> Handheld { Handheld { id, setup } }
+
+pub fn Handheld.is_responsible(self, cart: CartId, now: Duration) -> Bool {
+  @held.get(cart) is some(grant) and now < grant.lease.until
+}
+
+pub fn Handheld.instruction(self, now: Duration) -> Instruction {
+  // A picker is told to move or fill a cart only while responsible for it.
+  claim if result is :push_to(_) | :pick(_) {
+    @in_hand is some(hand) and @is_responsible(hand.cart, now)
+  }
+
+  hand = @in_hand else return :wait
+  if hand.is_closed { return :drop_off }
+  if not @is_responsible(hand.cart, now) { return :wait }
+  match @held[hand.cart].list.next_line() {
+    some(line) => if line.position == hand.position {
+      :pick(line.shelf)
+    } else {
+      :push_to(line.position)
+    }
+    none => if hand.position < @setup.packing_at { :push_to(@setup.packing_at) } else { :wait }
+  }
+}
+
+// The picker has taken hold of this cart.
+pub fn Handheld.scan(edit self, cart: CartId, position: Millimetres) {
+  @let_go()
+  @in_hand = CartInHand { cart, position }
+  @next_send_at = 0s
+}
+
+pub fn Handheld.let_go(edit self) {
+  @in_hand = none
+  @open_ask = none
+}
+
+pub fn Handheld.record_move(edit self, position: Millimetres) {
+  edit hand = @in_hand else panic("only a cart in hand can move")
+  hand.position = position
+  if position == @setup.packing_at { @next_send_at = 0s }
+}
+
+pub fn Handheld.record_pick(edit self, outcome: Outcome) {
+  hand = @in_hand else panic("only a cart in hand can be filled")
+  @held[hand.cart].list.record(outcome)
+  @next_send_at = 0s
+}
+
+// Returns what's due to be sent. Nothing is acknowledged: it's all said again until it's stale.
+pub fn Handheld.tick(edit self, now: Duration) -> List<Envelope> {
+  if now < @next_send_at { return [] }
+  @next_send_at = now + resend_interval
+  @passed.retain((_, grant) => now < grant.lease.until)
+  @ask_if_needed(now)
+
+  var outbox = List<Envelope>()
+  for _, grant in @held { outbox.push(Envelope { to: :desk, message: @report(grant) }) }
+  if @open_ask is some(ask) {
+    outbox.push(Envelope { to: :desk, message: :ask(ask) })
+    outbox.append(@to_teammates(:ask(ask)))
+  }
+
+  outbox
+}
+
+fn Handheld.ask_if_needed(edit self, now: Duration) {
+  hand = @in_hand else return
+  if hand.is_closed or @held.has(hand.cart) or @open_ask is not none { return }
+  if now <= @last_asked_at { return }  // The time is what tells one ask from another.
+  @open_ask = Ask { picker: @id, cart: hand.cart, position: hand.position, at: now }
+  @last_asked_at = now
+}
+
+fn Handheld.report(self, grant: Grant) -> Message {
+  is_at_packing =
+    @in_hand is some(hand) and hand.cart == grant.ask.cart and hand.position == @setup.packing_at
+  if is_at_packing { :at_packing(grant) } else { :progress(grant) }
+}
+
+fn Handheld.to_teammates(self, message: Message) -> List<Envelope> {
+  var envelopes = List<Envelope>()
+  for picker in 0..@setup.team_size {
+    if picker != @id { envelopes.push(Envelope { to: :handheld(picker), message }) }
+  }
+
+  envelopes
+}
+
+// Returns the answer, if there is one.
+pub fn Handheld.receive(edit self, message: Message, now: Duration) -> Envelope? {
+  match message {
+    :ask(ask) => return Envelope { to: :handheld(ask.picker), message: :grant(try @pass(ask, now)) }
+    :grant(grant) => if @open_ask == grant.ask {
+      @held[grant.ask.cart] = grant
+      @open_ask = none
+      @next_send_at = 0s
+    }
+    :renewed(cart, lease) => if edit @held.get(cart) is some(grant)
+        and grant.lease.term == lease.term {
+      grant.lease.until = max(grant.lease.until, lease.until)
+    }
+    :revoked(cart, term) => if @held.get(cart)?.lease.term == term { @held.swap_remove(cart) }
+    :closed(cart) => @close(cart)
+    :progress(_) | :at_packing(_) => {}
+  }
+
+  none
+}
+
+// The list is given up before it's sent, so two pickers never have it at once.
+fn Handheld.pass(edit self, ask: Ask, now: Duration) -> Grant? {
+  if @passed.get(ask.cart) is some(sent) and sent.ask == ask { return sent }
+
+  // With no lease left, the desk may be answering this ask, so that's left to it.
+  if not @is_responsible(ask.cart, now) { return none }
+
+  // If we took hold of the cart after the asker did, nobody is waiting for this answer.
+  if @in_hand?.cart == ask.cart or ask.at <= @held[ask.cart].ask.at { return none }
+
+  grant = Grant { ..@held[ask.cart], ask }
+  @held.swap_remove(ask.cart)
+  @passed[ask.cart] = grant
+  grant
+}
+
+fn Handheld.close(edit self, cart: CartId) {
+  @held.swap_remove(cart)
+  if edit @in_hand is some(hand) and hand.cart == cart {
+    hand.is_closed = true
+    @open_ask = none
+  }
+}
