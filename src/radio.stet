@@ -1,0 +1,61 @@
+// The simulated radio. It loses, repeats and delays messages, but never makes one up.
+import random
+import ./messages { Envelope, Node }
+import ./units { PickerId }
+
+pub type Percent = Int where 0 <= it <= 99  // If everything were lost, a shift would never end.
+
+// A time when nothing reaches or leaves one picker's handheld, or with no picker, anyone's.
+pub data Outage { from: Duration, until: Duration, picker: PickerId? = none }
+
+pub data Conditions {
+  loss: Percent = 0,
+  repeats: Percent = 0,
+  max_delay: Duration = 0s,
+  outages: List<Outage> = [],
+}
+
+pub data Packet { arrives_at: Duration, envelope: Envelope }
+
+pub type Radio {
+  conditions: Conditions,
+  rng: random.Rng,
+  pub readonly in_flight: Heap<Packet> = Heap(),
+  pub readonly sent: Size = 0,
+  pub readonly lost: Size = 0,
+}
+
+pub fn Radio.new(conditions: Conditions, seed: Int) -> Radio {
+  Radio { conditions, rng: random.new(seed) }
+}
+
+fn arrives_first(a: Packet, b: Packet) -> Bool { a.arrives_at < b.arrives_at }
+
+fn Outage.cuts_off(self, node: Node, now: Duration) -> Bool {
+  @from <= now < @until and (@picker is not some(picker) or node == :handheld(picker))
+}
+
+pub fn Radio.send(edit self, sender: Node, envelope: Envelope, now: Duration) {
+  @sent += 1
+  is_cut_off = @conditions.outages.any(
+    outage => outage.cuts_off(sender, now) or outage.cuts_off(envelope.to, now)
+  )
+  if is_cut_off or @rng.below(100) < @conditions.loss {
+    @lost += 1
+    return
+  }
+
+  if @rng.below(100) < @conditions.repeats { @launch(envelope, now) }
+  @launch(envelope, now)
+}
+
+// Nothing arrives at the very time that it's sent, so an answer always comes on a later tick.
+fn Radio.launch(edit self, envelope: Envelope, now: Duration) {
+  delay = 1us + 1ms * @rng.between(0, @conditions.max_delay.ms())
+  @in_flight.push(Packet { arrives_at: now + delay, envelope }, arrives_first)
+}
+
+pub fn Radio.next_arrival(edit self, now: Duration) -> Envelope? {
+  if (try @in_flight.peek()).arrives_at > now { return none }
+  (try @in_flight.pop(arrives_first)).envelope
+}

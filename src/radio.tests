@@ -1,0 +1,34 @@
+// Sends a thousand numbered messages from picker 0 at 10s. Returns those that arrive by `deadline`.
+fn arrivals(conditions: Conditions, deadline: Duration) -> List<Int> {
+  var radio = Radio(conditions, 1), numbers = List<Int>()
+  for n in 0..1000 {
+    radio.send(:handheld(0), Envelope { to: :desk, message: :closed(n) }, 10s)
+  }
+
+  while radio.next_arrival(deadline) is some(envelope) {
+    if envelope.message is :closed(n) { numbers.push(n) }
+  }
+
+  numbers
+}
+
+test "a perfect radio delivers everything once, though not at once" {
+  expect arrivals(Conditions {}, 10s).is_empty()
+  expect arrivals(Conditions {}, 10.1s).sorted() == List.filled_by(1000, n => Int(n))
+}
+
+test "messages are lost, repeated and delayed about as often as asked" {
+  expect 650 < arrivals(Conditions { loss: 30 }, 11s).size < 750
+  expect 1250 < arrivals(Conditions { repeats: 30 }, 11s).size < 1350
+  expect 450 < arrivals(Conditions { max_delay: 4s }, 12s).size < 550
+  expect arrivals(Conditions { max_delay: 4s }, 14.1s).size == 1000
+}
+
+fn arrivals_despite(outage: Outage) -> Int { arrivals(Conditions { outages: [outage] }, 11s).size }
+
+test arrivals_despite {
+  Outage { from: 10s, until: 11s }            => 0
+  Outage { from: 9s, until: 10s }             => 1000
+  Outage { from: 10s, until: 11s, picker: 0 } => 0
+  Outage { from: 10s, until: 11s, picker: 1 } => 1000
+}
