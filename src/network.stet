@@ -1,0 +1,65 @@
+// The desk and the handhelds, joined by the radio, and the clock that they all read.
+import ./desk { Desk }
+import ./handheld { Handheld, Instruction, Setup }
+import ./messages { Envelope }
+import ./pick_list { Outcome, PickList }
+import ./radio { Radio }
+import ./units { CartId, Millimetres, PickerId }
+
+pub const tick_length = 100ms
+
+pub type Network {
+  pub readonly now: Duration = 0s,
+  pub readonly desk: Desk,
+  pub readonly handhelds: List<Handheld>,
+  pub readonly radio: Radio,
+}
+
+pub fn Network.new(lists: [PickList], setup: Setup, take radio: Radio) -> Network {
+  Network {
+    desk: Desk(lists),
+    handhelds: List.filled_by(setup.team_size, id => Handheld(id, setup)),
+    radio,
+  }
+}
+
+// What a picker does with their handheld.
+pub type Input =
+  | scan(cart: CartId, position: Millimetres)
+  | let_go
+  | moved_to(Millimetres)
+  | reached(Outcome)
+
+pub fn Network.input(edit self, picker: PickerId, input: Input) {
+  edit device = @handhelds[picker]
+  match input {
+    :scan(cart, position) => device.scan(cart, position)
+    :let_go => device.let_go()
+    :moved_to(position) => device.record_move(position)
+    :reached(outcome) => device.record_pick(outcome)
+  }
+}
+
+pub fn Network.instruction(self, picker: PickerId) -> Instruction {
+  @handhelds[picker].instruction(@now)
+}
+
+// Moves the clock on, delivers what has arrived, and lets each handheld send what's due.
+pub fn Network.tick(edit self) {
+  @now += tick_length
+  while @radio.next_arrival(@now) is some(envelope) { @deliver(envelope) }
+  for picker in 0..@handhelds.size { @transmit(picker) }
+}
+
+fn Network.deliver(edit self, envelope: Envelope) {
+  answer = match envelope.to {
+    :desk => @desk.receive(envelope.message, @now)
+    :handheld(picker) => @handhelds[picker].receive(envelope.message, @now)
+  }
+
+  if answer is some(reply) { @radio.send(envelope.to, reply, @now) }
+}
+
+fn Network.transmit(edit self, picker: PickerId) {
+  for envelope in @handhelds[picker].tick(@now) { @radio.send(:handheld(picker), envelope, @now) }
+}
