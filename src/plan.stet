@@ -1,0 +1,146 @@
+// What the manager supplies, and how it's read from JSON.
+import json { Json }
+import ./pick_list { Line, PickList }
+import ./radio { Conditions, Outage, Percent }
+import ./units { Millimetres, PickerId }
+
+// Stock is none if the shelf never runs out.
+pub data Shelf { item: Text, position: Millimetres, stock: Size? = none }
+
+// `speed` is how far they walk in a second.
+pub data Picker { name: Text, speed: Millimetres, pick_time: Duration }
+
+pub data Order { name: Text, list: PickList }
+
+pub data Plan {
+  line_length: Millimetres,
+  cart_length: Millimetres,
+  handover_time: Duration,
+  shelves: List<Shelf>,
+  pickers: List<Picker>,  // The lineup, beginning at the start of the line.
+  orders: List<Order>,
+  radio: Conditions,
+}
+
+pub data Invalid { reason: Text }
+
+// No warehouse comes near this. It keeps sums of times and lengths far from overflowing.
+const largest = 1_000_000
+
+type Hundredths = Decimal(2)
+type Tenths = Decimal(1)
+type Metres = Hundredths where 0 <= it <= 1_000_000
+type PositiveMetres = Hundredths where 0.01 <= it <= 1_000_000
+type Seconds = Tenths where 0 <= it <= 1_000_000
+type PositiveSeconds = Tenths where 0.1 <= it <= 1_000_000
+type Stock = Int where 0 <= it <= largest
+type Quantity = Int where 1 <= it <= largest
+type Name = Text where is_name(it), "can't be blank or have control characters"
+
+fn is_name(text: Str) -> Bool {
+  not text.is_blank() and text.char_list().all(c => c >= ' ' and not c.is_unsafe_to_print())
+}
+
+data PlanFile is Json {
+  line_metres: PositiveMetres,
+  cart_metres: PositiveMetres = 1,
+  pick_seconds: PositiveSeconds = 5,
+  handover_seconds: Seconds = 2,
+  shelves: List<ShelfEntry>,
+  pickers: List<PickerEntry>,
+  orders: List<OrderEntry>,
+  radio: RadioEntry = RadioEntry {},
+}
+
+data ShelfEntry { item: Name, at: Metres, stock: Stock? }
+data PickerEntry { name: Name, speed: PositiveMetres, pick_seconds: PositiveSeconds? }
+data OrderEntry { name: Name, items: Map<Text, Quantity> }
+data OutageEntry { at: Seconds, seconds: PositiveSeconds, picker: Name? }
+
+data RadioEntry {
+  loss_percent: Percent = 0,
+  repeat_percent: Percent = 0,
+  max_delay_seconds: Seconds = 0,
+  outages: List<OutageEntry> = [],
+}
+
+fn millimetres(metres: Hundredths) -> Millimetres { metres.units * 10 }
+fn duration(seconds: Tenths) -> Duration { 100ms * seconds.units }
+
+pub fn read(source: [u8]) -> Plan {
+  file = json.decode_strict<PlanFile>(source) catch e { fail Invalid { reason: "{e}" } }
+  if file.pickers.is_empty() { fail Invalid { reason: "there are no pickers" } }
+  shelf_ids = ids_by_name("shelves", file.shelves.map(shelf => shelf.item))
+  picker_ids = ids_by_name("pickers", file.pickers.map(picker => picker.name))
+  _ = ids_by_name("orders", file.orders.map(order => order.name))
+
+  shelves = file.shelves.map(entry => read_shelf(entry, file.line_metres))
+  Plan {
+    line_length: millimetres(file.line_metres),
+    cart_length: millimetres(file.cart_metres),
+    handover_time: duration(file.handover_seconds),
+    pickers: file.pickers.map(entry => read_picker(entry, file.pick_seconds)),
+    orders: file.orders.map(entry => read_order(entry, shelves, shelf_ids)),
+    radio: read_radio(file.radio, picker_ids),
+    shelves,
+  }
+}
+
+fn ids_by_name(kind: Str, names: [Name]) -> Map<Text, Size> {
+  var ids = Map<Text, Size>()
+  for id, name in names {
+    if ids.has(name) {
+      fail Invalid { reason: "two {kind} are called {json.quote(name)}" }
+    }
+
+    ids[name] = id
+  }
+
+  ids
+}
+
+fn read_shelf(entry: ShelfEntry, line_metres: PositiveMetres) -> Shelf {
+  if entry.at > line_metres {
+    fail Invalid { reason: "the shelf for {json.quote(entry.item)} is past the end of the line" }
+  }
+
+  Shelf { item: entry.item, position: millimetres(entry.at), stock: entry.stock }
+}
+
+fn read_picker(entry: PickerEntry, usual_pick_seconds: PositiveSeconds) -> Picker {
+  Picker {
+    name: entry.name,
+    speed: millimetres(entry.speed),
+    pick_time: duration(entry.pick_seconds else usual_pick_seconds),
+  }
+}
+
+fn read_order(entry: OrderEntry, shelves: [Shelf], shelf_ids: Map<Text, Size>) -> Order {
+  var lines = List<Line>()
+  for item, quantity in entry.items {
+    shelf = shelf_ids.get(item) else fail Invalid {
+      reason: "order {json.quote(entry.name)} wants {json.quote(item)}, which has no shelf",
+    }
+
+    lines.push(Line(shelf, shelves[shelf].position, quantity))
+  }
+
+  Order { name: entry.name, list: PickList(lines) }
+}
+
+fn read_radio(entry: RadioEntry, picker_ids: Map<Text, PickerId>) -> Conditions {
+  Conditions {
+    loss: entry.loss_percent,
+    repeats: entry.repeat_percent,
+    max_delay: duration(entry.max_delay_seconds),
+    outages: entry.outages.map(outage => read_outage(outage, picker_ids)),
+  }
+}
+
+fn read_outage(entry: OutageEntry, picker_ids: Map<Text, PickerId>) -> Outage {
+  outage = Outage { from: duration(entry.at), until: duration(entry.at) + duration(entry.seconds) }
+  name = entry.picker else return outage
+  picker = picker_ids.get(name)
+    else fail Invalid { reason: "an outage names {json.quote(name)}, who isn't a picker" }
+  Outage { ..outage, picker }
+}

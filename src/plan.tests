@@ -1,0 +1,57 @@
+const sample = `
+  {
+    "line_metres": 20,
+    "shelves": [{"item": "milk", "at": 12.5, "stock": 3}, {"item": "eggs", "at": 4}],
+    "pickers": [{"name": "Ann", "speed": 0.8}, {"name": "Bo", "speed": 1.25, "pick_seconds": 3.5}],
+    "orders": [{"name": "A", "items": {"milk": 2, "eggs": 1}}, {"name": "B", "items": {}}],
+    "radio": {"loss_percent": 10, "outages": [{"at": 60, "seconds": 30, "picker": "Bo"}]}
+  }
+  `
+
+test "a plan is read, with its defaults" {
+  expect read(sample) == Plan {
+    line_length: 20_000,
+    cart_length: 1000,
+    handover_time: 2s,
+    shelves: [
+      Shelf { item: "milk", position: 12_500, stock: 3 },
+      Shelf { item: "eggs", position: 4000 },
+    ],
+    pickers: [
+      Picker { name: "Ann", speed: 800, pick_time: 5s },
+      Picker { name: "Bo", speed: 1250, pick_time: 3.5s },
+    ],
+    orders: [
+      Order { name: "A", list: PickList([Line(1, 4000, 1), Line(0, 12_500, 2)]) },
+      Order { name: "B", list: PickList([]) },
+    ],
+    radio: Conditions { loss: 10, outages: [Outage { from: 60s, until: 90s, picker: 1 }] },
+  }
+}
+
+// Why the sample is refused once `from` is replaced by `to`.
+fn refusal(from: Str, to: Str) -> Text {
+  _ = read(sample.replace(from, to)) catch e { return e.reason }
+  "accepted"
+}
+
+test refusal {
+  `"at": 12.5`, `"at": 20`                    => "accepted"
+  `"at": 12.5`, `"at": 20.01`                 => `the shelf for "milk" is past the end of the line`
+  `"item": "eggs"`, `"item": "milk"`          => `two shelves are called "milk"`
+  `"name": "Bo"`, `"name": "Ann"`             => `two pickers are called "Ann"`
+  `"name": "B"`, `"name": "A"`                => `two orders are called "A"`
+  `"eggs": 1`, `"ham": 1`                     => `order "A" wants "ham", which has no shelf`
+  `"picker": "Bo"`, `"picker": "Cy"`          => `an outage names "Cy", who isn't a picker`
+  `"eggs": 1`, `"eggs": 0`                    => `"orders[0].items.*, line 5": must be 1 to 1000000`
+  `"eggs": 1`, `"milk": 1`                    => `"orders[0].items.*, line 5": appears twice`
+  `0.8`, `0`                                  => `"pickers[0].speed": must be 0.01 to 1000000`
+  `0.8`, `0.805`                              => `"pickers[0].speed": must have at most 2 digits after the point`
+  `"Ann"`, `"A\nn"`                           => `"pickers[0].name": can't be blank or have control characters`
+  `"loss_percent": 10`, `"loss_percent": 100` => `"radio.loss_percent": must be 0 to 99`
+  `"stock"`, `"stok"`                         => `"shelves[0]": line 3: stok isn't allowed here. Did you mean stock?`
+}
+
+expect read(`{"line_metres": 9, "shelves": [], "pickers": [], "orders": []}`) fails Invalid {
+  reason: "there are no pickers",
+}
