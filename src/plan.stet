@@ -7,7 +7,7 @@ import ./units { Millimetres, PickerId }
 // Stock is none if the shelf never runs out.
 pub data Shelf { item: Text, position: Millimetres, stock: Size? = none }
 
-// `speed` is how far they walk in a second.
+// `speed` is how far they push a cart in a second.
 pub data Picker { name: Text, speed: Millimetres, pick_time: Duration }
 
 pub data Order { name: Text, list: PickList }

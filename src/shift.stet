@@ -1,0 +1,194 @@
+// The warehouse floor: people, carts and shelves, a tick at a time. A picker with a cart does what
+// their handheld says. One without a cart walks back and takes one from somebody earlier in the
+// lineup, or else a new one from the start.
+import ./handheld { Setup }
+import ./lane { Lane }
+import ./network { Network, tick_length }
+import ./plan { Plan }
+import ./radio { Radio }
+import ./timesheet { Activity, Timesheet }
+import ./units { CartId, Millimetres, PickerId, ShelfId }
+
+// People walk this many times as fast without a cart. If walking back took as long as walking
+// forward, the handover points would swing to and fro, and hardly settle.
+const empty_handed_speedup = 2
+
+pub type Task =
+  | walking_back(CartId)  // to this cart, which may be yet to enter
+  | pushing(Push)
+
+pub data Push {
+  cart: CartId,
+  ready_at: Duration,  // When the handover is over.
+  pick_progress: Duration = 0s,
+}
+
+pub data Worker { task: Task, position: Millimetres, timesheet: Timesheet }
+
+// What's really in a cart, whatever its list says.
+pub data Cart { started_at: Duration, last_picker: PickerId, contents: Map<ShelfId, Size> = Map() }
+
+pub data Handover {
+  at: Duration,
+  cart: CartId,
+  position: Millimetres,
+  from: PickerId,
+  to: PickerId,
+}
+
+pub type Shift {
+  pub readonly plan: Plan,
+  pub readonly network: Network,
+  pub readonly lane: Lane,
+  pub readonly workers: List<Worker>,
+  pub readonly stock: List<Size?>,
+  pub readonly carts: List<Cart> = [],  // Those that have entered.
+  pub readonly handovers: List<Handover> = [],
+}
+
+pub fn Shift.new(plan: Plan, seed: Int) -> Shift {
+  setup = Setup { team_size: plan.pickers.size, packing_at: plan.line_length }
+  Shift {
+    network: Network(plan.orders.map(order => order.list), setup, Radio(plan.radio, seed)),
+    lane: Lane(plan.cart_length),
+    workers: plan.pickers.map(_ => Worker {
+      task: :walking_back(0),
+      position: 0,
+      timesheet: Timesheet(),
+    }),
+    stock: plan.shelves.map(shelf => shelf.stock),
+    plan,
+  }
+}
+
+pub fn run(plan: Plan, seed: Int) -> Shift {
+  var shift = Shift(plan, seed)
+  while not shift.is_over() { shift.tick() }
+  shift
+}
+
+pub fn Shift.is_over(self) -> Bool { @lane.front == @plan.orders.size }
+
+pub fn Shift.tick(edit self) {
+  @network.tick()
+
+  // Later pickers go first, so that one who's waiting for a cart gets it before it moves off.
+  for picker in reverse 0..@workers.size {
+    match @workers[picker].task {
+      :walking_back(cart) => @walk_back(picker, max(cart, @lane.front))
+      :pushing(push) => @work(picker, push)
+    }
+  }
+}
+
+fn Shift.spend(edit self, picker: PickerId, activity: Activity, time: Duration = tick_length) {
+  @workers[picker].timesheet.add(activity, time)
+}
+
+// How far a picker pushes a cart in a tick.
+fn Shift.stride(self, picker: PickerId) -> Millimetres {
+  @plan.pickers[picker].speed * tick_length.ms() / 1000
+}
+
+fn Shift.pusher(self, cart: CartId) -> PickerId? {
+  @workers.find_where(worker => worker.task is :pushing(push) and push.cart == cart)
+}
+
+fn Shift.walk_back(edit self, picker: PickerId, cart: CartId) {
+  if cart == @plan.orders.size { return @spend(picker, :idle) }
+
+  goal = if @lane.has(cart) { @lane.position(cart) } else { 0 }
+  step = @stride(picker) * empty_handed_speedup
+  @workers[picker].position = max(@workers[picker].position - step, goal)
+  if @workers[picker].position > goal { return @spend(picker, :walking) }
+
+  if @lane.has(cart) { @meet(picker, cart) } else { @start_order(picker) }
+}
+
+fn Shift.start_order(edit self, picker: PickerId) {
+  cart = @lane.enter() else return @spend(picker, :blocked)
+  @carts.push(Cart { started_at: @network.now, last_picker: picker })
+  @take_cart(picker, cart)
+}
+
+fn Shift.meet(edit self, picker: PickerId, cart: CartId) {
+  if @pusher(cart) is some(other) {
+    if other > picker {
+      @workers[picker].task = :walking_back(cart + 1)
+      return @spend(picker, :walking)
+    }
+
+    if not @can_stop(other) { return @spend(picker, :handover) }
+    @let_go(other, :walking_back(cart + 1))
+  }
+
+  @take_cart(picker, cart)
+}
+
+// A picker first finishes the unit in hand, and any exchange that their handheld is waiting on.
+fn Shift.can_stop(self, picker: PickerId) -> Bool {
+  :pushing(push) = @workers[picker].task else return true
+  is_working = @network.instruction(picker) is :push_to(_) | :pick(_)
+  is_working and @network.now >= push.ready_at and push.pick_progress == 0s
+}
+
+fn Shift.take_cart(edit self, picker: PickerId, cart: CartId) {
+  position = @lane.position(cart)
+  from = replace(edit @carts[cart].last_picker, picker)
+  if from != picker {
+    @handovers.push(Handover { at: @network.now, cart, position, from, to: picker })
+  }
+
+  @network.input(picker, :scan(cart, position))
+  @workers[picker].task = :pushing(Push { cart, ready_at: @network.now + @plan.handover_time })
+  @spend(picker, :handover)
+}
+
+fn Shift.let_go(edit self, picker: PickerId, next: Task) {
+  @network.input(picker, :let_go)
+  @workers[picker].task = next
+}
+
+fn Shift.work(edit self, picker: PickerId, push: Push) {
+  if @network.now < push.ready_at { return @spend(picker, :handover) }
+
+  match @network.instruction(picker) {
+    :wait => @spend(picker, :radio)
+    :push_to(goal) => @push_cart(picker, push, goal)
+    :pick(shelf) => @pick(picker, push, shelf)
+    :drop_off => {
+      @lane.leave(push.cart)
+      @let_go(picker, :walking_back(push.cart + 1))
+      @spend(picker, :handover)
+    }
+  }
+}
+
+fn Shift.push_cart(edit self, picker: PickerId, push: Push, goal: Millimetres) {
+  stride = @stride(picker)
+  wanted = min(stride, goal - @lane.position(push.cart))
+  moved = @lane.advance(push.cart, wanted)
+  position = @lane.position(push.cart)
+  @workers[picker].position = position
+  @workers[picker].task = :pushing(Push { ..push, pick_progress: 0s })
+  @network.input(picker, :moved_to(position))
+
+  // Someone who trails a slower cart is blocked for a part of each tick.
+  blocked = if moved < wanted { tick_length - tick_length * moved / stride } else { 0s }
+  @spend(picker, :blocked, blocked)
+  @spend(picker, :working, tick_length - blocked)
+}
+
+fn Shift.pick(edit self, picker: PickerId, push: Push, shelf: ShelfId) {
+  @spend(picker, :working)
+  progress = push.pick_progress + tick_length
+  is_done = progress >= @plan.pickers[picker].pick_time
+  @workers[picker].task =
+    :pushing(Push { ..push, pick_progress: if is_done { 0s } else { progress } })
+  if not is_done { return }
+
+  if @stock[shelf] == 0 { return @network.input(picker, :reached(:shelf_empty)) }
+  if edit @stock[shelf] is some(left) { left -= 1 }
+  @carts[push.cart].contents.get_or_insert(shelf, 0) += 1
+  @network.input(picker, :reached(:picked))
+}

@@ -1,0 +1,65 @@
+import ./pick_list { Line, PickList }
+import ./plan { Order, Picker, Shelf }
+import ./radio { Conditions }
+
+// A 100 m line with a shelf every 10 m. Each order wants a unit from every shelf, and each picker
+// takes as long to pick one as to walk a metre.
+fn even_plan(speeds: [Millimetres], order_count: Size) -> Plan {
+  shelves = List.filled_by(10, i => Shelf { item: "item {i}", position: 5000 + 10_000 * i })
+  list = PickList(List.filled_by(10, i => Line(i, shelves[i].position, 1)))
+  Plan {
+    line_length: 100_000,
+    cart_length: 1000,
+    handover_time: 0s,
+    pickers: speeds.map(speed => Picker {
+      name: "picker {speed}",
+      speed,
+      pick_time: 1s * 1000 / speed,
+    }),
+    orders: List.filled_by(order_count, i => Order { name: "order {i}", list }),
+    radio: Conditions {},
+    shelves,
+  }
+}
+
+fn Shift.time(self, picker: PickerId, activity: Activity) -> Duration {
+  @workers[picker].timesheet.time(activity)
+}
+
+test "a lone picker walks each order to packing, and walks back" {
+  shift = run(even_plan([1000], 2), 1)
+  expect shift.time(0, :working) == 2 * 110s
+  expect shift.time(0, :walking) == 50s - tick_length  // The last step is part of taking the cart.
+  expect shift.handovers.is_empty()
+  expect shift.carts.all(cart => cart.contents.values() == List.filled(10, Size(1)))
+}
+
+// Bartholdi and Eisenstein's result: each picker's share of the line settles to their share of the
+// team's speed. Here those are 1/7, 2/7 and 4/7.
+test "from slowest to fastest, the handover points settle by themselves" {
+  shift = run(even_plan([500, 1000, 2000], 24), 1)
+  settled = shift.handovers.filter(handover => 16 <= handover.cart < 20)
+  expect settled.size == 8
+  for handover in settled {
+    expect handover.to == handover.from + 1
+    expect (handover.position - [14_286, 42_857][handover.from]).abs() < 1500
+  }
+}
+
+test "a fast picker behind a slow one is blocked, and the shift takes longer" {
+  good = run(even_plan([500, 2000], 10), 1)
+  bad = run(even_plan([2000, 500], 10), 1)
+  expect good.time(0, :blocked) < 5s and good.time(1, :blocked) == 0s
+  expect bad.time(0, :blocked) > 100s and bad.time(1, :blocked) == 0s
+  expect bad.network.now > good.network.now
+}
+
+test "when a shelf runs out, the later orders are the ones that go short" {
+  var plan = even_plan([500, 1000], 3)
+  plan.shelves[4].stock = 2
+  shift = run(plan, 1)
+  lines = shift.network.desk.accounts.map(account => account.list.lines[4])
+  expect lines.map(line => [line.picked, line.missing]) == [[1, 0], [1, 0], [0, 1]]
+}
+
+expect run(even_plan([1000], 0), 1).network.now == 0s
