@@ -1,0 +1,154 @@
+// Writes up a finished shift for the manager.
+import unicode { Align, format_table }
+import ./pick_list { Line }
+import ./shift { Shift }
+import ./timesheet { Activity }
+import ./units { CartId, Millimetres, PickerId }
+
+pub fn describe(shift: Shift) -> Text {
+  sections = [
+    summary(shift),
+    section("Finished orders", orders(shift), [
+      :left,
+      :right,
+      :right,
+      :left,
+      :right,
+      :right,
+      :right,
+    ]),
+    section("Units to follow up", follow_ups(shift), [:left, :left, :right, :right, :right]),
+    section("Handovers", handovers(shift), [:right, :left, :right]),
+    section("Handover points", handover_points(shift), [
+      :left,
+      :left,
+      :right,
+      :right,
+      :right,
+      :right,
+    ]),
+    section("Pickers' time", timesheets(shift), [Align.left] + Activity.all.map(_ => Align.right)),
+  ]
+
+  sections.filter(text => not text.is_empty()).join("\n")
+}
+
+// The first row is the header.
+type Rows = List<List<Text>>
+
+fn section(title: Str, rows: Rows, alignments: [Align]) -> Text {
+  if rows.size == 1 { "" } else { "{title}\n{format_table(rows, alignments)}" }
+}
+
+// Rounds down to a second.
+fn clock(time: Duration) -> Text {
+  seconds = time.seconds()
+  "{seconds / 3600}:{(seconds / 60 % 60).zero_pad(2)}:{(seconds % 60).zero_pad(2)}"
+}
+
+fn metres(length: Millimetres) -> Text {
+  tenths = (length + 50) / 100
+  "{tenths / 10}.{tenths % 10} m"
+}
+
+fn name(shift: Shift, picker: PickerId) -> Text { shift.plan.pickers[picker].name }
+
+fn final_lines(shift: Shift, cart: CartId) -> [Line] {
+  shift.network.desk.accounts[cart].list.lines
+}
+
+fn summary(shift: Shift) -> Text {
+  lines = shift.network.desk.accounts.flat_map(account => account.list.lines)
+  picked = lines.sum(line => line.picked)
+  missing = lines.sum(line => line.missing)
+  recount = lines.sum(line => line.recount)
+  radio = shift.network.radio
+  """
+    Finished {shift.plan.orders.size.with_noun("order", "orders")} in {clock(shift.network.now)}.
+    Units: {picked} picked, {missing} missing, {recount} to recount.
+    Messages: {radio.sent} sent, {radio.lost} lost.
+
+    """
+}
+
+fn orders(shift: Shift) -> Rows {
+  var rows: Rows = [["Order", "Started", "Finished", "By", "Picked", "Missing", "Recount"]]
+  for cart, order in shift.plan.orders {
+    finish = shift.network.desk.accounts[cart].finish else panic("the shift isn't over")
+    lines = final_lines(shift, cart)
+    rows.push([
+      order.name,
+      clock(shift.carts[cart].started_at),
+      clock(finish.at),
+      name(shift, finish.picker),
+      "{lines.sum(line => line.picked)}",
+      "{lines.sum(line => line.missing)}",
+      "{lines.sum(line => line.recount)}",
+    ])
+  }
+
+  rows
+}
+
+// No node knows the last column. It's how many of the flagged units a recount would find.
+fn follow_ups(shift: Shift) -> Rows {
+  var rows: Rows = [["Order", "Item", "Missing", "Recount", "Of those, in the cart"]]
+  for cart, order in shift.plan.orders {
+    for line in final_lines(shift, cart) {
+      if line.picked == line.ordered { continue }
+      in_cart = shift.carts[cart].contents.get(line.shelf) else 0
+      found = if line.recount == 0 { "" } else { "{in_cart - line.picked}" }
+      item = shift.plan.shelves[line.shelf].item
+      rows.push([order.name, item, "{line.missing}", "{line.recount}", found])
+    }
+  }
+
+  rows
+}
+
+fn handovers(shift: Shift) -> Rows {
+  var rows: Rows = [["Time", "Order", "At", "From", "To"]]
+  for handover in shift.handovers {
+    rows.push([
+      clock(handover.at),
+      shift.plan.orders[handover.cart].name,
+      metres(handover.position),
+      name(shift, handover.from),
+      name(shift, handover.to),
+    ])
+  }
+
+  rows
+}
+
+// Where each pair of pickers tends to meet.
+fn handover_points(shift: Shift) -> Rows {
+  var positions = Map<(PickerId, PickerId), List<Millimetres>>()
+  for handover in shift.handovers {
+    positions.get_or_insert((handover.from, handover.to), []).push(handover.position)
+  }
+
+  var rows: Rows = [["From", "To", "Count", "Nearest", "Median", "Farthest"]]
+  for (from, to) in positions.keys().sorted() {
+    sorted = positions[(from, to)].sorted()
+    last = sorted.size - 1
+    median = (sorted[last / 2] + sorted[sorted.size / 2]) / 2
+    places = [sorted[0], median, sorted[last]].map(metres)
+    rows.push([name(shift, from), name(shift, to), "{sorted.size}"] + places)
+  }
+
+  rows
+}
+
+fn timesheets(shift: Shift) -> Rows {
+  var rows: Rows = [["Picker"] + Activity.all.map(activity => "{activity.title}")]
+  for picker, worker in shift.workers {
+    times = Activity.all.map(activity => clock(worker.timesheet.time(activity)))
+    rows.push([name(shift, picker)] + times)
+  }
+
+  rows
+}
+
+expect clock(59.9s) == "0:00:59" and clock(100h + 2m + 3s) == "100:02:03"
+expect metres(49) == "0.0 m" and metres(12_950) == "13.0 m"
