@@ -7,8 +7,14 @@ import ./units { Millimetres, PickerId }
 // Stock is none if the shelf never runs out.
 pub data Shelf { item: Text, position: Millimetres, stock: Size? = none }
 
-// `speed` is how far they push a cart in a second.
-pub data Picker { name: Text, speed: Millimetres, pick_time: Duration }
+pub data Span { start: Duration, length: Duration }
+
+pub data Picker {
+  name: Text,
+  speed: Millimetres,  // How far they push a cart in a second.
+  pick_time: Duration,
+  breaks: List<Span> = [],  // The earliest is first.
+}
 
 pub data Order { name: Text, list: PickList }
 
@@ -53,9 +59,16 @@ data PlanFile is Json {
 }
 
 data ShelfEntry { item: Name, at: Metres, stock: Stock? }
-data PickerEntry { name: Name, speed: PositiveMetres, pick_seconds: PositiveSeconds? }
 data OrderEntry { name: Name, items: Map<Text, Quantity> }
 data OutageEntry { at: Seconds, seconds: PositiveSeconds, picker: Name? }
+data SpanEntry { at: Seconds, seconds: PositiveSeconds }
+
+data PickerEntry {
+  name: Name,
+  speed: PositiveMetres,
+  pick_seconds: PositiveSeconds?,
+  breaks: List<SpanEntry> = [],
+}
 
 data RadioEntry {
   loss_percent: Percent = 0,
@@ -112,7 +125,13 @@ fn read_picker(entry: PickerEntry, usual_pick_seconds: PositiveSeconds) -> Picke
     name: entry.name,
     speed: millimetres(entry.speed),
     pick_time: duration(entry.pick_seconds else usual_pick_seconds),
+    breaks: read_spans(entry.breaks),
   }
+}
+
+fn read_spans(entries: [SpanEntry]) -> List<Span> {
+  spans = entries.map(entry => Span { start: duration(entry.at), length: duration(entry.seconds) })
+  spans.sorted_by(span => span.start)
 }
 
 fn read_order(entry: OrderEntry, shelves: [Shelf], shelf_ids: Map<Text, Size>) -> Order {

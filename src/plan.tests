@@ -2,7 +2,10 @@ const sample = `
   {
     "line_metres": 20,
     "shelves": [{"item": "milk", "at": 12.5, "stock": 3}, {"item": "eggs", "at": 4}],
-    "pickers": [{"name": "Ann", "speed": 0.8}, {"name": "Bo", "speed": 1.25, "pick_seconds": 3.5}],
+    "pickers": [
+      {"name": "Ann", "speed": 0.8, "breaks": [{"at": 90, "seconds": 5}, {"at": 9, "seconds": 7}]},
+      {"name": "Bo", "speed": 1.25, "pick_seconds": 3.5}
+    ],
     "orders": [{"name": "A", "items": {"milk": 2, "eggs": 1}}, {"name": "B", "items": {}}],
     "radio": {"loss_percent": 10, "outages": [{"at": 60, "seconds": 30, "picker": "Bo"}]}
   }
@@ -18,7 +21,12 @@ test "a plan is read, with its defaults" {
       Shelf { item: "eggs", position: 4000 },
     ],
     pickers: [
-      Picker { name: "Ann", speed: 800, pick_time: 5s },
+      Picker {
+        name: "Ann",
+        speed: 800,
+        pick_time: 5s,
+        breaks: [Span { start: 9s, length: 7s }, Span { start: 90s, length: 5s }],
+      },
       Picker { name: "Bo", speed: 1250, pick_time: 3.5s },
     ],
     orders: [
@@ -43,8 +51,8 @@ test refusal {
   `"name": "B"`, `"name": "A"`                => `two orders are called "A"`
   `"eggs": 1`, `"ham": 1`                     => `order "A" wants "ham", which has no shelf`
   `"picker": "Bo"`, `"picker": "Cy"`          => `an outage names "Cy", who isn't a picker`
-  `"eggs": 1`, `"eggs": 0`                    => `"orders[0].items.*, line 5": must be 1 to 1000000`
-  `"eggs": 1`, `"milk": 1`                    => `"orders[0].items.*, line 5": appears twice`
+  `"eggs": 1`, `"eggs": 0`                    => `"orders[0].items.*, line 8": must be 1 to 1000000`
+  `"eggs": 1`, `"milk": 1`                    => `"orders[0].items.*, line 8": appears twice`
   `0.8`, `0`                                  => `"pickers[0].speed": must be 0.01 to 1000000`
   `0.8`, `0.805`                              => `"pickers[0].speed": must have at most 2 digits after the point`
   `"Ann"`, `"A\nn"`                           => `"pickers[0].name": can't be blank or have control characters`

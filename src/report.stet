@@ -1,7 +1,7 @@
 // Writes up a finished shift for the manager.
 import unicode { Align, format_table }
 import ./pick_list { Line }
-import ./shift { Shift }
+import ./shift { Reason, Shift }
 import ./timesheet { Activity }
 import ./units { CartId, Millimetres, PickerId }
 
@@ -106,8 +106,14 @@ fn follow_ups(shift: Shift) -> Rows {
   rows
 }
 
+table explain(reason: Reason) -> Str {
+  :met        => "met"
+  :took_break => "left for a break"
+  :moved_up   => "left for a parked cart ahead"
+}
+
 fn handovers(shift: Shift) -> Rows {
-  var rows: Rows = [["Time", "Order", "At", "From", "To"]]
+  var rows: Rows = [["Time", "Order", "At", "From", "To", "Why"]]
   for handover in shift.handovers {
     rows.push([
       clock(handover.at),
@@ -115,16 +121,18 @@ fn handovers(shift: Shift) -> Rows {
       metres(handover.position),
       name(shift, handover.from),
       name(shift, handover.to),
+      explain(handover.reason),
     ])
   }
 
   rows
 }
 
-// Where each pair of pickers tends to meet.
+// Where each pair of pickers tends to meet. Where a cart was parked says nothing about that.
 fn handover_points(shift: Shift) -> Rows {
   var positions = Map<(PickerId, PickerId), List<Millimetres>>()
   for handover in shift.handovers {
+    if handover.reason is not :met { continue }
     positions.get_or_insert((handover.from, handover.to), []).push(handover.position)
   }
 

@@ -1,6 +1,6 @@
 // The warehouse floor: people, carts and shelves, a tick at a time. A picker with a cart does what
 // their handheld says. One without a cart walks back and takes one from somebody earlier in the
-// lineup, or else a new one from the start.
+// lineup, or else a new one from the start. One who's held up by a parked cart takes that instead.
 import ./handheld { Setup }
 import ./lane { Lane }
 import ./network { Network, tick_length }
@@ -15,7 +15,9 @@ const empty_handed_speedup = 2
 
 pub type Task =
   | walking_back(CartId)  // to this cart, which may be yet to enter
+  | fetching(CartId)      // a cart that nobody is holding
   | pushing(Push)
+  | away(time_left: Duration)
 
 pub data Push {
   cart: CartId,
@@ -23,10 +25,17 @@ pub data Push {
   pick_progress: Duration = 0s,
 }
 
-pub data Worker { task: Task, position: Millimetres, timesheet: Timesheet }
+pub data Worker { task: Task, position: Millimetres, timesheet: Timesheet, breaks_taken: Size = 0 }
 
-// What's really in a cart, whatever its list says.
-pub data Cart { started_at: Duration, last_picker: PickerId, contents: Map<ShelfId, Size> = Map() }
+// Why a picker let go of a cart before it was finished.
+pub type Reason = met | took_break | moved_up
+
+pub data Cart {
+  started_at: Duration,
+  last_picker: PickerId,
+  left_because: Reason = :met,
+  contents: Map<ShelfId, Size> = Map(),  // What's really in it, whatever its list says.
+}
 
 pub data Handover {
   at: Duration,
@@ -34,6 +43,7 @@ pub data Handover {
   position: Millimetres,
   from: PickerId,
   to: PickerId,
+  reason: Reason,
 }
 
 pub type Shift {
@@ -74,10 +84,33 @@ pub fn Shift.tick(edit self) {
 
   // Later pickers go first, so that one who's waiting for a cart gets it before it moves off.
   for picker in reverse 0..@workers.size {
+    @start_break_if_due(picker)
     match @workers[picker].task {
       :walking_back(cart) => @walk_back(picker, max(cart, @lane.front))
+      :fetching(cart) => @fetch(picker, cart)
       :pushing(push) => @work(picker, push)
+      :away(time_left) => @stay_away(picker, time_left)
     }
+  }
+}
+
+fn Shift.start_break_if_due(edit self, picker: PickerId) {
+  next = @plan.pickers[picker].breaks.get(@workers[picker].breaks_taken) else return
+  if @network.now <= next.start or @workers[picker].task is :away(_) { return }
+  if not @can_stop(picker) { return }
+  @workers[picker].breaks_taken += 1
+  @switch_task(picker, :away(next.length), :took_break)
+}
+
+// People come back in at packing, and find their place in the lineup by walking back from there.
+fn Shift.stay_away(edit self, picker: PickerId, time_left: Duration) {
+  @spend(picker, :away)
+  edit worker = @workers[picker]
+  worker.position = @plan.line_length
+  worker.task = if time_left > tick_length {
+    :away(time_left - tick_length)
+  } else {
+    :walking_back(0)
   }
 }
 
@@ -94,8 +127,10 @@ fn Shift.pusher(self, cart: CartId) -> PickerId? {
   @workers.find_where(worker => worker.task is :pushing(push) and push.cart == cart)
 }
 
+fn Shift.is_parked(self, cart: CartId) -> Bool { @lane.has(cart) and @pusher(cart) is none }
+
 fn Shift.walk_back(edit self, picker: PickerId, cart: CartId) {
-  if cart == @plan.orders.size { return @spend(picker, :idle) }
+  if cart == @plan.orders.size { return @look_for_parked_cart(picker) }
 
   goal = if @lane.has(cart) { @lane.position(cart) } else { 0 }
   step = @stride(picker) * empty_handed_speedup
@@ -105,8 +140,41 @@ fn Shift.walk_back(edit self, picker: PickerId, cart: CartId) {
   if @lane.has(cart) { @meet(picker, cart) } else { @start_order(picker) }
 }
 
+fn Shift.look_for_parked_cart(edit self, picker: PickerId) {
+  @spend(picker, :idle)
+  for cart in @lane.front..@lane.next_cart() {
+    if @is_parked(cart) { return @switch_task(picker, :fetching(cart), :moved_up) }
+  }
+}
+
+fn Shift.fetch(edit self, picker: PickerId, cart: CartId) {
+  position = @workers[picker].position
+  if not @is_parked(cart) {
+    @workers[picker].task = :walking_back(@lane.first_behind(position))
+    return @spend(picker, :walking)
+  }
+
+  goal = @lane.position(cart)
+  step = @stride(picker) * empty_handed_speedup
+  @workers[picker].position = goal.clamp(position - step, position + step)
+  if @workers[picker].position == goal {
+    @take_cart(picker, cart)
+  } else {
+    @spend(picker, :walking)
+  }
+}
+
+// Nobody may pass a parked cart, so the only way to get on is to move up and push it.
+fn Shift.held_up_by(edit self, picker: PickerId, cart: CartId) {
+  if @is_parked(cart) { @switch_task(picker, :fetching(cart), :moved_up) }
+}
+
 fn Shift.start_order(edit self, picker: PickerId) {
-  cart = @lane.enter() else return @spend(picker, :blocked)
+  cart = @lane.enter() else {
+    @held_up_by(picker, @lane.next_cart() - 1)
+    return @spend(picker, :blocked)
+  }
+
   @carts.push(Cart { started_at: @network.now, last_picker: picker })
   @take_cart(picker, cart)
 }
@@ -119,7 +187,7 @@ fn Shift.meet(edit self, picker: PickerId, cart: CartId) {
     }
 
     if not @can_stop(other) { return @spend(picker, :handover) }
-    @let_go(other, :walking_back(cart + 1))
+    @switch_task(other, :walking_back(cart + 1), :met)
   }
 
   @take_cart(picker, cart)
@@ -136,7 +204,8 @@ fn Shift.take_cart(edit self, picker: PickerId, cart: CartId) {
   position = @lane.position(cart)
   from = replace(edit @carts[cart].last_picker, picker)
   if from != picker {
-    @handovers.push(Handover { at: @network.now, cart, position, from, to: picker })
+    reason = @carts[cart].left_because
+    @handovers.push(Handover { at: @network.now, cart, position, from, to: picker, reason })
   }
 
   @network.input(picker, :scan(cart, position))
@@ -144,7 +213,9 @@ fn Shift.take_cart(edit self, picker: PickerId, cart: CartId) {
   @spend(picker, :handover)
 }
 
-fn Shift.let_go(edit self, picker: PickerId, next: Task) {
+// The picker lets go of their cart, if they have one.
+fn Shift.switch_task(edit self, picker: PickerId, next: Task, reason: Reason) {
+  if @workers[picker].task is :pushing(push) { @carts[push.cart].left_because = reason }
   @network.input(picker, :let_go)
   @workers[picker].task = next
 }
@@ -158,7 +229,8 @@ fn Shift.work(edit self, picker: PickerId, push: Push) {
     :pick(shelf) => @pick(picker, push, shelf)
     :drop_off => {
       @lane.leave(push.cart)
-      @let_go(picker, :walking_back(push.cart + 1))
+      @network.input(picker, :let_go)
+      @workers[picker].task = :walking_back(push.cart + 1)
       @spend(picker, :handover)
     }
   }
@@ -177,6 +249,7 @@ fn Shift.push_cart(edit self, picker: PickerId, push: Push, goal: Millimetres) {
   blocked = if moved < wanted { tick_length - tick_length * moved / stride } else { 0s }
   @spend(picker, :blocked, blocked)
   @spend(picker, :working, tick_length - blocked)
+  if moved < wanted { @held_up_by(picker, push.cart - 1) }
 }
 
 fn Shift.pick(edit self, picker: PickerId, push: Push, shelf: ShelfId) {

@@ -1,5 +1,5 @@
 import ./pick_list { Line, PickList }
-import ./plan { Order, Picker, Shelf }
+import ./plan { Order, Picker, Shelf, Span }
 import ./radio { Conditions }
 
 // A 100 m line with a shelf every 10 m. Each order wants a unit from every shelf, and each picker
@@ -60,6 +60,38 @@ test "when a shelf runs out, the later orders are the ones that go short" {
   shift = run(plan, 1)
   lines = shift.network.desk.accounts.map(account => account.list.lines[4])
   expect lines.map(line => [line.picked, line.missing]) == [[1, 0], [1, 0], [0, 1]]
+}
+
+test "a break waits for the unit in hand, and then lasts its full length" {
+  var plan = even_plan([1000], 1)
+  plan.pickers[0].breaks = [Span { start: 5.5s, length: 60s }, Span { start: 6s, length: 9s }]
+  var shift = Shift(plan, 1)
+  while shift.workers[0].task is not :away(_) { shift.tick() }
+  expect shift.carts[0].contents.get(0) == 1 and shift.lane.position(0) == 5000
+
+  finished = run(plan, 1)
+  expect finished.time(0, :away) == 69s and finished.time(0, :working) == 110s
+  expect finished.handovers.is_empty()
+}
+
+test "the others finish the orders while any one picker is on a long break" {
+  var plan = even_plan([500, 1000, 2000], each(3, 6))
+  absent: PickerId = each(0, 1, 2)
+  plan.pickers[absent].breaks = [Span { start: each(0s, 0.3s, 20s, 45s), length: 10h }]
+  shift = run(plan, 1)
+  expect shift.network.now < 1h
+  expect shift.network.desk.accounts.all(
+    account => account.list.lines.all(line => line.picked == 1)
+  )
+}
+
+test "a picker who's held up by a parked cart moves up to it" {
+  var plan = even_plan([500, 1000], 2)
+  plan.pickers[1].breaks = [Span { start: 30s, length: 10h }]
+  shift = run(plan, 1)
+  expect shift.handovers.size == 1
+  expect shift.handovers[0] is Handover { cart: 0, from: 1, to: 0, reason: :took_break, .. }
+  expect shift.network.desk.accounts.all(account => account.finish?.picker == 0)
 }
 
 expect run(even_plan([1000], 0), 1).network.now == 0s

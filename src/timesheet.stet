@@ -6,7 +6,8 @@ pub table Activity | title: Str {
   walking          | "Walking"   // Without a cart.
   handover         | "Handover"  // Taking a cart, or waiting for its picker to finish a pick.
   radio            | "Radio"     // Waiting for a list, a lease or the desk's receipt.
-  idle             | "Idle"      // With no cart left to take.
+  away             | "Away"
+  idle             | "Idle"  // With no cart left to take.
 }
 
 pub type Timesheet { times: List<Duration> }

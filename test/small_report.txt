@@ -13,15 +13,15 @@ Order  Item  Missing  Recount  Of those, in the cart
 B      milk        2        0
 
 Handovers
-   Time  Order      At  From  To
-0:01:18  B      28.6 m  Ann   Bo
-0:01:46  C       6.9 m  Ann   Bo
+   Time  Order      At  From  To  Why
+0:01:18  B      28.6 m  Ann   Bo  met
+0:01:46  C       6.9 m  Ann   Bo  met
 
 Handover points
 From  To  Count  Nearest  Median  Farthest
 Ann   Bo      2    6.9 m  17.8 m    28.6 m
 
 Pickers' time
-Picker  Working  Blocked  Walking  Handover    Radio     Idle
-Ann     0:00:50  0:00:37  0:00:14   0:00:04  0:00:00  0:00:48
-Bo      0:02:04  0:00:00  0:00:24   0:00:06  0:00:00  0:00:00
+Picker  Working  Blocked  Walking  Handover    Radio     Away     Idle
+Ann     0:00:50  0:00:37  0:00:14   0:00:04  0:00:00  0:00:00  0:00:48
+Bo      0:02:04  0:00:00  0:00:24   0:00:06  0:00:00  0:00:00  0:00:00
