@@ -17,6 +17,7 @@ data CartInHand { cart: CartId, position: Millimetres, is_closed: Bool = false }
 pub type Handheld {
   pub readonly id: PickerId,
   setup: Setup,
+  pub readonly has_power: Bool = true,
   in_hand: CartInHand? = none,
   // There can be several, since a picker who lets go of a cart keeps its list until someone asks.
   pub readonly held: Map<CartId, Grant> = Map(),
@@ -64,6 +65,17 @@ pub fn Handheld.let_go(edit self) {
   @open_ask = none
 }
 
+// A dead battery wipes every list. Their leases then run out, and the desk falls back on its
+// copies.
+pub fn Handheld.lose_power(edit self) {
+  @has_power = false
+  @let_go()
+  @held.clear()
+  @passed.clear()
+}
+
+pub fn Handheld.regain_power(edit self) { @has_power = true }
+
 pub fn Handheld.record_move(edit self, position: Millimetres) {
   edit hand = @in_hand else panic("only a cart in hand can move")
   hand.position = position
@@ -78,7 +90,7 @@ pub fn Handheld.record_pick(edit self, outcome: Outcome) {
 
 // Returns what's due to be sent. Nothing is acknowledged: it's all said again until it's stale.
 pub fn Handheld.tick(edit self, now: Duration) -> List<Envelope> {
-  if now < @next_send_at { return [] }
+  if not @has_power or now < @next_send_at { return [] }
   @next_send_at = now + resend_interval
   @passed.retain((_, grant) => now < grant.lease.until)
   @ask_if_needed(now)
@@ -118,6 +130,7 @@ fn Handheld.to_teammates(self, message: Message) -> List<Envelope> {
 
 // Returns the answer, if there is one.
 pub fn Handheld.receive(edit self, message: Message, now: Duration) -> Envelope? {
+  if not @has_power { return none }
   match message {
     :ask(ask) => return Envelope { to: :handheld(ask.picker), message: :grant(try @pass(ask, now)) }
     :grant(grant) => if @open_ask == grant.ask {

@@ -23,12 +23,14 @@ pub fn Network.new(lists: [PickList], setup: Setup, take radio: Radio) -> Networ
   }
 }
 
-// What a picker does with their handheld.
+// What happens to a handheld, other than by radio.
 pub type Input =
   | scan(cart: CartId, position: Millimetres)
   | let_go
   | moved_to(Millimetres)
   | reached(Outcome)
+  | battery_died
+  | new_battery
 
 pub fn Network.input(edit self, picker: PickerId, input: Input) {
   edit device = @handhelds[picker]
@@ -37,6 +39,8 @@ pub fn Network.input(edit self, picker: PickerId, input: Input) {
     :let_go => device.let_go()
     :moved_to(position) => device.record_move(position)
     :reached(outcome) => device.record_pick(outcome)
+    :battery_died => device.lose_power()
+    :new_battery => device.regain_power()
   }
 }
 

@@ -59,6 +59,10 @@ test "a cart never has two responsible pickers, however they all grab at it" (
         0 | 1 => network.input(picker, :scan(rng.below(2), 0))
         2 => network.input(picker, :let_go)
         3 => if network.instruction(picker) is :pick(_) { network.input(picker, :reached(:picked)) }
+        4 => {
+          network.input(picker, :battery_died)
+          network.input(picker, :new_battery)
+        }
         else => {}
       }
     }

@@ -14,6 +14,7 @@ pub data Picker {
   speed: Millimetres,  // How far they push a cart in a second.
   pick_time: Duration,
   breaks: List<Span> = [],  // The earliest is first.
+  dead_batteries: List<Span> = [],
 }
 
 pub data Order { name: Text, list: PickList }
@@ -68,6 +69,7 @@ data PickerEntry {
   speed: PositiveMetres,
   pick_seconds: PositiveSeconds?,
   breaks: List<SpanEntry> = [],
+  dead_batteries: List<SpanEntry> = [],
 }
 
 data RadioEntry {
@@ -126,6 +128,7 @@ fn read_picker(entry: PickerEntry, usual_pick_seconds: PositiveSeconds) -> Picke
     speed: millimetres(entry.speed),
     pick_time: duration(entry.pick_seconds else usual_pick_seconds),
     breaks: read_spans(entry.breaks),
+    dead_batteries: read_spans(entry.dead_batteries),
   }
 }
 

@@ -4,7 +4,7 @@ const sample = `
     "shelves": [{"item": "milk", "at": 12.5, "stock": 3}, {"item": "eggs", "at": 4}],
     "pickers": [
       {"name": "Ann", "speed": 0.8, "breaks": [{"at": 90, "seconds": 5}, {"at": 9, "seconds": 7}]},
-      {"name": "Bo", "speed": 1.25, "pick_seconds": 3.5}
+      {"name": "Bo", "speed": 1.25, "pick_seconds": 3.5, "dead_batteries": [{"at": 1, "seconds": 2}]}
     ],
     "orders": [{"name": "A", "items": {"milk": 2, "eggs": 1}}, {"name": "B", "items": {}}],
     "radio": {"loss_percent": 10, "outages": [{"at": 60, "seconds": 30, "picker": "Bo"}]}
@@ -27,7 +27,12 @@ test "a plan is read, with its defaults" {
         pick_time: 5s,
         breaks: [Span { start: 9s, length: 7s }, Span { start: 90s, length: 5s }],
       },
-      Picker { name: "Bo", speed: 1250, pick_time: 3.5s },
+      Picker {
+        name: "Bo",
+        speed: 1250,
+        pick_time: 3.5s,
+        dead_batteries: [Span { start: 1s, length: 2s }],
+      },
     ],
     orders: [
       Order { name: "A", list: PickList([Line(1, 4000, 1), Line(0, 12_500, 2)]) },

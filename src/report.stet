@@ -107,9 +107,10 @@ fn follow_ups(shift: Shift) -> Rows {
 }
 
 table explain(reason: Reason) -> Str {
-  :met        => "met"
-  :took_break => "left for a break"
-  :moved_up   => "left for a parked cart ahead"
+  :met          => "met"
+  :took_break   => "left for a break"
+  :battery_died => "dead battery"
+  :moved_up     => "left for a parked cart ahead"
 }
 
 fn handovers(shift: Shift) -> Rows {

@@ -28,7 +28,7 @@ pub data Push {
 pub data Worker { task: Task, position: Millimetres, timesheet: Timesheet, breaks_taken: Size = 0 }
 
 // Why a picker let go of a cart before it was finished.
-pub type Reason = met | took_break | moved_up
+pub type Reason = met | took_break | battery_died | moved_up
 
 pub data Cart {
   started_at: Duration,
@@ -84,6 +84,7 @@ pub fn Shift.tick(edit self) {
 
   // Later pickers go first, so that one who's waiting for a cart gets it before it moves off.
   for picker in reverse 0..@workers.size {
+    @check_battery(picker)
     @start_break_if_due(picker)
     match @workers[picker].task {
       :walking_back(cart) => @walk_back(picker, max(cart, @lane.front))
@@ -91,6 +92,20 @@ pub fn Shift.tick(edit self) {
       :pushing(push) => @work(picker, push)
       :away(time_left) => @stay_away(picker, time_left)
     }
+  }
+}
+
+// Someone whose battery dies drops everything, and is away until they have a new one.
+fn Shift.check_battery(edit self, picker: PickerId) {
+  now = @network.now
+  is_dead =
+    @plan.pickers[picker].dead_batteries.any(span => span.start < now <= span.start + span.length)
+  if is_dead and @workers[picker].task is not :away(_) {
+    @switch_task(picker, :away(tick_length), :battery_died)
+  }
+
+  if is_dead == @network.handhelds[picker].has_power {
+    @network.input(picker, if is_dead { :battery_died } else { :new_battery })
   }
 }
 

@@ -1,6 +1,6 @@
 import ./pick_list { Line, PickList }
 import ./plan { Order, Picker, Shelf, Span }
-import ./radio { Conditions }
+import ./radio { Conditions, Outage }
 
 // A 100 m line with a shelf every 10 m. Each order wants a unit from every shelf, and each picker
 // takes as long to pick one as to walk a metre.
@@ -92,6 +92,37 @@ test "a picker who's held up by a parked cart moves up to it" {
   expect shift.handovers.size == 1
   expect shift.handovers[0] is Handover { cart: 0, from: 1, to: 0, reason: :took_break, .. }
   expect shift.network.desk.accounts.all(account => account.finish?.picker == 0)
+}
+
+fn recounts(shift: Shift, cart: CartId) -> List<Int> {
+  shift.network.desk.accounts[cart].list.lines.map(line => Int(line.recount))
+}
+
+test "a dead battery between shelves costs a lease's wait, and no recount" {
+  var plan = even_plan([500, 1000], 1)
+  plan.pickers[1].dead_batteries = [Span { start: 22s, length: 10h }]
+  shift = run(plan, 1)
+  expect shift.handovers[0] is Handover { from: 1, to: 0, reason: :battery_died, .. }
+  expect 5s < shift.time(0, :radio) < 31s
+  expect recounts(shift, 0).sum() == 0
+}
+
+test "picks that only a dead handheld knew of are flagged, and not picked again" {
+  var plan = even_plan([1000], 1)
+  plan.radio.outages = [Outage { from: 10s, until: 40s }]
+  plan.pickers[0].dead_batteries = [Span { start: 33s, length: 60s }]
+  shift = run(plan, 1)
+  expect recounts(shift, 0) == [0, 1, 1, 0, 0, 0, 0, 0, 0, 0]
+  expect shift.carts[0].contents.values() == List.filled(10, Size(1))
+  expect shift.time(0, :away) == 60s
+}
+
+test "an order is finished even if the battery dies as it's handed in" {
+  var plan = even_plan([1000], 1)
+  plan.pickers[0].dead_batteries = [Span { start: 110s + tick_length * each(0..8), length: 5s }]
+  shift = run(plan, 1)
+  expect shift.network.desk.accounts[0].finish is not none
+  expect recounts(shift, 0).sum() == 0
 }
 
 expect run(even_plan([1000], 0), 1).network.now == 0s
