@@ -1,0 +1,163 @@
+// Runs whole shifts on random plans, and checks the rules in NOTES.md against what really happens
+// to the carts and the shelves.
+import random { Rng }
+import ./pick_list { Line, PickList }
+import ./plan { Order, Picker, Plan, Shelf, Span }
+import ./radio { Conditions, Outage }
+import ./shift { Shift }
+import ./timesheet { Activity }
+
+// The line is short and crowded, and shelves often share a place or are at its very ends.
+fn random_plan(edit rng: Rng) -> Plan {
+  shelves = List.filled_by(5, i => Shelf {
+    item: "item {i}",
+    position: 2000 * rng.between(0, 6),
+    stock: if rng.chance(0.5) { rng.below(8) } else { none },
+  })
+
+  pickers = List.filled_by(rng.between(1, 5), i => Picker {
+    name: "picker {i}",
+    speed: 10 * rng.between(30, 200),
+    pick_time: 100ms * rng.between(1, 30),
+    breaks: random_spans(edit rng),
+  })
+
+  Plan {
+    line_length: 12_000,
+    cart_length: 500 * rng.between(1, 5),
+    handover_time: 1s * rng.below(3),
+    orders: List.filled_by(rng.between(1, 8), i => random_order(edit rng, i, shelves)),
+    radio: Conditions {},
+    shelves,
+    pickers,
+  }
+}
+
+fn random_order(edit rng: Rng, number: Int, shelves: [Shelf]) -> Order {
+  var lines = List<Line>()
+  for id, shelf in shelves {
+    if rng.chance(0.5) { lines.push(Line(id, shelf.position, rng.between(1, 3))) }
+  }
+
+  Order { name: "order {number}", list: PickList(lines) }
+}
+
+fn random_spans(edit rng: Rng) -> List<Span> {
+  spans = List.filled_by(rng.below(4), _ => Span {
+    start: 100ms * rng.below(1500),
+    length: 100ms * rng.between(1, 600),
+  })
+
+  spans.sorted_by(span => span.start)
+}
+
+fn add_faults(edit rng: Rng, edit plan: Plan) {
+  for edit picker in plan.pickers { picker.dead_batteries = random_spans(edit rng) }
+  plan.radio = Conditions {
+    loss: rng.below(80),
+    repeats: rng.below(50),
+    max_delay: [0s, 1s, 10s, 45s][rng.below(4)],
+    outages: random_spans(edit rng).map(span => Outage {
+      from: span.start,
+      until: span.start + span.length,
+      picker: if rng.chance(0.5) { rng.below(plan.pickers.size) } else { none },
+    }),
+  }
+}
+
+data CartView { id: Int, position: Int, units: Int, pushers: List<Int> }
+
+fn view_carts(shift: Shift) -> List<CartView> {
+  var views = List<CartView>()
+  for index, position in shift.lane.positions {
+    id = shift.lane.front + index
+    var pushers = List<Int>()
+    for picker, worker in shift.workers {
+      if worker.task is :pushing(push) and push.cart == id { pushers.push(picker) }
+    }
+
+    views.push(CartView { id, position, units: shift.carts[id].contents.values().sum(), pushers })
+  }
+
+  views
+}
+
+fn check_tick(before: [CartView], after: [CartView], shift: Shift) {
+  for i in 1..after.size {
+    expect after[i].position + shift.plan.cart_length <= after[i - 1].position
+  }
+
+  for was in before {
+    cart = after.first_where(view => view.id == was.id) else {
+      expect was.position == shift.plan.line_length
+      continue
+    }
+
+    responsible = shift.network.handhelds
+      .filter(device => device.is_responsible(cart.id, shift.network.now))
+      .map(device => Int(device.id))
+    expect responsible.size <= 1 and cart.pushers.size <= 1
+    expect cart.position >= was.position
+    if cart.position != was.position or cart.units != was.units {
+      expect responsible.size == 1 and responsible == was.pushers
+    }
+  }
+}
+
+fn check_end(shift: Shift) {
+  for cart, order in shift.plan.orders {
+    account = shift.network.desk.accounts[cart]
+    expect account.finish is not none
+    expect account.list.lines.map(line => line.shelf) == order.list.lines.map(line => line.shelf)
+    for i, line in account.list.lines {
+      expect line.picked + line.missing + line.recount == order.list.lines[i].ordered
+      expect line.picked
+        <= (shift.carts[cart].contents.get(line.shelf) else 0)
+        <= line.picked + line.recount
+      if line.missing > 0 { expect shift.stock[line.shelf] == 0 }
+    }
+
+    expect shift.carts[cart].contents.all(
+      (shelf, _) => order.list.lines.any(line => line.shelf == shelf)
+    )
+  }
+
+  for id, shelf in shift.plan.shelves {
+    taken = shift.carts.sum(cart => cart.contents.get(id) else 0)
+    expect shift.stock[id].map(left => left + taken) == shelf.stock.map(stock => Int(stock))
+  }
+
+  for worker in shift.workers {
+    expect Activity.all.sum(activity => worker.timesheet.time(activity).micros())
+      == shift.network.now.micros()
+  }
+}
+
+fn checked_run(plan: Plan, seed: Int) -> Shift {
+  var shift = Shift(plan, seed), before = List<CartView>()
+  while not shift.is_over() {
+    expect shift.network.now < 3h
+    shift.tick()
+    after = view_carts(shift)
+    check_tick(before, after, shift)
+    before = after
+  }
+
+  check_end(shift)
+  shift
+}
+
+test "the rules hold whatever goes wrong" (seed: u32) {
+  var rng = random.new(seed)
+  var plan = random_plan(edit rng)
+  add_faults(edit rng, edit plan)
+  _ = checked_run(plan, seed)
+}
+
+test "breaks alone never cause a recount, or a wait for a lease to run out" (seed: u32) {
+  var rng = random.new(seed)
+  shift = checked_run(random_plan(edit rng), seed)
+  for account in shift.network.desk.accounts {
+    expect account.lease.term == 1 and account.list.lines.all(line => line.recount == 0)
+  }
+}
