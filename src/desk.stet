@@ -26,7 +26,7 @@ pub fn Desk.receive(edit self, message: Message, now: Duration) -> Envelope? {
     :ask(ask) => (ask, try @accounts[ask.cart].answer_ask(ask, now))
     :progress(grant) => (grant.ask, @accounts[grant.ask.cart].answer_report(grant, false, now))
     :at_packing(grant) => (grant.ask, @accounts[grant.ask.cart].answer_report(grant, true, now))
-    :grant(_) | :renewed(_, _) | :revoked(_, _) | :closed(_) => return none
+    :reading(_, _) | :grant(_) | :renewed(_, _) | :revoked(_, _) | :closed(_) => return none
   }
 
   Envelope { to: :handheld(ask.picker), message: answer }

@@ -1,16 +1,21 @@
 // The rules that each picker's handheld follows. It knows only what its picker scans, what the
 // radio brings, and the time.
 import ./messages { Ask, Envelope, Grant, Message }
+import ./pace { Meter, Pace, Stretch, Workload }
 import ./pick_list { Outcome }
 import ./units { CartId, Millimetres, PickerId, ShelfId }
 
 const resend_interval = 1s
+const reading_interval = 30s
 
 // What the screen tells the picker to do with the cart in hand.
 pub type Instruction = wait | push_to(Millimetres) | pick(ShelfId) | drop_off
 
 // What every handheld is told before the shift.
-pub data Setup { team_size: Size, packing_at: Millimetres }
+pub data Setup { team_size: Size, workload: Workload }
+
+// The paces are listed by picker, and the lineup begins at the start of the line.
+pub data Proposal { paces: List<Pace>, lineup: List<PickerId> }
 
 data CartInHand { cart: CartId, position: Millimetres, is_closed: Bool = false }
 
@@ -26,9 +31,16 @@ pub type Handheld {
   pub readonly open_ask: Ask? = none,
   pub readonly last_asked_at: Duration = 0s,
   next_send_at: Duration = 0s,
+  // Its own meter, and the newest reading that it has heard of each teammate's.
+  pub readonly meters: List<Meter>,
+  next_reading_at: Duration = reading_interval,
 }
 
-pub fn Handheld.new(id: PickerId, setup: Setup) -> Handheld { Handheld { id, setup } }
+pub fn Handheld.new(id: PickerId, setup: Setup) -> Handheld {
+  Handheld { id, setup, meters: List.filled(setup.team_size, Meter {}) }
+}
+
+fn Handheld.packing_at(self) -> Millimetres { @setup.workload.line_length }
 
 pub fn Handheld.is_responsible(self, cart: CartId, now: Duration) -> Bool {
   @held.get(cart) is some(grant) and now < grant.lease.until
@@ -49,7 +61,7 @@ pub fn Handheld.instruction(self, now: Duration) -> Instruction {
     } else {
       :push_to(line.position)
     }
-    none => if hand.position < @setup.packing_at { :push_to(@setup.packing_at) } else { :wait }
+    none => if hand.position < @packing_at() { :push_to(@packing_at()) } else { :wait }
   }
 }
 
@@ -65,8 +77,8 @@ pub fn Handheld.let_go(edit self) {
   @open_ask = none
 }
 
-// A dead battery wipes every list. Their leases then run out, and the desk falls back on its
-// copies.
+// A dead battery wipes every list, but not the meters. Their leases then run out, and the desk
+// falls back on its copies.
 pub fn Handheld.lose_power(edit self) {
   @has_power = false
   @let_go()
@@ -76,16 +88,23 @@ pub fn Handheld.lose_power(edit self) {
 
 pub fn Handheld.regain_power(edit self) { @has_power = true }
 
-pub fn Handheld.record_move(edit self, position: Millimetres) {
+pub fn Handheld.record_move(edit self, stretch: Stretch) {
   edit hand = @in_hand else panic("only a cart in hand can move")
-  hand.position = position
-  if position == @setup.packing_at { @next_send_at = 0s }
+  hand.position += stretch.distance
+  if hand.position == @packing_at() { @next_send_at = 0s }
+  @meters[@id].add_stretch(stretch)
 }
 
-pub fn Handheld.record_pick(edit self, outcome: Outcome) {
+pub fn Handheld.record_pick(edit self, outcome: Outcome, time: Duration) {
   hand = @in_hand else panic("only a cart in hand can be filled")
   @held[hand.cart].list.record(outcome)
+  @meters[@id].add_pick(time)
   @next_send_at = 0s
+}
+
+pub fn Handheld.proposal(self) -> Proposal {
+  paces = pace.measure(@meters, @setup.workload)
+  Proposal { lineup: pace.propose_lineup(paces), paces }
 }
 
 // Returns what's due to be sent. Nothing is acknowledged: it's all said again until it's stale.
@@ -102,6 +121,11 @@ pub fn Handheld.tick(edit self, now: Duration) -> List<Envelope> {
     outbox.append(@to_teammates(:ask(ask)))
   }
 
+  if now >= @next_reading_at {
+    @next_reading_at = now + reading_interval
+    outbox.append(@to_teammates(:reading(@id, @meters[@id])))
+  }
+
   outbox
 }
 
@@ -115,7 +139,7 @@ fn Handheld.ask_if_needed(edit self, now: Duration) {
 
 fn Handheld.report(self, grant: Grant) -> Message {
   is_at_packing =
-    @in_hand is some(hand) and hand.cart == grant.ask.cart and hand.position == @setup.packing_at
+    @in_hand is some(hand) and hand.cart == grant.ask.cart and hand.position == @packing_at()
   if is_at_packing { :at_packing(grant) } else { :progress(grant) }
 }
 
@@ -132,6 +156,7 @@ fn Handheld.to_teammates(self, message: Message) -> List<Envelope> {
 pub fn Handheld.receive(edit self, message: Message, now: Duration) -> Envelope? {
   if not @has_power { return none }
   match message {
+    :reading(picker, meter) => if meter.is_newer_than(@meters[picker]) { @meters[picker] = meter }
     :ask(ask) => return Envelope { to: :handheld(ask.picker), message: :grant(try @pass(ask, now)) }
     :grant(grant) => if @open_ask == grant.ask {
       @held[grant.ask.cart] = grant

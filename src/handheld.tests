@@ -1,7 +1,7 @@
 import ./messages { Lease }
 import ./pick_list { Line, PickList }
 
-const setup = Setup { team_size: 2, packing_at: 9000 }
+const setup = Setup { team_size: 2, workload: Workload { line_length: 9000, orders: 1, units: 1 } }
 
 // Picker 0 scanned cart 7 at 1s, and is responsible until 31s. It needs one unit, from 4 m.
 fn responsible_handheld() -> Handheld {
@@ -36,11 +36,11 @@ test "a scan asks everyone for the list, once a second" {
 test "the screen leads a picker to each shelf, and then to packing" {
   var handheld = responsible_handheld()
   expect handheld.instruction(2s) == :push_to(4000)
-  handheld.record_move(4000)
+  handheld.record_move(Stretch { distance: 4000, elapsed: 1s, blocked: 0s })
   expect handheld.instruction(3s) == :pick(3)
-  handheld.record_pick(:picked)
+  handheld.record_pick(:picked, 1s)
   expect handheld.instruction(4s) == :push_to(9000)
-  handheld.record_move(9000)
+  handheld.record_move(Stretch { distance: 5000, elapsed: 1s, blocked: 0s })
   expect handheld.instruction(5s) == :wait
   expect handheld.tick(5s)[0].message is :at_packing(grant) and grant.list.is_complete()
   _ = handheld.receive(:closed(7), 6s)
@@ -97,4 +97,12 @@ test "a revoked list is dropped and asked for again" {
   expect handheld.held.has(7)
   _ = handheld.receive(:revoked(7, 1), 40s)
   expect handheld.tick(40s)[0].message == :ask(Ask { ..first_grant().ask, at: 40s })
+}
+
+test "a proposal uses the newest reading of a teammate, whichever arrives last" {
+  var handheld = responsible_handheld()
+  handheld.record_move(Stretch { distance: 4000, elapsed: 60s, blocked: 56s })
+  _ = handheld.receive(:reading(1, Meter { distance: 2000, pushing_time: 4s }), 5s)
+  _ = handheld.receive(:reading(1, Meter { distance: 1000, pushing_time: 0.5s }), 6s)
+  expect handheld.proposal() == Proposal { paces: [9s, 18s], lineup: [1, 0] }
 }

@@ -3,6 +3,7 @@
 // A cart's pick list travels in a Grant, which makes one picker responsible until its lease runs
 // out. Handhelds pass a grant straight to each other, lease and all. The desk renews leases, and
 // makes a new grant, with the next term, only once every lease on the old one has run out.
+import ./pace { Meter }
 import ./pick_list { PickList }
 import ./units { CartId, Millimetres, PickerId }
 
@@ -17,9 +18,10 @@ pub data Ask { picker: PickerId, cart: CartId, position: Millimetres, at: Durati
 pub data Grant { ask: Ask, lease: Lease, list: PickList }
 
 pub type Message =
-  | ask(Ask)           // to everyone, since anyone may have the list
-  | grant(Grant)       // to the picker who asked
-  | progress(Grant)    // to the desk, which answers with one of the last three
+  | reading(picker: PickerId, meter: Meter)  // to teammates, now and then
+  | ask(Ask)  // to everyone, since anyone may have the list
+  | grant(Grant)  // to the picker who asked
+  | progress(Grant)  // to the desk, which answers with one of the last three
   | at_packing(Grant)  // the same, once the cart has reached the end
   | renewed(cart: CartId, lease: Lease)
   | revoked(cart: CartId, term: Int)  // that term is over

@@ -2,6 +2,7 @@
 import ./desk { Desk }
 import ./handheld { Handheld, Instruction, Setup }
 import ./messages { Envelope }
+import ./pace { Stretch }
 import ./pick_list { Outcome, PickList }
 import ./radio { Radio }
 import ./units { CartId, Millimetres, PickerId }
@@ -27,8 +28,8 @@ pub fn Network.new(lists: [PickList], setup: Setup, take radio: Radio) -> Networ
 pub type Input =
   | scan(cart: CartId, position: Millimetres)
   | let_go
-  | moved_to(Millimetres)
-  | reached(Outcome)
+  | pushed(Stretch)
+  | reached(outcome: Outcome, time: Duration)
   | battery_died
   | new_battery
 
@@ -37,8 +38,8 @@ pub fn Network.input(edit self, picker: PickerId, input: Input) {
   match input {
     :scan(cart, position) => device.scan(cart, position)
     :let_go => device.let_go()
-    :moved_to(position) => device.record_move(position)
-    :reached(outcome) => device.record_pick(outcome)
+    :pushed(stretch) => device.record_move(stretch)
+    :reached(outcome, time) => device.record_pick(outcome, time)
     :battery_died => device.lose_power()
     :new_battery => device.regain_power()
   }
@@ -53,6 +54,11 @@ pub fn Network.tick(edit self) {
   @now += tick_length
   while @radio.next_arrival(@now) is some(envelope) { @deliver(envelope) }
   for picker in 0..@handhelds.size { @transmit(picker) }
+}
+
+// Whether every handheld has heard every other's latest reading.
+pub fn Network.has_shared_readings(self) -> Bool {
+  @handhelds.all(device => device.meters == @handhelds[0].meters)
 }
 
 fn Network.deliver(edit self, envelope: Envelope) {

@@ -1,11 +1,16 @@
 import random
+import ./pace { Workload }
 import ./pick_list { Line }
 import ./radio { Conditions }
 
 // Three pickers, and two orders of 50 units each from a shelf at the start.
 fn new_network(conditions: Conditions, seed: Int) -> Network {
   list = PickList([Line(0, 0, 50)])
-  Network([list, list], Setup { team_size: 3, packing_at: 9000 }, Radio(conditions, seed))
+  Network(
+    [list, list],
+    Setup { team_size: 3, workload: Workload { line_length: 9000, orders: 2, units: 100 } },
+    Radio(conditions, seed),
+  )
 }
 
 fn Network.wait(edit self, time: Duration) {
@@ -22,7 +27,7 @@ test "a list moves from handheld to handheld with its picks, though half the mes
     network.input(picker, :scan(0, 0))
     network.wait(20s)
     expect network.responsible(0) == [picker]
-    network.input(picker, :reached(:picked))
+    network.input(picker, :reached(:picked, 1s))
     network.input(picker, :let_go)
   }
 
@@ -58,7 +63,9 @@ test "a cart never has two responsible pickers, however they all grab at it" (
       match rng.below(150) {
         0 | 1 => network.input(picker, :scan(rng.below(2), 0))
         2 => network.input(picker, :let_go)
-        3 => if network.instruction(picker) is :pick(_) { network.input(picker, :reached(:picked)) }
+        3 => if network.instruction(picker) is :pick(_) {
+          network.input(picker, :reached(:picked, 1s))
+        }
         4 => {
           network.input(picker, :battery_died)
           network.input(picker, :new_battery)

@@ -133,6 +133,23 @@ fn check_end(shift: Shift) {
   }
 }
 
+// The true pace comes from the plan, so blocking, breaks and faults can have no part in it.
+fn check_proposal(shift: Shift) {
+  proposal = shift.proposal()
+  expect proposal.lineup.sorted() == List.filled_by(shift.workers.size, picker => Size(picker))
+  paces = proposal.lineup.filter_map(picker => proposal.paces[picker])
+  expect paces.reversed().is_sorted()
+
+  units = shift.plan.orders.sum(order => order.list.lines.sum(line => line.ordered))
+  for id, picker in shift.plan.pickers {
+    if shift.network.handhelds[id].meters[id].picks == 0 { continue }
+    measured = proposal.paces[id] else continue
+    walking = 1s * shift.plan.line_length / picker.speed
+    picking = picker.pick_time * units / shift.plan.orders.size
+    expect (measured - walking - picking).abs() <= 60ms  // A pace is rounded to 100 ms.
+  }
+}
+
 fn checked_run(plan: Plan, seed: Int) -> Shift {
   var shift = Shift(plan, seed), before = List<CartView>()
   while not shift.is_over() {
@@ -144,6 +161,7 @@ fn checked_run(plan: Plan, seed: Int) -> Shift {
   }
 
   check_end(shift)
+  check_proposal(shift)
   shift
 }
 

@@ -1,9 +1,10 @@
 // The warehouse floor: people, carts and shelves, a tick at a time. A picker with a cart does what
 // their handheld says. One without a cart walks back and takes one from somebody earlier in the
 // lineup, or else a new one from the start. One who's held up by a parked cart takes that instead.
-import ./handheld { Setup }
+import ./handheld { Proposal, Setup }
 import ./lane { Lane }
 import ./network { Network, tick_length }
+import ./pace { Stretch, Workload }
 import ./plan { Plan }
 import ./radio { Radio }
 import ./timesheet { Activity, Timesheet }
@@ -57,7 +58,9 @@ pub type Shift {
 }
 
 pub fn Shift.new(plan: Plan, seed: Int) -> Shift {
-  setup = Setup { team_size: plan.pickers.size, packing_at: plan.line_length }
+  units = plan.orders.sum(order => order.list.open())
+  workload = Workload { line_length: plan.line_length, orders: plan.orders.size, units }
+  setup = Setup { team_size: plan.pickers.size, workload }
   Shift {
     network: Network(plan.orders.map(order => order.list), setup, Radio(plan.radio, seed)),
     lane: Lane(plan.cart_length),
@@ -78,6 +81,14 @@ pub fn run(plan: Plan, seed: Int) -> Shift {
 }
 
 pub fn Shift.is_over(self) -> Bool { @lane.front == @plan.orders.size }
+
+// After the shift, the handhelds are put on charge, and go on talking until they all agree.
+pub fn Shift.proposal(self) -> Proposal {
+  var after_hours = copy @network
+  for picker in 0..@workers.size { after_hours.input(picker, :new_battery) }
+  while not after_hours.has_shared_readings() { after_hours.tick() }
+  after_hours.handhelds[0].proposal()
+}
 
 pub fn Shift.tick(edit self) {
   @network.tick()
@@ -255,13 +266,13 @@ fn Shift.push_cart(edit self, picker: PickerId, push: Push, goal: Millimetres) {
   stride = @stride(picker)
   wanted = min(stride, goal - @lane.position(push.cart))
   moved = @lane.advance(push.cart, wanted)
-  position = @lane.position(push.cart)
-  @workers[picker].position = position
+  @workers[picker].position = @lane.position(push.cart)
   @workers[picker].task = :pushing(Push { ..push, pick_progress: 0s })
-  @network.input(picker, :moved_to(position))
 
   // Someone who trails a slower cart is blocked for a part of each tick.
-  blocked = if moved < wanted { tick_length - tick_length * moved / stride } else { 0s }
+  moving = tick_length * moved / stride
+  blocked = if moved < wanted { tick_length - moving } else { 0s }
+  @network.input(picker, :pushed(Stretch { distance: moved, elapsed: moving + blocked, blocked }))
   @spend(picker, :blocked, blocked)
   @spend(picker, :working, tick_length - blocked)
   if moved < wanted { @held_up_by(picker, push.cart - 1) }
@@ -275,8 +286,11 @@ fn Shift.pick(edit self, picker: PickerId, push: Push, shelf: ShelfId) {
     :pushing(Push { ..push, pick_progress: if is_done { 0s } else { progress } })
   if not is_done { return }
 
-  if @stock[shelf] == 0 { return @network.input(picker, :reached(:shelf_empty)) }
+  if @stock[shelf] == 0 {
+    return @network.input(picker, :reached(:shelf_empty, progress))
+  }
+
   if edit @stock[shelf] is some(left) { left -= 1 }
   @carts[push.cart].contents.get_or_insert(shelf, 0) += 1
-  @network.input(picker, :reached(:picked))
+  @network.input(picker, :reached(:picked, progress))
 }

@@ -125,4 +125,10 @@ test "an order is finished even if the battery dies as it's handed in" {
   expect recounts(shift, 0).sum() == 0
 }
 
+test "a fast picker who was stuck behind a slow one is measured at their true pace" {
+  shift = run(even_plan([2000, 500, 1000], 9), 1)
+  expect shift.time(0, :blocked) > 100s
+  expect shift.proposal() == Proposal { paces: [55s, 220s, 110s], lineup: [1, 2, 0] }
+}
+
 expect run(even_plan([1000], 0), 1).network.now == 0s

@@ -1,6 +1,6 @@
 Finished 3 orders in 0:02:35.
 Units: 5 picked, 2 missing, 0 to recount.
-Messages: 461 sent, 0 lost.
+Messages: 471 sent, 0 lost.
 
 Finished orders
 Order  Started  Finished  By  Picked  Missing  Recount
