@@ -2,8 +2,8 @@
   "line_metres": 120,
   "pickers": [
     {"name": "Cy", "speed": 1.3, "pick_seconds": 4},
-    {"name": "Ann", "speed": 0.6, "pick_seconds": 8},
-    {"name": "Bo", "speed": 0.9, "pick_seconds": 6}
+    {"name": "Ann", "speed": 0.6, "pick_seconds": 8, "breaks": [{"at": 600, "seconds": 300}]},
+    {"name": "Bo", "speed": 0.9, "pick_seconds": 6, "dead_batteries": [{"at": 1210, "seconds": 120}]}
   ],
   "radio": {"loss_percent": 15, "repeat_percent": 5, "max_delay_seconds": 0.5},
   "shelves": [
@@ -23,7 +23,7 @@
     {"item": "butter", "at": 82},
     {"item": "cheese", "at": 88},
     {"item": "yogurt", "at": 94},
-    {"item": "milk", "at": 100, "stock": 9},
+    {"item": "milk", "at": 100, "stock": 2},
     {"item": "eggs", "at": 106},
     {"item": "peas", "at": 112},
     {"item": "sorbet", "at": 118}

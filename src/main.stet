@@ -16,12 +16,20 @@ Options is cli.Cli { plan as "PLAN", seed as "--seed N" }
 
 fn refuse(message: Str) -> u8 { io.report(2, "brigade: {system.unquoted_line(message)}") }
 
+fn simulate_and_report(shift_plan: plan.Plan, seed: Int) -> Text {
+  finished = shift.run(shift_plan, seed)
+  proposal = finished.proposal()
+  is_unchanged = proposal.lineup.is_sorted()
+  trial = if is_unchanged { none } else { shift.run(shift_plan.with_lineup(proposal.lineup), seed) }
+  report.describe(finished, proposal, trial)
+}
+
 fn main() -> u8 {
   options = cli.read<Options>("brigade") catch e { return cli.report(e) }
   source = io.reader_or_stdin(options.plan.path()).read_all() catch e { return refuse("{e}") }
   shift_plan = plan.read(source) catch e { return refuse(e.reason) }
 
-  text = report.describe(shift.run(shift_plan, options.seed))
+  text = simulate_and_report(shift_plan, options.seed)
   io.with_stdout(print => print(text)) catch e {
     return io.report(3, "brigade: the report is incomplete: {e}")
   }

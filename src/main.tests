@@ -28,6 +28,28 @@ test "a plan comes from a file or from standard input" with scenarios {
   })
 }
 
+test "a lineup that's already right is left alone, and so is one that did no work" with scenarios {
+  with_tool(() => {
+    in_order = run_command("-", input: small_plan.replace(`"speed": 0.5`, `"speed": 2`))
+    expect in_order.stdout.ends_with("That's the lineup that was used.\n")
+
+    no_orders =
+      `{"line_metres": 9, "shelves": [], "pickers": [{"name": "Ann", "speed": 1}], "orders": []}`
+    report = run_command("-", input: no_orders).stdout
+    expect report.starts_with("Finished 0 orders in 0:00:00.") and report.contains("not measured")
+  })
+}
+
+test "the report names the units to recount, and says why a cart changed hands" with scenarios {
+  with_tool(() => {
+    faulty = small_plan.replace(`0.5}`, `0.5, "dead_batteries": [{"at": 21, "seconds": 900}]}`)
+    report = run_command("-", input: faulty).stdout
+    expect report.contains("Units: 4 picked, 2 missing, 1 to recount.")
+    expect report.contains("A      eggs        0        1                      0\n")
+    expect report.contains("6.0 m  Bo    Ann  dead battery\n")
+  })
+}
+
 test "the seed decides which messages are lost" with scenarios {
   with_tool(() => {
     lossy = small_plan.replace(`"line_metres"`, `"radio": {"loss_percent": 40}, "line_metres"`)

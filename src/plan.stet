@@ -29,6 +29,17 @@ pub data Plan {
   radio: Conditions,
 }
 
+// The same plan with its pickers in another order. Their breaks and faults go with them.
+pub fn Plan.with_lineup(self, lineup: [PickerId]) -> Plan {
+  var changed = Plan { ..self, pickers: lineup.map(picker => @pickers[picker]) }
+  for edit outage in changed.radio.outages {
+    picker = outage.picker else continue
+    outage.picker = lineup.find(picker) else panic("a lineup has every picker")
+  }
+
+  changed
+}
+
 pub data Invalid { reason: Text }
 
 // No warehouse comes near this. It keeps sums of times and lengths far from overflowing.

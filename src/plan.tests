@@ -68,3 +68,9 @@ test refusal {
 expect read(`{"line_metres": 9, "shelves": [], "pickers": [], "orders": []}`) fails Invalid {
   reason: "there are no pickers",
 }
+
+test "an outage follows its picker into a new lineup" {
+  changed = read(sample).with_lineup([1, 0])
+  expect changed.pickers.map(picker => picker.name) == ["Bo", "Ann"]
+  expect changed.radio.outages[0].picker == 0
+}

@@ -1,11 +1,13 @@
 // Writes up a finished shift for the manager.
 import unicode { Align, format_table }
+import ./handheld { Proposal }
 import ./pick_list { Line }
 import ./shift { Reason, Shift }
 import ./timesheet { Activity }
 import ./units { CartId, Millimetres, PickerId }
 
-pub fn describe(shift: Shift) -> Text {
+// `trial` is the same shift run with the proposed lineup, if that's a different one.
+pub fn describe(shift: Shift, proposal: Proposal, trial: Shift?) -> Text {
   sections = [
     summary(shift),
     section("Finished orders", orders(shift), [
@@ -28,6 +30,8 @@ pub fn describe(shift: Shift) -> Text {
       :right,
     ]),
     section("Pickers' time", timesheets(shift), [Align.left] + Activity.all.map(_ => Align.right)),
+    section("Proposed lineup, from the start of the line", lineup(shift, proposal), [:left, :right])
+      + verdict(shift, trial),
   ]
 
   sections.filter(text => not text.is_empty()).join("\n")
@@ -157,6 +161,29 @@ fn timesheets(shift: Shift) -> Rows {
   }
 
   rows
+}
+
+fn lineup(shift: Shift, proposal: Proposal) -> Rows {
+  var rows: Rows = [["Picker", "Pace for an average order"]]
+  for picker in proposal.lineup {
+    pace = proposal.paces[picker].map(time => "{time.float_seconds().to_fixed(1)} s")
+    rows.push([name(shift, picker), pace else "not measured"])
+  }
+
+  rows
+}
+
+fn verdict(shift: Shift, trial: Shift?) -> Text {
+  rerun = trial else return "That's the lineup that was used.\n"
+  """
+    With that lineup the shift takes {clock(rerun.network.now)} instead of {clock(shift.network.now)},
+    and pickers are blocked for {clock(blocked_time(rerun))} instead of {clock(blocked_time(shift))}.
+
+    """
+}
+
+fn blocked_time(shift: Shift) -> Duration {
+  1us * shift.workers.sum(worker => worker.timesheet.time(:blocked).micros())
 }
 
 expect clock(59.9s) == "0:00:59" and clock(100h + 2m + 3s) == "100:02:03"

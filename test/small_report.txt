@@ -25,3 +25,10 @@ Pickers' time
 Picker  Working  Blocked  Walking  Handover    Radio     Away     Idle
 Ann     0:00:50  0:00:37  0:00:14   0:00:04  0:00:00  0:00:00  0:00:48
 Bo      0:02:04  0:00:00  0:00:24   0:00:06  0:00:00  0:00:00  0:00:00
+
+Proposed lineup, from the start of the line
+Picker  Pace for an average order
+Bo                         71.7 s
+Ann                        41.7 s
+With that lineup the shift takes 0:01:58 instead of 0:02:35,
+and pickers are blocked for 0:00:05 instead of 0:00:37.
