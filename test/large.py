@@ -1,0 +1,53 @@
+#!/usr/bin/env python3
+# Runs the built program on a long, crowded shift with every kind of fault, and on the largest
+# numbers that a plan may have.
+import json
+import os
+import random
+import re
+import subprocess
+
+
+def run(plan):
+    """Checks that the report accounts for every order and every unit, and returns it."""
+    report = subprocess.run(
+        [os.environ["PROGRAM"], "-"],
+        input=json.dumps(plan), stdout=subprocess.PIPE, text=True, check=True,
+    ).stdout
+    assert re.match(r"Finished ([\d,]+) ", report)[1].replace(",", "") == str(len(plan["orders"]))
+    counts = re.search(r"(\d+) picked, (\d+) missing, (\d+) to recount", report).groups()
+    assert sum(map(int, counts)) == sum(sum(order["items"].values()) for order in plan["orders"])
+    return report
+
+
+rng = random.Random(1)
+
+
+def spans(count):
+    return [{"at": rng.randrange(80_000), "seconds": rng.randint(30, 900)} for _ in range(count)]
+
+
+speeds = rng.sample(range(60, 160), 20)
+report = run({
+    "line_metres": 1000,
+    "shelves": [{"item": f"item{i}", "at": i / 5, "stock": rng.randrange(60)} for i in range(5000)],
+    "pickers": [
+        {"name": f"speed{speed}", "speed": speed / 100, "breaks": spans(4), "dead_batteries": spans(3)}
+        for speed in speeds
+    ],
+    "orders": [
+        {"name": f"order{i}", "items": {f"item{n}": rng.randint(1, 3) for n in rng.sample(range(5000), 30)}}
+        for i in range(1000)
+    ],
+    "radio": {"loss_percent": 30, "repeat_percent": 10, "max_delay_seconds": 2, "outages": spans(5)},
+})
+proposed = re.findall(r"speed(\d+)", report.split("Proposed lineup")[1])
+assert list(map(int, proposed)) == sorted(speeds)
+
+most = 1_000_000
+run({
+    "line_metres": most, "cart_metres": most, "pick_seconds": most,
+    "shelves": [{"item": "rice", "at": most, "stock": 0}],
+    "pickers": [{"name": "Ann", "speed": most}],
+    "orders": [{"name": "A", "items": {"rice": most}}],
+})
