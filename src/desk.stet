@@ -16,12 +16,53 @@ pub data Account {
 }
 
 pub type Desk { pub readonly accounts: List<Account> }
+  // An order is finished only when each of its units is picked, missing or flagged for recount.
+  claim every account in @accounts {
+    if account.finish is not none {
+      every line in account.list.lines { line.picked + line.missing + line.recount == line.ordered }
+    }
+  }
+
+// The two things that a message may do to a cart's lease.
+pub spec fn keeps_term(before: Account, after: Account) -> Bool {
+  after.lease.term == before.lease.term
+    and after.lease.until >= before.lease.until
+    and after.granted_to == before.granted_to
+}
+
+pub spec fn begins_term(before: Account, after: Account, ask: Ask, now: Duration) -> Bool {
+  now >= before.lease.until
+    and after.lease.term == before.lease.term + 1
+    and after.granted_to == ask
+}
 
 pub fn Desk.new(lists: [PickList]) -> Desk {
+  claim every account in result.accounts { account.granted_to is none }
+
   Desk { accounts: lists.map(list => Account { list }) }
 }
 
 pub fn Desk.receive(edit self, message: Message, now: Duration) -> Envelope? {
+  claim @accounts.size == old @accounts.size
+  claim every cart, account in @accounts {
+    keeps_term((old @accounts)[cart], account)
+      or (message is :ask(ask)
+        and ask.cart == cart
+        and begins_term((old @accounts)[cart], account, ask, now))
+  }
+
+  // Any lease that it sends is the one in its books.
+  claim if result is some(reply) {
+    match reply.message {
+      :grant(grant) => @accounts.get(grant.ask.cart) is some(account)
+        and account.granted_to == grant.ask
+        and account.lease == grant.lease
+      :renewed(cart, lease) => @accounts.get(cart)?.lease == lease
+      :ask(_) => false
+      else => true
+    }
+  }
+
   (ask, answer) = match message {
     :ask(ask) => (ask, try @accounts[ask.cart].answer_ask(ask, now))
     :progress(grant) => (grant.ask, @accounts[grant.ask.cart].answer_report(grant, false, now))

@@ -35,6 +35,49 @@ pub type Handheld {
   pub readonly meters: List<Meter>,
   next_reading_at: Duration = reading_interval,
 }
+  claim if @open_ask is some(ask) {
+    ask.picker == @id and ask.at <= @last_asked_at and not @held.has(ask.cart)
+  }
+
+// These three say what a step may do to a handheld's grants. custody.stet shows why that's safe.
+pub spec fn gains_nothing(before: Handheld, after: Handheld) -> Bool {
+  reuses_no_ask(before, after)
+    and (every cart, grant in after.held { before.held.get(cart)?.lease == grant.lease })
+    and every cart, grant in after.passed { before.passed.get(cart) == grant }
+}
+
+pub spec fn may_receive(before: Handheld, after: Handheld, message: Message) -> Bool {
+  reuses_no_ask(before, after)
+    and identical(after.passed, before.passed)
+    and every cart, grant in after.held {
+      before.held.get(cart)?.lease == grant.lease
+        or (message is :grant(new)
+          and before.open_ask == new.ask
+          and new.ask.cart == cart
+          and new.lease == grant.lease)
+        or (message == :renewed(cart, grant.lease)
+          and before.held.get(cart)?.lease.term == grant.lease.term)
+    }
+}
+
+pub spec fn passes_on(before: Handheld, after: Handheld, ask: Ask, now: Duration) -> Bool {
+  reuses_no_ask(before, after)
+    and after.open_ask == before.open_ask
+    and before.is_responsible(ask.cart, now)
+    and (every cart, grant in after.held {
+      cart != ask.cart and before.held.get(cart)?.lease == grant.lease
+    })
+    and every cart, grant in after.passed {
+      before.passed.get(cart) == grant
+        or (grant.ask == ask and grant.lease == before.held[ask.cart].lease)
+    }
+}
+
+pub spec fn reuses_no_ask(before: Handheld, after: Handheld) -> Bool {
+  after.id == before.id
+    and after.last_asked_at >= before.last_asked_at
+    and if after.open_ask is some(ask) { before.open_ask == ask or ask.at > before.last_asked_at }
+}
 
 pub fn Handheld.new(id: PickerId, setup: Setup) -> Handheld {
   Handheld { id, setup, meters: List.filled(setup.team_size, Meter {}) }
@@ -109,6 +152,15 @@ pub fn Handheld.proposal(self) -> Proposal {
 
 // Returns what's due to be sent. Nothing is acknowledged: it's all said again until it's stale.
 pub fn Handheld.tick(edit self, now: Duration) -> List<Envelope> {
+  claim gains_nothing(old self, self)
+  claim every envelope in result {
+    match envelope.message {
+      :ask(ask) => @open_ask == ask
+      :grant(_) | :renewed(_, _) => false
+      else => true
+    }
+  }
+
   if not @has_power or now < @next_send_at { return [] }
   @next_send_at = now + resend_interval
   @passed.retain((_, grant) => now < grant.lease.until)
@@ -144,6 +196,8 @@ fn Handheld.report(self, grant: Grant) -> Message {
 }
 
 fn Handheld.to_teammates(self, message: Message) -> List<Envelope> {
+  claim every envelope in result { envelope.message == message }
+
   var envelopes = List<Envelope>()
   for picker in 0..@setup.team_size {
     if picker != @id { envelopes.push(Envelope { to: :handheld(picker), message }) }
@@ -154,6 +208,16 @@ fn Handheld.to_teammates(self, message: Message) -> List<Envelope> {
 
 // Returns the answer, if there is one.
 pub fn Handheld.receive(edit self, message: Message, now: Duration) -> Envelope? {
+  claim if message is :ask(ask) and (old @held).has(ask.cart) and not @held.has(ask.cart) {
+    passes_on(old self, self, ask, now)
+  } else {
+    may_receive(old self, self, message)
+  }
+
+  claim if result is some(answer) {
+    answer.message is :grant(grant) and @passed.get(grant.ask.cart) == grant
+  }
+
   if not @has_power { return none }
   match message {
     :reading(picker, meter) => if meter.is_newer_than(@meters[picker]) { @meters[picker] = meter }

@@ -1,10 +1,11 @@
 // The desk and the handhelds, joined by the radio, and the clock that they all read.
+import ./custody { World, is_safe, is_safe_message }
 import ./desk { Desk }
 import ./handheld { Handheld, Instruction, Setup }
-import ./messages { Envelope }
+import ./messages { Message }
 import ./pace { Stretch }
 import ./pick_list { Outcome, PickList }
-import ./radio { Radio }
+import ./radio { Conditions, Radio }
 import ./units { CartId, Millimetres, PickerId }
 
 pub const tick_length = 100ms
@@ -14,13 +15,29 @@ pub type Network {
   pub readonly desk: Desk,
   pub readonly handhelds: List<Handheld>,
   pub readonly radio: Radio,
+  owners: ProofOnly<SpecMap<Int, Int>> = proof_only(SpecMap<Int, Int>()),
+}
+  claim is_safe(@world())
+  claim every packet in @radio.in_flight.items() {
+    is_safe_message(@world(), packet.envelope.message)
+  }
+
+spec fn Network.world(self) -> World {
+  World { now: @now, accounts: @desk.accounts, handhelds: @handhelds, owners: @owners }
 }
 
-pub fn Network.new(lists: [PickList], setup: Setup, take radio: Radio) -> Network {
+// Whatever the pickers and the radio have done, two pickers are never responsible for one cart.
+pub proof fn one_responsible_picker(network: Network, cart: CartId, a: PickerId, b: PickerId) {
+  require a < network.handhelds.size, b < network.handhelds.size, a != b
+  claim not (network.handhelds[a].is_responsible(cart, network.now)
+    and network.handhelds[b].is_responsible(cart, network.now))
+}
+
+pub fn Network.new(lists: [PickList], setup: Setup, conditions: Conditions, seed: Int) -> Network {
   Network {
     desk: Desk(lists),
     handhelds: List.filled_by(setup.team_size, id => Handheld(id, setup)),
-    radio,
+    radio: Radio(conditions, seed),
   }
 }
 
@@ -34,6 +51,7 @@ pub type Input =
   | new_battery
 
 pub fn Network.input(edit self, picker: PickerId, input: Input) {
+  spec before = @world()
   edit device = @handhelds[picker]
   match input {
     :scan(cart, position) => device.scan(cart, position)
@@ -43,6 +61,8 @@ pub fn Network.input(edit self, picker: PickerId, input: Input) {
     :battery_died => device.lose_power()
     :new_battery => device.regain_power()
   }
+
+  proof custody.handheld_acts(before, @world(), picker)
 }
 
 pub fn Network.instruction(self, picker: PickerId) -> Instruction {
@@ -51,8 +71,15 @@ pub fn Network.instruction(self, picker: PickerId) -> Instruction {
 
 // Moves the clock on, delivers what has arrived, and lets each handheld send what's due.
 pub fn Network.tick(edit self) {
+  proof custody.time_passes(@world(), @now + tick_length)
   @now += tick_length
-  while @radio.next_arrival(@now) is some(envelope) { @deliver(envelope) }
+  while @radio.next_arrival(@now) is some(envelope) {
+    match envelope.to {
+      :desk => @deliver_to_desk(envelope.message)
+      :handheld(picker) => @deliver_to_handheld(picker, envelope.message)
+    }
+  }
+
   for picker in 0..@handhelds.size { @transmit(picker) }
 }
 
@@ -61,15 +88,52 @@ pub fn Network.has_shared_readings(self) -> Bool {
   @handhelds.all(device => device.meters == @handhelds[0].meters)
 }
 
-fn Network.deliver(edit self, envelope: Envelope) {
-  answer = match envelope.to {
-    :desk => @desk.receive(envelope.message, @now)
-    :handheld(picker) => @handhelds[picker].receive(envelope.message, @now)
+fn Network.deliver_to_desk(edit self, message: Message) {
+  proved require is_safe_message(@world(), message)
+
+  spec before = @world()
+  answer = @desk.receive(message, @now)
+  @owners = proof_only(custody.owners_after_desk(before, @desk.accounts, message))
+  prove custody.stays_safe(before, @world()) by {
+    if message is :ask(ask)
+        and @desk.accounts[ask.cart].lease.term != before.accounts[ask.cart].lease.term {
+      custody.desk_begins_term(before, @world(), ask)
+    } else {
+      custody.desk_keeps_terms(before, @world())
+    }
   }
 
-  if answer is some(reply) { @radio.send(envelope.to, reply, @now) }
+  if answer is some(reply) { @radio.send(:desk, reply, @now) }
+}
+
+fn Network.deliver_to_handheld(edit self, picker: PickerId, message: Message) {
+  proved require is_safe_message(@world(), message)
+
+  spec before = @world()
+  answer = @handhelds[picker].receive(message, @now)
+  @owners = proof_only(custody.owners_after_handheld(before, picker, @handhelds[picker], message))
+  prove custody.stays_safe(before, @world()) by {
+    if message is :ask(ask)
+        and before.handhelds[picker].held.has(ask.cart)
+        and not @handhelds[picker].held.has(ask.cart) {
+      custody.handheld_passes(before, @world(), picker, ask)
+    } else {
+      custody.handheld_receives(before, @world(), picker, message)
+    }
+  }
+
+  if answer is some(reply) { @radio.send(:handheld(picker), reply, @now) }
 }
 
 fn Network.transmit(edit self, picker: PickerId) {
-  for envelope in @handhelds[picker].tick(@now) { @radio.send(:handheld(picker), envelope, @now) }
+  spec before = @world()
+  outbox = @handhelds[picker].tick(@now)
+  proof custody.handheld_acts(before, @world(), picker)
+  for envelope in outbox {
+    invariant every packet in @radio.in_flight.items() {
+      is_safe_message(@world(), packet.envelope.message)
+    }
+
+    @radio.send(:handheld(picker), envelope, @now)
+  }
 }

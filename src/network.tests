@@ -1,7 +1,6 @@
 import random
 import ./pace { Workload }
 import ./pick_list { Line }
-import ./radio { Conditions }
 
 // Three pickers, and two orders of 50 units each from a shelf at the start.
 fn new_network(conditions: Conditions, seed: Int) -> Network {
@@ -9,7 +8,8 @@ fn new_network(conditions: Conditions, seed: Int) -> Network {
   Network(
     [list, list],
     Setup { team_size: 3, workload: Workload { line_length: 9000, orders: 2, units: 100 } },
-    Radio(conditions, seed),
+    conditions,
+    seed,
   )
 }
 

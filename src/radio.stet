@@ -26,6 +26,8 @@ pub type Radio {
 }
 
 pub fn Radio.new(conditions: Conditions, seed: Int) -> Radio {
+  claim result.in_flight.size == 0
+
   Radio { conditions, rng: random.new(seed) }
 }
 
@@ -36,6 +38,10 @@ fn Outage.cuts_off(self, node: Node, now: Duration) -> Bool {
 }
 
 pub fn Radio.send(edit self, sender: Node, envelope: Envelope, now: Duration) {
+  claim every packet in @in_flight.items() {
+    packet.envelope == envelope or (old @in_flight).items().has(packet)
+  }
+
   @sent += 1
   is_cut_off = @conditions.outages.any(
     outage => outage.cuts_off(sender, now) or outage.cuts_off(envelope.to, now)
@@ -56,6 +62,11 @@ fn Radio.launch(edit self, envelope: Envelope, now: Duration) {
 }
 
 pub fn Radio.next_arrival(edit self, now: Duration) -> Envelope? {
+  claim every packet in @in_flight.items() { (old @in_flight).items().has(packet) }
+  claim if result is some(envelope) {
+    any packet in (old @in_flight).items() { packet.envelope == envelope }
+  }
+
   if (try @in_flight.peek()).arrives_at > now { return none }
   (try @in_flight.pop(arrives_first)).envelope
 }

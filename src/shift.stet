@@ -6,7 +6,6 @@ import ./lane { Lane }
 import ./network { Network, tick_length }
 import ./pace { Stretch, Workload }
 import ./plan { Plan }
-import ./radio { Radio }
 import ./timesheet { Activity, Timesheet }
 import ./units { CartId, Millimetres, PickerId, ShelfId }
 
@@ -62,7 +61,7 @@ pub fn Shift.new(plan: Plan, seed: Int) -> Shift {
   workload = Workload { line_length: plan.line_length, orders: plan.orders.size, units }
   setup = Setup { team_size: plan.pickers.size, workload }
   Shift {
-    network: Network(plan.orders.map(order => order.list), setup, Radio(plan.radio, seed)),
+    network: Network(plan.orders.map(order => order.list), setup, plan.radio, seed),
     lane: Lane(plan.cart_length),
     workers: plan.pickers.map(_ => Worker {
       task: :walking_back(0),
