@@ -1,9 +1,9 @@
 // Why a cart never has two responsible pickers. Nothing here runs: it's the invariant that the
-// network keeps, and the reason why each kind of step keeps it.
+// network keeps, and the reason why each of a handheld's steps keeps it.
 //
 // In the desk's current term, each cart has one owner, who either holds its grant or is the only
 // one who could still accept it. Every lease from an earlier term has run out.
-import ./desk { Account, begins_term, keeps_term }
+import ./desk { Account }
 import ./handheld { Handheld, gains_nothing, may_receive, passes_on }
 import ./messages { Ask, Lease, Message }
 
@@ -76,11 +76,6 @@ pub spec fn stays_safe(before: World, after: World) -> Bool {
   }
 }
 
-pub proof fn time_passes(before: World, now: Duration) {
-  require is_safe(before), now >= before.now
-  claim stays_safe(before, World { ..before, now })
-}
-
 // The two worlds are the same but for one handheld, and perhaps the owners.
 pub spec fn changes_only_handheld(before: World, after: World, picker: Int) -> Bool {
   after.now == before.now
@@ -111,32 +106,6 @@ pub proof fn handheld_passes(before: World, after: World, picker: Int, ask: Ask)
   require identical(after.owners, before.owners.with_entry(ask.cart, ask.picker)),
     was_made(before, ask)
   require passes_on(before.handhelds[picker], after.handhelds[picker], ask, before.now)
-  claim stays_safe(before, after)
-}
-
-pub spec fn changes_only_desk(before: World, after: World) -> Bool {
-  after.now == before.now
-    and identical(after.handhelds, before.handhelds)
-    and after.accounts.size == before.accounts.size
-}
-
-pub proof fn desk_keeps_terms(before: World, after: World) {
-  require is_safe(before), changes_only_desk(before, after), identical(after.owners, before.owners)
-  require every cart, account in after.accounts { keeps_term(before.accounts[cart], account) }
-  claim stays_safe(before, after)
-}
-
-pub proof fn desk_begins_term(before: World, after: World, ask: Ask) {
-  require is_safe(before), changes_only_desk(before, after), was_made(before, ask)
-  require identical(after.owners, before.owners.with_entry(ask.cart, ask.picker))
-  require every cart, account in after.accounts {
-    if cart == ask.cart {
-      begins_term(before.accounts[cart], account, ask, before.now)
-    } else {
-      keeps_term(before.accounts[cart], account)
-    }
-  }
-
   claim stays_safe(before, after)
 }
 

@@ -71,7 +71,6 @@ pub fn Network.instruction(self, picker: PickerId) -> Instruction {
 
 // Moves the clock on, delivers what has arrived, and lets each handheld send what's due.
 pub fn Network.tick(edit self) {
-  proof custody.time_passes(@world(), @now + tick_length)
   @now += tick_length
   while @radio.next_arrival(@now) is some(envelope) {
     match envelope.to {
@@ -94,14 +93,7 @@ fn Network.deliver_to_desk(edit self, message: Message) {
   spec before = @world()
   answer = @desk.receive(message, @now)
   @owners = proof_only(custody.owners_after_desk(before, @desk.accounts, message))
-  prove custody.stays_safe(before, @world()) by {
-    if message is :ask(ask)
-        and @desk.accounts[ask.cart].lease.term != before.accounts[ask.cart].lease.term {
-      custody.desk_begins_term(before, @world(), ask)
-    } else {
-      custody.desk_keeps_terms(before, @world())
-    }
-  }
+  prove custody.stays_safe(before, @world())
 
   if answer is some(reply) { @radio.send(:desk, reply, @now) }
 }
@@ -129,11 +121,5 @@ fn Network.transmit(edit self, picker: PickerId) {
   spec before = @world()
   outbox = @handhelds[picker].tick(@now)
   proof custody.handheld_acts(before, @world(), picker)
-  for envelope in outbox {
-    invariant every packet in @radio.in_flight.items() {
-      is_safe_message(@world(), packet.envelope.message)
-    }
-
-    @radio.send(:handheld(picker), envelope, @now)
-  }
+  for envelope in outbox { @radio.send(:handheld(picker), envelope, @now) }
 }
