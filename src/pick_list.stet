@@ -27,6 +27,9 @@ pub type Outcome = picked | shelf_empty
 pub type PickList { pub readonly lines: List<Line> }
 
 pub fn PickList.new(lines: [Line]) -> PickList {
+  claim is_permutation(result.lines, lines)
+  claim every i in 1..result.lines.size { result.lines[i - 1].position <= result.lines[i].position }
+
   PickList { lines: lines.sorted_by(line => line.position) }
 }
 
@@ -50,6 +53,18 @@ pub spec fn is_same_order(a: PickList, b: PickList) -> Bool {
 // Records one reach for the next line. An empty shelf settles all that's left of that line.
 pub fn PickList.record(edit self, outcome: Outcome) {
   claim is_same_order(self, old self)
+  claim @lines.sum(line => line.picked)
+    == (old @lines).sum(line => line.picked) + if outcome == :picked { 1 } else { 0 }
+  claim if outcome == :picked {
+    every i, line in @lines { line.missing == (old @lines)[i].missing }
+  }
+
+  // What has been settled stays settled.
+  claim every i, line in @lines {
+    line.picked >= (old @lines)[i].picked
+      and line.missing >= (old @lines)[i].missing
+      and line.recount == (old @lines)[i].recount
+  }
 
   next =
     @lines.find_where(line => line.open() > 0) else panic("a complete list has nothing to pick")
