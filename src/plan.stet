@@ -42,17 +42,16 @@ pub fn Plan.with_lineup(self, lineup: [PickerId]) -> Plan {
 
 pub data Invalid { reason: Text }
 
-// No warehouse comes near this. It keeps sums of times and lengths far from overflowing.
-const largest = 1_000_000
-
 type Hundredths = Decimal(2)
 type Tenths = Decimal(1)
+
+// No warehouse comes near a million of these. It keeps sums and products far from overflowing.
 type Metres = Hundredths where 0 <= it <= 1_000_000
 type PositiveMetres = Hundredths where 0.01 <= it <= 1_000_000
 type Seconds = Tenths where 0 <= it <= 1_000_000
 type PositiveSeconds = Tenths where 0.1 <= it <= 1_000_000
-type Stock = Int where 0 <= it <= largest
-type Quantity = Int where 1 <= it <= largest
+type Stock = Int where 0 <= it <= 1_000_000
+type Quantity = Int where 1 <= it <= 1_000_000
 type Name = Text where is_name(it), "can't be blank or have control characters"
 
 fn is_name(text: Str) -> Bool {
