@@ -18,3 +18,23 @@
 5. A proposed lineup has every picker once, from slowest to fastest by measured pace, and time spent
    blocked doesn't count against anyone.
 6. Breaks, dead batteries and lost messages only delay orders. Every order is finished in the end.
+
+## Other rules that a user would notice
+- Time moves in steps of 0.1 s, and the same plan and seed always give the same report.
+- Orders start in the order that they're listed. Each item has one shelf, and isn't restocked.
+- A picker who walks back takes the first cart that's parked or held by someone earlier in the
+  lineup. That person first finishes the unit in hand, and any wait for their handheld.
+- A break waits for the same things, so a radio outage can put it off. It then lasts its full length.
+- A dead battery stops its picker at once. It wipes the handheld's lists, but not its timings.
+- Someone who leaves parks their cart where it stands, and comes back in at packing. After a break
+  they stay responsible for that cart until someone takes it.
+- A picker who's held up by a parked cart leaves their own and takes that one.
+- Finding a shelf empty takes as long as one pick, and declares the rest of that item missing.
+- A flagged unit is never picked, even if the recount would show that it isn't in the cart.
+- A picker waits at packing until the desk has confirmed the order.
+- Waiting at the start for room counts as blocked. Waiting for the radio has its own column.
+- "Handover points" covers only the handovers where two pickers met.
+- Pickers who tie on pace keep their order, and any who never pushed a cart go first. One who never
+  picked is given the team's average time for a pick.
+- The proposal is made after the shift, once every handheld has heard every other's timings. Those
+  last messages aren't in the report's count.
