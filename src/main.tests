@@ -50,6 +50,21 @@ test "the report names the units to recount, and says why a cart changed hands" 
   })
 }
 
+// Bo picks the eggs at 19 s and 24 s, and the desk hears of the first only if the outage is late.
+test "the report says how many of the units to recount are really in the cart" with scenarios {
+  (outage_at, death_at, row) = each(
+    (15, 21, "A      eggs        0        2                      1\n"),
+    (15, 26, "A      eggs        0        2                      2\n"),
+    (21, 26, "A      eggs        0        1                      1\n"),
+  )
+  faulty = small_plan
+    .replace(`0.5}`, `0.5, "dead_batteries": [{"at": DEATH, "seconds": 900}]}`)
+    .replace(`"orders"`, `"radio": {"outages": [{"at": OUTAGE, "seconds": 20}]}, "orders"`)
+    .replace("DEATH", "{death_at}")
+    .replace("OUTAGE", "{outage_at}")
+  with_tool(() => { expect run_command("-", input: faulty).stdout.contains(row) })
+}
+
 test "the seed decides which messages are lost" with scenarios {
   with_tool(() => {
     lossy = small_plan.replace(`"line_metres"`, `"radio": {"loss_percent": 40}, "line_metres"`)
@@ -57,6 +72,28 @@ test "the seed decides which messages are lost" with scenarios {
     expect first.exit_code == 0
     expect run_command("- --seed 7", input: lossy) == first
     expect run_command("- --seed 8", input: lossy) != first
+  })
+}
+
+test "the rerun is what the manager gets from the proposed lineup and the same seed"
+    with scenarios {
+  ann = `{"name": "Ann", "speed": 1, "breaks": [{"at": 30, "seconds": 20}]}`
+  bo = `{"name": "Bo", "speed": 0.5}`
+  cy = `{"name": "Cy", "speed": 0.7, "dead_batteries": [{"at": 50, "seconds": 9}]}`
+  radio = `"radio": {"loss_percent": 70, "outages": [{"at": 0, "seconds": 25, "picker": "Ann"}]}`
+  lossy = small_plan.replace(`"orders"`, "{radio}, \"orders\"")
+  pickers = `{"name": "Ann", "speed": 1}, {"name": "Bo", "speed": 0.5}`
+  with_tool(() => {
+    var lengths = Set<Text>()
+    for seed in 1..=3 {
+      used = run_command("- --seed {seed}", input: lossy.replace(pickers, "{ann}, {bo}, {cy}"))
+      proposed = run_command("- --seed {seed}", input: lossy.replace(pickers, "{bo}, {cy}, {ann}"))
+      length = proposed.stdout.lines()[0].trim_prefix("Finished 3 orders in ").trim_suffix(".")
+      expect used.stdout.contains("With that lineup the shift takes {length} instead of")
+      lengths.add(length)
+    }
+
+    expect lengths.size == 3  // Otherwise the wrong seed could give the right answer.
   })
 }
 

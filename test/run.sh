@@ -21,3 +21,11 @@ code=0
 test "$code" = 2
 test ! -s out
 grep -qF 'no such file or folder' err
+
+# A report that can't be written isn't taken for a success.
+if [ -w /dev/full ]; then
+  code=0
+  "$PROGRAM" plan.json > /dev/full 2> err || code=$?
+  test "$code" = 3
+  grep -qF 'the report is incomplete' err
+fi

@@ -1,0 +1,68 @@
+// Random plans, for the tests that run whole shifts.
+import random { Rng }
+import ./pick_list { Line, PickList }
+import ./plan { Order, Picker, Plan, Shelf, Span }
+import ./radio { Conditions, Outage }
+
+// The line is short and crowded, and shelves often share a place or are at its very ends.
+pub fn random_plan(seed: Int) -> Plan {
+  var rng = random.new(seed)
+  shelves = List.filled_by(5, i => Shelf {
+    item: "item {i}",
+    position: 2000 * rng.between(0, 6),
+    stock: if rng.chance(0.5) { rng.below(8) } else { none },
+  })
+
+  pickers = List.filled_by(rng.between(1, 5), i => Picker {
+    name: "picker {i}",
+    speed: 10 * rng.between(30, 200),
+    pick_time: 100ms * rng.between(1, 30),
+    breaks: random_spans(edit rng),
+  })
+
+  Plan {
+    line_length: 12_000,
+    cart_length: 500 * rng.between(1, 5),
+    handover_time: 1s * rng.below(3),
+    orders: List.filled_by(rng.between(1, 8), i => random_order(edit rng, i, shelves)),
+    radio: Conditions {},
+    shelves,
+    pickers,
+  }
+}
+
+fn random_order(edit rng: Rng, number: Int, shelves: [Shelf]) -> Order {
+  var lines = List<Line>()
+  for id, shelf in shelves {
+    if rng.chance(0.5) { lines.push(Line(id, shelf.position, rng.between(1, 3))) }
+  }
+
+  Order { name: "order {number}", list: PickList(lines) }
+}
+
+fn random_spans(edit rng: Rng) -> List<Span> {
+  spans = List.filled_by(rng.below(4), _ => Span {
+    start: 100ms * rng.below(1500),
+    length: 100ms * rng.between(1, 600),
+  })
+
+  spans.sorted_by(span => span.start)
+}
+
+// The same, with dead batteries and a bad radio.
+pub fn faulty_plan(seed: Int) -> Plan {
+  var plan = random_plan(seed), rng = random.stream(seed, 1)
+  for edit picker in plan.pickers { picker.dead_batteries = random_spans(edit rng) }
+  plan.radio = Conditions {
+    loss: rng.below(80),
+    repeats: rng.below(50),
+    max_delay: [0s, 1s, 10s, 45s][rng.below(4)],
+    outages: random_spans(edit rng).map(span => Outage {
+      from: span.start,
+      until: span.start + span.length,
+      picker: if rng.chance(0.5) { rng.below(plan.pickers.size) } else { none },
+    }),
+  }
+
+  plan
+}

@@ -1,0 +1,141 @@
+// Reads the reports of random shifts back, and works out each cell again without the report's own
+// helpers. rules.tests checks that a shift's records are true to what happened.
+import ./random_plans { faulty_plan }
+import ./shift { run }
+
+// A section's lines below its header, with a bar between cells. There are none if it's left out.
+fn lines_under(report: Str, title: Str) -> List<Text> {
+  text = report.split_text("\n\n").first_where(part => part.starts_with("{title}\n")) else return []
+  text.lines()[2..].map(
+    line => line.split_text("  ").map(cell => cell.trim()).filter(cell => cell != "").join("|")
+  )
+}
+
+fn as_clock(micros: Int) -> Text {
+  seconds = micros / 1_000_000
+  "{seconds / 3600}:{(seconds % 3600 / 60).zero_pad(2)}:{(seconds % 60).zero_pad(2)}"
+}
+
+fn as_metres(millimetres: Int) -> Text {
+  "{((F64(millimetres) / 100.0).round() / 10.0).to_fixed(1)} m"
+}
+
+// Drops the two extremes until only the middle is left.
+fn middle(places: [Int]) -> Int {
+  if places.size <= 2 {
+    places.sum() / places.size
+  } else {
+    middle(places.sorted()[1..places.size - 1])
+  }
+}
+
+fn check_orders(report: Str, shift: Shift) {
+  var rows = List<Text>(), all_picked = 0, all_missing = 0, all_recount = 0
+  for cart, account in shift.network.desk.accounts {
+    finish = account.finish else panic("the shift is over")
+    times = "{as_clock(shift.carts[cart].started_at.micros())}|{as_clock(finish.at.micros())}"
+    picker = shift.plan.pickers[finish.picker].name
+    picked = account.list.lines.sum(line => line.picked)
+    missing = account.list.lines.sum(line => line.missing)
+    recount = shift.plan.orders[cart].list.lines.sum(line => line.ordered) - picked - missing
+    rows.push("{shift.plan.orders[cart].name}|{times}|{picker}|{picked}|{missing}|{recount}")
+    all_picked += picked
+    all_missing += missing
+    all_recount += recount
+  }
+
+  expect lines_under(report, "Finished orders") == rows
+  noun = if rows.size == 1 { "order" } else { "orders" }
+  expect report.lines()[..3] == [
+    "Finished {rows.size} {noun} in {as_clock(shift.network.now.micros())}.",
+    "Units: {all_picked} picked, {all_missing} missing, {all_recount} to recount.",
+    "Messages: {shift.network.radio.sent} sent, {shift.network.radio.lost} lost.",
+  ]
+}
+
+fn check_follow_ups(report: Str, shift: Shift) {
+  var rows = List<Text>()
+  for cart, account in shift.network.desk.accounts {
+    for line in account.list.lines.filter(line => line.missing > 0 or line.recount > 0) {
+      item = shift.plan.shelves[line.shelf].item
+      var row = "{shift.plan.orders[cart].name}|{item}|{line.missing}|{line.recount}"
+      unlisted = (shift.carts[cart].contents.get(line.shelf) else 0) - line.picked
+      if line.recount > 0 { row.add("|{unlisted}") }
+      rows.push(row)
+    }
+  }
+
+  expect lines_under(report, "Units to follow up") == rows
+}
+
+fn check_handovers(report: Str, shift: Shift) {
+  names = shift.plan.pickers.map(picker => picker.name)
+  expect lines_under(report, "Handovers") == shift.handovers.map(handover => {
+    why = match handover.reason {
+      :met => "met"
+      :took_break => "left for a break"
+      :battery_died => "dead battery"
+      :moved_up => "left for a parked cart ahead"
+    }
+
+    cart = "{shift.plan.orders[handover.cart].name}|{as_metres(handover.position)}"
+    "{as_clock(handover.at.micros())}|{cart}|{names[handover.from]}|{names[handover.to]}|{why}"
+  })
+}
+
+fn check_handover_points(report: Str, shift: Shift) {
+  var rows = List<Text>()
+  for from, giver in shift.plan.pickers {
+    for to, taker in shift.plan.pickers {
+      places = shift.handovers
+        .filter(handover => handover.from == from and handover.to == to and handover.reason == :met)
+        .map(handover => handover.position)
+      (some(nearest), some(farthest)) = (places.min(), places.max()) else continue
+      spread = [nearest, middle(places), farthest].map(as_metres).join("|")
+      rows.push("{giver.name}|{taker.name}|{places.size}|{spread}")
+    }
+  }
+
+  expect lines_under(report, "Handover points") == rows
+}
+
+fn check_timesheets(report: Str, shift: Shift) {
+  columns = [Activity.working, :blocked, :walking, :handover, :radio, :away, :idle]
+  var rows = List<Text>()
+  for picker, worker in shift.workers {
+    times = columns.map(activity => as_clock(worker.timesheet.time(activity).micros())).join("|")
+    rows.push("{shift.plan.pickers[picker].name}|{times}")
+  }
+
+  expect lines_under(report, "Pickers' time") == rows
+}
+
+fn check_lineup(report: Str, shift: Shift, proposal: Proposal, trial: Shift) {
+  rows = proposal.lineup.map(picker => {
+    pace = proposal.paces[picker].map(time => "{time.ms() / 1000}.{time.ms() / 100 % 10} s")
+    "{shift.plan.pickers[picker].name}|{pace else "not measured"}"
+  })
+
+  lengths = [trial, shift].map(one => as_clock(one.network.now.micros()))
+  blocked = [trial, shift].map(
+    one => as_clock(one.workers.sum(worker => worker.timesheet.time(:blocked).micros()))
+  )
+  expect lines_under(report, "Proposed lineup, from the start of the line")
+    == rows + [
+      "With that lineup the shift takes {lengths[0]} instead of {lengths[1]},",
+      "and pickers are blocked for {blocked[0]} instead of {blocked[1]}.",
+    ]
+}
+
+test "each cell of a report says what the shift recorded" (seed: u32) {
+  shift = run(faulty_plan(seed), seed)
+  proposal = shift.proposal()
+  trial = run(shift.plan.with_lineup(proposal.lineup), seed)
+  report = describe(shift, proposal, trial)
+  check_orders(report, shift)
+  check_follow_ups(report, shift)
+  check_handovers(report, shift)
+  check_handover_points(report, shift)
+  check_timesheets(report, shift)
+  check_lineup(report, shift, proposal, trial)
+}
