@@ -1,0 +1,147 @@
+// Watches random shifts a tick at a time, as someone with a clipboard would, and checks the records
+// that the report is made from: the handovers, each order's start and finish, and the timesheets.
+import ./lane { Lane }
+import ./network { tick_length }
+import ./plan { Plan }
+import ./random_plans { faulty_plan, random_plan }
+import ./shift { Handover, Reason, Shift, Worker }
+import ./timesheet { Activity }
+import ./units { CartId, PickerId }
+
+// Who last let go of a cart, and why.
+data Release { picker: PickerId, reason: Reason }
+
+data Clipboard {
+  workers: List<Worker>,  // These two are as they were before the latest tick.
+  lane: Lane,
+  releases: Map<CartId, Release> = Map(),
+  handovers: List<Handover> = [],
+  seen_at_packing: Set<(CartId, PickerId)> = Set(),
+  finished_at: Map<CartId, Duration> = Map(),
+}
+
+fn holder(workers: [Worker], cart: CartId) -> PickerId? {
+  workers.find_where(worker => worker.task is :pushing(push) and push.cart == cart)
+}
+
+fn Clipboard.why_released(self, shift: Shift, cart: CartId, picker: PickerId) -> Reason {
+  if holder(shift.workers, cart) is some(taker) and taker > picker { return :met }
+  if not shift.network.handhelds[picker].has_power { return :battery_died }
+  if shift.workers[picker].breaks_taken > @workers[picker].breaks_taken { return :took_break }
+  expect shift.workers[picker].task == :fetching(cart - 1)
+  :moved_up
+}
+
+fn Clipboard.note_handover(edit self, shift: Shift, cart: CartId) {
+  giver = holder(@workers, cart)
+  taker = holder(shift.workers, cart)
+  if giver == taker { return }
+  if giver is some(picker) {
+    @releases[cart] = Release { picker, reason: @why_released(shift, cart, picker) }
+  }
+
+  if taker is some(to) and @releases.get(cart) is some(release) and release.picker != to {
+    (at, position) = (shift.network.now, shift.workers[to].position)
+    @handovers.push(Handover {
+      at,
+      cart,
+      position,
+      from: release.picker,
+      to,
+      reason: release.reason,
+    })
+  }
+}
+
+fn Clipboard.check_start_and_finish(edit self, shift: Shift, cart: CartId) {
+  if not @lane.has(cart) { expect shift.carts[cart].started_at == shift.network.now }
+  if shift.lane.position(cart) == shift.plan.line_length
+      and holder(shift.workers, cart) is some(picker) {
+    @seen_at_packing.add((cart, picker))
+  }
+
+  if shift.network.desk.accounts[cart].finish is some(finish) {
+    expect finish.at == @finished_at.get_or_insert(cart, shift.network.now)
+    expect @seen_at_packing.has((cart, finish.picker))
+  }
+}
+
+// Whether a cart is in the way of one at `position`. It may have moved during the tick.
+fn Clipboard.has_no_room(self, shift: Shift, cart: CartId, position: Int) -> Bool {
+  cart > 0
+    and [@lane, shift.lane].any(
+      lane => lane.has(cart - 1) and lane.position(cart - 1) <= position + shift.plan.cart_length
+    )
+}
+
+// The cart that a picker had when their turn came. A later picker may have taken it just before.
+fn Clipboard.cart_in_hand(self, shift: Shift, picker: PickerId) -> CartId? {
+  :pushing(push) = @workers[picker].task else return none
+  if holder(shift.workers, push.cart) is some(taker) and taker > picker { none } else { push.cart }
+}
+
+// Whether what a picker was seen to do in the tick could be called this.
+fn Clipboard.looks_like(self, shift: Shift, picker: PickerId, activity: Activity) -> Bool {
+  (was, now) = (@workers[picker], shift.workers[picker])
+  in_hand = @cart_in_hand(shift, picker)
+  has_moved = now.position != was.position
+  is_away = was.task is :away(_)
+    or now.breaks_taken > was.breaks_taken
+    or not shift.network.handhelds[picker].has_power
+  if is_away { return activity == :away }
+
+  match activity {
+    :working => in_hand is some(cart)
+      and (has_moved
+        or shift.plan.orders[cart].list.lines.any(line => line.position == now.position))
+    :blocked => (in_hand is not none or now.position == 0)
+      and @has_no_room(shift, in_hand else shift.lane.next_cart(), now.position)
+    :walking => in_hand is none and now.task is not :pushing(_)
+    :handover => @lane.positions.has(now.position) or shift.lane.positions.has(now.position)
+    :radio => in_hand is not none and not has_moved and shift.network.instruction(picker) == :wait
+    :away => false
+    :idle => in_hand is none and not has_moved and shift.lane.next_cart() == shift.plan.orders.size
+  }
+}
+
+fn Clipboard.check_timesheet(self, shift: Shift, picker: PickerId) {
+  (was, now) = (@workers[picker], shift.workers[picker])
+  for activity in Activity.all {
+    if now.timesheet.time(activity) != was.timesheet.time(activity) {
+      expect @looks_like(shift, picker, activity)
+    }
+  }
+
+  // Between stops, whatever part of a tick didn't go in moving the cart was spent blocked.
+  :pushing(push) = was.task else return
+  if shift.network.now < push.ready_at or shift.network.instruction(picker) is not :push_to(_) {
+    return
+  }
+
+  if shift.plan.shelves.any(shelf => shelf.position == now.position) { return }
+  moving = 1s * (now.position - was.position) / shift.plan.pickers[picker].speed
+  expect now.timesheet.time(:blocked) - was.timesheet.time(:blocked) == tick_length - moving
+}
+
+fn watch(plan: Plan, seed: Int) {
+  var shift = Shift(plan, seed)
+  var clipboard = Clipboard { workers: shift.workers, lane: shift.lane }
+  while not shift.is_over() {
+    shift.tick()
+    for cart in shift.lane.front..shift.lane.next_cart() {
+      clipboard.note_handover(shift, cart)
+      clipboard.check_start_and_finish(shift, cart)
+    }
+
+    for picker in 0..shift.workers.size { clipboard.check_timesheet(shift, picker) }
+    clipboard.workers = shift.workers
+    clipboard.lane = shift.lane
+  }
+
+  expect shift.handovers.map(handover => handover.at).is_sorted()
+  expect shift.handovers.sorted_by(handover => (handover.at, handover.cart)) == clipboard.handovers
+}
+
+test "a shift's records say what happened" (seed: u32, is_faulty: Bool) {
+  watch(if is_faulty { faulty_plan(seed) } else { random_plan(seed) }, seed)
+}
