@@ -17,13 +17,13 @@ pub data Setup { team_size: Size, workload: Workload }
 // The paces are listed by picker, and the lineup begins at the start of the line.
 pub data Proposal { paces: List<Pace>, lineup: List<PickerId> }
 
-data CartInHand { cart: CartId, position: Millimetres, is_closed: Bool = false }
+pub data CartInHand { cart: CartId, position: Millimetres, is_closed: Bool = false }
 
 pub type Handheld {
   pub readonly id: PickerId,
   setup: Setup,
   pub readonly has_power: Bool = true,
-  in_hand: CartInHand? = none,
+  pub readonly in_hand: CartInHand? = none,
   // There can be several, since a picker who lets go of a cart keeps its list until someone asks.
   pub readonly held: Map<CartId, Grant> = Map(),
   // Grants that were passed on, in case they have to be sent again.
@@ -152,6 +152,7 @@ pub fn Handheld.proposal(self) -> Proposal {
 
 // Returns what's due to be sent. Nothing is acknowledged: it's all said again until it's stale.
 pub fn Handheld.tick(edit self, now: Duration) -> List<Envelope> {
+  claim @in_hand == old @in_hand
   claim gains_nothing(old self, self)
   claim every envelope in result {
     match envelope.message {
@@ -208,6 +209,7 @@ fn Handheld.to_teammates(self, message: Message) -> List<Envelope> {
 
 // Returns the answer, if there is one.
 pub fn Handheld.receive(edit self, message: Message, now: Duration) -> Envelope? {
+  claim @in_hand?.cart == (old @in_hand)?.cart
   claim if message is :ask(ask) and (old @held).has(ask.cart) and not @held.has(ask.cart) {
     passes_on(old self, self, ask, now)
   } else {

@@ -34,6 +34,8 @@ pub proof fn one_responsible_picker(network: Network, cart: CartId, a: PickerId,
 }
 
 pub fn Network.new(lists: [PickList], setup: Setup, conditions: Conditions, seed: Int) -> Network {
+  claim result.handhelds.size == setup.team_size
+
   Network {
     desk: Desk(lists),
     handhelds: List.filled_by(setup.team_size, id => Handheld(id, setup)),
@@ -51,6 +53,23 @@ pub type Input =
   | new_battery
 
 pub fn Network.input(edit self, picker: PickerId, input: Input) {
+  claim @now == old @now and @handhelds.size == old @handhelds.size
+  claim every other, device in @handhelds {
+    other == picker or identical(device, (old @handhelds)[other])
+  }
+
+  claim input is :battery_died or every cart: CartId {
+    @handhelds[picker].is_responsible(cart, @now)
+      == (old @handhelds)[picker].is_responsible(cart, @now)
+  }
+
+  claim match input {
+    :scan(cart, _) => @handhelds[picker].in_hand?.cart == cart
+    :let_go | :battery_died => @handhelds[picker].in_hand is none
+    :pushed(_) | :reached(_, _) | :new_battery =>
+      @handhelds[picker].in_hand?.cart == (old @handhelds)[picker].in_hand?.cart
+  }
+
   spec before = @world()
   edit device = @handhelds[picker]
   match input {
@@ -69,17 +88,32 @@ pub fn Network.instruction(self, picker: PickerId) -> Instruction {
   @handhelds[picker].instruction(@now)
 }
 
+// What neither the radio nor the passing of time can change.
+pub spec fn keeps_inputs(before: Network, after: Network) -> Bool {
+  after.handhelds.size == before.handhelds.size and every picker, device in after.handhelds {
+    device.in_hand?.cart == before.handhelds[picker].in_hand?.cart
+  }
+}
+
 // Moves the clock on, delivers what has arrived, and lets each handheld send what's due.
 pub fn Network.tick(edit self) {
+  claim keeps_inputs(old self, self)
+
   @now += tick_length
   while @radio.next_arrival(@now) is some(envelope) {
+    invariant keeps_inputs(old self, self)
+
     match envelope.to {
       :desk => @deliver_to_desk(envelope.message)
       :handheld(picker) => @deliver_to_handheld(picker, envelope.message)
     }
   }
 
-  for picker in 0..@handhelds.size { @transmit(picker) }
+  for picker in 0..@handhelds.size {
+    invariant keeps_inputs(old self, self)
+
+    @transmit(picker)
+  }
 }
 
 // Whether every handheld has heard every other's latest reading.
@@ -89,6 +123,7 @@ pub fn Network.has_shared_readings(self) -> Bool {
 
 fn Network.deliver_to_desk(edit self, message: Message) {
   proved require is_safe_message(@world(), message)
+  claim keeps_inputs(old self, self)
 
   spec before = @world()
   answer = @desk.receive(message, @now)
@@ -100,6 +135,7 @@ fn Network.deliver_to_desk(edit self, message: Message) {
 
 fn Network.deliver_to_handheld(edit self, picker: PickerId, message: Message) {
   proved require is_safe_message(@world(), message)
+  claim keeps_inputs(old self, self)
 
   spec before = @world()
   answer = @handhelds[picker].receive(message, @now)
@@ -118,6 +154,8 @@ fn Network.deliver_to_handheld(edit self, picker: PickerId, message: Message) {
 }
 
 fn Network.transmit(edit self, picker: PickerId) {
+  claim keeps_inputs(old self, self)
+
   spec before = @world()
   outbox = @handhelds[picker].tick(@now)
   proof custody.handheld_acts(before, @world(), picker)

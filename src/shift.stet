@@ -55,6 +55,58 @@ pub type Shift {
   pub readonly carts: List<Cart> = [],  // Those that have entered.
   pub readonly handovers: List<Handover> = [],
 }
+  claim @network.handhelds.size == @workers.size and @workers.size == @plan.pickers.size
+  claim @lane.cart_length == @plan.cart_length and @carts.size == @lane.front + @lane.positions.size
+  // Whoever holds a cart is beside it, and it's the one that their handheld gives instructions for.
+  claim every picker, worker in @workers {
+    if worker.task is :pushing(push) {
+      @lane.positions.get(push.cart - @lane.front) == worker.position
+        and @network.handhelds[picker].in_hand?.cart == push.cart
+    }
+  }
+  // No two people hold one cart.
+  claim every picker, worker in @workers {
+    every other in 0..picker {
+      worker.task is not :pushing(push) or not @workers[other].holds(push.cart)
+    }
+  }
+
+pub spec fn Worker.holds(self, cart: Int) -> Bool { @task is :pushing(push) and push.cart == cart }
+
+// Of two pickers with carts, the one whose cart entered first is always a cart's length ahead.
+pub proof fn pickers_never_pass(
+  shift: Shift,
+  a: PickerId,
+  b: PickerId,
+  first: CartId,
+  later: CartId,
+) {
+  require a < shift.workers.size, b < shift.workers.size, first < later
+  require shift.workers[a].holds(first), shift.workers[b].holds(later)
+  claim shift.workers[b].position + shift.plan.cart_length <= shift.workers[a].position
+}
+
+// A cart that's yet to enter is empty, and at the start.
+pub spec fn units_in(carts: [Cart], cart: Int, shelf: ShelfId) -> Int {
+  if 0 <= cart < carts.size { carts[cart].contents.get(shelf) else 0 } else { 0 }
+}
+
+pub spec fn place_in(lane: Lane, cart: Int) -> Int { lane.positions.get(cart - lane.front) else 0 }
+
+// Nobody has filled this cart or moved it, except to drop it off.
+pub spec fn is_untouched(before: Shift, after: Shift, cart: Int) -> Bool {
+  (cart < after.lane.front or place_in(after.lane, cart) == place_in(before.lane, cart))
+    and every shelf: ShelfId {
+      units_in(after.carts, cart, shelf) == units_in(before.carts, cart, shelf)
+    }
+}
+
+pub spec fn may_touch(before: Shift, after: Shift, picker: Int, cart: CartId) -> Bool {
+  0 <= picker < before.workers.size
+    and picker < after.network.handhelds.size
+    and before.workers[picker].holds(cart)
+    and after.network.handhelds[picker].is_responsible(cart, after.network.now)
+}
 
 pub fn Shift.new(plan: Plan, seed: Int) -> Shift {
   units = plan.orders.sum(order => order.list.open())
@@ -90,23 +142,77 @@ pub fn Shift.proposal(self) -> Proposal {
 }
 
 pub fn Shift.tick(edit self) {
+  claim identical(@plan, old @plan)
+
+  // A cart is moved or filled only if the picker who holds it is responsible for it.
+  claim every cart: CartId {
+    is_untouched(old self, self, cart)
+      or any picker in 0..@workers.size { may_touch(old self, self, picker, cart) }
+  }
+
   @network.tick()
 
   // Later pickers go first, so that one who's waiting for a cart gets it before it moves off.
   for picker in reverse 0..@workers.size {
-    @check_battery(picker)
-    @start_break_if_due(picker)
-    match @workers[picker].task {
-      :walking_back(cart) => @walk_back(picker, max(cart, @lane.front))
-      :fetching(cart) => @fetch(picker, cart)
-      :pushing(push) => @work(picker, push)
-      :away(time_left) => @stay_away(picker, time_left)
+    invariant identical(@plan, old @plan) and @lane.front >= old @lane.front
+    invariant every other in 0..picker {
+      if @workers[other].task is :pushing(push) { (old @workers)[other].holds(push.cart) }
     }
+
+    invariant every cart: CartId {
+      is_untouched(old self, self, cart)
+        or any other in picker..@workers.size { may_touch(old self, self, other, cart) }
+    }
+
+    @take_turn(picker)
   }
+}
+
+// A picker's turn gives nobody else a cart, and changes nobody else's responsibilities.
+spec fn is_turn_of(before: Shift, after: Shift, picker: Int) -> Bool {
+  identical(after.plan, before.plan)
+    and after.network.now == before.network.now
+    and after.lane.front >= before.lane.front
+    and every other, worker in after.workers {
+      if other != picker {
+        (worker.task is not :pushing(push) or before.workers[other].holds(push.cart))
+          and identical(after.network.handhelds[other].held, before.network.handhelds[other].held)
+      }
+    }
+}
+
+spec fn touches_no_cart(before: Shift, after: Shift, picker: Int) -> Bool {
+  is_turn_of(before, after, picker) and every cart: CartId { is_untouched(before, after, cart) }
+}
+
+spec fn touches_own_cart(before: Shift, after: Shift, picker: Int) -> Bool {
+  is_turn_of(before, after, picker) and every cart: CartId {
+    is_untouched(before, after, cart) or may_touch(before, after, picker, cart)
+  }
+}
+
+fn Shift.take_turn(edit self, picker: PickerId) {
+  claim touches_own_cart(old self, self, picker)
+
+  @check_battery(picker)
+  @start_break_if_due(picker)
+  match @workers[picker].task {
+    :walking_back(cart) => @walk_back(picker, max(cart, @lane.front))
+    :fetching(cart) => @fetch(picker, cart)
+    :pushing(push) => @work(picker, push)
+    :away(time_left) => @stay_away(picker, time_left)
+  }
+}
+
+spec fn Shift.is_empty_handed(self, picker: Int) -> Bool {
+  @workers.get(picker) is some(worker) and worker.task is not :pushing(_)
 }
 
 // Someone whose battery dies drops everything, and is away until they have a new one.
 fn Shift.check_battery(edit self, picker: PickerId) {
+  claim touches_no_cart(old self, self, picker)
+  claim @is_empty_handed(picker) or @workers[picker].task == (old @workers)[picker].task
+
   now = @network.now
   is_dead =
     @plan.pickers[picker].dead_batteries.any(span => span.start < now <= span.start + span.length)
@@ -120,6 +226,9 @@ fn Shift.check_battery(edit self, picker: PickerId) {
 }
 
 fn Shift.start_break_if_due(edit self, picker: PickerId) {
+  claim touches_no_cart(old self, self, picker)
+  claim @is_empty_handed(picker) or @workers[picker].task == (old @workers)[picker].task
+
   next = @plan.pickers[picker].breaks.get(@workers[picker].breaks_taken) else return
   if @network.now <= next.start or @workers[picker].task is :away(_) { return }
   if not @can_stop(picker) { return }
@@ -129,6 +238,9 @@ fn Shift.start_break_if_due(edit self, picker: PickerId) {
 
 // People come back in at packing, and find their place in the lineup by walking back from there.
 fn Shift.stay_away(edit self, picker: PickerId, time_left: Duration) {
+  proved require @is_empty_handed(picker)
+  claim touches_no_cart(old self, self, picker)
+
   @spend(picker, :away)
   edit worker = @workers[picker]
   worker.position = @plan.line_length
@@ -155,6 +267,9 @@ fn Shift.pusher(self, cart: CartId) -> PickerId? {
 fn Shift.is_parked(self, cart: CartId) -> Bool { @lane.has(cart) and @pusher(cart) is none }
 
 fn Shift.walk_back(edit self, picker: PickerId, cart: CartId) {
+  proved require @is_empty_handed(picker)
+  claim touches_no_cart(old self, self, picker)
+
   if cart == @plan.orders.size { return @look_for_parked_cart(picker) }
 
   goal = if @lane.has(cart) { @lane.position(cart) } else { 0 }
@@ -166,6 +281,8 @@ fn Shift.walk_back(edit self, picker: PickerId, cart: CartId) {
 }
 
 fn Shift.look_for_parked_cart(edit self, picker: PickerId) {
+  claim touches_no_cart(old self, self, picker)
+
   @spend(picker, :idle)
   for cart in @lane.front..@lane.next_cart() {
     if @is_parked(cart) { return @switch_task(picker, :fetching(cart), :moved_up) }
@@ -173,6 +290,9 @@ fn Shift.look_for_parked_cart(edit self, picker: PickerId) {
 }
 
 fn Shift.fetch(edit self, picker: PickerId, cart: CartId) {
+  proved require @is_empty_handed(picker)
+  claim touches_no_cart(old self, self, picker)
+
   position = @workers[picker].position
   if not @is_parked(cart) {
     @workers[picker].task = :walking_back(@lane.first_behind(position))
@@ -195,6 +315,9 @@ fn Shift.held_up_by(edit self, picker: PickerId, cart: CartId) {
 }
 
 fn Shift.start_order(edit self, picker: PickerId) {
+  proved require @is_empty_handed(picker) and @workers[picker].position == 0
+  claim touches_no_cart(old self, self, picker)
+
   cart = @lane.enter() else {
     @held_up_by(picker, @lane.next_cart() - 1)
     return @spend(picker, :blocked)
@@ -205,6 +328,9 @@ fn Shift.start_order(edit self, picker: PickerId) {
 }
 
 fn Shift.meet(edit self, picker: PickerId, cart: CartId) {
+  proved require @is_empty_handed(picker) and @workers[picker].position == place_in(@lane, cart)
+  claim touches_no_cart(old self, self, picker)
+
   if @pusher(cart) is some(other) {
     if other > picker {
       @workers[picker].task = :walking_back(cart + 1)
@@ -226,6 +352,10 @@ fn Shift.can_stop(self, picker: PickerId) -> Bool {
 }
 
 fn Shift.take_cart(edit self, picker: PickerId, cart: CartId) {
+  proved require @is_empty_handed(picker) and @workers[picker].position == place_in(@lane, cart)
+  proved require every worker in @workers { not worker.holds(cart) }
+  claim touches_no_cart(old self, self, picker)
+
   position = @lane.position(cart)
   from = replace(edit @carts[cart].last_picker, picker)
   if from != picker {
@@ -240,12 +370,17 @@ fn Shift.take_cart(edit self, picker: PickerId, cart: CartId) {
 
 // The picker lets go of their cart, if they have one.
 fn Shift.switch_task(edit self, picker: PickerId, next: Task, reason: Reason) {
+  proved require next is not :pushing(_)
+
   if @workers[picker].task is :pushing(push) { @carts[push.cart].left_because = reason }
   @network.input(picker, :let_go)
   @workers[picker].task = next
 }
 
 fn Shift.work(edit self, picker: PickerId, push: Push) {
+  proved require @workers.get(picker)?.task == :pushing(push)
+  claim touches_own_cart(old self, self, picker)
+
   if @network.now < push.ready_at { return @spend(picker, :handover) }
 
   match @network.instruction(picker) {
@@ -262,6 +397,9 @@ fn Shift.work(edit self, picker: PickerId, push: Push) {
 }
 
 fn Shift.push_cart(edit self, picker: PickerId, push: Push, goal: Millimetres) {
+  proved require may_touch(self, self, picker, push.cart)
+  claim touches_own_cart(old self, self, picker)
+
   stride = @stride(picker)
   wanted = min(stride, goal - @lane.position(push.cart))
   moved = @lane.advance(push.cart, wanted)
@@ -278,6 +416,9 @@ fn Shift.push_cart(edit self, picker: PickerId, push: Push, goal: Millimetres) {
 }
 
 fn Shift.pick(edit self, picker: PickerId, push: Push, shelf: ShelfId) {
+  proved require may_touch(self, self, picker, push.cart)
+  claim touches_own_cart(old self, self, picker)
+
   @spend(picker, :working)
   progress = push.pick_progress + tick_length
   is_done = progress >= @plan.pickers[picker].pick_time
