@@ -37,7 +37,10 @@ pub spec fn begins_term(before: Account, after: Account, ask: Ask, now: Duration
 }
 
 pub fn Desk.new(lists: [PickList]) -> Desk {
-  claim every account in result.accounts { account.granted_to is none }
+  claim result.accounts.size == lists.size
+  claim every cart, account in result.accounts {
+    account.granted_to is none and account.list == lists[cart]
+  }
 
   Desk { accounts: lists.map(list => Account { list }) }
 }
@@ -51,15 +54,22 @@ pub fn Desk.receive(edit self, message: Message, now: Duration) -> Envelope? {
         and begins_term((old @accounts)[cart], account, ask, now))
   }
 
-  // Any lease that it sends is the one in its books.
+  // A finished order is never touched again.
+  claim every cart, account in old @accounts {
+    account.finish is none or @accounts[cart] == account
+  }
+
+  // Whatever it sends is what's in its books.
   claim if result is some(reply) {
     match reply.message {
       :grant(grant) => @accounts.get(grant.ask.cart) is some(account)
         and account.granted_to == grant.ask
         and account.lease == grant.lease
+        and account.list == grant.list
       :renewed(cart, lease) => @accounts.get(cart)?.lease == lease
-      :ask(_) => false
-      else => true
+      :closed(cart) => @accounts.get(cart) is some(account) and account.finish is not none
+      :revoked(_, _) => true
+      :reading(_, _) | :ask(_) | :progress(_) | :at_packing(_) => false
     }
   }
 

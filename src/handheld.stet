@@ -157,8 +157,9 @@ pub fn Handheld.tick(edit self, now: Duration) -> List<Envelope> {
   claim every envelope in result {
     match envelope.message {
       :ask(ask) => @open_ask == ask
-      :grant(_) | :renewed(_, _) => false
-      else => true
+      :progress(grant) | :at_packing(grant) => any _, own in @held { own == grant }
+      :reading(picker, meter) => picker == @id and @meters.get(picker) == meter
+      :grant(_) | :renewed(_, _) | :revoked(_, _) | :closed(_) => false
     }
   }
 

@@ -2,6 +2,7 @@
 import ./custody { World, is_safe, is_safe_message }
 import ./desk { Desk }
 import ./handheld { Handheld, Instruction, Setup }
+import ./ledger { Ledger, is_finished, is_true_handheld, is_true_list, is_true_message }
 import ./messages { Message }
 import ./pace { Stretch }
 import ./pick_list { Outcome, PickList }
@@ -16,10 +17,17 @@ pub type Network {
   pub readonly handhelds: List<Handheld>,
   pub readonly radio: Radio,
   owners: ProofOnly<SpecMap<Int, Int>> = proof_only(SpecMap<Int, Int>()),
+  pub readonly ledger: ProofOnly<Ledger>,
 }
   claim is_safe(@world())
   claim every packet in @radio.in_flight.items() {
     is_safe_message(@world(), packet.envelope.message)
+  }
+  claim @desk.accounts.size == @ledger.orders.size
+  claim every cart, account in @desk.accounts { is_true_list(@ledger, cart, account.list) }
+  claim every device in @handhelds { is_true_handheld(@ledger, @desk.accounts, device) }
+  claim every packet in @radio.in_flight.items() {
+    is_true_message(@ledger, @desk.accounts, packet.envelope.message)
   }
 
 spec fn Network.world(self) -> World {
@@ -34,12 +42,13 @@ pub proof fn one_responsible_picker(network: Network, cart: CartId, a: PickerId,
 }
 
 pub fn Network.new(lists: [PickList], setup: Setup, conditions: Conditions, seed: Int) -> Network {
-  claim result.handhelds.size == setup.team_size
+  claim result.handhelds.size == setup.team_size and result.ledger.orders == lists
 
   Network {
     desk: Desk(lists),
     handhelds: List.filled_by(setup.team_size, id => Handheld(id, setup)),
     radio: Radio(conditions, seed),
+    ledger: proof_only(Ledger { orders: lists }),
   }
 }
 
@@ -53,6 +62,7 @@ pub type Input =
   | new_battery
 
 pub fn Network.input(edit self, picker: PickerId, input: Input) {
+  claim identical(@desk, old @desk) and identical(@ledger, old @ledger)
   claim @now == old @now and @handhelds.size == old @handhelds.size
   claim every other, device in @handhelds {
     other == picker or identical(device, (old @handhelds)[other])
@@ -90,9 +100,14 @@ pub fn Network.instruction(self, picker: PickerId) -> Instruction {
 
 // What neither the radio nor the passing of time can change.
 pub spec fn keeps_inputs(before: Network, after: Network) -> Bool {
-  after.handhelds.size == before.handhelds.size and every picker, device in after.handhelds {
-    device.in_hand?.cart == before.handhelds[picker].in_hand?.cart
-  }
+  identical(after.ledger, before.ledger)
+    and (every cart, account in before.desk.accounts {
+      account.finish is none or is_finished(after.desk.accounts, cart)
+    })
+    and after.handhelds.size == before.handhelds.size
+    and every picker, device in after.handhelds {
+      device.in_hand?.cart == before.handhelds[picker].in_hand?.cart
+    }
 }
 
 // Moves the clock on, delivers what has arrived, and lets each handheld send what's due.
@@ -123,6 +138,7 @@ pub fn Network.has_shared_readings(self) -> Bool {
 
 fn Network.deliver_to_desk(edit self, message: Message) {
   proved require is_safe_message(@world(), message)
+  proved require is_true_message(@ledger, @desk.accounts, message)
   claim keeps_inputs(old self, self)
 
   spec before = @world()
@@ -135,6 +151,7 @@ fn Network.deliver_to_desk(edit self, message: Message) {
 
 fn Network.deliver_to_handheld(edit self, picker: PickerId, message: Message) {
   proved require is_safe_message(@world(), message)
+  proved require is_true_message(@ledger, @desk.accounts, message)
   claim keeps_inputs(old self, self)
 
   spec before = @world()

@@ -46,7 +46,9 @@ pub fn PickList.is_complete(self) -> Bool {
 // Whether the two lists are for the same units, whatever has become of them.
 pub spec fn is_same_order(a: PickList, b: PickList) -> Bool {
   a.lines.size == b.lines.size and every i, line in a.lines {
-    line.shelf == b.lines[i].shelf and line.ordered == b.lines[i].ordered
+    line.shelf == b.lines[i].shelf
+      and line.position == b.lines[i].position
+      and line.ordered == b.lines[i].ordered
   }
 }
 

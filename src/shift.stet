@@ -3,8 +3,10 @@
 // lineup, or else a new one from the start. One who's held up by a parked cart takes that instead.
 import ./handheld { Proposal, Setup }
 import ./lane { Lane }
+import ./ledger { is_finished }
 import ./network { Network, tick_length }
 import ./pace { Stretch, Workload }
+import ./pick_list { is_same_order }
 import ./plan { Plan }
 import ./timesheet { Activity, Timesheet }
 import ./units { CartId, Millimetres, PickerId, ShelfId }
@@ -64,6 +66,10 @@ pub type Shift {
         and @network.handhelds[picker].in_hand?.cart == push.cart
     }
   }
+  claim @network.ledger.orders.size == @plan.orders.size
+  claim every cart, order in @plan.orders { @network.ledger.orders[cart] == order.list }
+  // No cart leaves the line before the desk has finished its order.
+  claim every cart in 0..@lane.front { is_finished(@network.desk.accounts, cart) }
   // No two people hold one cart.
   claim every picker, worker in @workers {
     every other in 0..picker {
@@ -109,6 +115,8 @@ pub spec fn may_touch(before: Shift, after: Shift, picker: Int, cart: CartId) ->
 }
 
 pub fn Shift.new(plan: Plan, seed: Int) -> Shift {
+  claim identical(result.plan, plan)
+
   units = plan.orders.sum(order => order.list.open())
   workload = Workload { line_length: plan.line_length, orders: plan.orders.size, units }
   setup = Setup { team_size: plan.pickers.size, workload }
@@ -126,8 +134,25 @@ pub fn Shift.new(plan: Plan, seed: Int) -> Shift {
 }
 
 pub fn run(plan: Plan, seed: Int) -> Shift {
+  claim identical(result.plan, plan)
+  claim result.network.desk.accounts.size == plan.orders.size
+
+  // Every order is finished, and each unit that the plan ordered is counted once on its list.
+  claim every cart, account in result.network.desk.accounts {
+    account.finish is not none
+      and is_same_order(account.list, plan.orders[cart].list)
+      and every line in account.list.lines {
+        line.picked + line.missing + line.recount == line.ordered
+      }
+  }
+
   var shift = Shift(plan, seed)
-  while not shift.is_over() { shift.tick() }
+  while not shift.is_over() {
+    invariant identical(shift.plan, plan)
+
+    shift.tick()
+  }
+
   shift
 }
 
