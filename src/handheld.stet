@@ -2,7 +2,7 @@
 // radio brings, and the time.
 import ./messages { Ask, Envelope, Grant, Message }
 import ./pace { Meter, Pace, Stretch, Workload }
-import ./pick_list { Outcome }
+import ./pick_list { Line, Outcome, is_recorded }
 import ./units { CartId, Millimetres, PickerId, ShelfId }
 
 const resend_interval = 1s
@@ -89,11 +89,21 @@ pub fn Handheld.is_responsible(self, cart: CartId, now: Duration) -> Bool {
   @held.get(cart) is some(grant) and now < grant.lease.until
 }
 
+// The first open line of the cart in hand, if the cart is at that shelf.
+pub spec fn Handheld.next_pick(self) -> Line? {
+  hand = try @in_hand
+  lines = (try @held.get(hand.cart)).list.lines
+  next = lines[try lines.find_where(line => line.open() > 0)]
+  if next.position == hand.position { next } else { none }
+}
+
 pub fn Handheld.instruction(self, now: Duration) -> Instruction {
   // A picker is told to move or fill a cart only while responsible for it.
   claim if result is :push_to(_) | :pick(_) {
     @in_hand is some(hand) and @is_responsible(hand.cart, now)
   }
+
+  claim if result is :pick(shelf) { @next_pick()?.shelf == shelf }
 
   hand = @in_hand else return :wait
   if hand.is_closed { return :drop_off }
@@ -138,7 +148,26 @@ pub fn Handheld.record_move(edit self, stretch: Stretch) {
   @meters[@id].add_stretch(stretch)
 }
 
+// Only the list of the cart in hand has changed, and only by this outcome.
+pub spec fn records(before: Handheld, after: Handheld, outcome: Outcome) -> Bool {
+  after.in_hand == before.in_hand
+    and after.open_ask == before.open_ask
+    and identical(after.passed, before.passed)
+    and every cart, grant in after.held {
+      before.held.get(cart) is some(was)
+        and grant.ask == was.ask
+        and grant.lease == was.lease
+        and if before.in_hand?.cart == cart {
+          is_recorded(was.list, grant.list, outcome)
+        } else {
+          grant.list == was.list
+        }
+    }
+}
+
 pub fn Handheld.record_pick(edit self, outcome: Outcome, time: Duration) {
+  claim records(old self, self, outcome)
+
   hand = @in_hand else panic("only a cart in hand can be filled")
   @held[hand.cart].list.record(outcome)
   @meters[@id].add_pick(time)

@@ -3,13 +3,37 @@
 import ./desk { Account }
 import ./handheld { Handheld }
 import ./messages { Message }
-import ./pick_list { PickList, is_same_order }
+import ./pick_list { Line, Outcome, PickList, is_recorded, is_same_order }
+import ./units { CartId, ShelfId }
 
 // What's really so, whatever any node believes.
-pub spec data Ledger { orders: List<PickList> }
+pub spec data Ledger {
+  orders: List<PickList>,
+  picks: List<(CartId, ShelfId)>,  // One for each unit that has gone into a cart.
+  empty_shelves: List<ShelfId>,
+}
 
-pub spec fn is_true_list(ledger: Ledger, cart: Int, list: PickList) -> Bool {
-  0 <= cart < ledger.orders.size and is_same_order(list, ledger.orders[cart])
+pub spec fn Ledger.units_in(self, cart: CartId, shelf: ShelfId) -> Int {
+  @picks.count_of((cart, shelf))
+}
+
+pub spec fn Ledger.after_reach(self, cart: CartId, shelf: ShelfId, outcome: Outcome) -> Ledger {
+  match outcome {
+    :picked => Ledger { ..self, picks: @picks + [(cart, shelf)] }
+    :shelf_empty => Ledger { ..self, empty_shelves: @empty_shelves + [shelf] }
+  }
+}
+
+// A copy may be out of date, but nothing on it is wrong.
+pub spec fn is_true_line(ledger: Ledger, cart: CartId, line: Line) -> Bool {
+  line.picked <= ledger.units_in(cart, line.shelf)
+    and (line.missing == 0 or ledger.empty_shelves.has(line.shelf))
+}
+
+pub spec fn is_true_list(ledger: Ledger, cart: CartId, list: PickList) -> Bool {
+  cart < ledger.orders.size
+    and is_same_order(list, ledger.orders[cart])
+    and every line in list.lines { is_true_line(ledger, cart, line) }
 }
 
 pub spec fn is_finished(accounts: [Account], cart: Int) -> Bool {
@@ -31,4 +55,27 @@ pub spec fn is_true_handheld(ledger: Ledger, accounts: [Account], device: Handhe
   })
     and (every _, grant in device.passed { is_true_list(ledger, grant.ask.cart, grant.list) })
     and if device.in_hand is some(hand) and hand.is_closed { is_finished(accounts, hand.cart) }
+}
+
+pub spec fn keeps_lists_true(before: Ledger, after: Ledger) -> Bool {
+  every cart: CartId {
+    every list: PickList {
+      if is_true_list(before, cart, list) { is_true_list(after, cart, list) }
+    }
+  }
+}
+
+pub proof fn picker_reaches(
+  ledger: Ledger,
+  cart: CartId,
+  before: PickList,
+  after: PickList,
+  shelf: ShelfId,
+  outcome: Outcome,
+) {
+  require is_true_list(ledger, cart, before), is_recorded(before, after, outcome)
+  require before.lines.find_where(line => line.open() > 0) is some(next)
+    and before.lines[next].shelf == shelf
+  claim keeps_lists_true(ledger, ledger.after_reach(cart, shelf, outcome))
+  claim is_true_list(ledger.after_reach(cart, shelf, outcome), cart, after)
 }

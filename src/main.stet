@@ -17,6 +17,8 @@ Options is cli.Cli { plan as "PLAN", seed as "--seed N" }
 fn refuse(message: Str) -> u8 { io.report(2, "brigade: {system.unquoted_line(message)}") }
 
 fn simulate_and_report(shift_plan: plan.Plan, seed: Int) -> Text {
+  proved require shift_plan.is_unstarted()
+
   finished = shift.run(shift_plan, seed)
   proposal = finished.proposal()
   is_unchanged = proposal.lineup.is_sorted()

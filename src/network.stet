@@ -42,13 +42,15 @@ pub proof fn one_responsible_picker(network: Network, cart: CartId, a: PickerId,
 }
 
 pub fn Network.new(lists: [PickList], setup: Setup, conditions: Conditions, seed: Int) -> Network {
+  proved require every list in lists { list.is_blank() }
   claim result.handhelds.size == setup.team_size and result.ledger.orders == lists
+  claim result.ledger.picks.is_empty() and result.ledger.empty_shelves.is_empty()
 
   Network {
     desk: Desk(lists),
     handhelds: List.filled_by(setup.team_size, id => Handheld(id, setup)),
     radio: Radio(conditions, seed),
-    ledger: proof_only(Ledger { orders: lists }),
+    ledger: proof_only(Ledger { orders: lists, picks: [], empty_shelves: [] }),
   }
 }
 
@@ -61,8 +63,21 @@ pub type Input =
   | battery_died
   | new_battery
 
+pub spec fn ledger_after(ledger: Ledger, device: Handheld, input: Input) -> Ledger {
+  if input is :reached(outcome, _)
+      and device.in_hand is some(hand)
+      and device.next_pick() is some(line) {
+    ledger.after_reach(hand.cart, line.shelf, outcome)
+  } else {
+    ledger
+  }
+}
+
 pub fn Network.input(edit self, picker: PickerId, input: Input) {
-  claim identical(@desk, old @desk) and identical(@ledger, old @ledger)
+  proved require picker < @handhelds.size
+  proved require if input is :reached(_, _) { @handhelds[picker].next_pick() is not none }
+  claim identical(@desk, old @desk)
+  claim identical(@ledger, ledger_after(old @ledger, (old @handhelds)[picker], input))
   claim @now == old @now and @handhelds.size == old @handhelds.size
   claim every other, device in @handhelds {
     other == picker or identical(device, (old @handhelds)[other])
@@ -81,6 +96,7 @@ pub fn Network.input(edit self, picker: PickerId, input: Input) {
   }
 
   spec before = @world()
+  @ledger = proof_only(ledger_after(@ledger, @handhelds[picker], input))
   edit device = @handhelds[picker]
   match input {
     :scan(cart, position) => device.scan(cart, position)
@@ -92,6 +108,22 @@ pub fn Network.input(edit self, picker: PickerId, input: Input) {
   }
 
   proof custody.handheld_acts(before, @world(), picker)
+  spec was = before.handhelds[picker]
+  prove ledger.keeps_lists_true(old @ledger, @ledger)
+      and is_true_handheld(@ledger, @desk.accounts, @handhelds[picker]) by {
+    if input is :reached(outcome, _)
+        and was.in_hand is some(hand)
+        and was.next_pick() is some(line) {
+      ledger.picker_reaches(
+        old @ledger,
+        hand.cart,
+        was.held[hand.cart].list,
+        @handhelds[picker].held[hand.cart].list,
+        line.shelf,
+        outcome,
+      )
+    }
+  }
 }
 
 pub fn Network.instruction(self, picker: PickerId) -> Instruction {

@@ -37,6 +37,11 @@ pub fn PickList.next_line(self) -> Line? { @lines.first_where(line => line.open(
 
 pub fn PickList.open(self) -> Int { @lines.sum(line => line.open()) }
 
+// Nothing has been recorded on it yet.
+pub spec fn PickList.is_blank(self) -> Bool {
+  every line in @lines { line.picked + line.missing + line.recount == 0 }
+}
+
 pub fn PickList.is_complete(self) -> Bool {
   claim result == every line in @lines { line.picked + line.missing + line.recount == line.ordered }
 
@@ -52,8 +57,21 @@ pub spec fn is_same_order(a: PickList, b: PickList) -> Bool {
   }
 }
 
+// The outcome has gone on the first open line, and on no other.
+pub spec fn is_recorded(before: PickList, after: PickList, outcome: Outcome) -> Bool {
+  next = before.lines.find_where(line => line.open() > 0) else return false
+  is_same_order(after, before)
+    and (every i, line in after.lines { i == next or line == before.lines[i] })
+    and after.lines[next].recount == before.lines[next].recount
+    and after.lines[next].picked
+      == before.lines[next].picked + (if outcome == :picked { 1 } else { 0 })
+    and after.lines[next].open()
+      == if outcome == :picked { before.lines[next].open() - 1 } else { 0 }
+}
+
 // Records one reach for the next line. An empty shelf settles all that's left of that line.
 pub fn PickList.record(edit self, outcome: Outcome) {
+  claim is_recorded(old self, self, outcome)
   claim is_same_order(self, old self)
   claim @lines.sum(line => line.picked)
     == (old @lines).sum(line => line.picked) + if outcome == :picked { 1 } else { 0 }

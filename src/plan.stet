@@ -29,6 +29,10 @@ pub data Plan {
   radio: Conditions,
 }
 
+pub spec fn Plan.is_unstarted(self) -> Bool {
+  every order in @orders { order.list.is_blank() }
+}
+
 // The same plan with its pickers in another order. Their breaks and faults go with them.
 pub fn Plan.with_lineup(self, lineup: [PickerId]) -> Plan {
   var changed = Plan { ..self, pickers: lineup.map(picker => @pickers[picker]) }
@@ -93,6 +97,8 @@ fn millimetres(metres: Hundredths) -> Millimetres { metres.units * 10 }
 fn duration(seconds: Tenths) -> Duration { 100ms * seconds.units }
 
 pub fn read(source: [u8]) -> Plan {
+  claim if succeeds { result.is_unstarted() }
+
   file = json.decode_strict<PlanFile>(source) catch e { fail Invalid { reason: "{e}" } }
   if file.pickers.is_empty() { fail Invalid { reason: "there are no pickers" } }
   shelf_ids = ids_by_name("shelves", file.shelves.map(shelf => shelf.item))
@@ -148,6 +154,8 @@ fn read_spans(entries: [SpanEntry]) -> List<Span> {
 }
 
 fn read_order(entry: OrderEntry, shelves: [Shelf], shelf_ids: Map<Text, Size>) -> Order {
+  claim if succeeds { result.list.is_blank() }
+
   var lines = List<Line>()
   for item, quantity in entry.items {
     shelf = shelf_ids.get(item) else fail Invalid {

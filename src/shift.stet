@@ -66,8 +66,17 @@ pub type Shift {
         and @network.handhelds[picker].in_hand?.cart == push.cart
     }
   }
+  // The network's ledger is true to the plan, the carts and the shelves.
   claim @network.ledger.orders.size == @plan.orders.size
   claim every cart, order in @plan.orders { @network.ledger.orders[cart] == order.list }
+  claim every cart: CartId {
+    every shelf: ShelfId {
+      @network.ledger.units_in(cart, shelf) == units_in(@carts, cart, shelf)
+    }
+  }
+  claim every shelf in @network.ledger.empty_shelves {
+    0 <= shelf < @stock.size and @stock[shelf] == 0
+  }
   // No cart leaves the line before the desk has finished its order.
   claim every cart in 0..@lane.front { is_finished(@network.desk.accounts, cart) }
   // No two people hold one cart.
@@ -115,6 +124,7 @@ pub spec fn may_touch(before: Shift, after: Shift, picker: Int, cart: CartId) ->
 }
 
 pub fn Shift.new(plan: Plan, seed: Int) -> Shift {
+  proved require plan.is_unstarted()
   claim identical(result.plan, plan)
 
   units = plan.orders.sum(order => order.list.open())
@@ -134,6 +144,7 @@ pub fn Shift.new(plan: Plan, seed: Int) -> Shift {
 }
 
 pub fn run(plan: Plan, seed: Int) -> Shift {
+  proved require plan.is_unstarted()
   claim identical(result.plan, plan)
   claim result.network.desk.accounts.size == plan.orders.size
 
@@ -144,6 +155,16 @@ pub fn run(plan: Plan, seed: Int) -> Shift {
       and every line in account.list.lines {
         line.picked + line.missing + line.recount == line.ordered
       }
+  }
+
+  // A unit that's called picked is in the cart, and one that's called missing had run out.
+  claim every cart, account in result.network.desk.accounts {
+    every line in account.list.lines {
+      line.picked <= units_in(result.carts, cart, line.shelf)
+        and if line.missing > 0 {
+          line.shelf < result.stock.size and result.stock[line.shelf] == 0
+        }
+    }
   }
 
   var shift = Shift(plan, seed)
@@ -442,6 +463,7 @@ fn Shift.push_cart(edit self, picker: PickerId, push: Push, goal: Millimetres) {
 
 fn Shift.pick(edit self, picker: PickerId, push: Push, shelf: ShelfId) {
   proved require may_touch(self, self, picker, push.cart)
+  proved require @network.handhelds[picker].next_pick()?.shelf == shelf
   claim touches_own_cart(old self, self, picker)
 
   @spend(picker, :working)
