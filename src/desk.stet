@@ -16,12 +16,38 @@ pub data Account {
 }
 
 pub type Desk { pub readonly accounts: List<Account> }
+  claim every account in @accounts {
+    account.lease.term >= 0 and (account.lease.term == 0) == (account.granted_to is none)
+  }
   // An order is finished only when each of its units is picked, missing or flagged for recount.
   claim every account in @accounts {
     if account.finish is not none {
       every line in account.list.lines { line.picked + line.missing + line.recount == line.ordered }
     }
   }
+
+// A list changes within a term only by a report from that term. Each term but the first begins with
+// a recount, of all that's open up to where the cart is.
+pub spec fn may_update(before: Account, after: Account, cart: Int, message: Message) -> Bool {
+  if after.lease.term == before.lease.term {
+    after.granted_to == before.granted_to
+      and (after.list == before.list
+        or (message is :progress(grant) | :at_packing(grant)
+          and grant.ask.cart == cart
+          and grant.lease.term == before.lease.term
+          and after.list == grant.list))
+  } else {
+    after.lease.term > before.lease.term
+      and message is :ask(ask)
+      and ask.cart == cart
+      and after.granted_to == ask
+      and if before.granted_to is none {
+        after.list == before.list
+      } else {
+        every line in after.list.lines { line.position > ask.position or line.open() == 0 }
+      }
+  }
+}
 
 // The two things that a message may do to a cart's lease.
 pub spec fn keeps_term(before: Account, after: Account) -> Bool {
@@ -52,6 +78,10 @@ pub fn Desk.receive(edit self, message: Message, now: Duration) -> Envelope? {
       or (message is :ask(ask)
         and ask.cart == cart
         and begins_term((old @accounts)[cart], account, ask, now))
+  }
+
+  claim every cart, account in @accounts {
+    may_update((old @accounts)[cart], account, cart, message)
   }
 
   // A finished order is never touched again.

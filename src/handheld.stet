@@ -35,8 +35,14 @@ pub type Handheld {
   pub readonly meters: List<Meter>,
   next_reading_at: Duration = reading_interval,
 }
+  claim every cart, grant in @held { grant.ask.cart == cart }
   claim if @open_ask is some(ask) {
-    ask.picker == @id and ask.at <= @last_asked_at and not @held.has(ask.cart)
+    ask.picker == @id
+      and ask.at <= @last_asked_at
+      and not @held.has(ask.cart)
+      and @in_hand is some(hand)
+      and hand.cart == ask.cart
+      and hand.position == ask.position
   }
 
 // These three say what a step may do to a handheld's grants. custody.stet shows why that's safe.
@@ -77,6 +83,22 @@ pub spec fn reuses_no_ask(before: Handheld, after: Handheld) -> Bool {
   after.id == before.id
     and after.last_asked_at >= before.last_asked_at
     and if after.open_ask is some(ask) { before.open_ask == ask or ask.at > before.last_asked_at }
+}
+
+// Each list that it has afterwards is one that it had in the same term, or the one that it asked
+// for.
+pub spec fn only_copies_lists(before: Handheld, after: Handheld, received: Message?) -> Bool {
+  (every cart, grant in after.held {
+    before.holds_list_of(cart, grant)
+      or (received == :grant(grant) and before.open_ask == grant.ask and grant.ask.cart == cart)
+  })
+    and every cart, grant in after.passed {
+      before.passed.get(cart) == grant or before.holds_list_of(grant.ask.cart, grant)
+    }
+}
+
+pub spec fn Handheld.holds_list_of(self, cart: CartId, grant: Grant) -> Bool {
+  @held.get(cart) is some(own) and own.list == grant.list and own.lease.term == grant.lease.term
 }
 
 pub fn Handheld.new(id: PickerId, setup: Setup) -> Handheld {
@@ -142,6 +164,8 @@ pub fn Handheld.lose_power(edit self) {
 pub fn Handheld.regain_power(edit self) { @has_power = true }
 
 pub fn Handheld.record_move(edit self, stretch: Stretch) {
+  proved require @open_ask is none
+
   edit hand = @in_hand else panic("only a cart in hand can move")
   hand.position += stretch.distance
   if hand.position == @packing_at() { @next_send_at = 0s }
@@ -181,7 +205,7 @@ pub fn Handheld.proposal(self) -> Proposal {
 
 // Returns what's due to be sent. Nothing is acknowledged: it's all said again until it's stale.
 pub fn Handheld.tick(edit self, now: Duration) -> List<Envelope> {
-  claim @in_hand == old @in_hand
+  claim @in_hand == old @in_hand and only_copies_lists(old self, self, none)
   claim gains_nothing(old self, self)
   claim every envelope in result {
     match envelope.message {
@@ -239,7 +263,8 @@ fn Handheld.to_teammates(self, message: Message) -> List<Envelope> {
 
 // Returns the answer, if there is one.
 pub fn Handheld.receive(edit self, message: Message, now: Duration) -> Envelope? {
-  claim @in_hand?.cart == (old @in_hand)?.cart
+  claim @in_hand?.cart == (old @in_hand)?.cart and @in_hand?.position == (old @in_hand)?.position
+  claim only_copies_lists(old self, self, message)
   claim if message is :ask(ask) and (old @held).has(ask.cart) and not @held.has(ask.cart) {
     passes_on(old self, self, ask, now)
   } else {

@@ -13,8 +13,21 @@ pub spec data Ledger {
   empty_shelves: List<ShelfId>,
 }
 
-pub spec fn Ledger.units_in(self, cart: CartId, shelf: ShelfId) -> Int {
-  @picks.count_of((cart, shelf))
+pub spec fn Ledger.units_in(self, cart: Int, shelf: ShelfId) -> Int {
+  @picks.count(pick => pick.0 == cart and pick.1 == shelf)
+}
+
+// The list has each unit in the cart down as picked, or else flagged for recount.
+pub spec fn Ledger.is_covered_by(self, cart: Int, list: PickList) -> Bool {
+  every line in list.lines { @units_in(cart, line.shelf) <= line.picked + line.recount }
+}
+
+pub spec fn Ledger.has_no_picks_beyond(self, cart: Int, position: Int) -> Bool {
+  if 0 <= cart < @orders.size {
+    every line in @orders[cart].lines {
+      line.position <= position or @units_in(cart, line.shelf) == 0
+    }
+  }
 }
 
 pub spec fn Ledger.after_reach(self, cart: CartId, shelf: ShelfId, outcome: Outcome) -> Ledger {
@@ -25,13 +38,13 @@ pub spec fn Ledger.after_reach(self, cart: CartId, shelf: ShelfId, outcome: Outc
 }
 
 // A copy may be out of date, but nothing on it is wrong.
-pub spec fn is_true_line(ledger: Ledger, cart: CartId, line: Line) -> Bool {
-  line.picked <= ledger.units_in(cart, line.shelf)
+pub spec fn is_true_line(ledger: Ledger, cart: Int, line: Line) -> Bool {
+  line.picked <= ledger.units_in(cart, line.shelf) <= line.ordered - line.missing
     and (line.missing == 0 or ledger.empty_shelves.has(line.shelf))
 }
 
-pub spec fn is_true_list(ledger: Ledger, cart: CartId, list: PickList) -> Bool {
-  cart < ledger.orders.size
+pub spec fn is_true_list(ledger: Ledger, cart: Int, list: PickList) -> Bool {
+  0 <= cart < ledger.orders.size
     and is_same_order(list, ledger.orders[cart])
     and every line in list.lines { is_true_line(ledger, cart, line) }
 }
@@ -50,9 +63,7 @@ pub spec fn is_true_message(ledger: Ledger, accounts: [Account], message: Messag
 }
 
 pub spec fn is_true_handheld(ledger: Ledger, accounts: [Account], device: Handheld) -> Bool {
-  (every cart, grant in device.held {
-    grant.ask.cart == cart and is_true_list(ledger, cart, grant.list)
-  })
+  (every cart, grant in device.held { is_true_list(ledger, cart, grant.list) })
     and (every _, grant in device.passed { is_true_list(ledger, grant.ask.cart, grant.list) })
     and if device.in_hand is some(hand) and hand.is_closed { is_finished(accounts, hand.cart) }
 }
@@ -76,6 +87,9 @@ pub proof fn picker_reaches(
   require is_true_list(ledger, cart, before), is_recorded(before, after, outcome)
   require before.lines.find_where(line => line.open() > 0) is some(next)
     and before.lines[next].shelf == shelf
+  require ledger.is_covered_by(cart, before)
+  require if outcome == :picked { not ledger.empty_shelves.has(shelf) }
+  claim ledger.after_reach(cart, shelf, outcome).is_covered_by(cart, after)
   claim keeps_lists_true(ledger, ledger.after_reach(cart, shelf, outcome))
   claim is_true_list(ledger.after_reach(cart, shelf, outcome), cart, after)
 }

@@ -1,6 +1,7 @@
 // The desk and the handhelds, joined by the radio, and the clock that they all read.
 import ./custody { World, is_safe, is_safe_message }
 import ./desk { Desk }
+import ./freshness { is_fresh, is_fresh_message, knows_place }
 import ./handheld { Handheld, Instruction, Setup }
 import ./ledger { Ledger, is_finished, is_true_handheld, is_true_list, is_true_message }
 import ./messages { Message }
@@ -29,6 +30,11 @@ pub type Network {
   claim every packet in @radio.in_flight.items() {
     is_true_message(@ledger, @desk.accounts, packet.envelope.message)
   }
+  claim is_fresh(@world(), @ledger)
+  claim every device in @handhelds { knows_place(@ledger, device) }
+  claim every packet in @radio.in_flight.items() {
+    is_fresh_message(@world(), @ledger, packet.envelope.message)
+  }
 
 spec fn Network.world(self) -> World {
   World { now: @now, accounts: @desk.accounts, handhelds: @handhelds, owners: @owners }
@@ -44,6 +50,7 @@ pub proof fn one_responsible_picker(network: Network, cart: CartId, a: PickerId,
 pub fn Network.new(lists: [PickList], setup: Setup, conditions: Conditions, seed: Int) -> Network {
   proved require every list in lists { list.is_blank() }
   claim result.handhelds.size == setup.team_size and result.ledger.orders == lists
+  claim every device in result.handhelds { device.in_hand is none }
   claim result.ledger.picks.is_empty() and result.ledger.empty_shelves.is_empty()
 
   Network {
@@ -73,9 +80,33 @@ pub spec fn ledger_after(ledger: Ledger, device: Handheld, input: Input) -> Ledg
   }
 }
 
+// What the floor has to see to, if the lists are to be true.
+pub spec fn Network.allows(self, picker: PickerId, input: Input) -> Bool {
+  device = @handhelds.get(picker) else return false
+  match input {
+    :scan(cart, position) => @ledger.has_no_picks_beyond(cart, position)
+    :pushed(stretch) => stretch.distance >= 0
+      and device.in_hand is some(hand)
+      and device.is_responsible(hand.cart, @now)
+    :reached(outcome, _) => device.in_hand is some(hand)
+      and device.is_responsible(hand.cart, @now)
+      and device.next_pick() is some(line)
+      and (outcome == :shelf_empty or not @ledger.empty_shelves.has(line.shelf))
+      and every other, teammate in @handhelds {
+        other == picker or teammate.in_hand?.cart != hand.cart
+      }
+    :let_go | :battery_died | :new_battery => true
+  }
+}
+
+// It has the same cart in hand, if any, and that has gone this much further.
+pub spec fn has_same_cart(before: Handheld, after: Handheld, distance: Int) -> Bool {
+  was = before.in_hand else return after.in_hand is none
+  after.in_hand is some(hand) and hand.cart == was.cart and hand.position == was.position + distance
+}
+
 pub fn Network.input(edit self, picker: PickerId, input: Input) {
-  proved require picker < @handhelds.size
-  proved require if input is :reached(_, _) { @handhelds[picker].next_pick() is not none }
+  proved require @allows(picker, input)
   claim identical(@desk, old @desk)
   claim identical(@ledger, ledger_after(old @ledger, (old @handhelds)[picker], input))
   claim @now == old @now and @handhelds.size == old @handhelds.size
@@ -89,14 +120,17 @@ pub fn Network.input(edit self, picker: PickerId, input: Input) {
   }
 
   claim match input {
-    :scan(cart, _) => @handhelds[picker].in_hand?.cart == cart
+    :scan(cart, position) =>
+      @handhelds[picker].in_hand is some(hand) and hand.cart == cart and hand.position == position
     :let_go | :battery_died => @handhelds[picker].in_hand is none
-    :pushed(_) | :reached(_, _) | :new_battery =>
-      @handhelds[picker].in_hand?.cart == (old @handhelds)[picker].in_hand?.cart
+    :pushed(stretch) =>
+      has_same_cart((old @handhelds)[picker], @handhelds[picker], stretch.distance)
+    :reached(_, _) | :new_battery => has_same_cart((old @handhelds)[picker], @handhelds[picker], 0)
   }
 
   spec before = @world()
-  @ledger = proof_only(ledger_after(@ledger, @handhelds[picker], input))
+  spec was = @handhelds[picker]
+  @ledger = proof_only(ledger_after(@ledger, was, input))
   edit device = @handhelds[picker]
   match input {
     :scan(cart, position) => device.scan(cart, position)
@@ -108,9 +142,9 @@ pub fn Network.input(edit self, picker: PickerId, input: Input) {
   }
 
   proof custody.handheld_acts(before, @world(), picker)
-  spec was = before.handhelds[picker]
   prove ledger.keeps_lists_true(old @ledger, @ledger)
-      and is_true_handheld(@ledger, @desk.accounts, @handhelds[picker]) by {
+      and is_true_handheld(@ledger, @desk.accounts, @handhelds[picker])
+      and freshness.stays_fresh(before, old @ledger, @world(), @ledger) by {
     if input is :reached(outcome, _)
         and was.in_hand is some(hand)
         and was.next_pick() is some(line) {
@@ -122,6 +156,9 @@ pub fn Network.input(edit self, picker: PickerId, input: Input) {
         line.shelf,
         outcome,
       )
+      freshness.handheld_records(before, old @ledger, @world(), @ledger, picker, hand.cart, outcome)
+    } else {
+      freshness.handheld_copies(before, @world(), @ledger, picker, none)
     }
   }
 }
@@ -138,7 +175,7 @@ pub spec fn keeps_inputs(before: Network, after: Network) -> Bool {
     })
     and after.handhelds.size == before.handhelds.size
     and every picker, device in after.handhelds {
-      device.in_hand?.cart == before.handhelds[picker].in_hand?.cart
+      has_same_cart(before.handhelds[picker], device, 0)
     }
 }
 
@@ -171,12 +208,14 @@ pub fn Network.has_shared_readings(self) -> Bool {
 fn Network.deliver_to_desk(edit self, message: Message) {
   proved require is_safe_message(@world(), message)
   proved require is_true_message(@ledger, @desk.accounts, message)
+  proved require is_fresh_message(@world(), @ledger, message)
   claim keeps_inputs(old self, self)
 
   spec before = @world()
   answer = @desk.receive(message, @now)
   @owners = proof_only(custody.owners_after_desk(before, @desk.accounts, message))
   prove custody.stays_safe(before, @world())
+  proof freshness.desk_answers(before, @world(), @ledger, message)
 
   if answer is some(reply) { @radio.send(:desk, reply, @now) }
 }
@@ -184,6 +223,7 @@ fn Network.deliver_to_desk(edit self, message: Message) {
 fn Network.deliver_to_handheld(edit self, picker: PickerId, message: Message) {
   proved require is_safe_message(@world(), message)
   proved require is_true_message(@ledger, @desk.accounts, message)
+  proved require is_fresh_message(@world(), @ledger, message)
   claim keeps_inputs(old self, self)
 
   spec before = @world()
@@ -199,6 +239,7 @@ fn Network.deliver_to_handheld(edit self, picker: PickerId, message: Message) {
     }
   }
 
+  proof freshness.handheld_copies(before, @world(), @ledger, picker, message)
   if answer is some(reply) { @radio.send(:handheld(picker), reply, @now) }
 }
 
@@ -208,5 +249,6 @@ fn Network.transmit(edit self, picker: PickerId) {
   spec before = @world()
   outbox = @handhelds[picker].tick(@now)
   proof custody.handheld_acts(before, @world(), picker)
+  proof freshness.handheld_copies(before, @world(), @ledger, picker, none)
   for envelope in outbox { @radio.send(:handheld(picker), envelope, @now) }
 }

@@ -25,8 +25,16 @@ pub type Outcome = picked | shelf_empty
 
 // The lines are in the order that a cart reaches their shelves.
 pub type PickList { pub readonly lines: List<Line> }
+  claim has_no_shelf_twice(@lines)
+
+pub spec fn has_no_shelf_twice(lines: [Line]) -> Bool {
+  every i, line in lines {
+    every j, other in lines { i == j or line.shelf != other.shelf }
+  }
+}
 
 pub fn PickList.new(lines: [Line]) -> PickList {
+  proved require has_no_shelf_twice(lines)
   claim is_permutation(result.lines, lines)
   claim every i in 1..result.lines.size { result.lines[i - 1].position <= result.lines[i].position }
 

@@ -1,6 +1,6 @@
 // What the manager supplies, and how it's read from JSON.
 import json { Json }
-import ./pick_list { Line, PickList }
+import ./pick_list { Line, PickList, has_no_shelf_twice }
 import ./radio { Conditions, Outage, Percent }
 import ./units { Millimetres, PickerId }
 
@@ -117,9 +117,19 @@ pub fn read(source: [u8]) -> Plan {
   }
 }
 
+spec fn has_no_id_twice(ids: Map<Text, Size>) -> Bool {
+  every name, id in ids {
+    every other, other_id in ids { name == other or id != other_id }
+  }
+}
+
 fn ids_by_name(kind: Str, names: [Name]) -> Map<Text, Size> {
+  claim if succeeds { has_no_id_twice(result) }
+
   var ids = Map<Text, Size>()
   for id, name in names {
+    invariant has_no_id_twice(ids) and every _, earlier in ids { earlier < id }
+
     if ids.has(name) {
       fail Invalid { reason: "two {kind} are called {json.quote(name)}" }
     }
@@ -154,10 +164,16 @@ fn read_spans(entries: [SpanEntry]) -> List<Span> {
 }
 
 fn read_order(entry: OrderEntry, shelves: [Shelf], shelf_ids: Map<Text, Size>) -> Order {
+  proved require has_no_id_twice(shelf_ids)
   claim if succeeds { result.list.is_blank() }
 
   var lines = List<Line>()
   for item, quantity in entry.items {
+    invariant has_no_shelf_twice(lines)
+    invariant every line in lines {
+      every name, id in shelf_ids { id != line.shelf or not _rest.has(name) }
+    }
+
     shelf = shelf_ids.get(item) else fail Invalid {
       reason: "order {json.quote(entry.name)} wants {json.quote(item)}, which has no shelf",
     }

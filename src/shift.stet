@@ -63,7 +63,11 @@ pub type Shift {
   claim every picker, worker in @workers {
     if worker.task is :pushing(push) {
       @lane.positions.get(push.cart - @lane.front) == worker.position
-        and @network.handhelds[picker].in_hand?.cart == push.cart
+        and @network.handhelds[picker].in_hand is some(hand)
+        and hand.cart == push.cart
+        and hand.position == worker.position
+    } else {
+      @network.handhelds[picker].in_hand is none
     }
   }
   // The network's ledger is true to the plan, the carts and the shelves.
@@ -76,6 +80,9 @@ pub type Shift {
   }
   claim every shelf in @network.ledger.empty_shelves {
     0 <= shelf < @stock.size and @stock[shelf] == 0
+  }
+  claim every cart: CartId {
+    cart < @lane.front or @network.ledger.has_no_picks_beyond(cart, place_in(@lane, cart))
   }
   // No cart leaves the line before the desk has finished its order.
   claim every cart in 0..@lane.front { is_finished(@network.desk.accounts, cart) }
@@ -157,10 +164,11 @@ pub fn run(plan: Plan, seed: Int) -> Shift {
       }
   }
 
-  // A unit that's called picked is in the cart, and one that's called missing had run out.
+  // A unit that's called picked is in the cart, and one that's called missing had run out. Any
+  // other unit in the cart is flagged for recount, so nobody gets more than they ordered.
   claim every cart, account in result.network.desk.accounts {
     every line in account.list.lines {
-      line.picked <= units_in(result.carts, cart, line.shelf)
+      line.picked <= units_in(result.carts, cart, line.shelf) <= line.picked + line.recount
         and if line.missing > 0 {
           line.shelf < result.stock.size and result.stock[line.shelf] == 0
         }
