@@ -1,7 +1,7 @@
 // The rules that each picker's handheld follows. It knows only what its picker scans, what the
 // radio brings, and the time.
 import ./messages { Ask, Envelope, Grant, Message }
-import ./pace { Meter, Pace, Stretch, Workload }
+import ./pace { Meter, Pace, Stretch, Workload, are_paces_of, is_slowest_first }
 import ./pick_list { Line, Outcome, is_recorded }
 import ./units { CartId, Millimetres, PickerId, ShelfId }
 
@@ -21,7 +21,7 @@ pub data CartInHand { cart: CartId, position: Millimetres, is_closed: Bool = fal
 
 pub type Handheld {
   pub readonly id: PickerId,
-  setup: Setup,
+  pub readonly setup: Setup,
   pub readonly has_power: Bool = true,
   pub readonly in_hand: CartInHand? = none,
   // There can be several, since a picker who lets go of a cart keeps its list until someone asks.
@@ -35,6 +35,7 @@ pub type Handheld {
   pub readonly meters: List<Meter>,
   next_reading_at: Duration = reading_interval,
 }
+  claim @meters.size == @setup.team_size
   claim every cart, grant in @held { grant.ask.cart == cart }
   claim if @open_ask is some(ask) {
     ask.picker == @id
@@ -100,6 +101,9 @@ pub spec fn only_copies_lists(before: Handheld, after: Handheld, received: Messa
 pub spec fn Handheld.holds_list_of(self, cart: CartId, grant: Grant) -> Bool {
   @held.get(cart) is some(own) and own.list == grant.list and own.lease.term == grant.lease.term
 }
+
+// What it has timed of its own picker.
+pub spec fn Handheld.own_meter(self) -> Meter { @meters.get(@id) else Meter {} }
 
 pub fn Handheld.new(id: PickerId, setup: Setup) -> Handheld {
   Handheld { id, setup, meters: List.filled(setup.team_size, Meter {}) }
@@ -199,12 +203,16 @@ pub fn Handheld.record_pick(edit self, outcome: Outcome, time: Duration) {
 }
 
 pub fn Handheld.proposal(self) -> Proposal {
+  claim are_paces_of(result.paces, @meters, @setup.workload)
+  claim is_slowest_first(result.lineup, result.paces)
+
   paces = pace.measure(@meters, @setup.workload)
   Proposal { lineup: pace.propose_lineup(paces), paces }
 }
 
 // Returns what's due to be sent. Nothing is acknowledged: it's all said again until it's stale.
 pub fn Handheld.tick(edit self, now: Duration) -> List<Envelope> {
+  claim @setup == old @setup and @own_meter() == (old self).own_meter()
   claim @in_hand == old @in_hand and only_copies_lists(old self, self, none)
   claim gains_nothing(old self, self)
   claim every envelope in result {
@@ -263,6 +271,7 @@ fn Handheld.to_teammates(self, message: Message) -> List<Envelope> {
 
 // Returns the answer, if there is one.
 pub fn Handheld.receive(edit self, message: Message, now: Duration) -> Envelope? {
+  claim @setup == old @setup and @own_meter() == (old self).own_meter()
   claim @in_hand?.cart == (old @in_hand)?.cart and @in_hand?.position == (old @in_hand)?.position
   claim only_copies_lists(old self, self, message)
   claim if message is :ask(ask) and (old @held).has(ask.cart) and not @held.has(ask.cart) {
@@ -277,7 +286,9 @@ pub fn Handheld.receive(edit self, message: Message, now: Duration) -> Envelope?
 
   if not @has_power { return none }
   match message {
-    :reading(picker, meter) => if meter.is_newer_than(@meters[picker]) { @meters[picker] = meter }
+    :reading(picker, meter) => if picker != @id and meter.is_newer_than(@meters[picker]) {
+      @meters[picker] = meter
+    }
     :ask(ask) => return Envelope { to: :handheld(ask.picker), message: :grant(try @pass(ask, now)) }
     :grant(grant) => if @open_ask == grant.ask {
       @held[grant.ask.cart] = grant

@@ -106,3 +106,9 @@ test "a proposal uses the newest reading of a teammate, whichever arrives last" 
   _ = handheld.receive(:reading(1, Meter { distance: 1000, pushing_time: 0.5s }), 6s)
   expect handheld.proposal() == Proposal { paces: [9s, 18s], lineup: [1, 0] }
 }
+
+test "nothing that comes by radio replaces a handheld's own timings" {
+  var handheld = responsible_handheld()
+  _ = handheld.receive(:reading(0, Meter { distance: 2000, pushing_time: 4s }), 5s)
+  expect handheld.meters[0] == Meter {}
+}

@@ -17,7 +17,7 @@ Options is cli.Cli { plan as "PLAN", seed as "--seed N" }
 fn refuse(message: Str) -> u8 { io.report(2, "brigade: {system.unquoted_line(message)}") }
 
 fn simulate_and_report(shift_plan: plan.Plan, seed: Int) -> Text {
-  proved require shift_plan.is_unstarted()
+  proved require shift_plan.is_valid()
 
   finished = shift.run(shift_plan, seed)
   proposal = finished.proposal()

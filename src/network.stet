@@ -50,7 +50,7 @@ pub proof fn one_responsible_picker(network: Network, cart: CartId, a: PickerId,
 pub fn Network.new(lists: [PickList], setup: Setup, conditions: Conditions, seed: Int) -> Network {
   proved require every list in lists { list.is_blank() }
   claim result.handhelds.size == setup.team_size and result.ledger.orders == lists
-  claim every device in result.handhelds { device.in_hand is none }
+  claim every device in result.handhelds { device.in_hand is none and device.setup == setup }
   claim result.ledger.picks.is_empty() and result.ledger.empty_shelves.is_empty()
 
   Network {
@@ -105,6 +105,10 @@ pub spec fn has_same_cart(before: Handheld, after: Handheld, distance: Int) -> B
   after.in_hand is some(hand) and hand.cart == was.cart and hand.position == was.position + distance
 }
 
+pub spec fn has_same_timings(before: Handheld, after: Handheld) -> Bool {
+  after.setup == before.setup and after.own_meter() == before.own_meter()
+}
+
 pub fn Network.input(edit self, picker: PickerId, input: Input) {
   proved require @allows(picker, input)
   claim identical(@desk, old @desk)
@@ -119,6 +123,9 @@ pub fn Network.input(edit self, picker: PickerId, input: Input) {
       == (old @handhelds)[picker].is_responsible(cart, @now)
   }
 
+  claim @handhelds[picker].setup == (old @handhelds)[picker].setup
+  claim input is :pushed(_) | :reached(_, _)
+    or has_same_timings((old @handhelds)[picker], @handhelds[picker])
   claim match input {
     :scan(cart, position) =>
       @handhelds[picker].in_hand is some(hand) and hand.cart == cart and hand.position == position
@@ -176,6 +183,7 @@ pub spec fn keeps_inputs(before: Network, after: Network) -> Bool {
     and after.handhelds.size == before.handhelds.size
     and every picker, device in after.handhelds {
       has_same_cart(before.handhelds[picker], device, 0)
+        and has_same_timings(before.handhelds[picker], device)
     }
 }
 
@@ -202,6 +210,12 @@ pub fn Network.tick(edit self) {
 
 // Whether every handheld has heard every other's latest reading.
 pub fn Network.has_shared_readings(self) -> Bool {
+  claim if result {
+    every picker, device in @handhelds {
+      device.meters == @handhelds[0].meters and device.id == picker
+    }
+  }
+
   @handhelds.all(device => device.meters == @handhelds[0].meters)
 }
 

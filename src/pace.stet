@@ -39,12 +39,63 @@ pub data Workload { line_length: Millimetres, orders: Size, units: Size }
 // is slower. It's none if they've never pushed a cart.
 pub type Pace = Duration?
 
+// A longer Duration than this, which is some 36,000 years, is cut short.
+pub const max_micros = 1 << 60
+
+// The next two are in microseconds, and each division rounds down.
+pub spec fn micros_per_pick(meters: [Meter], meter: Meter) -> Int {
+  if meter.picks > 0 { return meter.picking_time.micros() / meter.picks }
+  picks = meters.sum(other => other.picks)
+  if picks == 0 { 0 } else { meters.sum(other => other.picking_time.micros()) / picks }
+}
+
+pub spec fn micros_per_line(meter: Meter, workload: Workload) -> Int {
+  if meter.distance == 0 {
+    0
+  } else {
+    meter.pushing_time.micros() * workload.line_length / meter.distance
+  }
+}
+
+// No time is negative, or long enough to be cut short.
+pub spec fn is_in_range(meters: [Meter], meter: Meter, workload: Workload) -> Bool {
+  meter.distance >= 0
+    and meter.pushing_time >= 0s
+    and meter.picking_time >= 0s
+    and workload.line_length >= 0
+    and (every other in meters { other.picking_time >= 0s })
+    and meters.sum(other => other.picking_time.micros()) < max_micros
+    and micros_per_line(meter, workload) + micros_per_pick(meters, meter) * workload.units
+      < max_micros / 2
+}
+
+// A pace is the time to push a cart down the whole line and pick an average order's units, at the
+// rates on that picker's meter, to the nearest tenth of a second.
+pub spec fn is_pace_of(pace: Pace, meter: Meter, meters: [Meter], workload: Workload) -> Bool {
+  if meter.distance == 0 or workload.orders == 0 { return pace is none }
+  exact = micros_per_line(meter, workload)
+    + micros_per_pick(meters, meter) * workload.units / workload.orders
+  pace is some(time)
+    and if is_in_range(meters, meter, workload) { exact - 50_000 < time.micros() <= exact + 50_001 }
+}
+
+pub spec fn are_paces_of(paces: [Pace], meters: [Meter], workload: Workload) -> Bool {
+  paces.size == meters.size
+    and every picker, meter in meters { is_pace_of(paces[picker], meter, meters, workload) }
+}
+
 pub fn measure(meters: [Meter], workload: Workload) -> List<Pace> {
-  claim result.size == meters.size
+  claim are_paces_of(result, meters, workload)
 
   // Someone whose part of the line had no picks is taken to pick as the rest of the team does.
   var team = Meter {}
-  for meter in meters {
+  for picker, meter in meters {
+    invariant team.picks == meters[..picker].sum(other => other.picks)
+    invariant if every other in meters { other.picking_time >= 0s } {
+      team.picking_time.micros()
+        == min(meters[..picker].sum(other => other.picking_time.micros()), max_micros)
+    }
+
     team.picks += meter.picks
     team.picking_time += meter.picking_time
   }
@@ -67,18 +118,23 @@ fn pace(meter: Meter, pick_time: Duration, workload: Workload) -> Pace {
   (total + 50ms).round_down(100ms)
 }
 
+pub spec fn is_slowest_first(lineup: [PickerId], paces: [Pace]) -> Bool {
+  lineup.size == paces.size
+    and (every picker in 0..paces.size {
+      any listed in lineup { listed == picker }
+    })
+    and (every picker in lineup { picker < paces.size })
+    // Nobody is put behind a slower picker, who would block them.
+    and every i in 0..lineup.size {
+      every j in i + 1..lineup.size {
+        if paces[lineup[i]] is some(behind) { paces[lineup[j]] is some(ahead) and ahead <= behind }
+      }
+    }
+}
+
 // Picker n has paces[n]. Those with no pace go first, where a slow picker blocks nobody.
 pub fn propose_lineup(paces: [Pace]) -> List<PickerId> {
-  claim result.size == paces.size
-  claim every picker in 0..paces.size { result.has(picker) }
-  claim every picker in result { picker < paces.size }
-
-  // Nobody is put behind a slower picker, who would block them.
-  claim every i in 0..result.size {
-    every j in i + 1..result.size {
-      if paces[result[i]] is some(behind) { paces[result[j]] is some(ahead) and ahead <= behind }
-    }
-  }
+  claim is_slowest_first(result, paces)
 
   var lineup = List.filled_by(paces.size, picker => PickerId(picker))
   lineup.sort_with((a, b) => is_slower(paces[a], paces[b]))

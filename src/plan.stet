@@ -29,12 +29,26 @@ pub data Plan {
   radio: Conditions,
 }
 
-pub spec fn Plan.is_unstarted(self) -> Bool {
-  every order in @orders { order.list.is_blank() }
+// What a shift relies on. `read` gives no other kind of plan.
+pub spec fn Plan.is_valid(self) -> Bool {
+  @pickers.size > 0 and every order in @orders { order.list.is_blank() }
+}
+
+pub spec fn Plan.units(self) -> Int {
+  @orders.sum(order => order.list.lines.sum(line => line.ordered))
 }
 
 // The same plan with its pickers in another order. Their breaks and faults go with them.
 pub fn Plan.with_lineup(self, lineup: [PickerId]) -> Plan {
+  claim result == Plan {
+    ..self,
+    pickers: result.pickers,
+    radio: Conditions { ..@radio, outages: result.radio.outages },
+  }
+
+  claim result.pickers.size == lineup.size
+    and every place, picker in lineup { result.pickers[place] == @pickers[picker] }
+
   var changed = Plan { ..self, pickers: lineup.map(picker => @pickers[picker]) }
   for edit outage in changed.radio.outages {
     picker = outage.picker else continue
@@ -97,7 +111,7 @@ fn millimetres(metres: Hundredths) -> Millimetres { metres.units * 10 }
 fn duration(seconds: Tenths) -> Duration { 100ms * seconds.units }
 
 pub fn read(source: [u8]) -> Plan {
-  claim if succeeds { result.is_unstarted() }
+  claim if succeeds { result.is_valid() }
 
   file = json.decode_strict<PlanFile>(source) catch e { fail Invalid { reason: "{e}" } }
   if file.pickers.is_empty() { fail Invalid { reason: "there are no pickers" } }

@@ -4,8 +4,8 @@
 import ./handheld { Proposal, Setup }
 import ./lane { Lane }
 import ./ledger { is_finished }
-import ./network { Network, tick_length }
-import ./pace { Stretch, Workload }
+import ./network { Network, has_same_timings, tick_length }
+import ./pace { Meter, Stretch, Workload, are_paces_of, is_slowest_first }
 import ./pick_list { is_same_order }
 import ./plan { Plan }
 import ./timesheet { Activity, Timesheet }
@@ -58,7 +58,9 @@ pub type Shift {
   pub readonly handovers: List<Handover> = [],
 }
   claim @network.handhelds.size == @workers.size and @workers.size == @plan.pickers.size
+  claim @plan.is_valid()
   claim @lane.cart_length == @plan.cart_length and @carts.size == @lane.front + @lane.positions.size
+  claim every device in @network.handhelds { is_setup_for(device.setup, @plan) }
   // Whoever holds a cart is beside it, and it's the one that their handheld gives instructions for.
   claim every picker, worker in @workers {
     if worker.task is :pushing(push) {
@@ -92,6 +94,13 @@ pub type Shift {
       worker.task is not :pushing(push) or not @workers[other].holds(push.cart)
     }
   }
+
+pub spec fn is_setup_for(setup: Setup, plan: Plan) -> Bool {
+  setup.team_size == plan.pickers.size
+    and setup.workload.line_length == plan.line_length
+    and setup.workload.orders == plan.orders.size
+    and setup.workload.units == plan.units()
+}
 
 pub spec fn Worker.holds(self, cart: Int) -> Bool { @task is :pushing(push) and push.cart == cart }
 
@@ -131,10 +140,10 @@ pub spec fn may_touch(before: Shift, after: Shift, picker: Int, cart: CartId) ->
 }
 
 pub fn Shift.new(plan: Plan, seed: Int) -> Shift {
-  proved require plan.is_unstarted()
+  proved require plan.is_valid()
   claim identical(result.plan, plan)
 
-  units = plan.orders.sum(order => order.list.open())
+  units = plan.orders.sum(order => order.list.lines.sum(line => line.ordered))
   workload = Workload { line_length: plan.line_length, orders: plan.orders.size, units }
   setup = Setup { team_size: plan.pickers.size, workload }
   Shift {
@@ -151,7 +160,7 @@ pub fn Shift.new(plan: Plan, seed: Int) -> Shift {
 }
 
 pub fn run(plan: Plan, seed: Int) -> Shift {
-  proved require plan.is_unstarted()
+  proved require plan.is_valid()
   claim identical(result.plan, plan)
   claim result.network.desk.accounts.size == plan.orders.size
 
@@ -187,11 +196,35 @@ pub fn run(plan: Plan, seed: Int) -> Shift {
 
 pub fn Shift.is_over(self) -> Bool { @lane.front == @plan.orders.size }
 
+// Each picker's meter, as their own handheld has it.
+pub spec fn Shift.meters(self) -> [Meter] { @network.handhelds.map(device => device.own_meter()) }
+
+spec fn keeps_timings(before: Network, after: Network) -> Bool {
+  after.handhelds.size == before.handhelds.size and every picker, device in after.handhelds {
+    has_same_timings(before.handhelds[picker], device)
+  }
+}
+
 // After the shift, the handhelds are put on charge, and go on talking until they all agree.
 pub fn Shift.proposal(self) -> Proposal {
+  // Each pace is from that picker's final timings, and not from a reading that was out of date.
+  claim are_paces_of(result.paces, @meters(), @network.handhelds[0].setup.workload)
+  claim is_slowest_first(result.lineup, result.paces)
+
   var after_hours = copy @network
-  for picker in 0..@workers.size { after_hours.input(picker, :new_battery) }
-  while not after_hours.has_shared_readings() { after_hours.tick() }
+  for picker in 0..@workers.size {
+    invariant keeps_timings(@network, after_hours)
+
+    after_hours.input(picker, :new_battery)
+  }
+
+  while not after_hours.has_shared_readings() {
+    invariant keeps_timings(@network, after_hours)
+
+    after_hours.tick()
+  }
+
+  prove after_hours.handhelds[0].meters == @meters()
   after_hours.handhelds[0].proposal()
 }
 
