@@ -5,7 +5,7 @@ import ./freshness { is_fresh, is_fresh_message, knows_place }
 import ./handheld { Handheld, Instruction, Setup }
 import ./ledger { Ledger, is_finished, is_true_handheld, is_true_list, is_true_message }
 import ./messages { Message }
-import ./pace { Stretch }
+import ./pace { Meter, Stretch, adds_pick, adds_stretch }
 import ./pick_list { Outcome, PickList }
 import ./radio { Conditions, Radio }
 import ./units { CartId, Millimetres, PickerId }
@@ -50,7 +50,10 @@ pub proof fn one_responsible_picker(network: Network, cart: CartId, a: PickerId,
 pub fn Network.new(lists: [PickList], setup: Setup, conditions: Conditions, seed: Int) -> Network {
   proved require every list in lists { list.is_blank() }
   claim result.handhelds.size == setup.team_size and result.ledger.orders == lists
-  claim every device in result.handhelds { device.in_hand is none and device.setup == setup }
+  claim every device in result.handhelds {
+    device.in_hand is none and device.setup == setup and device.own_meter() == Meter {}
+  }
+
   claim result.ledger.picks.is_empty() and result.ledger.empty_shelves.is_empty()
 
   Network {
@@ -111,32 +114,35 @@ pub spec fn has_same_timings(before: Handheld, after: Handheld) -> Bool {
 
 pub fn Network.input(edit self, picker: PickerId, input: Input) {
   proved require @allows(picker, input)
+  spec was = (old @handhelds)[picker]
   claim identical(@desk, old @desk)
-  claim identical(@ledger, ledger_after(old @ledger, (old @handhelds)[picker], input))
+  claim identical(@ledger, ledger_after(old @ledger, was, input))
   claim @now == old @now and @handhelds.size == old @handhelds.size
   claim every other, device in @handhelds {
     other == picker or identical(device, (old @handhelds)[other])
   }
 
   claim input is :battery_died or every cart: CartId {
-    @handhelds[picker].is_responsible(cart, @now)
-      == (old @handhelds)[picker].is_responsible(cart, @now)
+    @handhelds[picker].is_responsible(cart, @now) == was.is_responsible(cart, @now)
   }
 
-  claim @handhelds[picker].setup == (old @handhelds)[picker].setup
-  claim input is :pushed(_) | :reached(_, _)
-    or has_same_timings((old @handhelds)[picker], @handhelds[picker])
+  claim @handhelds[picker].setup == was.setup
+  claim match input {
+    :pushed(stretch) => adds_stretch(was.own_meter(), @handhelds[picker].own_meter(), stretch)
+    :reached(_, time) => adds_pick(was.own_meter(), @handhelds[picker].own_meter(), time)
+    :scan(_, _) | :let_go | :battery_died | :new_battery =>
+      has_same_timings(was, @handhelds[picker])
+  }
+
   claim match input {
     :scan(cart, position) =>
       @handhelds[picker].in_hand is some(hand) and hand.cart == cart and hand.position == position
     :let_go | :battery_died => @handhelds[picker].in_hand is none
-    :pushed(stretch) =>
-      has_same_cart((old @handhelds)[picker], @handhelds[picker], stretch.distance)
-    :reached(_, _) | :new_battery => has_same_cart((old @handhelds)[picker], @handhelds[picker], 0)
+    :pushed(stretch) => has_same_cart(was, @handhelds[picker], stretch.distance)
+    :reached(_, _) | :new_battery => has_same_cart(was, @handhelds[picker], 0)
   }
 
   spec before = @world()
-  spec was = @handhelds[picker]
   @ledger = proof_only(ledger_after(@ledger, was, input))
   edit device = @handhelds[picker]
   match input {

@@ -12,8 +12,22 @@ pub data Meter {
 // A stretch of time spent pushing a cart, of which `blocked` went in waiting for the cart ahead.
 pub data Stretch { distance: Millimetres, elapsed: Duration, blocked: Duration }
 
+pub spec fn adds_stretch(before: Meter, after: Meter, stretch: Stretch) -> Bool {
+  after.distance == before.distance + stretch.distance
+    and after.pushing_time == before.pushing_time + (stretch.elapsed - stretch.blocked)
+    and after.picks == before.picks
+    and after.picking_time == before.picking_time
+}
+
+pub spec fn adds_pick(before: Meter, after: Meter, time: Duration) -> Bool {
+  after.picks == before.picks + 1
+    and after.picking_time == before.picking_time + time
+    and after.distance == before.distance
+    and after.pushing_time == before.pushing_time
+}
+
 pub fn Meter.add_stretch(edit self, stretch: Stretch) {
-  claim @pushing_time == old @pushing_time + (stretch.elapsed - stretch.blocked)
+  claim adds_stretch(old self, self, stretch)
 
   // However long someone stands blocked, it leaves no trace.
   claim if stretch.distance == 0 and stretch.blocked == stretch.elapsed { self == old self }
@@ -23,6 +37,8 @@ pub fn Meter.add_stretch(edit self, stretch: Stretch) {
 }
 
 pub fn Meter.add_pick(edit self, time: Duration) {
+  claim adds_pick(old self, self, time)
+
   @picks += 1
   @picking_time += time
 }
@@ -60,8 +76,8 @@ pub spec fn micros_per_line(meter: Meter, workload: Workload) -> Int {
 // No time is negative, or long enough to be cut short.
 pub spec fn is_in_range(meters: [Meter], meter: Meter, workload: Workload) -> Bool {
   meter.distance >= 0
-    and meter.pushing_time >= 0s
-    and meter.picking_time >= 0s
+    and 0 <= meter.pushing_time.micros() < max_micros
+    and 0 <= meter.picking_time.micros() < max_micros
     and workload.line_length >= 0
     and (every other in meters { other.picking_time >= 0s })
     and meters.sum(other => other.picking_time.micros()) < max_micros

@@ -17,6 +17,14 @@ pub data Picker {
   dead_batteries: List<Span> = [],
 }
 
+// A tick's stride is a whole number of millimetres, and a pick a whole number of ticks.
+pub spec fn Picker.is_valid(self) -> Bool {
+  0 < @speed <= 1_000_000_000
+    and @speed % 10 == 0
+    and @pick_time > 0s
+    and @pick_time.micros() % 100_000 == 0
+}
+
 pub data Order { name: Text, list: PickList }
 
 pub data Plan {
@@ -31,7 +39,9 @@ pub data Plan {
 
 // What a shift relies on. `read` gives no other kind of plan.
 pub spec fn Plan.is_valid(self) -> Bool {
-  @pickers.size > 0 and every order in @orders { order.list.is_blank() }
+  @pickers.size > 0
+    and (every picker in @pickers { picker.is_valid() })
+    and every order in @orders { order.list.is_blank() }
 }
 
 pub spec fn Plan.units(self) -> Int {
@@ -163,6 +173,8 @@ fn read_shelf(entry: ShelfEntry, line_metres: PositiveMetres) -> Shelf {
 }
 
 fn read_picker(entry: PickerEntry, usual_pick_seconds: PositiveSeconds) -> Picker {
+  claim result.is_valid()
+
   Picker {
     name: entry.name,
     speed: millimetres(entry.speed),

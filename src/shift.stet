@@ -5,10 +5,11 @@ import ./handheld { Proposal, Setup }
 import ./lane { Lane }
 import ./ledger { is_finished }
 import ./network { Network, has_same_timings, tick_length }
-import ./pace { Meter, Stretch, Workload, are_paces_of, is_slowest_first }
+import ./pace { Meter, Stretch, Workload, are_paces_of, is_in_range, is_slowest_first }
 import ./pick_list { is_same_order }
 import ./plan { Plan }
 import ./timesheet { Activity, Timesheet }
+import ./true_pace { is_true_meter, is_true_pace }
 import ./units { CartId, Millimetres, PickerId, ShelfId }
 
 // People walk this many times as fast without a cart. If walking back took as long as walking
@@ -88,6 +89,16 @@ pub type Shift {
   }
   // No cart leaves the line before the desk has finished its order.
   claim every cart in 0..@lane.front { is_finished(@network.desk.accounts, cart) }
+  // Only the time that went in moving a cart or picking is on a meter.
+  claim every picker, device in @network.handhelds {
+    is_true_meter(device.own_meter(), @plan.pickers[picker])
+  }
+  claim every picker, worker in @workers {
+    if worker.task is :pushing(push) {
+      0s <= push.pick_progress < @plan.pickers[picker].pick_time
+        and push.pick_progress.micros() % 100_000 == 0
+    }
+  }
   // No two people hold one cart.
   claim every picker, worker in @workers {
     every other in 0..picker {
@@ -207,9 +218,30 @@ spec fn keeps_timings(before: Network, after: Network) -> Bool {
 
 // After the shift, the handhelds are put on charge, and go on talking until they all agree.
 pub fn Shift.proposal(self) -> Proposal {
+  spec workload = @network.handhelds[0].setup.workload
+
   // Each pace is from that picker's final timings, and not from a reading that was out of date.
-  claim are_paces_of(result.paces, @meters(), @network.handhelds[0].setup.workload)
+  claim are_paces_of(result.paces, @meters(), workload)
   claim is_slowest_first(result.lineup, result.paces)
+
+  // Anyone who has both pushed and picked gets their true pace, however long they were blocked.
+  claim every picker, meter in @meters() {
+    if result.paces[picker] is some(time)
+        and meter.picks > 0
+        and is_in_range(@meters(), meter, workload) {
+      is_true_pace(time, @plan.pickers[picker], workload)
+    }
+  } by {
+    if result.paces[picker] is some(measured) {
+      true_pace.true_meter_gives_true_pace(
+        measured,
+        meter,
+        @meters(),
+        @plan.pickers[picker],
+        workload,
+      )
+    }
+  }
 
   var after_hours = copy @network
   for picker in 0..@workers.size {
@@ -496,7 +528,15 @@ fn Shift.push_cart(edit self, picker: PickerId, push: Push, goal: Millimetres) {
   // Someone who trails a slower cart is blocked for a part of each tick.
   moving = tick_length * moved / stride
   blocked = if moved < wanted { tick_length - moving } else { 0s }
-  @network.input(picker, :pushed(Stretch { distance: moved, elapsed: moving + blocked, blocked }))
+  stretch = Stretch { distance: moved, elapsed: moving + blocked, blocked }
+  spec meter = @network.handhelds[picker].own_meter()
+  @network.input(picker, :pushed(stretch))
+  proof true_pace.picker_pushes(
+    meter,
+    @network.handhelds[picker].own_meter(),
+    @plan.pickers[picker],
+    stretch,
+  )
   @spend(picker, :blocked, blocked)
   @spend(picker, :working, tick_length - blocked)
   if moved < wanted { @held_up_by(picker, push.cart - 1) }
@@ -505,6 +545,7 @@ fn Shift.push_cart(edit self, picker: PickerId, push: Push, goal: Millimetres) {
 fn Shift.pick(edit self, picker: PickerId, push: Push, shelf: ShelfId) {
   proved require may_touch(self, self, picker, push.cart)
   proved require @network.handhelds[picker].next_pick()?.shelf == shelf
+  proved require @workers[picker].task == :pushing(push)
   claim touches_own_cart(old self, self, picker)
 
   @spend(picker, :working)

@@ -1,0 +1,78 @@
+// Why time spent blocked doesn't count against anyone. Nothing here runs. It sets what a handheld
+// measures beside the speeds in the plan, in which blocking, breaks and faults have no part.
+import ./pace {
+  Meter, Stretch, Workload, adds_pick, adds_stretch, is_in_range, is_pace_of, max_micros,
+  micros_per_line, micros_per_pick,
+}
+import ./plan { Picker }
+
+// It has no more time than its distance and its picks take this picker. It has no less either, but
+// for a rounding of under a microsecond a millimetre.
+pub spec fn is_true_meter(meter: Meter, picker: Picker) -> Bool {
+  pushing = meter.pushing_time.micros()
+  meter.distance >= 0
+    and pushing >= 0
+    and pushing * picker.speed <= meter.distance * 1_000_000
+    and (pushing == max_micros
+      or (pushing + meter.distance) * picker.speed >= meter.distance * 1_000_000)
+    and meter.picking_time.micros() == min(meter.picks * picker.pick_time.micros(), max_micros)
+}
+
+// It's what an average order would take this picker alone. The slack is that rounding, and the
+// pace's own to a tenth of a second.
+pub spec fn is_true_pace(pace: Duration, picker: Picker, workload: Workload) -> Bool {
+  if picker.speed <= 0 or workload.orders == 0 { return false }
+  alone = workload.line_length * 1_000_000 / picker.speed
+    + picker.pick_time.micros() * workload.units / workload.orders
+  alone - 50_001 - workload.line_length <= pace.micros() <= alone + 50_001
+}
+
+pub proof fn picker_pushes(before: Meter, after: Meter, picker: Picker, stretch: Stretch) {
+  require is_true_meter(before, picker), adds_stretch(before, after, stretch), picker.is_valid()
+  require stretch.distance >= 0
+  require (stretch.elapsed - stretch.blocked).micros()
+    == 100_000 * stretch.distance / (picker.speed / 10)
+  claim is_true_meter(after, picker)
+
+  moving = (stretch.elapsed - stretch.blocked).micros()
+  prove moving * picker.speed <= stretch.distance * 1_000_000
+  prove (moving + stretch.distance) * picker.speed >= stretch.distance * 1_000_000
+}
+
+pub proof fn picker_picks(before: Meter, after: Meter, picker: Picker) {
+  require is_true_meter(before, picker),
+    adds_pick(before, after, picker.pick_time),
+    picker.is_valid()
+  claim is_true_meter(after, picker)
+}
+
+pub proof fn true_meter_gives_true_pace(
+  pace: Duration,
+  meter: Meter,
+  meters: [Meter],
+  picker: Picker,
+  workload: Workload,
+) {
+  require is_true_meter(meter, picker), picker.is_valid(), meter.picks > 0
+  require is_pace_of(pace, meter, meters, workload), is_in_range(meters, meter, workload)
+  claim is_true_pace(pace, picker, workload)
+
+  prove micros_per_pick(meters, meter) == picker.pick_time.micros()
+
+  scales_to_line(meter.pushing_time.micros(), meter.distance, picker.speed, workload.line_length)
+}
+
+proof fn scales_to_line(micros: Int, distance: Int, speed: Int, line: Int) {
+  require micros >= 0, distance > 0, speed > 0, line >= 0
+  require micros * speed <= distance * 1_000_000 <= (micros + distance) * speed
+  claim line * 1_000_000 / speed - line <= micros * line / distance <= line * 1_000_000 / speed
+
+  measured = micros * line / distance
+  alone = line * 1_000_000 / speed
+  prove measured * distance * speed <= micros * line * speed <= distance * 1_000_000 * line
+  prove measured * speed <= 1_000_000 * line
+  prove alone * speed * distance
+    <= line * 1_000_000 * distance
+    <= (micros + distance) * speed * line
+  prove alone * distance <= (micros + distance) * line
+}
