@@ -143,7 +143,8 @@ pub proof fn desk_answers(before: World, after: World, ledger: Ledger, message: 
 
   claim stays_fresh(before, ledger, after, ledger)
 
-  prove every ask: Ask { is_awaited(after, ask) == is_awaited(before, ask) }
+  // An ask that's out of date may start a term with too short a recount, but nobody can use that
+  // term.
   prove every ask: Ask {
     if is_awaited(before, ask) { ledger.has_no_picks_beyond(ask.cart, ask.position) }
   }

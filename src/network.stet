@@ -207,11 +207,7 @@ pub fn Network.tick(edit self) {
     }
   }
 
-  for picker in 0..@handhelds.size {
-    invariant keeps_inputs(old self, self)
-
-    @transmit(picker)
-  }
+  for picker in 0..@handhelds.size { @transmit(picker) }
 }
 
 // Whether every handheld has heard every other's latest reading.

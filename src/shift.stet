@@ -196,12 +196,7 @@ pub fn run(plan: Plan, seed: Int) -> Shift {
   }
 
   var shift = Shift(plan, seed)
-  while not shift.is_over() {
-    invariant identical(shift.plan, plan)
-
-    shift.tick()
-  }
-
+  while not shift.is_over() { shift.tick() }
   shift
 }
 
@@ -244,12 +239,7 @@ pub fn Shift.proposal(self) -> Proposal {
   }
 
   var after_hours = copy @network
-  for picker in 0..@workers.size {
-    invariant keeps_timings(@network, after_hours)
-
-    after_hours.input(picker, :new_battery)
-  }
-
+  for picker in 0..@workers.size { after_hours.input(picker, :new_battery) }
   while not after_hours.has_shared_readings() {
     invariant keeps_timings(@network, after_hours)
 

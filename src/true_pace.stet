@@ -33,10 +33,6 @@ pub proof fn picker_pushes(before: Meter, after: Meter, picker: Picker, stretch:
   require (stretch.elapsed - stretch.blocked).micros()
     == 100_000 * stretch.distance / (picker.speed / 10)
   claim is_true_meter(after, picker)
-
-  moving = (stretch.elapsed - stretch.blocked).micros()
-  prove moving * picker.speed <= stretch.distance * 1_000_000
-  prove (moving + stretch.distance) * picker.speed >= stretch.distance * 1_000_000
 }
 
 pub proof fn picker_picks(before: Meter, after: Meter, picker: Picker) {
@@ -57,8 +53,6 @@ pub proof fn true_meter_gives_true_pace(
   require is_pace_of(pace, meter, meters, workload), is_in_range(meters, meter, workload)
   claim is_true_pace(pace, picker, workload)
 
-  prove micros_per_pick(meters, meter) == picker.pick_time.micros()
-
   scales_to_line(meter.pushing_time.micros(), meter.distance, picker.speed, workload.line_length)
 }
 
@@ -68,11 +62,6 @@ proof fn scales_to_line(micros: Int, distance: Int, speed: Int, line: Int) {
   claim line * 1_000_000 / speed - line <= micros * line / distance <= line * 1_000_000 / speed
 
   measured = micros * line / distance
-  alone = line * 1_000_000 / speed
   prove measured * distance * speed <= micros * line * speed <= distance * 1_000_000 * line
   prove measured * speed <= 1_000_000 * line
-  prove alone * speed * distance
-    <= line * 1_000_000 * distance
-    <= (micros + distance) * speed * line
-  prove alone * distance <= (micros + distance) * line
 }
