@@ -129,7 +129,8 @@ pub proof fn handheld_records(
 // Nothing has been picked for a cart from further on than its holder's handheld thinks it is.
 // That's why a recount up to there makes an old copy fresh again.
 pub spec fn knows_place(ledger: Ledger, device: Handheld) -> Bool {
-  if device.in_hand is some(hand) { ledger.has_no_picks_beyond(hand.cart, hand.position) }
+  (device.in_hand is not some(hand) or ledger.has_no_picks_beyond(hand.cart, hand.position))
+    and (device.open_ask is not some(ask) or ledger.has_no_picks_beyond(ask.cart, ask.position))
 }
 
 pub proof fn desk_answers(before: World, after: World, ledger: Ledger, message: Message) {

@@ -41,9 +41,7 @@ pub type Handheld {
     ask.picker == @id
       and ask.at <= @last_asked_at
       and not @held.has(ask.cart)
-      and @in_hand is some(hand)
-      and hand.cart == ask.cart
-      and hand.position == ask.position
+      and @in_hand?.cart == ask.cart
   }
 
 // These three say what a step may do to a handheld's grants. custody.stet shows why that's safe.
@@ -168,8 +166,6 @@ pub fn Handheld.lose_power(edit self) {
 pub fn Handheld.regain_power(edit self) { @has_power = true }
 
 pub fn Handheld.record_move(edit self, stretch: Stretch) {
-  proved require @open_ask is none
-
   edit hand = @in_hand else panic("only a cart in hand can move")
   hand.position += stretch.distance
   if hand.position == @packing_at() { @next_send_at = 0s }
@@ -214,6 +210,7 @@ pub fn Handheld.proposal(self) -> Proposal {
 pub fn Handheld.tick(edit self, now: Duration) -> List<Envelope> {
   claim @setup == old @setup and @own_meter() == (old self).own_meter()
   claim @in_hand == old @in_hand and only_copies_lists(old self, self, none)
+  claim @open_ask == old @open_ask or @open_ask?.position == @in_hand?.position
   claim gains_nothing(old self, self)
   claim every envelope in result {
     match envelope.message {

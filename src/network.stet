@@ -19,22 +19,28 @@ pub type Network {
   pub readonly radio: Radio,
   owners: ProofOnly<SpecMap<Int, Int>> = proof_only(SpecMap<Int, Int>()),
   pub readonly ledger: ProofOnly<Ledger>,
+  // Whether it began with a list that wasn't blank, or has had an input that `allows` rules out.
+  pub readonly was_misused: ProofOnly<Bool>,
 }
   claim is_safe(@world())
   claim every packet in @radio.in_flight.items() {
     is_safe_message(@world(), packet.envelope.message)
   }
+  // That much holds whatever the pickers do. The rest needs them to do as their handhelds say.
   claim @desk.accounts.size == @ledger.orders.size
-  claim every cart, account in @desk.accounts { is_true_list(@ledger, cart, account.list) }
-  claim every device in @handhelds { is_true_handheld(@ledger, @desk.accounts, device) }
-  claim every packet in @radio.in_flight.items() {
-    is_true_message(@ledger, @desk.accounts, packet.envelope.message)
+  claim @was_misused
+    or every cart, account in @desk.accounts { is_true_list(@ledger, cart, account.list) }
+  claim @was_misused or every device in @handhelds {
+    is_true_handheld(@ledger, @desk.accounts, device) and knows_place(@ledger, device)
   }
-  claim is_fresh(@world(), @ledger)
-  claim every device in @handhelds { knows_place(@ledger, device) }
-  claim every packet in @radio.in_flight.items() {
-    is_fresh_message(@world(), @ledger, packet.envelope.message)
-  }
+  claim @was_misused or is_fresh(@world(), @ledger)
+  claim every packet in @radio.in_flight.items() { @can_trust(packet.envelope.message) }
+
+spec fn Network.can_trust(self, message: Message) -> Bool {
+  @was_misused
+    or (is_true_message(@ledger, @desk.accounts, message)
+      and is_fresh_message(@world(), @ledger, message))
+}
 
 spec fn Network.world(self) -> World {
   World { now: @now, accounts: @desk.accounts, handhelds: @handhelds, owners: @owners }
@@ -48,7 +54,7 @@ pub proof fn one_responsible_picker(network: Network, cart: CartId, a: PickerId,
 }
 
 pub fn Network.new(lists: [PickList], setup: Setup, conditions: Conditions, seed: Int) -> Network {
-  proved require every list in lists { list.is_blank() }
+  claim if every list in lists { list.is_blank() } { not result.was_misused }
   claim result.handhelds.size == setup.team_size and result.ledger.orders == lists
   claim every device in result.handhelds {
     device.in_hand is none and device.setup == setup and device.own_meter() == Meter {}
@@ -61,6 +67,7 @@ pub fn Network.new(lists: [PickList], setup: Setup, conditions: Conditions, seed
     handhelds: List.filled_by(setup.team_size, id => Handheld(id, setup)),
     radio: Radio(conditions, seed),
     ledger: proof_only(Ledger { orders: lists, picks: [], empty_shelves: [] }),
+    was_misused: proof_only(any list in lists { not list.is_blank() }),
   }
 }
 
@@ -113,8 +120,9 @@ pub spec fn has_same_timings(before: Handheld, after: Handheld) -> Bool {
 }
 
 pub fn Network.input(edit self, picker: PickerId, input: Input) {
-  proved require @allows(picker, input)
+  require picker < @handhelds.size
   spec was = (old @handhelds)[picker]
+  claim @was_misused == (old @was_misused or not (old self).allows(picker, input))
   claim identical(@desk, old @desk)
   claim identical(@ledger, ledger_after(old @ledger, was, input))
   claim @now == old @now and @handhelds.size == old @handhelds.size
@@ -143,6 +151,7 @@ pub fn Network.input(edit self, picker: PickerId, input: Input) {
   }
 
   spec before = @world()
+  @was_misused = proof_only(@was_misused or not @allows(picker, input))
   @ledger = proof_only(ledger_after(@ledger, was, input))
   edit device = @handhelds[picker]
   match input {
@@ -155,9 +164,11 @@ pub fn Network.input(edit self, picker: PickerId, input: Input) {
   }
 
   proof custody.handheld_acts(before, @world(), picker)
-  prove ledger.keeps_lists_true(old @ledger, @ledger)
+  prove if not @was_misused {
+    ledger.keeps_lists_true(old @ledger, @ledger)
       and is_true_handheld(@ledger, @desk.accounts, @handhelds[picker])
-      and freshness.stays_fresh(before, old @ledger, @world(), @ledger) by {
+      and freshness.stays_fresh(before, old @ledger, @world(), @ledger)
+  } by {
     if input is :reached(outcome, _)
         and was.in_hand is some(hand)
         and was.next_pick() is some(line) {
@@ -183,6 +194,7 @@ pub fn Network.instruction(self, picker: PickerId) -> Instruction {
 // What neither the radio nor the passing of time can change.
 pub spec fn keeps_inputs(before: Network, after: Network) -> Bool {
   identical(after.ledger, before.ledger)
+    and after.was_misused == before.was_misused
     and (every cart, account in before.desk.accounts {
       account.finish is none or is_finished(after.desk.accounts, cart)
     })
@@ -223,23 +235,21 @@ pub fn Network.has_shared_readings(self) -> Bool {
 
 fn Network.deliver_to_desk(edit self, message: Message) {
   proved require is_safe_message(@world(), message)
-  proved require is_true_message(@ledger, @desk.accounts, message)
-  proved require is_fresh_message(@world(), @ledger, message)
+  proved require @can_trust(message)
   claim keeps_inputs(old self, self)
 
   spec before = @world()
   answer = @desk.receive(message, @now)
   @owners = proof_only(custody.owners_after_desk(before, @desk.accounts, message))
   prove custody.stays_safe(before, @world())
-  proof freshness.desk_answers(before, @world(), @ledger, message)
+  proof if not @was_misused { freshness.desk_answers(before, @world(), @ledger, message) }
 
   if answer is some(reply) { @radio.send(:desk, reply, @now) }
 }
 
 fn Network.deliver_to_handheld(edit self, picker: PickerId, message: Message) {
   proved require is_safe_message(@world(), message)
-  proved require is_true_message(@ledger, @desk.accounts, message)
-  proved require is_fresh_message(@world(), @ledger, message)
+  proved require @can_trust(message)
   claim keeps_inputs(old self, self)
 
   spec before = @world()
@@ -255,7 +265,10 @@ fn Network.deliver_to_handheld(edit self, picker: PickerId, message: Message) {
     }
   }
 
-  proof freshness.handheld_copies(before, @world(), @ledger, picker, message)
+  proof if not @was_misused {
+    freshness.handheld_copies(before, @world(), @ledger, picker, message)
+  }
+
   if answer is some(reply) { @radio.send(:handheld(picker), reply, @now) }
 }
 
@@ -265,6 +278,9 @@ fn Network.transmit(edit self, picker: PickerId) {
   spec before = @world()
   outbox = @handhelds[picker].tick(@now)
   proof custody.handheld_acts(before, @world(), picker)
-  proof freshness.handheld_copies(before, @world(), @ledger, picker, none)
+  proof if not @was_misused {
+    freshness.handheld_copies(before, @world(), @ledger, picker, none)
+  }
+
   for envelope in outbox { @radio.send(:handheld(picker), envelope, @now) }
 }

@@ -74,6 +74,7 @@ pub type Shift {
     }
   }
   // The network's ledger is true to the plan, the carts and the shelves.
+  claim not @network.was_misused
   claim @network.ledger.orders.size == @plan.orders.size
   claim every cart, order in @plan.orders { @network.ledger.orders[cart] == order.list }
   claim every cart: CartId {
