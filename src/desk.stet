@@ -26,6 +26,19 @@ pub type Desk { pub readonly accounts: List<Account> }
     }
   }
 
+// The two things that a message may do to a cart's lease.
+pub spec fn keeps_term(before: Account, after: Account) -> Bool {
+  after.lease.term == before.lease.term
+    and after.lease.until >= before.lease.until
+    and after.granted_to == before.granted_to
+}
+
+pub spec fn begins_term(before: Account, after: Account, ask: Ask, now: Duration) -> Bool {
+  now >= before.lease.until
+    and after.lease.term == before.lease.term + 1
+    and after.granted_to == ask
+}
+
 // A list changes within a term only by a report from that term. Each term but the first begins with
 // a recount, of all that's open up to where the cart is.
 pub spec fn may_update(before: Account, after: Account, cart: Int, message: Message) -> Bool {
@@ -47,19 +60,6 @@ pub spec fn may_update(before: Account, after: Account, cart: Int, message: Mess
         every line in after.list.lines { line.position > ask.position or line.open() == 0 }
       }
   }
-}
-
-// The two things that a message may do to a cart's lease.
-pub spec fn keeps_term(before: Account, after: Account) -> Bool {
-  after.lease.term == before.lease.term
-    and after.lease.until >= before.lease.until
-    and after.granted_to == before.granted_to
-}
-
-pub spec fn begins_term(before: Account, after: Account, ask: Ask, now: Duration) -> Bool {
-  now >= before.lease.until
-    and after.lease.term == before.lease.term + 1
-    and after.granted_to == ask
 }
 
 pub fn Desk.new(lists: [PickList]) -> Desk {

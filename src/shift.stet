@@ -12,6 +12,8 @@ import ./timesheet { Activity, Timesheet }
 import ./true_pace { is_true_meter, is_true_pace }
 import ./units { CartId, Millimetres, PickerId, ShelfId }
 
+part shift_terms
+
 // People walk this many times as fast without a cart. If walking back took as long as walking
 // forward, the handover points would swing to and fro, and hardly settle.
 const empty_handed_speedup = 2
@@ -107,15 +109,6 @@ pub type Shift {
     }
   }
 
-pub spec fn is_setup_for(setup: Setup, plan: Plan) -> Bool {
-  setup.team_size == plan.pickers.size
-    and setup.workload.line_length == plan.line_length
-    and setup.workload.orders == plan.orders.size
-    and setup.workload.units == plan.units()
-}
-
-pub spec fn Worker.holds(self, cart: Int) -> Bool { @task is :pushing(push) and push.cart == cart }
-
 // Of two pickers with carts, the one whose cart entered first is always a cart's length ahead.
 pub proof fn pickers_never_pass(
   shift: Shift,
@@ -127,28 +120,6 @@ pub proof fn pickers_never_pass(
   require a < shift.workers.size, b < shift.workers.size, first < later
   require shift.workers[a].holds(first), shift.workers[b].holds(later)
   claim shift.workers[b].position + shift.plan.cart_length <= shift.workers[a].position
-}
-
-// A cart that's yet to enter is empty, and at the start.
-pub spec fn units_in(carts: [Cart], cart: Int, shelf: ShelfId) -> Int {
-  if 0 <= cart < carts.size { carts[cart].contents.get(shelf) else 0 } else { 0 }
-}
-
-pub spec fn place_in(lane: Lane, cart: Int) -> Int { lane.positions.get(cart - lane.front) else 0 }
-
-// Nobody has filled this cart or moved it, except to drop it off.
-pub spec fn is_untouched(before: Shift, after: Shift, cart: Int) -> Bool {
-  (cart < after.lane.front or place_in(after.lane, cart) == place_in(before.lane, cart))
-    and every shelf: ShelfId {
-      units_in(after.carts, cart, shelf) == units_in(before.carts, cart, shelf)
-    }
-}
-
-pub spec fn may_touch(before: Shift, after: Shift, picker: Int, cart: CartId) -> Bool {
-  0 <= picker < before.workers.size
-    and picker < after.network.handhelds.size
-    and before.workers[picker].holds(cart)
-    and after.network.handhelds[picker].is_responsible(cart, after.network.now)
 }
 
 pub fn Shift.new(plan: Plan, seed: Int) -> Shift {
@@ -202,15 +173,6 @@ pub fn run(plan: Plan, seed: Int) -> Shift {
 }
 
 pub fn Shift.is_over(self) -> Bool { @lane.front == @plan.orders.size }
-
-// Each picker's meter, as their own handheld has it.
-pub spec fn Shift.meters(self) -> [Meter] { @network.handhelds.map(device => device.own_meter()) }
-
-spec fn keeps_timings(before: Network, after: Network) -> Bool {
-  after.handhelds.size == before.handhelds.size and every picker, device in after.handhelds {
-    has_same_timings(before.handhelds[picker], device)
-  }
-}
 
 // After the shift, the handhelds are put on charge, and go on talking until they all agree.
 pub fn Shift.proposal(self) -> Proposal {
@@ -278,29 +240,6 @@ pub fn Shift.tick(edit self) {
   }
 }
 
-// A picker's turn gives nobody else a cart, and changes nobody else's responsibilities.
-spec fn is_turn_of(before: Shift, after: Shift, picker: Int) -> Bool {
-  identical(after.plan, before.plan)
-    and after.network.now == before.network.now
-    and after.lane.front >= before.lane.front
-    and every other, worker in after.workers {
-      if other != picker {
-        (worker.task is not :pushing(push) or before.workers[other].holds(push.cart))
-          and identical(after.network.handhelds[other].held, before.network.handhelds[other].held)
-      }
-    }
-}
-
-spec fn touches_no_cart(before: Shift, after: Shift, picker: Int) -> Bool {
-  is_turn_of(before, after, picker) and every cart: CartId { is_untouched(before, after, cart) }
-}
-
-spec fn touches_own_cart(before: Shift, after: Shift, picker: Int) -> Bool {
-  is_turn_of(before, after, picker) and every cart: CartId {
-    is_untouched(before, after, cart) or may_touch(before, after, picker, cart)
-  }
-}
-
 fn Shift.take_turn(edit self, picker: PickerId) {
   claim touches_own_cart(old self, self, picker)
 
@@ -312,10 +251,6 @@ fn Shift.take_turn(edit self, picker: PickerId) {
     :pushing(push) => @work(picker, push)
     :away(time_left) => @stay_away(picker, time_left)
   }
-}
-
-spec fn Shift.is_empty_handed(self, picker: Int) -> Bool {
-  @workers.get(picker) is some(worker) and worker.task is not :pushing(_)
 }
 
 // Someone whose battery dies drops everything, and is away until they have a new one.
