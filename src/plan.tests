@@ -42,6 +42,20 @@ test "a plan is read, with its defaults" {
   }
 }
 
+test "each default can be overridden" {
+  settings = `"cart_metres": 1.5, "pick_seconds": 7, "handover_seconds": 0.3, "line_metres"`
+  plan = read(
+    sample
+      .replace(`"line_metres"`, settings)
+      .replace(`"loss_percent": 10`, `"repeat_percent": 20, "max_delay_seconds": 4`)
+      .replace(`, "picker": "Bo"`, "")
+  )
+  expect plan.cart_length == 1500 and plan.handover_time == 0.3s
+  expect plan.pickers.map(picker => picker.pick_time) == [7s, 3.5s]
+  expect plan.radio
+    == Conditions { repeats: 20, max_delay: 4s, outages: [Outage { from: 60s, until: 90s }] }
+}
+
 // Why the sample is refused once `from` is replaced by `to`.
 fn refusal(from: Str, to: Str) -> Text {
   _ = read(sample.replace(from, to)) catch e { return e.reason }

@@ -32,3 +32,20 @@ test arrivals_despite {
   Outage { from: 10s, until: 11s, picker: 0 } => 0
   Outage { from: 10s, until: 11s, picker: 1 } => 1000
 }
+
+test "an outage cuts off what's sent to its picker too, and each lost message is counted" {
+  var radio =
+    Radio(Conditions { loss: 30, outages: [Outage { from: 0s, until: 9s, picker: 0 }] }, 1)
+  for n in 0..1000 {
+    radio.send(:desk, Envelope { to: :handheld(n % 2), message: :closed(n) }, 1s)
+  }
+
+  var arrived = 0
+  while radio.next_arrival(2s) is some(envelope) {
+    expect envelope.to == :handheld(1)
+    arrived += 1
+  }
+
+  expect 300 < arrived < 400
+  expect radio.sent == 1000 and radio.lost == 1000 - arrived
+}

@@ -96,7 +96,8 @@ fn Clipboard.looks_like(self, shift: Shift, picker: PickerId, activity: Activity
         or shift.plan.orders[cart].list.lines.any(line => line.position == now.position))
     :blocked => (in_hand is not none or now.position == 0)
       and @has_no_room(shift, in_hand else shift.lane.next_cart(), now.position)
-    :walking => in_hand is none and now.task is not :pushing(_)
+    :walking =>
+      in_hand is none and now.task is not :pushing(_) and (has_moved or now.task != was.task)
     :handover => @lane.positions.has(now.position) or shift.lane.positions.has(now.position)
     :radio => in_hand is not none and not has_moved and shift.network.instruction(picker) == :wait
     :away => false
