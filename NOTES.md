@@ -33,8 +33,10 @@
 - A flagged unit is never picked, even if the recount would show that it isn't in the cart.
 - A picker waits at packing until the desk has confirmed the order.
 - Waiting at the start for room counts as blocked. Waiting for the radio has its own column.
-- "Handover points" covers only the handovers where two pickers met.
+- "Handover points" covers only the handovers where two pickers met. With an even count, the median
+  is halfway between the middle two.
 - Pickers who tie on pace keep their order, and any who never pushed a cart go first. One who never
   picked is given the team's average time for a pick.
 - The proposal is made after the shift, once every handheld has heard every other's timings. Those
   last messages aren't in the report's count.
+- The rerun with the proposed lineup has the same seed, and each picker keeps their breaks and faults.

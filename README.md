@@ -57,19 +57,40 @@ The nodes' rules are in src/handheld.stet and src/desk.stet, the simulated netwo
 src/radio.stet and src/network.stet, and the people and carts are in src/shift.stet.
 
 ## What's proved, and what's tested
-Proved:
-- Two pickers are never responsible for one cart, however messages are lost, repeated or delayed,
-  and whenever batteries die. A handheld tells its picker to push or pick only while responsible.
-- The desk finishes an order only if each unit on its list is counted just once, as picked, missing
-  or flagged for recount.
-- Each cart stays at least a cart's length behind every cart that entered the line before it.
-- A proposed lineup has each picker once, from slowest to fastest by the paces that it's given, and
-  time that's reported as blocked adds nothing to a picker's meter.
+These are proved for any plan that the command accepts, however messages are lost, repeated or
+delayed, and whenever people take breaks or batteries die.
+- **One responsible picker.** Two pickers are never responsible for one cart, and no two people hold
+  one. A cart is moved or filled only while the picker who holds it is responsible for it. Dropping
+  it off needs no lease, but waits until the desk has finished its order.
+- **Every unit is accounted for.** When a shift ends, every order is finished, with a list of just
+  the units that were ordered. Each is counted once, as picked, missing or flagged for recount.
+- **The lists tell the truth.** Of each item on a finished list, the cart has all the units that are
+  called picked, and any more are flagged for recount, so it never has more than was ordered. An
+  item is called missing only if its shelf has run out.
+- **No passing.** Each cart, and whoever holds it, stays at least a cart's length behind every cart
+  that entered the line before it.
+- **The lineup.** It has each picker once, from slowest to fastest, by paces that are worked out
+  from the final timings on each picker's own handheld.
+- **Blocked time is left out.** A handheld's timings have only the time that went in moving a cart
+  or picking. So anyone who did both gets the pace that their speeds in the plan give, to within
+  0.05 s and a millisecond for each metre of the line.
 
-Only tested, on every tick of random shifts with all kinds of faults, or at their end:
-- Only the responsible picker moves or fills a cart, and no two people hold one.
-- Every order gets finished, with the list that was ordered. Units called picked are in the cart,
-  those called missing had run out, and none is picked twice.
-- Blocked time is told from working time, so a measured pace matches the picker's true one.
+The main claims are on `Shift`, `run`, `Shift.tick` and `Shift.proposal` in src/shift.stet. The
+reasons are in src/custody.stet, src/ledger.stet, src/freshness.stet and src/true_pace.stet.
 
-Reading the plan, the report's text and the settling of handover points are tested by examples.
+Where the proofs stop:
+- They don't say that a shift ends, that anyone makes progress, or that nothing panics. Indexes,
+  overflow and a few conditions, such as that only the front cart leaves, are checked at run time.
+- They begin with the plan as it was read, and end with the finished shift and its proposal. Nothing
+  is proved about the report, or that the plan is what its JSON says.
+- A pace's value is proved only while the times behind it are under about 18,000 years.
+
+Only tested, on random shifts with all kinds of faults:
+- A shift ends, and the handhelds then agree on the timings.
+- A cart has no item that isn't on its list, and a shelf loses just what goes into carts.
+- The records of handovers, their reasons, each order's start and finish, and each picker's time fit
+  what an onlooker sees on every tick (src/records.tests).
+- Each cell of the report says what those records and the lists do (src/report.tests).
+
+Tested by examples: reading the plan, the radio's faults and counts, the report's layout, the exit
+codes, that the rerun has the proposed lineup and the same seed, and that handover points settle.
