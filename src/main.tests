@@ -40,6 +40,32 @@ test "a lineup that's already right is left alone, and so is one that did no wor
   })
 }
 
+// An average order takes each of them 26.25 s, so the least difference would round the other way.
+test "equally fast pickers get the same pace and keep their order, though some were blocked"
+    with scenarios {
+  equals = `
+    {
+      "line_metres": 30,
+      "shelves": [{"item": "eggs", "at": 27}],
+      "pickers": [
+        {"name": "Ann", "speed": 1.5}, {"name": "Bo", "speed": 1.5}, {"name": "Cy", "speed": 1.5}
+      ],
+      "orders": [
+        {"name": "A", "items": {"eggs": 1}}, {"name": "B", "items": {"eggs": 2}},
+        {"name": "C", "items": {"eggs": 1}}, {"name": "D", "items": {"eggs": 1}}
+      ]
+    }
+    `
+  with_tool(() => {
+    expect run_command("-", input: equals).stdout.lines().last_items(4) == [
+      "Ann                        26.3 s",
+      "Bo                         26.3 s",
+      "Cy                         26.3 s",
+      "That's the lineup that was used.",
+    ]
+  })
+}
+
 test "the report names the units to recount, and says why a cart changed hands" with scenarios {
   with_tool(() => {
     faulty = small_plan.replace(`0.5}`, `0.5, "dead_batteries": [{"at": 21, "seconds": 900}]}`)
