@@ -86,7 +86,7 @@ fn check_proposal(shift: Shift) {
     measured = proposal.paces[id] else continue
     walking = 1s * shift.plan.line_length / picker.speed
     picking = picker.pick_time * units / shift.plan.orders.size
-    expect (measured - walking - picking).abs() <= 60ms  // A pace is rounded to 100 ms.
+    expect measured == (walking + picking + 50ms).round_down(100ms)
   }
 }
 

@@ -18,13 +18,13 @@ pub spec fn is_true_meter(meter: Meter, picker: Picker) -> Bool {
     and meter.picking_time.micros() == min(meter.picks * picker.pick_time.micros(), max_micros)
 }
 
-// It's what an average order would take this picker alone. The slack is that rounding, and the
-// pace's own to a tenth of a second.
+// It's what an average order would take this picker alone, to the nearest tenth of a second.
+// There's no slack, so nothing that happens in a shift can tell two equally fast pickers apart.
 pub spec fn is_true_pace(pace: Duration, picker: Picker, workload: Workload) -> Bool {
   if picker.speed <= 0 or workload.orders == 0 { return false }
   alone = workload.line_length * 1_000_000 / picker.speed
     + picker.pick_time.micros() * workload.units / workload.orders
-  alone - 50_001 - workload.line_length <= pace.micros() <= alone + 50_001
+  pace.micros() == (alone + 50_000) / 100_000 * 100_000
 }
 
 pub proof fn picker_pushes(before: Meter, after: Meter, picker: Picker, stretch: Stretch) {
