@@ -72,8 +72,8 @@ delayed, and whenever people take breaks or batteries die.
 - **The lineup.** It has each picker once, from slowest to fastest, by paces that are worked out
   from the final timings on each picker's own handheld.
 - **Blocked time is left out.** A handheld's timings have only the time that went in moving a cart
-  or picking. So anyone who did both gets the pace that their speeds in the plan give, to within
-  0.05 s and a millisecond for each metre of the line.
+  or picking. So anyone who did both gets just the pace that their speeds in the plan give, rounded
+  to 0.1 s.
 
 The main claims are on `Shift`, `run`, `Shift.tick` and `Shift.proposal` in src/shift.stet. The
 reasons are in src/custody.stet, src/ledger.stet, src/freshness.stet and src/true_pace.stet.

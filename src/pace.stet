@@ -1,19 +1,36 @@
 // Measures each picker's pace, and proposes a lineup from those.
-import ./units { Millimetres, PickerId }
+import ./units { Millimetres, Nanometres, PickerId }
 
 // Pushing and picking are timed apart, since one part of the line may have more picks than another.
 pub data Meter {
   distance: Millimetres = 0,
+  overrun: Nanometres = 0,  // Of all its stretches.
   pushing_time: Duration = 0s,
   picks: Size = 0,
   picking_time: Duration = 0s,
 }
 
 // A stretch of time spent pushing a cart, of which `blocked` went in waiting for the cart ahead.
-pub data Stretch { distance: Millimetres, elapsed: Duration, blocked: Duration }
+pub data Stretch {
+  distance: Millimetres,
+  elapsed: Duration,
+  blocked: Duration,
+  // The time is rounded up to a microsecond, so it's enough for this much more than the distance.
+  // Without it, a pace would depend on how often someone had to stop in mid-stride.
+  overrun: Nanometres = 0,
+}
+
+// `speed` is how far the cart goes in a second.
+pub fn Stretch.at_speed(distance: Millimetres, speed: Millimetres, blocked: Duration) -> Stretch {
+  nanometres = distance * 1_000_000
+  micros = nanometres.ceil_div(speed)
+  overrun = micros * speed - nanometres
+  Stretch { distance, elapsed: 1us * micros + blocked, blocked, overrun }
+}
 
 pub spec fn adds_stretch(before: Meter, after: Meter, stretch: Stretch) -> Bool {
   after.distance == before.distance + stretch.distance
+    and after.overrun == before.overrun + stretch.overrun
     and after.pushing_time == before.pushing_time + (stretch.elapsed - stretch.blocked)
     and after.picks == before.picks
     and after.picking_time == before.picking_time
@@ -23,6 +40,7 @@ pub spec fn adds_pick(before: Meter, after: Meter, time: Duration) -> Bool {
   after.picks == before.picks + 1
     and after.picking_time == before.picking_time + time
     and after.distance == before.distance
+    and after.overrun == before.overrun
     and after.pushing_time == before.pushing_time
 }
 
@@ -30,9 +48,12 @@ pub fn Meter.add_stretch(edit self, stretch: Stretch) {
   claim adds_stretch(old self, self, stretch)
 
   // However long someone stands blocked, it leaves no trace.
-  claim if stretch.distance == 0 and stretch.blocked == stretch.elapsed { self == old self }
+  claim if stretch == Stretch { distance: 0, elapsed: stretch.blocked, blocked: stretch.blocked } {
+    self == old self
+  }
 
   @distance += stretch.distance
+  @overrun += stretch.overrun
   @pushing_time += stretch.elapsed - stretch.blocked
 }
 
@@ -69,13 +90,15 @@ pub spec fn micros_per_line(meter: Meter, workload: Workload) -> Int {
   if meter.distance == 0 {
     0
   } else {
-    meter.pushing_time.micros() * workload.line_length / meter.distance
+    meter.pushing_time.micros() * workload.line_length * 1_000_000
+      / (meter.distance * 1_000_000 + meter.overrun)
   }
 }
 
 // No time is negative, or long enough to be cut short.
 pub spec fn is_in_range(meters: [Meter], meter: Meter, workload: Workload) -> Bool {
   meter.distance >= 0
+    and meter.overrun >= 0
     and 0 <= meter.pushing_time.micros() < max_micros
     and 0 <= meter.picking_time.micros() < max_micros
     and workload.line_length >= 0
@@ -92,7 +115,9 @@ pub spec fn is_pace_of(pace: Pace, meter: Meter, meters: [Meter], workload: Work
   exact = micros_per_line(meter, workload)
     + micros_per_pick(meters, meter) * workload.units / workload.orders
   pace is some(time)
-    and if is_in_range(meters, meter, workload) { exact - 50_000 < time.micros() <= exact + 50_001 }
+    and if is_in_range(meters, meter, workload) {
+      time.micros() == (exact + 50_000) / 100_000 * 100_000
+    }
 }
 
 pub spec fn are_paces_of(paces: [Pace], meters: [Meter], workload: Workload) -> Bool {
@@ -127,9 +152,9 @@ fn time_per_pick(meter: Meter) -> Duration {
 
 fn pace(meter: Meter, pick_time: Duration, workload: Workload) -> Pace {
   if meter.distance == 0 or workload.orders == 0 { return none }
-  pushing_micros = meter.pushing_time.micros()
-      .mul_div(workload.line_length, meter.distance, :half_up)
-    else panic("the slowest picker on the longest line takes only years")
+  line_nanometres = i128(workload.line_length) * 1_000_000
+  timed_nanometres = i128(meter.distance) * 1_000_000 + meter.overrun
+  pushing_micros = Int(line_nanometres * meter.pushing_time.micros() / timed_nanometres)
   total = 1us * pushing_micros + pick_time * workload.units / workload.orders
   (total + 50ms).round_down(100ms)
 }

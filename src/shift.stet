@@ -452,9 +452,8 @@ fn Shift.push_cart(edit self, picker: PickerId, push: Push, goal: Millimetres) {
   @workers[picker].task = :pushing(Push { ..push, pick_progress: 0s })
 
   // Someone who trails a slower cart is blocked for a part of each tick.
-  moving = tick_length * moved / stride
-  blocked = if moved < wanted { tick_length - moving } else { 0s }
-  stretch = Stretch { distance: moved, elapsed: moving + blocked, blocked }
+  blocked = if moved < wanted { tick_length - tick_length * moved / stride } else { 0s }
+  stretch = Stretch.at_speed(moved, @plan.pickers[picker].speed, blocked)
   spec meter = @network.handhelds[picker].own_meter()
   @network.input(picker, :pushed(stretch))
   proof true_pace.picker_pushes(

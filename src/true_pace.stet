@@ -6,15 +6,14 @@ import ./pace {
 }
 import ./plan { Picker }
 
-// It has no more time than its distance and its picks take this picker. It has no less either, but
-// for a rounding of under a microsecond a millimetre.
+// It has just the time that its distance and its picks take this picker.
 pub spec fn is_true_meter(meter: Meter, picker: Picker) -> Bool {
   pushing = meter.pushing_time.micros()
   meter.distance >= 0
+    and meter.overrun >= 0
     and pushing >= 0
-    and pushing * picker.speed <= meter.distance * 1_000_000
     and (pushing == max_micros
-      or (pushing + meter.distance) * picker.speed >= meter.distance * 1_000_000)
+      or pushing * picker.speed == meter.distance * 1_000_000 + meter.overrun)
     and meter.picking_time.micros() == min(meter.picks * picker.pick_time.micros(), max_micros)
 }
 
@@ -29,9 +28,9 @@ pub spec fn is_true_pace(pace: Duration, picker: Picker, workload: Workload) -> 
 
 pub proof fn picker_pushes(before: Meter, after: Meter, picker: Picker, stretch: Stretch) {
   require is_true_meter(before, picker), adds_stretch(before, after, stretch), picker.is_valid()
-  require stretch.distance >= 0
-  require (stretch.elapsed - stretch.blocked).micros()
-    == 100_000 * stretch.distance / (picker.speed / 10)
+  require stretch.distance >= 0, stretch.overrun >= 0
+  require (stretch.elapsed - stretch.blocked).micros() * picker.speed
+    == stretch.distance * 1_000_000 + stretch.overrun
   claim is_true_meter(after, picker)
 }
 
@@ -53,15 +52,10 @@ pub proof fn true_meter_gives_true_pace(
   require is_pace_of(pace, meter, meters, workload), is_in_range(meters, meter, workload)
   claim is_true_pace(pace, picker, workload)
 
-  scales_to_line(meter.pushing_time.micros(), meter.distance, picker.speed, workload.line_length)
+  scales_to_line(meter.pushing_time.micros(), picker.speed, workload.line_length * 1_000_000)
 }
 
-proof fn scales_to_line(micros: Int, distance: Int, speed: Int, line: Int) {
-  require micros >= 0, distance > 0, speed > 0, line >= 0
-  require micros * speed <= distance * 1_000_000 <= (micros + distance) * speed
-  claim line * 1_000_000 / speed - line <= micros * line / distance <= line * 1_000_000 / speed
-
-  measured = micros * line / distance
-  prove measured * distance * speed <= micros * line * speed <= distance * 1_000_000 * line
-  prove measured * speed <= 1_000_000 * line
+proof fn scales_to_line(micros: Int, speed: Int, line: Int) {
+  require micros > 0, speed > 0, line >= 0
+  claim micros * line / (micros * speed) == line / speed
 }

@@ -3,6 +3,9 @@
 // A length, or a position along the line, counted from its start.
 pub type Millimetres = Int
 
+// At a millimetre a second, a cart goes one of these in a microsecond.
+pub type Nanometres = Int
+
 // Each of these is an index into one of the plan's lists. Cart n carries order n.
 pub type CartId = Size
 pub type PickerId = Size
