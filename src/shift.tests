@@ -125,6 +125,15 @@ test "an order is finished even if the battery dies as it's handed in" {
   expect recounts(shift, 0).sum() == 0
 }
 
+// The cart reaches packing at about the time that the outage begins.
+test "no order is finished while the radio is out for everyone" {
+  var plan = even_plan([1000], 1)
+  outage = Outage { from: 1s * each(110..130), until: 700s }
+  plan.radio = Conditions { max_delay: 10s, outages: [outage] }
+  finish = run(plan, 1).network.desk.accounts[0].finish else panic("the shift is over")
+  expect not (outage.from < finish.at < outage.until)
+}
+
 test "a fast picker who was stuck behind a slow one is measured at their true pace" {
   shift = run(even_plan([2000, 500, 1000], 9), 1)
   expect shift.time(0, :blocked) > 100s
