@@ -24,6 +24,19 @@ pub type Radio {
   pub readonly sent: Size = 0,
   pub readonly lost: Size = 0,
 }
+  // Nothing reaches a node while its radio is out.
+  claim every packet in @in_flight.items() {
+    is_on_air(@conditions, packet.envelope.to, packet.arrives_at)
+  }
+
+// Any outage at that time is for some other picker.
+spec fn is_on_air(conditions: Conditions, node: Node, time: Duration) -> Bool {
+  every outage in conditions.outages {
+    if outage.from <= time < outage.until {
+      outage.picker is some(picker) and node != :handheld(picker)
+    }
+  }
+}
 
 pub fn Radio.new(conditions: Conditions, seed: Int) -> Radio {
   claim result.in_flight.size == 0
@@ -41,6 +54,9 @@ pub fn Radio.send(edit self, sender: Node, envelope: Envelope, now: Duration) {
   claim every packet in @in_flight.items() {
     packet.envelope == envelope or (old @in_flight).items().has(packet)
   }
+
+  // Nothing leaves a node while its radio is out.
+  claim is_on_air(@conditions, sender, now) or identical(@in_flight, old @in_flight)
 
   @sent += 1
   is_cut_off = @conditions.outages.any(
