@@ -25,6 +25,7 @@
 - A picker who walks back takes the first cart that's parked or held by someone earlier in the
   lineup. That person first finishes the unit in hand, and any wait for their handheld.
 - A break waits for the same things, so a radio outage can put it off. It then lasts its full length.
+- An outage loses each message that's sent during it, or that would arrive during it.
 - A dead battery stops its picker at once. It wipes the handheld's lists, but not its timings.
 - Someone who leaves parks their cart where it stands, and comes back in at packing. After a break
   they stay responsible for that cart until someone takes it.

@@ -74,9 +74,11 @@ delayed, and whenever people take breaks or batteries die.
 - **Blocked time is left out.** A handheld's timings have only the time that went in moving a cart
   or picking. So anyone who did both gets just the pace that their speeds in the plan give, rounded
   to 0.1 s.
+- **Outages are silent.** No message reaches or leaves a node while its radio is out.
 
-The main claims are on `Shift`, `run`, `Shift.tick` and `Shift.proposal` in src/shift.stet. The
-reasons are in src/custody.stet, src/ledger.stet, src/freshness.stet and src/true_pace.stet.
+The main claims are on `Shift`, `run`, `Shift.tick` and `Shift.proposal` in src/shift.stet, and
+on `Radio` in src/radio.stet. The reasons are in src/custody.stet, src/ledger.stet,
+src/freshness.stet and src/true_pace.stet.
 
 Where the proofs stop:
 - They don't say that a shift ends, that anyone makes progress, or that nothing panics. Indexes,

@@ -67,14 +67,19 @@ pub fn Radio.send(edit self, sender: Node, envelope: Envelope, now: Duration) {
     return
   }
 
+  packets_before = @in_flight.size
   if @rng.below(100) < @conditions.repeats { @launch(envelope, now) }
   @launch(envelope, now)
+  if @in_flight.size == packets_before { @lost += 1 }
 }
 
-// Nothing arrives at the very time that it's sent, so an answer always comes on a later tick.
+// Nothing arrives at the very time that it's sent, so an answer always comes on a later tick. A
+// copy that would arrive during an outage is dropped.
 fn Radio.launch(edit self, envelope: Envelope, now: Duration) {
   delay = 1us + 1ms * @rng.between(0, @conditions.max_delay.ms())
-  @in_flight.push(Packet { arrives_at: now + delay, envelope }, arrives_first)
+  arrives_at = now + delay
+  if @conditions.outages.any(outage => outage.cuts_off(envelope.to, arrives_at)) { return }
+  @in_flight.push(Packet { arrives_at, envelope }, arrives_first)
 }
 
 pub fn Radio.next_arrival(edit self, now: Duration) -> Envelope? {

@@ -49,3 +49,19 @@ test "an outage cuts off what's sent to its picker too, and each lost message is
   expect 300 < arrived < 400
   expect radio.sent == 1000 and radio.lost == 1000 - arrived
 }
+
+test "a delayed message is lost if every copy would arrive during an outage, and is counted once" {
+  outage = Outage { from: 11s, until: 13s }
+  var radio = Radio(Conditions { repeats: 50, max_delay: 4s, outages: [outage] }, 1)
+  for n in 0..1000 {
+    radio.send(:handheld(0), Envelope { to: :desk, message: :closed(n) }, 10s)
+  }
+
+  var arrived = Set<Int>()
+  while radio.next_arrival(15s) is some(envelope) {
+    if envelope.message is :closed(n) { arrived.add(n) }
+  }
+
+  expect 575 < arrived.size < 675  // Half of the single ones, and three quarters of the repeated.
+  expect radio.lost == 1000 - arrived.size
+}
