@@ -10,16 +10,27 @@ import sys
 MOST_TIMES_SLOWER = 5
 
 
-def plan(pickers=20, orders=400, shelves=5000):
+def plan(pickers=20, orders=400, shelves=5000, lines=30, breaks=0, dead_batteries=0, outages=0):
     rng = random.Random(1)
+
+    def spans(count):
+        return [{"at": rng.randrange(40_000), "seconds": 3} for _ in range(count)]
+
     return {
         "line_metres": 1000,
         "shelves": [{"item": f"item{i}", "at": rng.randrange(1000)} for i in range(shelves)],
-        "pickers": [{"name": f"picker{i}", "speed": rng.randint(60, 160) / 100} for i in range(pickers)],
+        "pickers": [
+            {
+                "name": f"picker{i}", "speed": rng.randint(60, 160) / 100,
+                "breaks": spans(breaks), "dead_batteries": spans(dead_batteries),
+            }
+            for i in range(pickers)
+        ],
         "orders": [
-            {"name": f"order{i}", "items": {f"item{n}": 2 for n in rng.sample(range(shelves), 30)}}
+            {"name": f"order{i}", "items": {f"item{n}": 2 for n in rng.sample(range(shelves), lines)}}
             for i in range(orders)
         ],
+        "radio": {"outages": [{**span, "picker": f"picker{rng.randrange(pickers)}"} for span in spans(outages)]},
     }
 
 
@@ -32,8 +43,16 @@ def seconds_to_run(plan):
     return os.times().children_user - before.children_user
 
 
+# There's one for each list that a plan has.
 large_plans = {
     "a large team, most of it idle": plan(pickers=160, orders=50),
+    "a large team, all of it busy": plan(pickers=60),
+    "many small orders": plan(orders=800, lines=1),
+    "long orders": plan(orders=60, lines=200),
+    "many shelves": plan(shelves=100_000),
+    "many breaks": plan(breaks=30),
+    "many dead batteries": plan(dead_batteries=30),
+    "many outages": plan(outages=3000),
 }
 
 ordinary = seconds_to_run(plan())
