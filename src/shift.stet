@@ -102,6 +102,10 @@ pub type Shift {
         and push.pick_progress.micros() % 100_000 == 0
     }
   }
+  // Whoever holds a cart is the last to have taken it.
+  claim every picker, worker in @workers {
+    if worker.task is :pushing(push) { @carts[push.cart].last_picker == picker }
+  }
   // No two people hold one cart.
   claim every picker, worker in @workers {
     every other in 0..picker {
@@ -306,7 +310,10 @@ fn Shift.stride(self, picker: PickerId) -> Millimetres {
 }
 
 fn Shift.pusher(self, cart: CartId) -> PickerId? {
-  @workers.find_where(worker => worker.task is :pushing(push) and push.cart == cart)
+  claim every picker, worker in @workers { worker.holds(cart) == (result == picker) }
+
+  last = @carts[cart].last_picker
+  if @workers[last].task is :pushing(push) and push.cart == cart { last } else { none }
 }
 
 fn Shift.is_parked(self, cart: CartId) -> Bool { @lane.has(cart) and @pusher(cart) is none }
