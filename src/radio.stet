@@ -17,13 +17,21 @@ pub data Conditions {
 
 pub data Packet { arrives_at: Duration, envelope: Envelope }
 
+// Nothing arrives at the very time that it's sent, so an answer always comes on a later tick.
+const min_delay = 1us
+const lookahead = 1m
+
 pub type Radio {
   conditions: Conditions,
   rng: random.Rng,
+  // A plan may have thousands of outages, so each message is only checked against these.
+  nearby_outages: List<Outage>,
+  looked_ahead_at: Duration = 0s,
   pub readonly in_flight: Heap<Packet> = Heap(),
   pub readonly sent: Size = 0,
   pub readonly lost: Size = 0,
 }
+  claim @nearby_outages == @conditions.outages_near(@looked_ahead_at)
   // Nothing reaches a node while its radio is out.
   claim every packet in @in_flight.items() {
     is_on_air(@conditions, packet.envelope.to, packet.arrives_at)
@@ -41,7 +49,17 @@ spec fn is_on_air(conditions: Conditions, node: Node, time: Duration) -> Bool {
 pub fn Radio.new(conditions: Conditions, seed: Int) -> Radio {
   claim result.in_flight.size == 0
 
-  Radio { conditions, rng: random.new(seed) }
+  Radio { conditions, rng: random.new(seed), nearby_outages: conditions.outages_near(0s) }
+}
+
+// Those that could catch a message that's sent within `lookahead` of this time.
+fn Conditions.outages_near(self, time: Duration) -> List<Outage> {
+  last_arrival = time + lookahead + min_delay + @max_delay
+  @outages.filter(outage => time < outage.until and outage.from <= last_arrival)
+}
+
+fn Radio.has_looked_ahead_to(self, time: Duration) -> Bool {
+  @looked_ahead_at <= time <= @looked_ahead_at + lookahead
 }
 
 fn arrives_first(a: Packet, b: Packet) -> Bool { a.arrives_at < b.arrives_at }
@@ -58,10 +76,14 @@ pub fn Radio.send(edit self, sender: Node, envelope: Envelope, now: Duration) {
   // Nothing leaves a node while its radio is out.
   claim is_on_air(@conditions, sender, now) or identical(@in_flight, old @in_flight)
 
+  if not @has_looked_ahead_to(now) {
+    @looked_ahead_at = now
+    @nearby_outages = @conditions.outages_near(now)
+  }
+
   @sent += 1
-  is_cut_off = @conditions.outages.any(
-    outage => outage.cuts_off(sender, now) or outage.cuts_off(envelope.to, now)
-  )
+  is_cut_off =
+    @nearby_outages.any(outage => outage.cuts_off(sender, now) or outage.cuts_off(envelope.to, now))
   if is_cut_off or @rng.below(100) < @conditions.loss {
     @lost += 1
     return
@@ -73,12 +95,13 @@ pub fn Radio.send(edit self, sender: Node, envelope: Envelope, now: Duration) {
   if @in_flight.size == packets_before { @lost += 1 }
 }
 
-// Nothing arrives at the very time that it's sent, so an answer always comes on a later tick. A
-// copy that would arrive during an outage is dropped.
+// A copy that would arrive during an outage is dropped.
 fn Radio.launch(edit self, envelope: Envelope, now: Duration) {
-  delay = 1us + 1ms * @rng.between(0, @conditions.max_delay.ms())
+  proved require @has_looked_ahead_to(now)
+
+  delay = min_delay + 1ms * @rng.between(0, @conditions.max_delay.ms())
   arrives_at = now + delay
-  if @conditions.outages.any(outage => outage.cuts_off(envelope.to, arrives_at)) { return }
+  if @nearby_outages.any(outage => outage.cuts_off(envelope.to, arrives_at)) { return }
   @in_flight.push(Packet { arrives_at, envelope }, arrives_first)
 }
 
