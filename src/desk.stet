@@ -84,6 +84,15 @@ pub fn Desk.receive(edit self, message: Message, now: Duration) -> Envelope? {
     may_update((old @accounts)[cart], account, cart, message)
   }
 
+  // A recovery doesn't give up on any unit that's further on than the cart.
+  claim if message is :ask(ask) {
+    every cart, account in old @accounts {
+      every i, line in account.list.lines {
+        if line.position > ask.position { @accounts[cart].list.lines.get(i) == line }
+      }
+    }
+  }
+
   // A finished order is never touched again.
   claim every cart, account in old @accounts {
     account.finish is none or @accounts[cart] == account
