@@ -8,6 +8,20 @@
   raw metres a minute would rank the zones and not the people. We take it as the time that a picker
   would need for an average order alone, from their measured walking and picking.
 - **Is a proposed lineup put to use?** The spec only says "propose", so a shift keeps its lineup.
+- **Should one picker's radio outage stop the whole line?** Today it does, for as long as it lasts,
+  since nobody lets go of a cart while waiting for their handheld. A teammate who stands waiting for
+  that cart is booked under "Handover", not "Blocked". They could take it once its lease has run
+  out, at the cost of some recounts.
+- **How should someone with few timings be ranked?** One who never picked gets the team's time for a
+  pick, and the report doesn't say so. Someone who needs 30 s a pick can then be put ahead of a
+  faster picker. One who never pushed a cart goes first, however fast. The report could mark the
+  guess, or use the speeds in the plan, which aren't measured.
+- **How much should a recovery flag?** Today it's all that's open up to the cart's place, and those
+  units are never picked. A battery that dies on the first of 20 eggs leaves all 20 to recount, and
+  none in the cart. The picker could count the cart there and then, and pick the rest.
+- **Should the plan's limits be lower?** They allow plans that no warehouse has. With a million
+  seconds a pick and two million units, the pace is cut short at some 36,000 years, with no warning.
+  A radio delay of a million seconds, or 99% loss with 20 pickers, takes minutes to simulate.
 
 ## Rules that must always hold
 1. Two pickers are never responsible for one cart, and only the responsible one moves or fills it.
@@ -16,7 +30,7 @@
    shelf, and no customer gets a unit twice.
 4. Pickers never pass one another with carts.
 5. A proposed lineup has every picker once, from slowest to fastest by measured pace, and time spent
-   blocked doesn't count against anyone.
+   blocked counts neither for nor against anyone.
 6. Breaks, dead batteries and lost messages only delay orders. Every order is finished in the end.
 
 ## Other rules that a user would notice

@@ -66,18 +66,20 @@ delayed, and whenever people take breaks or batteries die.
   the units that were ordered. Each is counted once, as picked, missing or flagged for recount.
 - **The lists tell the truth.** Of each item on a finished list, the cart has all the units that are
   called picked, and any more are flagged for recount, so it never has more than was ordered. An
-  item is called missing only if its shelf has run out.
+  item is called missing only if its shelf has run out. When the desk recovers a list, it flags
+  nothing further on than where the cart was scanned.
 - **No passing.** Each cart, and whoever holds it, stays at least a cart's length behind every cart
   that entered the line before it.
 - **The lineup.** It has each picker once, from slowest to fastest, by paces that are worked out
-  from the final timings on each picker's own handheld.
+  from the final timings on each picker's own handheld. Anyone who never pushed a cart goes first,
+  and anyone who never picked is given the team's time for a pick.
 - **Blocked time is left out.** A handheld's timings have only the time that went in moving a cart
   or picking. So anyone who did both gets just the pace that their speeds in the plan give, rounded
   to 0.1 s.
 - **Outages are silent.** No message reaches or leaves a node while its radio is out.
 
 The main claims are on `Shift`, `run`, `Shift.tick` and `Shift.proposal` in src/shift.stet, and
-on `Radio` in src/radio.stet. The reasons are in src/custody.stet, src/ledger.stet,
+on `Desk.receive` and `Radio`. The reasons are in src/custody.stet, src/ledger.stet,
 src/freshness.stet and src/true_pace.stet.
 
 Where the proofs stop:
@@ -89,10 +91,12 @@ Where the proofs stop:
 
 Only tested, on random shifts with all kinds of faults:
 - A shift ends, and the handhelds then agree on the timings.
+- Without dead batteries or radio faults, nothing is flagged for recount.
 - A cart has no item that isn't on its list, and a shelf loses just what goes into carts.
 - The records of handovers, their reasons, each order's start and finish, and each picker's time fit
   what an onlooker sees on every tick (src/records.tests).
 - Each cell of the report says what those records and the lists do (src/report.tests).
 
-Tested by examples: reading the plan, the radio's faults and counts, the report's layout, the exit
-codes, that the rerun has the proposed lineup and the same seed, and that handover points settle.
+Tested by examples: reading the plan, the radio's other faults and its counts, the report's layout,
+the exit codes, that ties keep their order, that the rerun has the proposed lineup and the same seed,
+that handover points settle, and how long large plans take (test/scaling.py).
