@@ -66,6 +66,52 @@ test "equally fast pickers get the same pace and keep their order, though some w
   })
 }
 
+// Ann would really need 110 s.
+test "the report owns up to a pace that's a guess" with scenarios {
+  unseen = `
+    {
+      "line_metres": 60,
+      "shelves": [{"item": "eggs", "at": 55}],
+      "pickers": [
+        {"name": "Ann", "speed": 1.2, "pick_seconds": 30, "breaks": [{"at": 30, "seconds": 600}]},
+        {"name": "Bo", "speed": 1, "pick_seconds": 2}
+      ],
+      "orders": [{"name": "A", "items": {"eggs": 2}}, {"name": "B", "items": {"eggs": 2}}]
+    }
+    `
+  stdout = """
+    Finished 2 orders in 0:02:02.
+    Units: 4 picked, 0 missing, 0 to recount.
+    Messages: 391 sent, 0 lost.
+
+    Finished orders
+    Order  Started  Finished  By  Picked  Missing  Recount
+    A      0:00:00   0:01:06  Bo       2        0        0
+    B      0:00:03   0:02:01  Bo       2        0        0
+
+    Handovers
+       Time  Order      At  From  To  Why
+    0:01:22  B      27.0 m  Ann   Bo  left for a break
+
+    Pickers' time
+    Picker  Working  Blocked  Walking  Handover    Radio     Away     Idle
+    Ann     0:00:22  0:00:05  0:00:00   0:00:02  0:00:00  0:01:32  0:00:00
+    Bo      0:01:41  0:00:00  0:00:16   0:00:04  0:00:00  0:00:00  0:00:00
+
+    Proposed lineup, from the start of the line
+    Picker  Pace for an average order
+    Bo                         64.0 s
+    Ann                        54.0 s
+    Ann never picked, so that pace is a guess.
+    With that lineup the shift takes 0:01:57 instead of 0:02:02,
+    and pickers are blocked for 0:00:02 instead of 0:00:05.
+
+    """
+  with_tool(() => {
+    expect run_command("-", input: unseen) == CommandResult { stdout }
+  })
+}
+
 test "the report names the units to recount, and says why a cart changed hands" with scenarios {
   with_tool(() => {
     faulty = small_plan.replace(`0.5}`, `0.5, "dead_batteries": [{"at": 21, "seconds": 900}]}`)
