@@ -16,6 +16,8 @@ fn as_clock(micros: Int) -> Text {
   "{seconds / 3600}:{(seconds % 3600 / 60).zero_pad(2)}:{(seconds % 60).zero_pad(2)}"
 }
 
+fn as_seconds(time: Duration) -> Text { "{time.ms() / 1000}.{time.ms() / 100 % 10} s" }
+
 fn as_metres(millimetres: Int) -> Text {
   "{((F64(millimetres) / 100.0).round() / 10.0).to_fixed(1)} m"
 }
@@ -112,7 +114,7 @@ fn check_timesheets(report: Str, shift: Shift) {
 
 fn check_lineup(report: Str, shift: Shift, proposal: Proposal, trial: Shift) {
   rows = proposal.lineup.map(picker => {
-    pace = proposal.paces[picker].map(time => "{time.ms() / 1000}.{time.ms() / 100 % 10} s")
+    pace = proposal.paces[picker].map(as_seconds)
     "{shift.plan.pickers[picker].name}|{pace else "not measured"}"
   })
 
@@ -138,4 +140,19 @@ test "each cell of a report says what the shift recorded" (seed: u32) {
   check_handover_points(report, shift)
   check_timesheets(report, shift)
   check_lineup(report, shift, proposal, trial)
+}
+
+// The true pace comes from the plan alone, so it doesn't matter why a measured one might be off.
+test "each pace in a report is the true one, or is called a guess" (seed: u32) {
+  plan = faulty_plan(seed)
+  shift = run(plan, seed)
+  report = describe(shift, shift.proposal(), none)
+  lines = lines_under(report, "Proposed lineup, from the start of the line")
+  units = plan.orders.sum(order => order.list.lines.sum(line => line.ordered))
+  for picker in plan.pickers {
+    alone = 1s * plan.line_length / picker.speed + picker.pick_time * units / plan.orders.size
+    expect lines.has("{picker.name}|{as_seconds(alone + 50ms)}")
+      or lines.has("{picker.name}|not measured")
+      or lines.has("{picker.name} never picked, so that pace is a guess.")
+  }
 }
