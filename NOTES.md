@@ -12,10 +12,6 @@
   since nobody lets go of a cart while waiting for their handheld. A teammate who stands waiting for
   that cart is booked under "Handover", not "Blocked". They could take it once its lease has run
   out, at the cost of some recounts.
-- **How should someone with few timings be ranked?** One who never picked gets the team's time for a
-  pick, and the report doesn't say so. Someone who needs 30 s a pick can then be put ahead of a
-  faster picker. One who never pushed a cart goes first, however fast. The report could mark the
-  guess, or use the speeds in the plan, which aren't measured.
 - **How much should a recovery flag?** Today it's all that's open up to the cart's place, and those
   units are never picked. A battery that dies on the first of 20 eggs leaves all 20 to recount, and
   none in the cart. The picker could count the cart there and then, and pick the rest.
@@ -50,8 +46,8 @@
 - Waiting at the start for room counts as blocked. Waiting for the radio has its own column.
 - "Handover points" covers only the handovers where two pickers met. With an even count, the median
   is halfway between the middle two.
-- Pickers who tie on pace keep their order, and any who never pushed a cart go first. One who never
-  picked is given the team's average time for a pick.
+- Pickers who tie on pace keep their order, and any who never pushed a cart go first.
+- Finding a shelf empty counts as a timed pick. If the plan orders no units, no pace is a guess.
 - The proposal is made after the shift, once every handheld has heard every other's timings. Those
   last messages aren't in the report's count.
 - The rerun with the proposed lineup has the same seed, and each picker keeps their breaks and faults.

@@ -12,6 +12,9 @@ The report has the finished orders, the units that are missing or need a recount
 where they cluster, each picker's blocked time, and the proposed lineup with how the same shift goes
 in that order. The exit code is 2 for a wrong plan or option, and 3 if the report can't be written.
 
+A picker who never picked is given the team's average time for a pick, so they may be ranked wrongly.
+A line under the proposed lineup says that their pace is a guess.
+
 ## The plan
 It's a JSON file, or `-` for standard input. The aisles are one path that runs one way, and a place
 is given in metres from its start. Packing is at the end. Times are seconds into the shift.
@@ -74,8 +77,8 @@ delayed, and whenever people take breaks or batteries die.
   from the final timings on each picker's own handheld. Anyone who never pushed a cart goes first,
   and anyone who never picked is given the team's time for a pick.
 - **Blocked time is left out.** A handheld's timings have only the time that went in moving a cart
-  or picking. So anyone who did both gets just the pace that their speeds in the plan give, rounded
-  to 0.1 s.
+  or picking. So each pace is just what that picker's speeds in the plan give, rounded to 0.1 s,
+  unless the proposal calls it a guess. It does that only for someone who never picked.
 - **Outages are silent.** No message reaches or leaves a node while its radio is out.
 
 The main claims are on `Shift`, `run`, `Shift.tick` and `Shift.proposal` in src/shift.stet, and

@@ -1,7 +1,7 @@
 // The rules that each picker's handheld follows. It knows only what its picker scans, what the
 // radio brings, and the time.
 import ./messages { Ask, Envelope, Grant, Message }
-import ./pace { Meter, Pace, Stretch, Workload, are_paces_of, is_slowest_first }
+import ./pace { Meter, Pace, Stretch, Workload, are_paces_of, is_guess, is_slowest_first }
 import ./pick_list { Line, Outcome, is_recorded }
 import ./units { CartId, Millimetres, PickerId, ShelfId }
 
@@ -15,7 +15,11 @@ pub type Instruction = wait | push_to(Millimetres) | pick(ShelfId) | drop_off
 pub data Setup { team_size: Size, workload: Workload }
 
 // The paces are listed by picker, and the lineup begins at the start of the line.
-pub data Proposal { paces: List<Pace>, lineup: List<PickerId> }
+pub data Proposal {
+  paces: List<Pace>,
+  lineup: List<PickerId>,
+  guessed: List<PickerId>,  // Those whose pace is a guess, in the lineup's order.
+}
 
 pub data CartInHand { cart: CartId, position: Millimetres, is_closed: Bool = false }
 
@@ -201,9 +205,14 @@ pub fn Handheld.record_pick(edit self, outcome: Outcome, time: Duration) {
 pub fn Handheld.proposal(self) -> Proposal {
   claim are_paces_of(result.paces, @meters, @setup.workload)
   claim is_slowest_first(result.lineup, result.paces)
+  claim every picker, meter in @meters {
+    result.guessed.has(picker) == is_guess(result.paces[picker], meter, @setup.workload)
+  }
 
   paces = pace.measure(@meters, @setup.workload)
-  Proposal { lineup: pace.propose_lineup(paces), paces }
+  lineup = pace.propose_lineup(paces)
+  guessed = lineup.filter(picker => is_guess(paces[picker], @meters[picker], @setup.workload))
+  Proposal { paces, lineup, guessed }
 }
 
 // Returns what's due to be sent. Nothing is acknowledged: it's all said again until it's stale.

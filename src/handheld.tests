@@ -104,7 +104,7 @@ test "a proposal uses the newest reading of a teammate, whichever arrives last" 
   handheld.record_move(Stretch { distance: 4000, elapsed: 60s, blocked: 56s })
   _ = handheld.receive(:reading(1, Meter { distance: 2000, pushing_time: 4s }), 5s)
   _ = handheld.receive(:reading(1, Meter { distance: 1000, pushing_time: 0.5s }), 6s)
-  expect handheld.proposal() == Proposal { paces: [9s, 18s], lineup: [1, 0] }
+  expect handheld.proposal() == Proposal { paces: [9s, 18s], lineup: [1, 0], guessed: [1, 0] }
 }
 
 test "nothing that comes by radio replaces a handheld's own timings" {

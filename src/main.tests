@@ -57,10 +57,11 @@ test "equally fast pickers get the same pace and keep their order, though some w
     }
     `
   with_tool(() => {
-    expect run_command("-", input: equals).stdout.lines().last_items(4) == [
+    expect run_command("-", input: equals).stdout.lines().last_items(5) == [
       "Ann                        26.3 s",
       "Bo                         26.3 s",
       "Cy                         26.3 s",
+      "Ann never picked, so that pace is a guess.",
       "That's the lineup that was used.",
     ]
   })

@@ -146,6 +146,11 @@ pub fn measure(meters: [Meter], workload: Workload) -> List<Pace> {
   )
 }
 
+// Whether a pace has time in it for picks, though none of its picker's were timed.
+pub fn is_guess(pace: Pace, meter: Meter, workload: Workload) -> Bool {
+  pace is not none and meter.picks == 0 and workload.units > 0
+}
+
 fn time_per_pick(meter: Meter) -> Duration {
   if meter.picks == 0 { 0s } else { meter.picking_time / meter.picks }
 }

@@ -31,6 +31,7 @@ pub fn describe(shift: Shift, proposal: Proposal, trial: Shift?) -> Text {
     ]),
     section("Pickers' time", timesheets(shift), [Align.left] + Activity.all.map(_ => Align.right)),
     section("Proposed lineup, from the start of the line", lineup(shift, proposal), [:left, :right])
+      + guesses(shift, proposal)
       + verdict(shift, trial),
   ]
 
@@ -171,6 +172,12 @@ fn lineup(shift: Shift, proposal: Proposal) -> Rows {
   }
 
   rows
+}
+
+fn guesses(shift: Shift, proposal: Proposal) -> Text {
+  proposal.guessed
+    .map(picker => "{name(shift, picker)} never picked, so that pace is a guess.\n")
+    .join("")
 }
 
 fn verdict(shift: Shift, trial: Shift?) -> Text {

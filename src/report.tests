@@ -118,12 +118,18 @@ fn check_lineup(report: Str, shift: Shift, proposal: Proposal, trial: Shift) {
     "{shift.plan.pickers[picker].name}|{pace else "not measured"}"
   })
 
+  has_units = shift.plan.orders.any(order => not order.list.lines.is_empty())
+  guesses = proposal.lineup
+    .filter(picker => has_units and proposal.paces[picker] is not none)
+    .filter(picker => shift.network.handhelds[picker].meters[picker].picks == 0)
+    .map(picker => "{shift.plan.pickers[picker].name} never picked, so that pace is a guess.")
+
   lengths = [trial, shift].map(one => as_clock(one.network.now.micros()))
   blocked = [trial, shift].map(
     one => as_clock(one.workers.sum(worker => worker.timesheet.time(:blocked).micros()))
   )
   expect lines_under(report, "Proposed lineup, from the start of the line")
-    == rows + [
+    == rows + guesses + [
       "With that lineup the shift takes {lengths[0]} instead of {lengths[1]},",
       "and pickers are blocked for {blocked[0]} instead of {blocked[1]}.",
     ]

@@ -186,10 +186,15 @@ pub fn Shift.proposal(self) -> Proposal {
   claim are_paces_of(result.paces, @meters(), workload)
   claim is_slowest_first(result.lineup, result.paces)
 
-  // Anyone who has both pushed and picked gets their true pace, however long they were blocked.
+  // A pace is called a guess only if its picker never picked, and there was something to pick.
+  claim every picker, meter in @meters() {
+    if result.guessed.has(picker) { meter.picks == 0 and @plan.units() > 0 }
+  }
+
+  // Any other is that picker's true pace, however long they were blocked.
   claim every picker, meter in @meters() {
     if result.paces[picker] is some(time)
-        and meter.picks > 0
+        and not result.guessed.has(picker)
         and is_in_range(@meters(), meter, workload) {
       is_true_pace(time, @plan.pickers[picker], workload)
     }

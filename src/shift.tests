@@ -137,7 +137,19 @@ test "no order is finished while the radio is out for everyone" {
 test "a fast picker who was stuck behind a slow one is measured at their true pace" {
   shift = run(even_plan([2000, 500, 1000], 9), 1)
   expect shift.time(0, :blocked) > 100s
-  expect shift.proposal() == Proposal { paces: [55s, 220s, 110s], lineup: [1, 2, 0] }
+  expect shift.proposal() == Proposal { paces: [55s, 220s, 110s], lineup: [1, 2, 0], guessed: [] }
+}
+
+test "finding a shelf empty is a timed pick, so it leaves no pace to guess" {
+  var plan = even_plan([1000], 1)
+  for edit shelf in plan.shelves { shelf.stock = 0 }
+  expect run(plan, 1).proposal() == Proposal { paces: [110s], lineup: [0], guessed: [] }
+}
+
+test "no pace is a guess if the plan orders no units" {
+  var plan = even_plan([500, 1000], 3)
+  for edit order in plan.orders { order.list = PickList([]) }
+  expect run(plan, 1).proposal() == Proposal { paces: [200s, 100s], lineup: [0, 1], guessed: [] }
 }
 
 expect run(even_plan([1000], 0), 1).network.now == 0s

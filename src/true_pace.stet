@@ -48,7 +48,7 @@ pub proof fn true_meter_gives_true_pace(
   picker: Picker,
   workload: Workload,
 ) {
-  require is_true_meter(meter, picker), picker.is_valid(), meter.picks > 0
+  require is_true_meter(meter, picker), picker.is_valid(), meter.picks > 0 or workload.units == 0
   require is_pace_of(pace, meter, meters, workload), is_in_range(meters, meter, workload)
   claim is_true_pace(pace, picker, workload)
 
