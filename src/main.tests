@@ -80,7 +80,7 @@ test "the report owns up to a pace that's a guess" with scenarios {
       "orders": [{"name": "A", "items": {"eggs": 2}}, {"name": "B", "items": {"eggs": 2}}]
     }
     `
-  stdout = """
+  report = """
     Finished 2 orders in 0:02:02.
     Units: 4 picked, 0 missing, 0 to recount.
     Messages: 391 sent, 0 lost.
@@ -108,9 +108,7 @@ test "the report owns up to a pace that's a guess" with scenarios {
     and pickers are blocked for 0:00:02 instead of 0:00:05.
 
     """
-  with_tool(() => {
-    expect run_command("-", input: unseen) == CommandResult { stdout }
-  })
+  expect_report(unseen, report)
 }
 
 test "the report names the units to recount, and says why a cart changed hands" with scenarios {
@@ -136,6 +134,67 @@ test "the report says how many of the units to recount are really in the cart" w
     .replace("DEATH", "{death_at}")
     .replace("OUTAGE", "{outage_at}")
   with_tool(() => { expect run_command("-", input: faulty).stdout.contains(row) })
+}
+
+// Ann pushes at 1 m/s and Bo at 2 m/s, down a 100 m line with one shelf. The orders are all alike.
+fn outage_plan(outage: Str, eggs_at: Int = 90, eggs: Int = 1, order_count: Size = 2) -> Text {
+  orders = ["A", "B", "C", "D"][..order_count].map(
+    name => `{"name": "NAME", "items": {"eggs": EGGS}}`.replace("NAME", name)
+  )
+  `
+    {
+      "line_metres": 100,
+      "shelves": [{"item": "eggs", "at": PLACE}],
+      "pickers": [{"name": "Ann", "speed": 1}, {"name": "Bo", "speed": 2}],
+      "orders": [ORDERS],
+      "radio": {"outages": [OUTAGE]}
+    }
+    `
+    .replace("PLACE", "{eggs_at}")
+    .replace("ORDERS", orders.join(", "))
+    .replace("EGGS", "{eggs}")
+    .replace("OUTAGE", outage)
+}
+
+fn expect_report(input: Str, stdout: Str) {
+  with_tool(() => {
+    expect run_command("-", input: input) == CommandResult { stdout }
+  })
+}
+
+test "a teammate's wait during a short outage counts as Radio" with scenarios {
+  report = """
+    Finished 2 orders in 0:01:55.
+    Units: 2 picked, 0 missing, 0 to recount.
+    Messages: 304 sent, 59 lost.
+
+    Finished orders
+    Order  Started  Finished  By  Picked  Missing  Recount
+    A      0:00:00   0:00:57  Bo       1        0        0
+    B      0:00:02   0:01:55  Bo       1        0        0
+
+    Handovers
+       Time  Order      At  From  To  Why
+    0:01:26  B      55.4 m  Ann   Bo  met
+
+    Handover points
+    From  To  Count  Nearest  Median  Farthest
+    Ann   Bo      1   55.4 m  55.4 m    55.4 m
+
+    Pickers' time
+    Picker  Working  Blocked  Walking  Handover    Radio     Away     Idle
+    Ann     0:00:55  0:00:02  0:00:00   0:00:02  0:00:26  0:00:00  0:00:29
+    Bo      0:01:22  0:00:00  0:00:11   0:00:04  0:00:17  0:00:00  0:00:00
+
+    Proposed lineup, from the start of the line
+    Picker  Pace for an average order
+    Ann                       105.0 s
+    Bo                         55.0 s
+    Ann never picked, so that pace is a guess.
+    That's the lineup that was used.
+
+    """
+  expect_report(outage_plan(`{"at": 30, "seconds": 55, "picker": "Ann"}`), report)
 }
 
 test "the seed decides which messages are lost" with scenarios {
