@@ -80,6 +80,22 @@ fn Clipboard.cart_in_hand(self, shift: Shift, picker: PickerId) -> CartId? {
   if holder(shift.workers, push.cart) is some(taker) and taker > picker { none } else { push.cart }
 }
 
+fn Clipboard.has_spent(self, shift: Shift, picker: PickerId, activity: Activity) -> Bool {
+  shift.workers[picker].timesheet.time(activity) != @workers[picker].timesheet.time(activity)
+}
+
+// Whoever is earlier in the lineup, and kept hold of the cart that this picker is standing beside.
+fn Clipboard.teammate_beside(self, shift: Shift, picker: PickerId) -> PickerId? {
+  for other in 0..picker {
+    if @cart_in_hand(shift, other) is not none
+        and @workers[other].position == shift.workers[picker].position {
+      return other
+    }
+  }
+
+  none
+}
+
 // Whether what a picker was seen to do in the tick could be called this.
 fn Clipboard.looks_like(self, shift: Shift, picker: PickerId, activity: Activity) -> Bool {
   (was, now) = (@workers[picker], shift.workers[picker])
@@ -90,6 +106,8 @@ fn Clipboard.looks_like(self, shift: Shift, picker: PickerId, activity: Activity
     or not shift.network.handhelds[picker].has_power
   if is_away { return activity == :away }
 
+  teammate = @teammate_beside(shift, picker)
+  is_kept_by_radio = teammate is some(other) and @has_spent(shift, other, :radio)
   match activity {
     :working => in_hand is some(cart)
       and (has_moved
@@ -98,8 +116,14 @@ fn Clipboard.looks_like(self, shift: Shift, picker: PickerId, activity: Activity
       and @has_no_room(shift, in_hand else shift.lane.next_cart(), now.position)
     :walking =>
       in_hand is none and now.task is not :pushing(_) and (has_moved or now.task != was.task)
-    :handover => @lane.positions.has(now.position) or shift.lane.positions.has(now.position)
-    :radio => in_hand is not none and not has_moved and shift.network.instruction(picker) == :wait
+    :handover => not is_kept_by_radio
+      and (@lane.positions.has(now.position) or shift.lane.positions.has(now.position))
+    :radio => if teammate is some(other) {
+      // If their battery died later in the tick, there's no seeing what they were waiting for.
+      is_kept_by_radio or not shift.network.handhelds[other].has_power
+    } else {
+      in_hand is not none and not has_moved and shift.network.instruction(picker) == :wait
+    }
     :away => false
     :idle => in_hand is none and not has_moved and shift.lane.next_cart() == shift.plan.orders.size
   }
@@ -108,9 +132,7 @@ fn Clipboard.looks_like(self, shift: Shift, picker: PickerId, activity: Activity
 fn Clipboard.check_timesheet(self, shift: Shift, picker: PickerId) {
   (was, now) = (@workers[picker], shift.workers[picker])
   for activity in Activity.all {
-    if now.timesheet.time(activity) != was.timesheet.time(activity) {
-      expect @looks_like(shift, picker, activity)
-    }
+    if @has_spent(shift, picker, activity) { expect @looks_like(shift, picker, activity) }
   }
 
   // Between stops, whatever part of a tick didn't go in moving the cart was spent blocked.
