@@ -9,9 +9,8 @@
   would need for an average order alone, from their measured walking and picking.
 - **Is a proposed lineup put to use?** The spec only says "propose", so a shift keeps its lineup.
 - **Should one picker's radio outage stop the whole line?** Today it does, for as long as it lasts,
-  since nobody lets go of a cart while waiting for their handheld. A teammate who stands waiting for
-  that cart is booked under "Handover", not "Blocked". They could take it once its lease has run
-  out, at the cost of some recounts.
+  since nobody lets go of a cart while waiting for their handheld. A teammate could take it once its
+  lease has run out, at the cost of some recounts.
 - **How much should a recovery flag?** Today it's all that's open up to the cart's place, and those
   units are never picked. A battery that dies on the first of 20 eggs leaves all 20 to recount, and
   none in the cart. The picker could count the cart there and then, and pick the rest.
@@ -43,7 +42,9 @@
 - Finding a shelf empty takes as long as one pick, and declares the rest of that item missing.
 - A flagged unit is never picked, even if the recount would show that it isn't in the cart.
 - A picker waits at packing until the desk has confirmed the order.
-- Waiting at the start for room counts as blocked. Waiting for the radio has its own column.
+- Waiting at the start for room counts as Blocked, and waiting for one's handheld as Radio.
+- Waiting for a teammate's cart counts as Radio while they wait for their handheld, whatever the
+  cause, and as Handover while they finish a pick or take hold of the cart.
 - "Handover points" covers only the handovers where two pickers met. With an even count, the median
   is halfway between the middle two.
 - Pickers who tie on pace keep their order, and any who never pushed a cart go first.

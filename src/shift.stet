@@ -394,11 +394,17 @@ fn Shift.meet(edit self, picker: PickerId, cart: CartId) {
       return @spend(picker, :walking)
     }
 
+    if @is_waiting_for_handheld(other) { return @spend(picker, :radio) }
     if not @can_stop(other) { return @spend(picker, :handover) }
     @switch_task(other, :walking_back(cart + 1), :met)
   }
 
   @take_cart(picker, cart)
+}
+
+fn Shift.is_waiting_for_handheld(self, picker: PickerId) -> Bool {
+  :pushing(push) = @workers[picker].task else return false
+  @network.now >= push.ready_at and @network.instruction(picker) is :wait
 }
 
 // A picker first finishes the unit in hand, and any exchange that their handheld is waiting on.
