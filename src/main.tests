@@ -197,6 +197,148 @@ test "a teammate's wait during a short outage counts as Radio" with scenarios {
   expect_report(outage_plan(`{"at": 30, "seconds": 55, "picker": "Ann"}`), report)
 }
 
+test "a picker whose radio is out parks their cart, and a teammate takes it" with scenarios {
+  report = """
+    Finished 2 orders in 0:01:53.
+    Units: 2 picked, 0 missing, 0 to recount.
+    Messages: 330 sent, 110 lost.
+
+    Finished orders
+    Order  Started  Finished  By  Picked  Missing  Recount
+    A      0:00:00   0:00:57  Bo       1        0        0
+    B      0:00:02   0:01:52  Bo       1        0        0
+
+    Handovers
+       Time  Order      At  From  To  Why
+    0:01:13  B      35.4 m  Ann   Bo  no radio
+
+    Pickers' time
+    Picker  Working  Blocked  Walking  Handover    Radio     Away     Idle
+    Ann     0:00:35  0:00:02  0:00:00   0:00:02  0:01:13  0:00:00  0:00:00
+    Bo      0:01:32  0:00:00  0:00:16   0:00:04  0:00:00  0:00:00  0:00:00
+
+    Proposed lineup, from the start of the line
+    Picker  Pace for an average order
+    Ann                       105.0 s
+    Bo                         55.0 s
+    Ann never picked, so that pace is a guess.
+    That's the lineup that was used.
+
+    """
+  expect_report(outage_plan(`{"at": 10, "seconds": 1800, "picker": "Ann"}`), report)
+}
+
+test "what only the silent handheld knew of is flagged for recount" with scenarios {
+  report = """
+    Finished 2 orders in 0:03:01.
+    Units: 2 picked, 0 missing, 2 to recount.
+    Messages: 668 sent, 182 lost.
+
+    Finished orders
+    Order  Started  Finished  By   Picked  Missing  Recount
+    A      0:00:00   0:01:56  Ann       0        0        2
+    B      0:00:02   0:03:01  Ann       2        0        0
+
+    Units to follow up
+    Order  Item  Missing  Recount  Of those, in the cart
+    A      eggs        0        2                      2
+
+    Handovers
+       Time  Order      At  From  To   Why
+    0:01:12  A      58.8 m  Bo    Ann  no radio
+
+    Pickers' time
+    Picker  Working  Blocked  Walking  Handover    Radio     Away     Idle
+    Ann     0:02:31  0:00:02  0:00:21   0:00:06  0:00:00  0:00:00  0:00:00
+    Bo      0:00:39  0:00:00  0:00:00   0:00:02  0:02:20  0:00:00  0:00:00
+
+    Proposed lineup, from the start of the line
+    Picker  Pace for an average order
+    Ann                       110.0 s
+    Bo                         60.0 s
+    That's the lineup that was used.
+
+    """
+  expect_report(
+    outage_plan(`{"at": 12, "seconds": 1800, "picker": "Bo"}`, eggs_at: 40, eggs: 2),
+    report,
+  )
+}
+
+test "a picker comes back in at packing once their outage is over" with scenarios {
+  report = """
+    Finished 4 orders in 0:04:30.
+    Units: 4 picked, 0 missing, 0 to recount.
+    Messages: 856 sent, 129 lost.
+
+    Finished orders
+    Order  Started  Finished  By   Picked  Missing  Recount
+    A      0:00:00   0:01:51  Ann       1        0        0
+    B      0:00:02   0:02:30  Bo        1        0        0
+    C      0:02:55   0:03:54  Bo        1        0        0
+    D      0:02:59   0:04:30  Bo        1        0        0
+
+    Handovers
+       Time  Order      At  From  To   Why
+    0:01:18  A      74.8 m  Bo    Ann  no radio
+    0:02:14  B      82.0 m  Ann   Bo   met
+    0:02:57  C       0.0 m  Ann   Bo   met
+    0:04:04  D      62.3 m  Ann   Bo   met
+
+    Handover points
+    From  To  Count  Nearest  Median  Farthest
+    Ann   Bo      3    0.0 m  62.3 m    82.0 m
+
+    Pickers' time
+    Picker  Working  Blocked  Walking  Handover    Radio     Away     Idle
+    Ann     0:02:54  0:00:04  0:00:54   0:00:10  0:00:00  0:00:00  0:00:26
+    Bo      0:02:10  0:00:00  0:00:38   0:00:10  0:01:31  0:00:00  0:00:00
+
+    Proposed lineup, from the start of the line
+    Picker  Pace for an average order
+    Ann                       105.0 s
+    Bo                         55.0 s
+    That's the lineup that was used.
+
+    """
+  expect_report(outage_plan(`{"at": 10, "seconds": 120, "picker": "Bo"}`, order_count: 4), report)
+}
+
+test "nobody leaves for an outage that names no picker" with scenarios {
+  report = """
+    Finished 2 orders in 0:11:04.
+    Units: 2 picked, 0 missing, 0 to recount.
+    Messages: 1437 sent, 1240 lost.
+
+    Finished orders
+    Order  Started  Finished  By  Picked  Missing  Recount
+    A      0:00:00   0:10:28  Bo       1        0        0
+    B      0:00:02   0:11:03  Bo       1        0        0
+
+    Handovers
+       Time  Order      At  From  To  Why
+    0:10:37  B      62.3 m  Ann   Bo  met
+
+    Handover points
+    From  To  Count  Nearest  Median  Farthest
+    Ann   Bo      1   62.3 m  62.3 m    62.3 m
+
+    Pickers' time
+    Picker  Working  Blocked  Walking  Handover    Radio     Away     Idle
+    Ann     0:01:02  0:00:02  0:00:00   0:00:02  0:09:31  0:00:00  0:00:26
+    Bo      0:01:18  0:00:00  0:00:09   0:00:04  0:09:31  0:00:00  0:00:00
+
+    Proposed lineup, from the start of the line
+    Picker  Pace for an average order
+    Ann                       105.0 s
+    Bo                         55.0 s
+    Ann never picked, so that pace is a guess.
+    That's the lineup that was used.
+
+    """
+  expect_report(outage_plan(`{"at": 10, "seconds": 600}`), report)
+}
+
 test "the seed decides which messages are lost" with scenarios {
   with_tool(() => {
     lossy = small_plan.replace(`"line_metres"`, `"radio": {"loss_percent": 40}, "line_metres"`)
