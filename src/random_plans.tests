@@ -66,3 +66,25 @@ pub fn faulty_plan(seed: Int) -> Plan {
 
   plan
 }
+
+// The same, with outages that are long enough to outlast a lease and 30 s more. Each names a
+// picker, and comes in two parts, which may overlap, touch or have a tick between them.
+pub fn silent_plan(seed: Int) -> Plan {
+  var plan = faulty_plan(seed), rng = random.stream(seed, 2)
+  if rng.chance(0.5) { plan.radio = Conditions {} }
+  for _ in 0..rng.between(1, 4) {
+    picker = rng.below(plan.pickers.size)
+    var from = 100ms * rng.between(1, 900)
+    for _ in 0..2 {
+      until = from + 100ms * rng.between(1, 900)
+      plan.radio.outages.push(Outage { from, until, picker })
+      from = until + 100ms * rng.between(-1, 1)
+    }
+  }
+
+  plan
+}
+
+pub fn is_named_by_outage(plan: Plan, picker: Size, time: Duration) -> Bool {
+  plan.radio.outages.any(outage => outage.picker == picker and outage.from <= time < outage.until)
+}

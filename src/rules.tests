@@ -1,7 +1,8 @@
 // Runs whole shifts on random plans, and checks the rules in NOTES.md against what really happens
 // to the carts and the shelves.
+import ./network { tick_length }
 import ./plan { Plan }
-import ./random_plans { faulty_plan, random_plan }
+import ./random_plans { faulty_plan, is_named_by_outage, random_plan, silent_plan }
 import ./shift { Shift }
 import ./timesheet { Activity }
 
@@ -41,6 +42,18 @@ fn check_tick(before: [CartView], after: [CartView], shift: Shift) {
     if cart.position != was.position or cart.units != was.units {
       expect responsible.size == 1 and responsible == was.pushers
     }
+  }
+}
+
+// Times how long each picker has stood with a cart, waiting for their handheld in their own outage.
+fn check_stopwatches(edit stopwatches: [Duration], shift: Shift) {
+  for picker, worker in shift.workers {
+    is_stuck = worker.task is :pushing(push)
+      and shift.network.now >= push.ready_at
+      and shift.network.instruction(picker) == :wait
+      and is_named_by_outage(shift.plan, picker, shift.network.now)
+    stopwatches[picker] = if is_stuck { stopwatches[picker] + tick_length } else { 0s }
+    expect stopwatches[picker] <= 30s
   }
 }
 
@@ -92,11 +105,13 @@ fn check_proposal(shift: Shift) {
 
 fn checked_run(plan: Plan, seed: Int) -> Shift {
   var shift = Shift(plan, seed), before = List<CartView>()
+  var stopwatches = plan.pickers.map(_ => 0s)
   while not shift.is_over() {
     expect shift.network.now < 3h
     shift.tick()
     after = view_carts(shift)
     check_tick(before, after, shift)
+    check_stopwatches(edit stopwatches, shift)
     before = after
   }
 
@@ -106,6 +121,8 @@ fn checked_run(plan: Plan, seed: Int) -> Shift {
 }
 
 test "the rules hold whatever goes wrong" (seed: u32) { _ = checked_run(faulty_plan(seed), seed) }
+
+test "the rules hold through long outages" (seed: u32) { _ = checked_run(silent_plan(seed), seed) }
 
 test "breaks alone never cause a recount, or a wait for a lease to run out" (seed: u32) {
   shift = checked_run(random_plan(seed), seed)
