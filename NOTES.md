@@ -8,9 +8,6 @@
   raw metres a minute would rank the zones and not the people. We take it as the time that a picker
   would need for an average order alone, from their measured walking and picking.
 - **Is a proposed lineup put to use?** The spec only says "propose", so a shift keeps its lineup.
-- **Should one picker's radio outage stop the whole line?** Today it does, for as long as it lasts,
-  since nobody lets go of a cart while waiting for their handheld. A teammate could take it once its
-  lease has run out, at the cost of some recounts.
 - **How much should a recovery flag?** Today it's all that's open up to the cart's place, and those
   units are never picked. A battery that dies on the first of 20 eggs leaves all 20 to recount, and
   none in the cart. The picker could count the cart there and then, and pick the rest.
@@ -27,17 +24,25 @@
 5. A proposed lineup has every picker once, from slowest to fastest by measured pace, and time spent
    blocked counts neither for nor against anyone.
 6. Breaks, dead batteries and lost messages only delay orders. Every order is finished in the end.
+7. No picker stands holding a cart, waiting for their handheld, for over 30 s on end within their own
+   outage. Leaving the line breaks none of the rules above.
 
 ## Other rules that a user would notice
 - Time moves in steps of 0.1 s, and the same plan and seed always give the same report.
 - Orders start in the order that they're listed. Each item has one shelf, and isn't restocked.
 - A picker who walks back takes the first cart that's parked or held by someone earlier in the
   lineup. That person first finishes the unit in hand, and any wait for their handheld.
-- A break waits for the same things, so a radio outage can put it off. It then lasts its full length.
+- A break waits for the same things, so a radio outage can put it off until its picker leaves the
+  line. It then lasts its full length.
+- The 30 s before someone leaves for an outage begin once they have hold of the cart. Outages that
+  name them and touch or overlap count as one. A pick that's half done is begun again.
+- A break or dead battery can run while someone is off the line for an outage, and counts as Away.
+  They come back when all are over. Anyone who left for a break or a battery comes back when that's
+  over, even during an outage.
 - An outage loses each message that's sent during it, or that would arrive during it.
 - A dead battery stops its picker at once. It wipes the handheld's lists, but not its timings.
-- Someone who leaves parks their cart where it stands, and comes back in at packing. After a break
-  they stay responsible for that cart until someone takes it.
+- Someone who leaves parks their cart where it stands, and comes back in at packing. Unless their
+  battery died, their handheld keeps the cart's list until someone takes it.
 - A picker who's held up by a parked cart leaves their own and takes that one.
 - Finding a shelf empty takes as long as one pick, and declares the rest of that item missing.
 - A flagged unit is never picked, even if the recount would show that it isn't in the cart.

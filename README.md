@@ -56,6 +56,11 @@ handheld that has it gives it up and sends it straight over. If that one is dead
 the desk waits for the lease to run out and sends its own copy, with each open unit up to the cart's
 place flagged for recount. All the nodes read the same clock.
 
+A picker with a cart who has waited 30 s on end for their handheld, with an outage naming them
+throughout, parks the cart and leaves the line. A teammate takes it, and the report gives the reason
+as `no radio`. They come back in at packing once no outage names them, and their time off the line
+counts as Radio. Nobody leaves for an outage that names no picker, or for lost or slow messages.
+
 The nodes' rules are in src/handheld.stet and src/desk.stet, the simulated network is in
 src/radio.stet and src/network.stet, and the people and carts are in src/shift.stet.
 

@@ -191,6 +191,10 @@ pub fn Network.instruction(self, picker: PickerId) -> Instruction {
   @handhelds[picker].instruction(@now)
 }
 
+pub fn Network.has_own_outage(self, picker: PickerId) -> Bool {
+  @radio.has_own_outage(picker, @now)
+}
+
 // What neither the radio nor the passing of time can change.
 pub spec fn keeps_inputs(before: Network, after: Network) -> Bool {
   identical(after.ledger, before.ledger)
@@ -210,6 +214,7 @@ pub fn Network.tick(edit self) {
   claim keeps_inputs(old self, self)
 
   @now += tick_length
+  @radio.look_ahead(@now)
   while @radio.next_arrival(@now) is some(envelope) {
     invariant keeps_inputs(old self, self)
 

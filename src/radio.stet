@@ -58,8 +58,21 @@ fn Conditions.outages_near(self, time: Duration) -> List<Outage> {
   @outages.filter(outage => time < outage.until and outage.from <= last_arrival)
 }
 
-fn Radio.has_looked_ahead_to(self, time: Duration) -> Bool {
+pub fn Radio.has_looked_ahead_to(self, time: Duration) -> Bool {
   @looked_ahead_at <= time <= @looked_ahead_at + lookahead
+}
+
+pub fn Radio.look_ahead(edit self, now: Duration) {
+  if @has_looked_ahead_to(now) { return }
+  @looked_ahead_at = now
+  @nearby_outages = @conditions.outages_near(now)
+}
+
+// Whether an outage names this picker. One that's for everyone doesn't count.
+pub fn Radio.has_own_outage(self, picker: PickerId, now: Duration) -> Bool {
+  require @has_looked_ahead_to(now)
+
+  @nearby_outages.any(outage => outage.picker == picker and outage.cuts_off(:handheld(picker), now))
 }
 
 fn arrives_first(a: Packet, b: Packet) -> Bool { a.arrives_at < b.arrives_at }
@@ -76,11 +89,7 @@ pub fn Radio.send(edit self, sender: Node, envelope: Envelope, now: Duration) {
   // Nothing leaves a node while its radio is out.
   claim is_on_air(@conditions, sender, now) or identical(@in_flight, old @in_flight)
 
-  if not @has_looked_ahead_to(now) {
-    @looked_ahead_at = now
-    @nearby_outages = @conditions.outages_near(now)
-  }
-
+  @look_ahead(now)
   @sent += 1
   is_cut_off =
     @nearby_outages.any(outage => outage.cuts_off(sender, now) or outage.cuts_off(envelope.to, now))

@@ -3,7 +3,7 @@
 import ./lane { Lane }
 import ./network { tick_length }
 import ./plan { Plan }
-import ./random_plans { faulty_plan, random_plan }
+import ./random_plans { faulty_plan, is_named_by_outage, random_plan, silent_plan }
 import ./shift { Handover, Reason, Shift, Worker }
 import ./timesheet { Activity }
 import ./units { CartId, PickerId }
@@ -18,6 +18,8 @@ data Clipboard {
   handovers: List<Handover> = [],
   seen_at_packing: Set<(CartId, PickerId)> = Set(),
   finished_at: Map<CartId, Duration> = Map(),
+  silent_waits: Map<PickerId, Duration> = Map(),
+  off_the_line: Set<PickerId> = Set(),  // Those who left for an outage, and aren't back.
 }
 
 fn holder(workers: [Worker], cart: CartId) -> PickerId? {
@@ -28,6 +30,7 @@ fn Clipboard.why_released(self, shift: Shift, cart: CartId, picker: PickerId) ->
   if holder(shift.workers, cart) is some(taker) and taker > picker { return :met }
   if not shift.network.handhelds[picker].has_power { return :battery_died }
   if shift.workers[picker].breaks_taken > @workers[picker].breaks_taken { return :took_break }
+  if @off_the_line.has(picker) { return :no_radio }
   expect shift.workers[picker].task == :fetching(cart - 1)
   :moved_up
 }
@@ -84,6 +87,31 @@ fn Clipboard.has_spent(self, shift: Shift, picker: PickerId, activity: Activity)
   shift.workers[picker].timesheet.time(activity) != @workers[picker].timesheet.time(activity)
 }
 
+fn Clipboard.is_away(self, shift: Shift, picker: PickerId) -> Bool {
+  @workers[picker].task is :away(_, _)
+    or shift.workers[picker].breaks_taken > @workers[picker].breaks_taken
+    or not shift.network.handhelds[picker].has_power
+}
+
+// Works out who should be off the line for an outage, and checks that just those people are.
+fn Clipboard.note_outage(edit self, shift: Shift, picker: PickerId) {
+  is_named = is_named_by_outage(shift.plan, picker, shift.network.now)
+  is_waiting = @cart_in_hand(shift, picker) is not none and @has_spent(shift, picker, :radio)
+  waited = if is_named and is_waiting {
+    (@silent_waits.get(picker) else 0s) + tick_length
+  } else {
+    0s
+  }
+
+  @silent_waits[picker] = waited
+  if waited == 30s { @off_the_line.add(picker) }
+  if not is_named and not @is_away(shift, picker) { @off_the_line.swap_remove(picker) }
+
+  worker = shift.workers[picker]
+  expect @off_the_line.has(picker) == (worker.task is :off_air | :away(_, true))
+  if @off_the_line.has(picker) { expect worker.position == shift.plan.line_length }
+}
+
 // Whoever is earlier in the lineup, and kept hold of the cart that this picker is standing beside.
 fn Clipboard.teammate_beside(self, shift: Shift, picker: PickerId) -> PickerId? {
   for other in 0..picker {
@@ -101,10 +129,8 @@ fn Clipboard.looks_like(self, shift: Shift, picker: PickerId, activity: Activity
   (was, now) = (@workers[picker], shift.workers[picker])
   in_hand = @cart_in_hand(shift, picker)
   has_moved = now.position != was.position
-  is_away = was.task is :away(_)
-    or now.breaks_taken > was.breaks_taken
-    or not shift.network.handhelds[picker].has_power
-  if is_away { return activity == :away }
+  if @is_away(shift, picker) { return activity == :away }
+  if @off_the_line.has(picker) { return activity == :radio }
 
   teammate = @teammate_beside(shift, picker)
   is_kept_by_radio = teammate is some(other) and @has_spent(shift, other, :radio)
@@ -151,6 +177,7 @@ fn watch(plan: Plan, seed: Int) {
   var clipboard = Clipboard { workers: shift.workers, lane: shift.lane }
   while not shift.is_over() {
     shift.tick()
+    for picker in 0..shift.workers.size { clipboard.note_outage(shift, picker) }
     for cart in shift.lane.front..shift.lane.next_cart() {
       clipboard.note_handover(shift, cart)
       clipboard.check_start_and_finish(shift, cart)
@@ -168,3 +195,5 @@ fn watch(plan: Plan, seed: Int) {
 test "a shift's records say what happened" (seed: u32, is_faulty: Bool) {
   watch(if is_faulty { faulty_plan(seed) } else { random_plan(seed) }, seed)
 }
+
+test "the records say what happened in long outages" (seed: u32) { watch(silent_plan(seed), seed) }

@@ -115,6 +115,7 @@ table explain(reason: Reason) -> Str {
   :met          => "met"
   :took_break   => "left for a break"
   :battery_died => "dead battery"
+  :no_radio     => "no radio"
   :moved_up     => "left for a parked cart ahead"
 }
 

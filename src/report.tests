@@ -1,6 +1,6 @@
 // Reads the reports of random shifts back, and works out each cell again without the report's own
 // helpers. rules.tests checks that a shift's records are true to what happened.
-import ./random_plans { faulty_plan }
+import ./random_plans { faulty_plan, silent_plan }
 import ./shift { run }
 
 // A section's lines below its header, with a bar between cells. There are none if it's left out.
@@ -77,6 +77,7 @@ fn check_handovers(report: Str, shift: Shift) {
       :met => "met"
       :took_break => "left for a break"
       :battery_died => "dead battery"
+      :no_radio => "no radio"
       :moved_up => "left for a parked cart ahead"
     }
 
@@ -136,7 +137,7 @@ fn check_lineup(report: Str, shift: Shift, proposal: Proposal, trial: Shift) {
 }
 
 test "each cell of a report says what the shift recorded" (seed: u32) {
-  shift = run(faulty_plan(seed), seed)
+  shift = run(each(faulty_plan(seed), silent_plan(seed)), seed)
   proposal = shift.proposal()
   trial = run(shift.plan.with_lineup(proposal.lineup), seed)
   report = describe(shift, proposal, trial)

@@ -18,22 +18,28 @@ part shift_terms
 // forward, the handover points would swing to and fro, and hardly settle.
 const empty_handed_speedup = 2
 
+// Someone who has waited this long for their handheld, within an outage of their own, leaves the
+// line.
+const max_silent_wait = 30s
+
 pub type Task =
   | walking_back(CartId)  // to this cart, which may be yet to enter
   | fetching(CartId)      // a cart that nobody is holding
   | pushing(Push)
-  | away(time_left: Duration)
+  | off_air  // until no outage names them
+  | away(time_left: Duration, was_off_air: Bool)
 
 pub data Push {
   cart: CartId,
   ready_at: Duration,  // When the handover is over.
   pick_progress: Duration = 0s,
+  silent_wait: Duration = 0s,  // For the handheld, on end, with an outage naming them throughout.
 }
 
 pub data Worker { task: Task, position: Millimetres, timesheet: Timesheet, breaks_taken: Size = 0 }
 
 // Why a picker let go of a cart before it was finished.
-pub type Reason = met | took_break | battery_died | moved_up
+pub type Reason = met | took_break | battery_died | no_radio | moved_up
 
 pub data Cart {
   started_at: Duration,
@@ -258,7 +264,8 @@ fn Shift.take_turn(edit self, picker: PickerId) {
     :walking_back(cart) => @walk_back(picker, max(cart, @lane.front))
     :fetching(cart) => @fetch(picker, cart)
     :pushing(push) => @work(picker, push)
-    :away(time_left) => @stay_away(picker, time_left)
+    :off_air => @stay_off_air(picker)
+    :away(time_left, was_off_air) => @stay_away(picker, time_left, was_off_air)
   }
 }
 
@@ -270,8 +277,8 @@ fn Shift.check_battery(edit self, picker: PickerId) {
   now = @network.now
   is_dead =
     @plan.pickers[picker].dead_batteries.any(span => span.start < now <= span.start + span.length)
-  if is_dead and @workers[picker].task is not :away(_) {
-    @switch_task(picker, :away(tick_length), :battery_died)
+  if is_dead and @workers[picker].task is not :away(_, _) {
+    @go_away(picker, tick_length, :battery_died)
   }
 
   if is_dead == @network.handhelds[picker].has_power {
@@ -284,14 +291,18 @@ fn Shift.start_break_if_due(edit self, picker: PickerId) {
   claim @is_empty_handed(picker) or @workers[picker].task == (old @workers)[picker].task
 
   next = @plan.pickers[picker].breaks.get(@workers[picker].breaks_taken) else return
-  if @network.now <= next.start or @workers[picker].task is :away(_) { return }
+  if @network.now <= next.start or @workers[picker].task is :away(_, _) { return }
   if not @can_stop(picker) { return }
   @workers[picker].breaks_taken += 1
-  @switch_task(picker, :away(next.length), :took_break)
+  @go_away(picker, next.length, :took_break)
+}
+
+fn Shift.go_away(edit self, picker: PickerId, time: Duration, reason: Reason) {
+  @switch_task(picker, :away(time, @workers[picker].task is :off_air), reason)
 }
 
 // People come back in at packing, and find their place in the lineup by walking back from there.
-fn Shift.stay_away(edit self, picker: PickerId, time_left: Duration) {
+fn Shift.stay_away(edit self, picker: PickerId, time_left: Duration, was_off_air: Bool) {
   proved require @is_empty_handed(picker)
   claim touches_no_cart(old self, self, picker)
 
@@ -299,10 +310,21 @@ fn Shift.stay_away(edit self, picker: PickerId, time_left: Duration) {
   edit worker = @workers[picker]
   worker.position = @plan.line_length
   worker.task = if time_left > tick_length {
-    :away(time_left - tick_length)
+    :away(time_left - tick_length, was_off_air)
+  } else if was_off_air {
+    :off_air
   } else {
     :walking_back(0)
   }
+}
+
+fn Shift.stay_off_air(edit self, picker: PickerId) {
+  proved require @is_empty_handed(picker)
+  claim touches_no_cart(old self, self, picker)
+
+  if @network.has_own_outage(picker) { return @spend(picker, :radio) }
+  @workers[picker].task = :walking_back(@lane.front)
+  @walk_back(picker, @lane.front)
 }
 
 fn Shift.spend(edit self, picker: PickerId, activity: Activity, time: Duration = tick_length) {
@@ -447,7 +469,7 @@ fn Shift.work(edit self, picker: PickerId, push: Push) {
   if @network.now < push.ready_at { return @spend(picker, :handover) }
 
   match @network.instruction(picker) {
-    :wait => @spend(picker, :radio)
+    :wait => @wait_for_handheld(picker, push)
     :push_to(goal) => @push_cart(picker, push, goal)
     :pick(shelf) => @pick(picker, push, shelf)
     :drop_off => {
@@ -459,6 +481,21 @@ fn Shift.work(edit self, picker: PickerId, push: Push) {
   }
 }
 
+// Leaving only helps if a teammate's radio may work where this picker's doesn't.
+fn Shift.wait_for_handheld(edit self, picker: PickerId, push: Push) {
+  proved require @workers.get(picker)?.task == :pushing(push)
+  claim touches_no_cart(old self, self, picker)
+
+  @spend(picker, :radio)
+  silent_wait = if @network.has_own_outage(picker) { push.silent_wait + tick_length } else { 0s }
+  if silent_wait < max_silent_wait {
+    @workers[picker].task = :pushing(Push { ..push, silent_wait })
+  } else {
+    @switch_task(picker, :off_air, :no_radio)
+    @workers[picker].position = @plan.line_length
+  }
+}
+
 fn Shift.push_cart(edit self, picker: PickerId, push: Push, goal: Millimetres) {
   proved require may_touch(self, self, picker, push.cart)
   claim touches_own_cart(old self, self, picker)
@@ -467,7 +504,7 @@ fn Shift.push_cart(edit self, picker: PickerId, push: Push, goal: Millimetres) {
   wanted = min(stride, goal - @lane.position(push.cart))
   moved = @lane.advance(push.cart, wanted)
   @workers[picker].position = @lane.position(push.cart)
-  @workers[picker].task = :pushing(Push { ..push, pick_progress: 0s })
+  @workers[picker].task = :pushing(Push { ..push, pick_progress: 0s, silent_wait: 0s })
 
   // Someone who trails a slower cart is blocked for a part of each tick.
   blocked = if moved < wanted { tick_length - tick_length * moved / stride } else { 0s }
@@ -495,7 +532,7 @@ fn Shift.pick(edit self, picker: PickerId, push: Push, shelf: ShelfId) {
   progress = push.pick_progress + tick_length
   is_done = progress >= @plan.pickers[picker].pick_time
   @workers[picker].task =
-    :pushing(Push { ..push, pick_progress: if is_done { 0s } else { progress } })
+    :pushing(Push { ..push, pick_progress: if is_done { 0s } else { progress }, silent_wait: 0s })
   if not is_done { return }
 
   if @stock[shelf] == 0 {

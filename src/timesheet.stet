@@ -5,7 +5,7 @@ pub table Activity | title: Str {
   blocked          | "Blocked"   // By the cart ahead, or by the one that has just left the start.
   walking          | "Walking"   // Without a cart.
   handover         | "Handover"  // Taking a cart, or waiting for its picker to finish a pick.
-  radio            | "Radio"     // Waiting for a list, a lease or a receipt, or for someone who is.
+  radio            | "Radio"     // Waiting for a handheld, even a teammate's, or off the air.
   away             | "Away"
   idle             | "Idle"  // With no cart left to take.
 }
