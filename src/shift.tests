@@ -134,6 +134,91 @@ test "no order is finished while the radio is out for everyone" {
   expect not (outage.from < finish.at < outage.until)
 }
 
+// A lone picker's first ask goes unheard, so their wait begins with the second tick.
+fn plan_with_outage(until: Duration) -> Plan {
+  var plan = even_plan([1000], 1)
+  plan.radio.outages = [Outage { from: 0s, until, picker: 0 }]
+  plan
+}
+
+fn Shift.run_until(edit self, time: Duration) {
+  while @network.now < time { @tick() }
+}
+
+test "a picker leaves after 30 s of waiting in their own outage, and not a tick sooner" {
+  (last_silent_tick, has_left) = each((30s, false), (30.1s, true))
+  var shift = Shift(plan_with_outage(last_silent_tick + tick_length), 1)
+  shift.run_until(30.1s)
+  expect shift.time(0, :radio) == 30s
+  expect shift.is_parked(0) == has_left
+}
+
+test "the 30 s run on through outages that touch, and start again after a gap" {
+  var plan = plan_with_outage(20s)
+  (from, has_left) = each((20s, true), (20.1s, false))
+  plan.radio.outages += [Outage { from, until: 45s, picker: 0 }, Outage { from: 0s, until: 60s }]
+  var shift = Shift(plan, 1)
+  shift.run_until(44s)
+  expect shift.is_parked(0) == has_left
+}
+
+test "a picker who's waiting for a receipt leaves too, and a teammate hands the order in" {
+  var plan = even_plan([1000, 1000], 1)
+  plan.radio.outages = [Outage { from: 108s, until: 10h, picker: 1 }]
+  shift = run(plan, 1)
+  expect shift.handovers is [Handover { position: 100_000, from: 1, to: 0, reason: :no_radio, .. }]
+  expect shift.network.now < 200s and recounts(shift, 0).sum() == 0
+}
+
+// The outage lasts until 100 s, and the picker leaves at 30.1 s.
+test "a break or a dead battery counts as Away while off the line, and all have to be over" {
+  var plan = plan_with_outage(100s)
+  (start, back_at) = each((40s, 100s), (90s, 110.1s))
+  spans: List<Span> = [Span { start, length: 20s }]
+  if each(true, false) {
+    plan.pickers[0].breaks = spans
+  } else {
+    plan.pickers[0].dead_batteries = spans
+  }
+
+  var shift = Shift(plan, 1)
+  shift.run_until(back_at - tick_length)
+  expect shift.time(0, :away) == 20s and shift.time(0, :walking) == 0s
+  expect shift.time(0, :radio) == back_at - 20s - 2 * tick_length
+  shift.tick()
+  expect shift.workers[0].position == 99_800
+}
+
+test "a break that an outage put off begins as its picker leaves" {
+  var plan = plan_with_outage(100s)
+  plan.pickers[0].breaks = [Span { start: 10s, length: 20s }]
+  var shift = Shift(plan, 1)
+  shift.run_until(50.1s)
+  expect shift.time(0, :radio) == 30s and shift.time(0, :away) == 20s
+}
+
+test "a picker who's off the line keeps their list, and carries on with no recount" {
+  var plan = even_plan([1000], 1)
+  plan.radio.outages = [Outage { from: 10s, until: 200s, picker: 0 }]
+  shift = run(plan, 1)
+  expect shift.time(0, :walking) > 0s and shift.handovers.is_empty()
+  expect shift.network.desk.accounts[0].list.lines.all(line => line.picked == 1)
+}
+
+test "in a team of five, one picker's outage costs about as much as their dead battery" {
+  var silent = even_plan([600, 800, 1000, 1200, 1400], 100), dead = copy silent
+  absent: PickerId = each(0..5)
+  silent.radio.outages = [Outage { from: 100s, until: 1900s, picker: absent }]
+  dead.pickers[absent].dead_batteries = [Span { start: 100s, length: 1800s }]
+  finished = [silent, dead].map(plan => {
+    var shift = Shift(plan, 1)
+    shift.run_until(1900s)
+    shift.lane.front
+  })
+
+  expect finished[1] > 40 and finished[0] >= finished[1] - 3  // Leaving takes up to a minute.
+}
+
 test "a fast picker who was stuck behind a slow one is measured at their true pace" {
   shift = run(even_plan([2000, 500, 1000], 9), 1)
   expect shift.time(0, :blocked) > 100s
