@@ -85,10 +85,13 @@ delayed, and whenever people take breaks or batteries die.
   or picking. So each pace is just what that picker's speeds in the plan give, rounded to 0.1 s,
   unless the proposal calls it a guess. It does that only for someone who never picked.
 - **Outages are silent.** No message reaches or leaves a node while its radio is out.
+- **A silent handheld doesn't hold a cart.** Each turn that a picker spends holding a cart and waiting
+  for their handheld, within their own outage, is counted, and nobody has a cart once the count is
+  30 s. That they leave no sooner, and when they come back, are only tested.
 
-The main claims are on `Shift`, `run`, `Shift.tick` and `Shift.proposal` in src/shift.stet, and
-on `Desk.receive` and `Radio`. The reasons are in src/custody.stet, src/ledger.stet,
-src/freshness.stet and src/true_pace.stet.
+The main claims are on `Shift`, `run`, `Shift.tick`, `Shift.take_turn` and `Shift.proposal` in
+src/shift.stet, and on `Desk.receive` and `Radio`. The reasons are in src/custody.stet,
+src/ledger.stet, src/freshness.stet and src/true_pace.stet.
 
 Where the proofs stop:
 - They don't say that a shift ends, that anyone makes progress, or that nothing panics. Indexes,
@@ -101,9 +104,10 @@ Only tested, on random shifts with all kinds of faults:
 - A shift ends, and the handhelds then agree on the timings.
 - Without dead batteries or radio faults, nothing is flagged for recount.
 - A cart has no item that isn't on its list, and a shelf loses just what goes into carts.
-- The records of handovers, their reasons, each order's start and finish, and each picker's time fit
-  what an onlooker sees on every tick (src/records.tests).
-- Each cell of the report says what those records and the lists do (src/report.tests).
+- The records of handovers, their reasons, each order's start and finish, each picker's time and who
+  is off the line for an outage fit what an onlooker sees on every tick (src/records.tests).
+- Each cell of the report says what those records and the lists do, and each guess has its line
+  (src/report.tests).
 
 Tested by examples: reading the plan, the radio's other faults and its counts, the report's layout,
 the exit codes, that ties keep their order, that the rerun has the proposed lineup and the same seed,

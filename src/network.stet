@@ -60,6 +60,7 @@ pub fn Network.new(lists: [PickList], setup: Setup, conditions: Conditions, seed
     device.in_hand is none and device.setup == setup and device.own_meter() == Meter {}
   }
 
+  claim result.radio.conditions == conditions
   claim result.ledger.picks.is_empty() and result.ledger.empty_shelves.is_empty()
 
   Network {
@@ -123,7 +124,7 @@ pub fn Network.input(edit self, picker: PickerId, input: Input) {
   require picker < @handhelds.size
   spec was = (old @handhelds)[picker]
   claim @was_misused == (old @was_misused or not (old self).allows(picker, input))
-  claim identical(@desk, old @desk)
+  claim identical(@desk, old @desk) and identical(@radio, old @radio)
   claim identical(@ledger, ledger_after(old @ledger, was, input))
   claim @now == old @now and @handhelds.size == old @handhelds.size
   claim every other, device in @handhelds {
@@ -134,6 +135,7 @@ pub fn Network.input(edit self, picker: PickerId, input: Input) {
     @handhelds[picker].is_responsible(cart, @now) == was.is_responsible(cart, @now)
   }
 
+  claim input is not :new_battery or @instruction(picker) == (old self).instruction(picker)
   claim @handhelds[picker].setup == was.setup
   claim match input {
     :pushed(stretch) => adds_stretch(was.own_meter(), @handhelds[picker].own_meter(), stretch)
@@ -199,6 +201,7 @@ pub fn Network.has_own_outage(self, picker: PickerId) -> Bool {
 pub spec fn keeps_inputs(before: Network, after: Network) -> Bool {
   identical(after.ledger, before.ledger)
     and after.was_misused == before.was_misused
+    and after.radio.conditions == before.radio.conditions
     and (every cart, account in before.desk.accounts {
       account.finish is none or is_finished(after.desk.accounts, cart)
     })

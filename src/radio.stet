@@ -4,6 +4,7 @@ import ./messages { Envelope, Node }
 import ./units { PickerId }
 
 pub type Percent = Int where 0 <= it <= 99  // If everything were lost, a shift would never end.
+pub type Delay = Duration where it >= 0s
 
 // A time when nothing reaches or leaves one picker's handheld, or with no picker, anyone's.
 pub data Outage { from: Duration, until: Duration, picker: PickerId? = none }
@@ -11,7 +12,7 @@ pub data Outage { from: Duration, until: Duration, picker: PickerId? = none }
 pub data Conditions {
   loss: Percent = 0,
   repeats: Percent = 0,
-  max_delay: Duration = 0s,
+  max_delay: Delay = 0s,
   outages: List<Outage> = [],
 }
 
@@ -22,7 +23,7 @@ const min_delay = 1us
 const lookahead = 1m
 
 pub type Radio {
-  conditions: Conditions,
+  pub readonly conditions: Conditions,
   rng: random.Rng,
   // A plan may have thousands of outages, so each message is only checked against these.
   nearby_outages: List<Outage>,
@@ -46,8 +47,14 @@ spec fn is_on_air(conditions: Conditions, node: Node, time: Duration) -> Bool {
   }
 }
 
+pub spec fn is_named_by_outage(conditions: Conditions, picker: Int, time: Duration) -> Bool {
+  any outage in conditions.outages {
+    outage.picker == picker and outage.from <= time < outage.until
+  }
+}
+
 pub fn Radio.new(conditions: Conditions, seed: Int) -> Radio {
-  claim result.in_flight.size == 0
+  claim result.in_flight.size == 0 and result.conditions == conditions
 
   Radio { conditions, rng: random.new(seed), nearby_outages: conditions.outages_near(0s) }
 }
@@ -71,6 +78,7 @@ pub fn Radio.look_ahead(edit self, now: Duration) {
 // Whether an outage names this picker. One that's for everyone doesn't count.
 pub fn Radio.has_own_outage(self, picker: PickerId, now: Duration) -> Bool {
   require @has_looked_ahead_to(now)
+  claim result == is_named_by_outage(@conditions, picker, now)
 
   @nearby_outages.any(outage => outage.picker == picker and outage.cuts_off(:handheld(picker), now))
 }

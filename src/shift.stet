@@ -8,6 +8,7 @@ import ./network { Network, has_same_timings, tick_length }
 import ./pace { Meter, Stretch, Workload, are_paces_of, is_in_range, is_slowest_first }
 import ./pick_list { is_same_order }
 import ./plan { Plan }
+import ./radio { is_named_by_outage }
 import ./timesheet { Activity, Timesheet }
 import ./true_pace { is_true_meter, is_true_pace }
 import ./units { CartId, Millimetres, PickerId, ShelfId }
@@ -67,7 +68,7 @@ pub type Shift {
   pub readonly handovers: List<Handover> = [],
 }
   claim @network.handhelds.size == @workers.size and @workers.size == @plan.pickers.size
-  claim @plan.is_valid()
+  claim @plan.is_valid() and @network.radio.conditions == @plan.radio
   claim @lane.cart_length == @plan.cart_length and @carts.size == @lane.front + @lane.positions.size
   claim every device in @network.handhelds { is_setup_for(device.setup, @plan) }
   // Whoever holds a cart is beside it, and it's the one that their handheld gives instructions for.
@@ -107,6 +108,10 @@ pub type Shift {
       0s <= push.pick_progress < @plan.pickers[picker].pick_time
         and push.pick_progress.micros() % 100_000 == 0
     }
+  }
+  // Nobody still has a cart after 30 s of waiting in their own outage. See `counts_silent_wait`.
+  claim every worker in @workers {
+    if worker.task is :pushing(push) { 0s <= push.silent_wait < 30s }
   }
   // Whoever holds a cart is the last to have taken it.
   claim every picker, worker in @workers {
@@ -257,6 +262,7 @@ pub fn Shift.tick(edit self) {
 
 fn Shift.take_turn(edit self, picker: PickerId) {
   claim touches_own_cart(old self, self, picker)
+  claim counts_silent_wait(old self, self, picker)
 
   @check_battery(picker)
   @start_break_if_due(picker)
@@ -272,7 +278,7 @@ fn Shift.take_turn(edit self, picker: PickerId) {
 // Someone whose battery dies drops everything, and is away until they have a new one.
 fn Shift.check_battery(edit self, picker: PickerId) {
   claim touches_no_cart(old self, self, picker)
-  claim @is_empty_handed(picker) or @workers[picker].task == (old @workers)[picker].task
+  claim @is_empty_handed(picker) or carries_on(old self, self, picker)
 
   now = @network.now
   is_dead =
@@ -288,7 +294,7 @@ fn Shift.check_battery(edit self, picker: PickerId) {
 
 fn Shift.start_break_if_due(edit self, picker: PickerId) {
   claim touches_no_cart(old self, self, picker)
-  claim @is_empty_handed(picker) or @workers[picker].task == (old @workers)[picker].task
+  claim @is_empty_handed(picker) or carries_on(old self, self, picker)
 
   next = @plan.pickers[picker].breaks.get(@workers[picker].breaks_taken) else return
   if @network.now <= next.start or @workers[picker].task is :away(_, _) { return }
@@ -465,6 +471,7 @@ fn Shift.switch_task(edit self, picker: PickerId, next: Task, reason: Reason) {
 fn Shift.work(edit self, picker: PickerId, push: Push) {
   proved require @workers.get(picker)?.task == :pushing(push)
   claim touches_own_cart(old self, self, picker)
+  claim counts_silent_wait(old self, self, picker)
 
   if @network.now < push.ready_at { return @spend(picker, :handover) }
 
@@ -485,6 +492,7 @@ fn Shift.work(edit self, picker: PickerId, push: Push) {
 fn Shift.wait_for_handheld(edit self, picker: PickerId, push: Push) {
   proved require @workers.get(picker)?.task == :pushing(push)
   claim touches_no_cart(old self, self, picker)
+  claim counts_silent_wait(old self, self, picker)
 
   @spend(picker, :radio)
   silent_wait = if @network.has_own_outage(picker) { push.silent_wait + tick_length } else { 0s }

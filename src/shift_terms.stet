@@ -44,7 +44,7 @@ spec fn is_turn_of(before: Shift, after: Shift, picker: Int) -> Bool {
     and after.lane.front >= before.lane.front
     and every other, worker in after.workers {
       if other != picker {
-        (worker.task is not :pushing(push) or before.workers[other].holds(push.cart))
+        (worker.task is not :pushing(_) or worker.task == before.workers[other].task)
           and identical(after.network.handhelds[other].held, before.network.handhelds[other].held)
       }
     }
@@ -57,6 +57,24 @@ spec fn touches_no_cart(before: Shift, after: Shift, picker: Int) -> Bool {
 spec fn touches_own_cart(before: Shift, after: Shift, picker: Int) -> Bool {
   is_turn_of(before, after, picker) and every cart: CartId {
     is_untouched(before, after, cart) or may_touch(before, after, picker, cart)
+  }
+}
+
+// The picker has the same task, and their handheld says the same.
+spec fn carries_on(before: Shift, after: Shift, picker: PickerId) -> Bool {
+  after.workers[picker].task == before.workers[picker].task
+    and after.network.instruction(picker) == before.network.instruction(picker)
+}
+
+// A turn that begins with a wait for the handheld, in the picker's own outage, either adds a tick
+// to their silent wait or leaves them with no cart. Nobody else's turn can change that count.
+spec fn counts_silent_wait(before: Shift, after: Shift, picker: PickerId) -> Bool {
+  if before.workers[picker].task is :pushing(was)
+      and before.network.now >= was.ready_at
+      and before.network.instruction(picker) is :wait
+      and is_named_by_outage(before.plan.radio, picker, before.network.now)
+      and after.workers[picker].task is :pushing(push) {
+    push.silent_wait == was.silent_wait + tick_length
   }
 }
 
