@@ -95,6 +95,12 @@ pub spec fn micros_per_line(meter: Meter, workload: Workload) -> Int {
   }
 }
 
+// The team has spent less than that picking, and each of them less than that pushing.
+pub spec fn has_no_full_meter(meters: [Meter]) -> Bool {
+  meters.sum(meter => meter.picking_time.micros()) < max_micros
+    and every meter in meters { meter.pushing_time.micros() < max_micros }
+}
+
 // No time is negative, or long enough to be cut short.
 pub spec fn is_in_range(meters: [Meter], meter: Meter, workload: Workload) -> Bool {
   meter.distance >= 0

@@ -40,6 +40,7 @@ pub data Plan {
 // What a shift relies on. `read` gives no other kind of plan.
 pub spec fn Plan.is_valid(self) -> Bool {
   @pickers.size > 0
+    and @line_length > 0
     and (every picker in @pickers { picker.is_valid() })
     and every order in @orders { order.list.is_blank() }
 }

@@ -5,7 +5,9 @@ import ./handheld { Proposal, Setup }
 import ./lane { Lane }
 import ./ledger { is_finished }
 import ./network { Network, has_same_timings, tick_length }
-import ./pace { Meter, Stretch, Workload, are_paces_of, is_in_range, is_slowest_first }
+import ./pace {
+  Meter, Stretch, Workload, are_paces_of, has_no_full_meter, is_in_range, is_slowest_first,
+}
 import ./pick_list { is_same_order }
 import ./plan { Plan }
 import ./radio { is_named_by_outage }
@@ -196,6 +198,11 @@ pub fn Shift.proposal(self) -> Proposal {
   // Each pace is from that picker's final timings, and not from a reading that was out of date.
   claim are_paces_of(result.paces, @meters(), workload)
   claim is_slowest_first(result.lineup, result.paces)
+
+  // No pace is cut short, whatever the plan, short of a shift that really takes 36,000 years' work.
+  claim if has_no_full_meter(@meters()) {
+    every meter in @meters() { is_in_range(@meters(), meter, workload) }
+  }
 
   // A pace is called a guess only if its picker never picked, and there was something to pick.
   claim every picker, meter in @meters() {
