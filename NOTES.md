@@ -11,9 +11,6 @@
 - **How much should a recovery flag?** Today it's all that's open up to the cart's place, and those
   units are never picked. A battery that dies on the first of 20 eggs leaves all 20 to recount, and
   none in the cart. The picker could count the cart there and then, and pick the rest.
-- **Should the plan's limits be lower?** They allow plans that no warehouse has. With a million
-  seconds a pick and two million units, the pace is cut short at some 36,000 years, with no warning.
-  A radio delay of a million seconds, or 99% loss with 20 pickers, takes minutes to simulate.
 
 ## Rules that must always hold
 1. Two pickers are never responsible for one cart, and only the responsible one moves or fills it.
@@ -26,6 +23,7 @@
 6. Breaks, dead batteries and lost messages only delay orders. Every order is finished in the end.
 7. No picker stands holding a cart, waiting for their handheld, for over 30 s on end within their own
    outage. Leaving the line breaks none of the rules above.
+8. No plan that's accepted has a pace cut short.
 
 ## Other rules that a user would notice
 - Time moves in steps of 0.1 s, and the same plan and seed always give the same report.

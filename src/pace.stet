@@ -116,14 +116,22 @@ pub spec fn is_in_range(meters: [Meter], meter: Meter, workload: Workload) -> Bo
 
 // A pace is the time to push a cart down the whole line and pick an average order's units, at the
 // rates on that picker's meter, to the nearest tenth of a second.
-pub spec fn is_pace_of(pace: Pace, meter: Meter, meters: [Meter], workload: Workload) -> Bool {
-  if meter.distance == 0 or workload.orders == 0 { return pace is none }
+pub spec fn is_whole_pace(
+  time: Duration,
+  meter: Meter,
+  meters: [Meter],
+  workload: Workload,
+) -> Bool {
+  if workload.orders == 0 { return false }
   exact = micros_per_line(meter, workload)
     + micros_per_pick(meters, meter) * workload.units / workload.orders
+  time.micros() == (exact + 50_000) / 100_000 * 100_000
+}
+
+pub spec fn is_pace_of(pace: Pace, meter: Meter, meters: [Meter], workload: Workload) -> Bool {
+  if meter.distance == 0 or workload.orders == 0 { return pace is none }
   pace is some(time)
-    and if is_in_range(meters, meter, workload) {
-      time.micros() == (exact + 50_000) / 100_000 * 100_000
-    }
+    and if is_in_range(meters, meter, workload) { is_whole_pace(time, meter, meters, workload) }
 }
 
 pub spec fn are_paces_of(paces: [Pace], meters: [Meter], workload: Workload) -> Bool {

@@ -4,6 +4,13 @@ import ./pick_list { Line, PickList, has_no_shelf_twice }
 import ./radio { Conditions, Outage, Percent }
 import ./units { Millimetres, PickerId }
 
+// These are the most that a plan may have. They keep a pace from being cut short, and a shift from
+// taking too long to simulate.
+const max_pick_seconds = 600
+const max_delay_seconds = 600
+const max_line_metres = 10_000
+const max_units = 1_000_000  // Of all the orders together.
+
 // Stock is none if the shelf never runs out.
 pub data Shelf { item: Text, position: Millimetres, stock: Size? = none }
 
@@ -21,7 +28,7 @@ pub data Picker {
 pub spec fn Picker.is_valid(self) -> Bool {
   0 < @speed <= 1_000_000_000
     and @speed % 10 == 0
-    and @pick_time > 0s
+    and 0s < @pick_time <= 1s * max_pick_seconds
     and @pick_time.micros() % 100_000 == 0
 }
 
@@ -40,12 +47,19 @@ pub data Plan {
 // What a shift relies on. `read` gives no other kind of plan.
 pub spec fn Plan.is_valid(self) -> Bool {
   @pickers.size > 0
-    and @line_length > 0
+    and 0 < @line_length <= 1000 * max_line_metres
+    and @units() <= max_units
     and (every picker in @pickers { picker.is_valid() })
     and every order in @orders { order.list.is_blank() }
 }
 
 pub spec fn Plan.units(self) -> Int {
+  @orders.sum(order => order.list.lines.sum(line => line.ordered))
+}
+
+pub fn Plan.count_units(self) -> Int {
+  claim result == @units()
+
   @orders.sum(order => order.list.lines.sum(line => line.ordered))
 }
 
@@ -80,7 +94,10 @@ type PositiveMetres = Hundredths where 0.01 <= it <= 1_000_000
 type Seconds = Tenths where 0 <= it <= 1_000_000
 type PositiveSeconds = Tenths where 0.1 <= it <= 1_000_000
 type Stock = Int where 0 <= it <= 1_000_000
-type Quantity = Int where 1 <= it <= 1_000_000
+type LineMetres = Hundredths where 0.01 <= it <= max_line_metres
+type PickSeconds = Tenths where 0.1 <= it <= max_pick_seconds
+type DelaySeconds = Tenths where 0 <= it <= max_delay_seconds
+type Quantity = Int where 1 <= it <= max_units, "must be 1 to 1000000 units"
 type Name = Text where is_name(it), "can't be blank or have control characters"
 
 fn is_name(text: Str) -> Bool {
@@ -88,9 +105,9 @@ fn is_name(text: Str) -> Bool {
 }
 
 data PlanFile is Json {
-  line_metres: PositiveMetres,
+  line_metres: LineMetres,
   cart_metres: PositiveMetres = 1,
-  pick_seconds: PositiveSeconds = 5,
+  pick_seconds: PickSeconds = 5,
   handover_seconds: Seconds = 2,
   shelves: List<ShelfEntry>,
   pickers: List<PickerEntry>,
@@ -106,7 +123,7 @@ data SpanEntry { at: Seconds, seconds: PositiveSeconds }
 data PickerEntry {
   name: Name,
   speed: PositiveMetres,
-  pick_seconds: PositiveSeconds?,
+  pick_seconds: PickSeconds?,
   breaks: List<SpanEntry> = [],
   dead_batteries: List<SpanEntry> = [],
 }
@@ -114,7 +131,7 @@ data PickerEntry {
 data RadioEntry {
   loss_percent: Percent = 0,
   repeat_percent: Percent = 0,
-  max_delay_seconds: Seconds = 0,
+  max_delay_seconds: DelaySeconds = 0,
   outages: List<OutageEntry> = [],
 }
 
@@ -131,7 +148,7 @@ pub fn read(source: [u8]) -> Plan {
   _ = ids_by_name("orders", file.orders.map(order => order.name))
 
   shelves = file.shelves.map(entry => read_shelf(entry, file.line_metres))
-  Plan {
+  plan = Plan {
     line_length: millimetres(file.line_metres),
     cart_length: millimetres(file.cart_metres),
     handover_time: duration(file.handover_seconds),
@@ -140,6 +157,12 @@ pub fn read(source: [u8]) -> Plan {
     radio: read_radio(file.radio, picker_ids),
     shelves,
   }
+
+  if plan.count_units() > max_units {
+    fail Invalid { reason: "the orders have over {max_units} units in all" }
+  }
+
+  plan
 }
 
 spec fn has_no_id_twice(ids: Map<Text, Size>) -> Bool {
@@ -165,7 +188,7 @@ fn ids_by_name(kind: Str, names: [Name]) -> Map<Text, Size> {
   ids
 }
 
-fn read_shelf(entry: ShelfEntry, line_metres: PositiveMetres) -> Shelf {
+fn read_shelf(entry: ShelfEntry, line_metres: LineMetres) -> Shelf {
   if entry.at > line_metres {
     fail Invalid { reason: "the shelf for {json.quote(entry.item)} is past the end of the line" }
   }
@@ -173,7 +196,7 @@ fn read_shelf(entry: ShelfEntry, line_metres: PositiveMetres) -> Shelf {
   Shelf { item: entry.item, position: millimetres(entry.at), stock: entry.stock }
 }
 
-fn read_picker(entry: PickerEntry, usual_pick_seconds: PositiveSeconds) -> Picker {
+fn read_picker(entry: PickerEntry, usual_pick_seconds: PickSeconds) -> Picker {
   claim result.is_valid()
 
   Picker {

@@ -70,13 +70,46 @@ test refusal {
   `"name": "B"`, `"name": "A"`                => `two orders are called "A"`
   `"eggs": 1`, `"ham": 1`                     => `order "A" wants "ham", which has no shelf`
   `"picker": "Bo"`, `"picker": "Cy"`          => `an outage names "Cy", who isn't a picker`
-  `"eggs": 1`, `"eggs": 0`                    => `"orders[0].items.*, line 8": must be 1 to 1000000`
+  `"eggs": 1`, `"eggs": 0`                    => `"orders[0].items.*, line 8": must be 1 to 1000000 units`
   `"eggs": 1`, `"milk": 1`                    => `"orders[0].items.*, line 8": appears twice`
   `0.8`, `0`                                  => `"pickers[0].speed": must be 0.01 to 1000000`
   `0.8`, `0.805`                              => `"pickers[0].speed": must have at most 2 digits after the point`
   `"Ann"`, `"A\nn"`                           => `"pickers[0].name": can't be blank or have control characters`
   `"loss_percent": 10`, `"loss_percent": 100` => `"radio.loss_percent": must be 0 to 99`
   `"stock"`, `"stok"`                         => `"shelves[0]": line 3: stok isn't allowed here. Did you mean stock?`
+}
+
+test "each limit is allowed, and the least bit more is refused" {
+  (from, most, more, reason) = each(
+    (
+      `"line_metres": 20`,
+      `"line_metres": 10000`,
+      `"line_metres": 10000.01`,
+      `"line_metres": must be 0.01 to 10000`,
+    ),
+    (
+      `"shelves"`,
+      `"pick_seconds": 600, "shelves"`,
+      `"pick_seconds": 600.1, "shelves"`,
+      `"pick_seconds": must be 0.1 to 600`,
+    ),
+    (`3.5`, `600`, `600.1`, `"pickers[1].pick_seconds": must be 0.1 to 600`),
+    (
+      `"loss_percent": 10`,
+      `"max_delay_seconds": 600`,
+      `"max_delay_seconds": 600.1`,
+      `"radio.max_delay_seconds": must be 0 to 600`,
+    ),
+    (`{}`, `{"eggs": 999997}`, `{"eggs": 999998}`, "the orders have over 1000000 units in all"),
+    (
+      `"milk": 2, "eggs": 1`,
+      `"milk": 1000000`,
+      `"milk": 1000001`,
+      `"orders[0].items.*, line 8": must be 1 to 1000000 units`,
+    ),
+  )
+  expect refusal(from, most) == "accepted"
+  expect refusal(from, more) == reason
 }
 
 expect read(`{"line_metres": 9, "shelves": [], "pickers": [], "orders": []}`) fails Invalid {

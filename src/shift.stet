@@ -6,7 +6,7 @@ import ./lane { Lane }
 import ./ledger { is_finished }
 import ./network { Network, has_same_timings, tick_length }
 import ./pace {
-  Meter, Stretch, Workload, are_paces_of, has_no_full_meter, is_in_range, is_slowest_first,
+  Meter, Stretch, Workload, are_paces_of, has_no_full_meter, is_slowest_first, is_whole_pace,
 }
 import ./pick_list { is_same_order }
 import ./plan { Plan }
@@ -143,7 +143,7 @@ pub fn Shift.new(plan: Plan, seed: Int) -> Shift {
   proved require plan.is_valid()
   claim identical(result.plan, plan)
 
-  units = plan.orders.sum(order => order.list.lines.sum(line => line.ordered))
+  units = plan.count_units()
   workload = Workload { line_length: plan.line_length, orders: plan.orders.size, units }
   setup = Setup { team_size: plan.pickers.size, workload }
   Shift {
@@ -201,7 +201,11 @@ pub fn Shift.proposal(self) -> Proposal {
 
   // No pace is cut short, whatever the plan, short of a shift that really takes 36,000 years' work.
   claim if has_no_full_meter(@meters()) {
-    every meter in @meters() { is_in_range(@meters(), meter, workload) }
+    every picker, meter in @meters() {
+      if result.paces[picker] is some(time) { is_whole_pace(time, meter, @meters(), workload) }
+    }
+  } by {
+    true_pace.limits_keep_paces_in_range(@meters(), @plan, workload)
   }
 
   // A pace is called a guess only if its picker never picked, and there was something to pick.
@@ -213,11 +217,12 @@ pub fn Shift.proposal(self) -> Proposal {
   claim every picker, meter in @meters() {
     if result.paces[picker] is some(time)
         and not result.guessed.has(picker)
-        and is_in_range(@meters(), meter, workload) {
+        and has_no_full_meter(@meters()) {
       is_true_pace(time, @plan.pickers[picker], workload)
     }
   } by {
     if result.paces[picker] is some(measured) {
+      true_pace.limits_keep_paces_in_range(@meters(), @plan, workload)
       true_pace.true_meter_gives_true_pace(
         measured,
         meter,

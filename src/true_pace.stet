@@ -1,10 +1,10 @@
 // Why time spent blocked doesn't count against anyone. Nothing here runs. It sets what a handheld
 // measures beside the speeds in the plan, in which blocking, breaks and faults have no part.
 import ./pace {
-  Meter, Stretch, Workload, adds_pick, adds_stretch, is_in_range, is_pace_of, max_micros,
-  micros_per_line, micros_per_pick,
+  Meter, Stretch, Workload, adds_pick, adds_stretch, has_no_full_meter, is_in_range, is_pace_of,
+  max_micros, micros_per_line, micros_per_pick,
 }
-import ./plan { Picker }
+import ./plan { Picker, Plan }
 
 // It has just the time that its distance and its picks take this picker.
 pub spec fn is_true_meter(meter: Meter, picker: Picker) -> Bool {
@@ -58,4 +58,29 @@ pub proof fn true_meter_gives_true_pace(
 proof fn scales_to_line(micros: Int, speed: Int, line: Int) {
   require micros > 0, speed > 0, line >= 0
   claim micros * line / (micros * speed) == line / speed
+}
+
+// Why no pace is cut short. The line takes at most a million seconds, and a pick at most 600.
+pub proof fn limits_keep_paces_in_range(meters: [Meter], plan: Plan, workload: Workload) {
+  require plan.is_valid(), meters.size == plan.pickers.size, has_no_full_meter(meters)
+  require workload.line_length == plan.line_length, workload.units == plan.units()
+  require every picker, meter in meters { is_true_meter(meter, plan.pickers[picker]) }
+  claim every meter in meters { is_in_range(meters, meter, workload) }
+
+  prove every meter in meters {
+    0 <= meter.picking_time.micros() <= 600_000_000 * meter.picks
+  }
+
+  sum_le(meters, meter => meter.picking_time.micros(), meter => 600_000_000 * meter.picks)
+  sum_scaled(meters, 600_000_000, meter => meter.picks, meter => 600_000_000 * meter.picks)
+  prove every meter in meters { 0 <= micros_per_pick(meters, meter) <= 600_000_000 }
+  prove every picker, meter in meters { micros_per_line(meter, workload) <= 1_000_000_000_000 } by {
+    if meter.distance > 0 {
+      scales_to_line(
+        meter.pushing_time.micros(),
+        plan.pickers[picker].speed,
+        workload.line_length * 1_000_000,
+      )
+    }
+  }
 }

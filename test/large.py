@@ -46,8 +46,18 @@ assert list(map(int, proposed)) == sorted(speeds)
 
 most = 1_000_000
 run({
-    "line_metres": most, "cart_metres": most, "pick_seconds": most,
-    "shelves": [{"item": "rice", "at": most, "stock": 0}],
+    "line_metres": 10_000, "cart_metres": most, "pick_seconds": 600,
+    "shelves": [{"item": "rice", "at": 10_000, "stock": 0}],
     "pickers": [{"name": "Ann", "speed": most}],
     "orders": [{"name": "A", "items": {"rice": most}}],
+    "radio": {"max_delay_seconds": 600},
 })
+
+# The longest pace that a plan can have is a million seconds of pushing, and a million picks.
+report = run({
+    "line_metres": 10_000, "pick_seconds": 600,
+    "shelves": [{"item": "rice", "at": 10_000, "stock": 0}],
+    "pickers": [{"name": "Ann", "speed": 0.01}],
+    "orders": [{"name": "A", "items": {"rice": most}}],
+})
+assert " 601000000.0 s\n" in report
