@@ -1,16 +1,7 @@
 # Notes
 
 ## Open questions about the spec
-- **Who is responsible for a cart while its pick list is in the air, or on a dead handheld?** No
-  protocol can move a list over a lossy radio with neither a gap nor an overlap. We chose the gap:
-  two pickers are never responsible at once, and a cart stands still until somebody is.
-- **What is "pace"?** The ends of the line may have more picks or more walking than each other, so
-  raw metres a minute would rank the zones and not the people. We take it as the time that a picker
-  would need for an average order alone, from their measured walking and picking.
-- **Is a proposed lineup put to use?** The spec only says "propose", so a shift keeps its lineup.
-- **How much should a recovery flag?** Today it's all that's open up to the cart's place, and those
-  units are never picked. A battery that dies on the first of 20 eggs leaves all 20 to recount, and
-  none in the cart. The picker could count the cart there and then, and pick the rest.
+None.
 
 ## Rules that must always hold
 1. Two pickers are never responsible for one cart, and only the responsible one moves or fills it.
@@ -27,6 +18,8 @@
 
 ## Other rules that a user would notice
 - Time moves in steps of 0.1 s, and the same plan and seed always give the same report.
+- While a cart's list is in the air or on a dead handheld, nobody is responsible for the cart, and it
+  stands still until somebody is.
 - Orders start in the order that they're listed. Each item has one shelf, and isn't restocked.
 - A picker who walks back takes the first cart that's parked or held by someone earlier in the
   lineup. That person first finishes the unit in hand, and any wait for their handheld.
@@ -43,13 +36,17 @@
   battery died, their handheld keeps the cart's list until someone takes it.
 - A picker who's held up by a parked cart leaves their own and takes that one.
 - Finding a shelf empty takes as long as one pick, and declares the rest of that item missing.
-- A flagged unit is never picked, even if the recount would show that it isn't in the cart.
+- A recovery flags all that's open up to the cart's place. A flagged unit is never picked, even if
+  the recount would show that it isn't in the cart.
 - A picker waits at packing until the desk has confirmed the order.
 - Waiting at the start for room counts as Blocked, and waiting for one's handheld as Radio.
 - Waiting for a teammate's cart counts as Radio while they wait for their handheld, whatever the
   cause, and as Handover while they finish a pick or take hold of the cart.
 - "Handover points" covers only the handovers where two pickers met. With an even count, the median
   is halfway between the middle two.
+- A pace is the time that a picker would need for an average order alone, from their measured
+  walking and picking.
+- A lineup is only proposed, so a shift keeps the one that it began with.
 - Pickers who tie on pace keep their order, and any who never pushed a cart go first.
 - Finding a shelf empty counts as a timed pick. If the plan orders no units, no pace is a guess.
 - The proposal is made after the shift, once every handheld has heard every other's timings. Those
