@@ -222,7 +222,6 @@ pub fn Shift.proposal(self) -> Proposal {
     }
   } by {
     if result.paces[picker] is some(measured) {
-      true_pace.limits_keep_paces_in_range(@meters(), @plan, workload)
       true_pace.true_meter_gives_true_pace(
         measured,
         meter,

@@ -67,12 +67,7 @@ pub proof fn limits_keep_paces_in_range(meters: [Meter], plan: Plan, workload: W
   require every picker, meter in meters { is_true_meter(meter, plan.pickers[picker]) }
   claim every meter in meters { is_in_range(meters, meter, workload) }
 
-  prove every meter in meters {
-    0 <= meter.picking_time.micros() <= 600_000_000 * meter.picks
-  }
-
   sum_le(meters, meter => meter.picking_time.micros(), meter => 600_000_000 * meter.picks)
-  sum_scaled(meters, 600_000_000, meter => meter.picks, meter => 600_000_000 * meter.picks)
   prove every meter in meters { 0 <= micros_per_pick(meters, meter) <= 600_000_000 }
   prove every picker, meter in meters { micros_per_line(meter, workload) <= 1_000_000_000_000 } by {
     if meter.distance > 0 {
