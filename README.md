@@ -56,7 +56,7 @@ a plan that's over one of these limits is refused too.
 | the units of all orders together | 1000000 |
 
 A day with 20 pickers and 1,000 orders takes a few seconds to simulate. Very heavy loss is slow to
-simulate: at 99%, a shift can take minutes.
+simulate: at 99%, a large shift can take minutes.
 
 ## How the nodes work
 A picker is *responsible* for a cart while their handheld has its list and a lease that hasn't run
@@ -94,7 +94,8 @@ delayed, and whenever people take breaks or batteries die.
 - **Blocked time is left out.** A handheld's timings have only the time that went in moving a cart
   or picking. So each pace is just what that picker's speeds in the plan give, rounded to 0.1 s,
   unless the proposal calls it a guess. It does that only for someone who never picked.
-- **No pace is cut short.** Within the plan's limits, a pace's working always fits, even for a guess.
+- **No pace is cut short.** The plan's limits see to that, even for a guess, in any shift that's
+  short enough to simulate.
 - **Outages are silent.** No message reaches or leaves a node while its radio is out.
 - **A silent handheld doesn't hold a cart.** Each turn that a picker spends holding a cart and waiting
   for their handheld, within their own outage, is counted, and nobody has a cart once the count is
@@ -110,7 +111,7 @@ Where the proofs stop:
 - They begin with the plan as it was read, and end with the finished shift and its proposal. Nothing
   is proved about the report, or that the plan is what its JSON says.
 - A pace's value is proved unless the shift itself has 36,000 years of picking in it, or of one
-  person's pushing. That's over 10^13 ticks to simulate.
+  person's pushing. That's over 10^13 steps to simulate.
 
 Only tested, on random shifts with all kinds of faults:
 - A shift ends, and the handhelds then agree on the timings.
