@@ -15,12 +15,19 @@ None.
 7. No picker stands holding a cart, waiting for their handheld, for over 30 s on end within their own
    outage. Leaving the line breaks none of the rules above.
 8. No plan that's accepted has a pace cut short.
+9. Each order starts once, never before it arrives, and never while the chosen rule puts another
+   waiting order first.
+10. However orders are started, each is finished with just its own units.
+11. An order is called late exactly when it's finished after its van leaves.
 
 ## Other rules that a user would notice
 - Time moves in steps of 0.1 s, and the same plan and seed always give the same report.
 - While a cart's list is in the air or on a dead handheld, nobody is responsible for the cart, and it
   stands still until somebody is.
-- Orders start in the order that they're listed. Each item has one shelf, and isn't restocked.
+- An order can start in the very step that it arrives. Urgency counts the units that were ordered,
+  whatever is in stock.
+- An order is finished when the desk confirms it, so a slow radio can make it late.
+- Each item has one shelf, and isn't restocked.
 - A picker who walks back takes the first cart that's parked or held by someone earlier in the
   lineup. That person first finishes the unit in hand, and any wait for their handheld.
 - A break waits for the same things, so a radio outage can put it off until its picker leaves the
@@ -39,7 +46,9 @@ None.
 - A recovery flags all that's open up to the cart's place. A flagged unit is never picked, even if
   the recount would show that it isn't in the cart.
 - A picker waits at packing until the desk has confirmed the order.
-- Waiting at the start for room counts as Blocked, and waiting for one's handheld as Radio.
+- Waiting at the start for room counts as Blocked if an order is waiting, and waiting for one's
+  handheld as Radio.
+- Someone who has set off for a parked cart doesn't turn back for an order that arrives.
 - Waiting for a teammate's cart counts as Radio while they wait for their handheld, whatever the
   cause, and as Handover while they finish a pick or take hold of the cart.
 - "Handover points" covers only the handovers where two pickers met. With an even count, the median
