@@ -15,7 +15,7 @@ pub data Account {
   finish: Finish? = none,
 }
 
-pub type Desk { pub readonly accounts: List<Account> }
+pub type Desk { pub readonly accounts: List<Account> }  // One for each cart that has entered.
   claim every account in @accounts {
     account.lease.term >= 0 and (account.lease.term == 0) == (account.granted_to is none)
   }
@@ -62,13 +62,13 @@ pub spec fn may_update(before: Account, after: Account, cart: Int, message: Mess
   }
 }
 
-pub fn Desk.new(lists: [PickList]) -> Desk {
-  claim result.accounts.size == lists.size
-  claim every cart, account in result.accounts {
-    account.granted_to is none and account.list == lists[cart]
-  }
+pub fn Desk.new() -> Desk { Desk { accounts: [] } }
 
-  Desk { accounts: lists.map(list => Account { list }) }
+// The next cart has entered the line, and this is its order's list.
+pub fn Desk.open_account(edit self, list: PickList) {
+  claim @accounts == old @accounts + [Account { list }]
+
+  @accounts.push(Account { list })
 }
 
 pub fn Desk.receive(edit self, message: Message, now: Duration) -> Envelope? {

@@ -3,7 +3,11 @@ import ./pick_list { Line }
 const first_ask = Ask { picker: 0, cart: 0, position: 0, at: 1s }
 
 // Its one order is for two units at 0 m, and one at 9 m.
-fn new_desk() -> Desk { Desk([PickList([Line(0, 0, 2), Line(1, 9000, 1)])]) }
+fn new_desk() -> Desk {
+  var desk = Desk()
+  desk.open_account(PickList([Line(0, 0, 2), Line(1, 9000, 1)]))
+  desk
+}
 
 fn Desk.answer(edit self, message: Message, now: Duration) -> Message? {
   @receive(message, now)?.message

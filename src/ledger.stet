@@ -8,7 +8,7 @@ import ./units { CartId, ShelfId }
 
 // What's really so, whatever any node believes.
 pub spec data Ledger {
-  orders: List<PickList>,
+  orders: List<PickList>,          // One for each cart that has entered.
   picks: List<(CartId, ShelfId)>,  // One for each unit that has gone into a cart.
   empty_shelves: List<ShelfId>,
 }

@@ -425,3 +425,47 @@ test "a plan whose pace would be cut short is refused" with scenarios {
     `
   expect_refusal(absurd, `"pick_seconds": must be 0.1 to 600`)
 }
+
+test "a picker who's waiting for an order goes for a parked cart" with scenarios {
+  input = `
+    {
+      "line_metres": 60,
+      "shelves": [{"item": "eggs", "at": 10}, {"item": "milk", "at": 40, "stock": 2}],
+      "pickers": [
+        {"name": "Ann", "speed": 1},
+        {"name": "Bo", "speed": 2, "breaks": [{"at": 20, "seconds": 600}]}
+      ],
+      "orders": [
+        {"name": "A", "items": {"eggs": 1, "milk": 1}},
+        {"name": "B", "items": {"eggs": 1}, "arrives": 300.5}
+      ]
+    }
+    `
+  report = """
+    Finished 2 orders in 0:06:07.
+    Units: 3 picked, 0 missing, 0 to recount.
+    Messages: 321 sent, 0 lost.
+
+    Finished orders
+    Order  Started  Finished  By   Picked  Missing  Recount
+    A      0:00:00   0:01:14  Ann       2        0        0
+    B      0:05:00   0:06:07  Ann       1        0        0
+
+    Handovers
+       Time  Order      At  From  To   Why
+    0:00:33  A      26.0 m  Bo    Ann  left for a break
+
+    Pickers' time
+    Picker  Working  Blocked  Walking  Handover    Radio     Away     Idle
+    Ann     0:01:44  0:00:00  0:00:42   0:00:04  0:00:00  0:00:00  0:03:36
+    Bo      0:00:18  0:00:00  0:00:00   0:00:02  0:00:00  0:05:47  0:00:00
+
+    Proposed lineup, from the start of the line
+    Picker  Pace for an average order
+    Ann                        67.5 s
+    Bo                         37.5 s
+    That's the lineup that was used.
+
+    """
+  expect_report(input, report)
+}

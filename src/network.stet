@@ -1,6 +1,6 @@
 // The desk and the handhelds, joined by the radio, and the clock that they all read.
 import ./custody { World, is_safe, is_safe_message }
-import ./desk { Desk }
+import ./desk { Account, Desk }
 import ./freshness { is_fresh, is_fresh_message, knows_place }
 import ./handheld { Handheld, Instruction, Setup }
 import ./ledger { Ledger, is_finished, is_true_handheld, is_true_list, is_true_message }
@@ -8,7 +8,7 @@ import ./messages { Message }
 import ./pace { Meter, Stretch, adds_pick, adds_stretch }
 import ./pick_list { Outcome, PickList }
 import ./radio { Conditions, Radio }
-import ./units { CartId, Millimetres, PickerId }
+import ./units { CartId, Millimetres, PickerId, ShelfId }
 
 pub const tick_length = 100ms
 
@@ -19,7 +19,7 @@ pub type Network {
   pub readonly radio: Radio,
   owners: ProofOnly<SpecMap<Int, Int>> = proof_only(SpecMap<Int, Int>()),
   pub readonly ledger: ProofOnly<Ledger>,
-  // Whether it began with a list that wasn't blank, or has had an input that `allows` rules out.
+  // Whether it has had a list or an input that `allows_list` or `allows` rules out.
   pub readonly was_misused: ProofOnly<Bool>,
 }
   claim is_safe(@world())
@@ -53,9 +53,9 @@ pub proof fn one_responsible_picker(network: Network, cart: CartId, a: PickerId,
     and network.handhelds[b].is_responsible(cart, network.now))
 }
 
-pub fn Network.new(lists: [PickList], setup: Setup, conditions: Conditions, seed: Int) -> Network {
-  claim if every list in lists { list.is_blank() } { not result.was_misused }
-  claim result.handhelds.size == setup.team_size and result.ledger.orders == lists
+pub fn Network.new(setup: Setup, conditions: Conditions, seed: Int) -> Network {
+  claim not result.was_misused
+  claim result.handhelds.size == setup.team_size and result.ledger.orders.is_empty()
   claim every device in result.handhelds {
     device.in_hand is none and device.setup == setup and device.own_meter() == Meter {}
   }
@@ -64,12 +64,29 @@ pub fn Network.new(lists: [PickList], setup: Setup, conditions: Conditions, seed
   claim result.ledger.picks.is_empty() and result.ledger.empty_shelves.is_empty()
 
   Network {
-    desk: Desk(lists),
+    desk: Desk(),
     handhelds: List.filled_by(setup.team_size, id => Handheld(id, setup)),
     radio: Radio(conditions, seed),
-    ledger: proof_only(Ledger { orders: lists, picks: [], empty_shelves: [] }),
-    was_misused: proof_only(any list in lists { not list.is_blank() }),
+    ledger: proof_only(Ledger { orders: [], picks: [], empty_shelves: [] }),
+    was_misused: proof_only(false),
   }
+}
+
+// A cart enters empty, with nothing recorded on its list.
+pub spec fn Network.allows_list(self, list: PickList) -> Bool {
+  list.is_blank() and every shelf: ShelfId { @ledger.units_in(@ledger.orders.size, shelf) == 0 }
+}
+
+// The desk is told which list the next cart is for. That takes no message.
+pub fn Network.open_account(edit self, list: PickList) {
+  claim @was_misused == (old @was_misused or not (old self).allows_list(list))
+  claim @desk.accounts == old @desk.accounts + [Account { list }]
+  claim identical(@ledger, Ledger { ..old @ledger, orders: old @ledger.orders + [list] })
+  claim @now == old @now and identical(@handhelds, old @handhelds) and identical(@radio, old @radio)
+
+  @was_misused = proof_only(@was_misused or not @allows_list(list))
+  @ledger = proof_only(Ledger { ..@ledger, orders: @ledger.orders + [list] })
+  @desk.open_account(list)
 }
 
 // What happens to a handheld, other than by radio.

@@ -5,12 +5,13 @@ import ./pick_list { Line }
 // Three pickers, and two orders of 50 units each from a shelf at the start.
 fn new_network(conditions: Conditions, seed: Int) -> Network {
   list = PickList([Line(0, 0, 50)])
-  Network(
-    [list, list],
+  var network = Network(
     Setup { team_size: 3, workload: Workload { line_length: 9000, orders: 2, units: 100 } },
     conditions,
     seed,
   )
+  for _ in 0..2 { network.open_account(list) }
+  network
 }
 
 fn Network.wait(edit self, time: Duration) {

@@ -32,7 +32,7 @@ pub spec fn Picker.is_valid(self) -> Bool {
     and @pick_time.micros() % 100_000 == 0
 }
 
-pub data Order { name: Text, list: PickList }
+pub data Order { name: Text, list: PickList, arrives: Duration = 0s }
 
 pub data Plan {
   line_length: Millimetres,
@@ -116,7 +116,7 @@ data PlanFile is Json {
 }
 
 data ShelfEntry { item: Name, at: Metres, stock: Stock? }
-data OrderEntry { name: Name, items: Map<Text, Quantity> }
+data OrderEntry { name: Name, items: Map<Text, Quantity>, arrives: Seconds = 0 }
 data OutageEntry { at: Seconds, seconds: PositiveSeconds, picker: Name? }
 data SpanEntry { at: Seconds, seconds: PositiveSeconds }
 
@@ -231,7 +231,7 @@ fn read_order(entry: OrderEntry, shelves: [Shelf], shelf_ids: Map<Text, Size>) -
     lines.push(Line(shelf, shelves[shelf].position, quantity))
   }
 
-  Order { name: entry.name, list: PickList(lines) }
+  Order { name: entry.name, list: PickList(lines), arrives: duration(entry.arrives) }
 }
 
 fn read_radio(entry: RadioEntry, picker_ids: Map<Text, PickerId>) -> Conditions {

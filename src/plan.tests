@@ -42,6 +42,11 @@ test "a plan is read, with its defaults" {
   }
 }
 
+test "an order can arrive during the shift" {
+  plan = read(sample.replace(`"name": "B"`, `"name": "B", "arrives": 20.5`))
+  expect plan.orders.map(order => order.arrives) == [0s, 20.5s]
+}
+
 test "each default can be overridden" {
   settings = `"cart_metres": 1.5, "pick_seconds": 7, "handover_seconds": 0.3, "line_metres"`
   plan = read(
@@ -76,6 +81,8 @@ test refusal {
   `0.8`, `0.805`                              => `"pickers[0].speed": must have at most 2 digits after the point`
   `"Ann"`, `"A\nn"`                           => `"pickers[0].name": can't be blank or have control characters`
   `"loss_percent": 10`, `"loss_percent": 100` => `"radio.loss_percent": must be 0 to 99`
+  `"B"`, `"B", "arrives": -1`                 => `"orders[1].arrives": must be 0 to 1000000`
+  `"B"`, `"B", "arrives": 0.05`               => `"orders[1].arrives": must have at most 1 digits after the point`
   `"stock"`, `"stok"`                         => `"shelves[0]": line 3: stok isn't allowed here. Did you mean stock?`
 }
 

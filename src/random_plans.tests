@@ -3,6 +3,7 @@ import random { Rng }
 import ./pick_list { Line, PickList }
 import ./plan { Order, Picker, Plan, Shelf, Span }
 import ./radio { Conditions, Outage }
+import ./shift { Shift }
 
 // The line is short and crowded, and shelves often share a place or are at its very ends.
 pub fn random_plan(seed: Int) -> Plan {
@@ -83,6 +84,22 @@ pub fn silent_plan(seed: Int) -> Plan {
   }
 
   plan
+}
+
+// Any of those, with orders that arrive during the shift, often together or after a lull.
+pub fn timed_plan(seed: Int) -> Plan {
+  var rng = random.stream(seed, 3)
+  var plan = [random_plan(seed), faulty_plan(seed), silent_plan(seed)][rng.below(3)]
+  times = List.filled_by(4, _ => 100ms * rng.below(2000))
+  for edit order in plan.orders {
+    if rng.chance(0.7) { order.arrives = times[rng.below(4)] }
+  }
+
+  plan
+}
+
+pub fn order_of(shift: Shift, cart: Size) -> Order {
+  shift.plan.orders[shift.backlog.starts[cart].order]
 }
 
 pub fn is_named_by_outage(plan: Plan, picker: Size, time: Duration) -> Bool {

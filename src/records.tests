@@ -3,7 +3,9 @@
 import ./lane { Lane }
 import ./network { tick_length }
 import ./plan { Plan }
-import ./random_plans { faulty_plan, is_named_by_outage, random_plan, silent_plan }
+import ./random_plans {
+  faulty_plan, is_named_by_outage, order_of, random_plan, silent_plan, timed_plan,
+}
 import ./shift { Handover, Reason, Shift, Worker }
 import ./timesheet { Activity }
 import ./units { CartId, PickerId }
@@ -57,7 +59,7 @@ fn Clipboard.note_handover(edit self, shift: Shift, cart: CartId) {
 }
 
 fn Clipboard.check_start_and_finish(edit self, shift: Shift, cart: CartId) {
-  if not @lane.has(cart) { expect shift.carts[cart].started_at == shift.network.now }
+  if not @lane.has(cart) { expect shift.backlog.starts[cart].at == shift.network.now }
   if shift.lane.position(cart) == shift.plan.line_length
       and holder(shift.workers, cart) is some(picker) {
     @seen_at_packing.add((cart, picker))
@@ -124,6 +126,14 @@ fn Clipboard.teammate_beside(self, shift: Shift, picker: PickerId) -> PickerId? 
   none
 }
 
+// How many of the orders that have arrived were without a cart when this picker's turn was over.
+fn Clipboard.orders_waiting(self, shift: Shift, picker: PickerId) -> Int {
+  newest = @lane.next_cart()
+  has_just_started = holder(shift.workers, newest) is some(taker) and taker > picker
+  arrived = shift.plan.orders.count(order => order.arrives <= shift.network.now)
+  arrived - newest - if has_just_started { 1 } else { 0 }
+}
+
 // Whether what a picker was seen to do in the tick could be called this.
 fn Clipboard.looks_like(self, shift: Shift, picker: PickerId, activity: Activity) -> Bool {
   (was, now) = (@workers[picker], shift.workers[picker])
@@ -134,14 +144,18 @@ fn Clipboard.looks_like(self, shift: Shift, picker: PickerId, activity: Activity
 
   teammate = @teammate_beside(shift, picker)
   is_kept_by_radio = teammate is some(other) and @has_spent(shift, other, :radio)
+  is_waiting_for_order = now.position == 0
+    and @orders_waiting(shift, picker) == 0
+    and shift.plan.orders.any(order => order.arrives > shift.network.now)
   match activity {
     :working => in_hand is some(cart)
-      and (has_moved
-        or shift.plan.orders[cart].list.lines.any(line => line.position == now.position))
-    :blocked => (in_hand is not none or now.position == 0)
+      and (has_moved or order_of(shift, cart).list.lines.any(line => line.position == now.position))
+    :blocked => (in_hand is not none or (now.position == 0 and @orders_waiting(shift, picker) > 0))
       and @has_no_room(shift, in_hand else shift.lane.next_cart(), now.position)
-    :walking =>
-      in_hand is none and now.task is not :pushing(_) and (has_moved or now.task != was.task)
+    :walking => in_hand is none
+      and now.task is not :pushing(_)
+      and (has_moved or now.task != was.task)
+      and (not is_waiting_for_order or was.task is :fetching(_))
     :handover => not is_kept_by_radio
       and (@lane.positions.has(now.position) or shift.lane.positions.has(now.position))
     :radio => if teammate is some(other) {
@@ -151,7 +165,9 @@ fn Clipboard.looks_like(self, shift: Shift, picker: PickerId, activity: Activity
       in_hand is not none and not has_moved and shift.network.instruction(picker) == :wait
     }
     :away => false
-    :idle => in_hand is none and not has_moved and shift.lane.next_cart() == shift.plan.orders.size
+    :idle => in_hand is none
+      and (is_waiting_for_order
+        or (not has_moved and shift.lane.next_cart() == shift.plan.orders.size))
   }
 }
 
@@ -197,3 +213,5 @@ test "a shift's records say what happened" (seed: u32, is_faulty: Bool) {
 }
 
 test "the records say what happened in long outages" (seed: u32) { watch(silent_plan(seed), seed) }
+
+test "the records say what happened as orders arrived" (seed: u32) { watch(timed_plan(seed), seed) }

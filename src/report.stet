@@ -78,12 +78,12 @@ fn summary(shift: Shift) -> Text {
 
 fn orders(shift: Shift) -> Rows {
   var rows: Rows = [["Order", "Started", "Finished", "By", "Picked", "Missing", "Recount"]]
-  for cart, order in shift.plan.orders {
+  for cart, start in shift.backlog.starts {
     finish = shift.network.desk.accounts[cart].finish else panic("the shift isn't over")
     lines = final_lines(shift, cart)
     rows.push([
-      order.name,
-      clock(shift.carts[cart].started_at),
+      shift.order_in(cart).name,
+      clock(start.at),
       clock(finish.at),
       name(shift, finish.picker),
       "{lines.sum(line => line.picked)}",
@@ -98,13 +98,13 @@ fn orders(shift: Shift) -> Rows {
 // No node knows the last column. It's how many of the flagged units a recount would find.
 fn follow_ups(shift: Shift) -> Rows {
   var rows: Rows = [["Order", "Item", "Missing", "Recount", "Of those, in the cart"]]
-  for cart, order in shift.plan.orders {
+  for cart in 0..shift.carts.size {
     for line in final_lines(shift, cart) {
       if line.picked == line.ordered { continue }
       in_cart = shift.carts[cart].contents.get(line.shelf) else 0
       found = if line.recount == 0 { "" } else { "{in_cart - line.picked}" }
       item = shift.plan.shelves[line.shelf].item
-      rows.push([order.name, item, "{line.missing}", "{line.recount}", found])
+      rows.push([shift.order_in(cart).name, item, "{line.missing}", "{line.recount}", found])
     }
   }
 
@@ -124,7 +124,7 @@ fn handovers(shift: Shift) -> Rows {
   for handover in shift.handovers {
     rows.push([
       clock(handover.at),
-      shift.plan.orders[handover.cart].name,
+      shift.order_in(handover.cart).name,
       metres(handover.position),
       name(shift, handover.from),
       name(shift, handover.to),

@@ -1,6 +1,6 @@
 // Reads the reports of random shifts back, and works out each cell again without the report's own
 // helpers. rules.tests checks that a shift's records are true to what happened.
-import ./random_plans { faulty_plan, silent_plan }
+import ./random_plans { faulty_plan, order_of, silent_plan, timed_plan }
 import ./shift { run }
 
 // A section's lines below its header, with a bar between cells. There are none if it's left out.
@@ -35,12 +35,12 @@ fn check_orders(report: Str, shift: Shift) {
   var rows = List<Text>(), all_picked = 0, all_missing = 0, all_recount = 0
   for cart, account in shift.network.desk.accounts {
     finish = account.finish else panic("the shift is over")
-    times = "{as_clock(shift.carts[cart].started_at.micros())}|{as_clock(finish.at.micros())}"
+    times = "{as_clock(shift.backlog.starts[cart].at.micros())}|{as_clock(finish.at.micros())}"
     picker = shift.plan.pickers[finish.picker].name
     picked = account.list.lines.sum(line => line.picked)
     missing = account.list.lines.sum(line => line.missing)
-    recount = shift.plan.orders[cart].list.lines.sum(line => line.ordered) - picked - missing
-    rows.push("{shift.plan.orders[cart].name}|{times}|{picker}|{picked}|{missing}|{recount}")
+    recount = order_of(shift, cart).list.lines.sum(line => line.ordered) - picked - missing
+    rows.push("{order_of(shift, cart).name}|{times}|{picker}|{picked}|{missing}|{recount}")
     all_picked += picked
     all_missing += missing
     all_recount += recount
@@ -60,7 +60,7 @@ fn check_follow_ups(report: Str, shift: Shift) {
   for cart, account in shift.network.desk.accounts {
     for line in account.list.lines.filter(line => line.missing > 0 or line.recount > 0) {
       item = shift.plan.shelves[line.shelf].item
-      var row = "{shift.plan.orders[cart].name}|{item}|{line.missing}|{line.recount}"
+      var row = "{order_of(shift, cart).name}|{item}|{line.missing}|{line.recount}"
       unlisted = (shift.carts[cart].contents.get(line.shelf) else 0) - line.picked
       if line.recount > 0 { row.add("|{unlisted}") }
       rows.push(row)
@@ -81,7 +81,7 @@ fn check_handovers(report: Str, shift: Shift) {
       :moved_up => "left for a parked cart ahead"
     }
 
-    cart = "{shift.plan.orders[handover.cart].name}|{as_metres(handover.position)}"
+    cart = "{order_of(shift, handover.cart).name}|{as_metres(handover.position)}"
     "{as_clock(handover.at.micros())}|{cart}|{names[handover.from]}|{names[handover.to]}|{why}"
   })
 }
@@ -137,7 +137,7 @@ fn check_lineup(report: Str, shift: Shift, proposal: Proposal, trial: Shift) {
 }
 
 test "each cell of a report says what the shift recorded" (seed: u32) {
-  shift = run(each(faulty_plan(seed), silent_plan(seed)), seed)
+  shift = run(each(faulty_plan(seed), silent_plan(seed), timed_plan(seed)), seed)
   proposal = shift.proposal()
   trial = run(shift.plan.with_lineup(proposal.lineup), seed)
   report = describe(shift, proposal, trial)
@@ -151,7 +151,7 @@ test "each cell of a report says what the shift recorded" (seed: u32) {
 
 // The true pace comes from the plan alone, so it doesn't matter why a measured one might be off.
 test "each pace in a report is the true one, or is called a guess" (seed: u32) {
-  plan = faulty_plan(seed)
+  plan = each(faulty_plan(seed), timed_plan(seed))
   shift = run(plan, seed)
   report = describe(shift, shift.proposal(), none)
   lines = lines_under(report, "Proposed lineup, from the start of the line")

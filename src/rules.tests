@@ -2,7 +2,9 @@
 // to the carts and the shelves.
 import ./network { tick_length }
 import ./plan { Plan }
-import ./random_plans { faulty_plan, is_named_by_outage, random_plan, silent_plan }
+import ./random_plans {
+  faulty_plan, is_named_by_outage, order_of, random_plan, silent_plan, timed_plan,
+}
 import ./shift { Shift }
 import ./timesheet { Activity }
 
@@ -58,7 +60,10 @@ fn check_stopwatches(edit stopwatches: [Duration], shift: Shift) {
 }
 
 fn check_end(shift: Shift) {
-  for cart, order in shift.plan.orders {
+  started = shift.backlog.starts.map(start => start.order)
+  expect started.sorted() == List.filled_by(shift.plan.orders.size, order => Size(order))
+  for cart in 0..started.size {
+    order = order_of(shift, cart)
     account = shift.network.desk.accounts[cart]
     expect account.finish is not none
     expect account.list.lines.map(line => line.shelf) == order.list.lines.map(line => line.shelf)
@@ -83,6 +88,16 @@ fn check_end(shift: Shift) {
   for worker in shift.workers {
     expect Activity.all.sum(activity => worker.timesheet.time(activity).micros())
       == shift.network.now.micros()
+  }
+}
+
+// Goes through the starts with a plain list of the orders that are left.
+fn check_starts(shift: Shift) {
+  var left = List.filled_by(shift.plan.orders.size, order => Size(order))
+  for start in shift.backlog.starts {
+    waiting = left.filter(order => shift.plan.orders[order].arrives <= start.at)
+    expect waiting.first() == start.order
+    left.retain(order => order != start.order)
   }
 }
 
@@ -116,6 +131,7 @@ fn checked_run(plan: Plan, seed: Int) -> Shift {
   }
 
   check_end(shift)
+  check_starts(shift)
   check_proposal(shift)
   shift
 }
@@ -123,6 +139,10 @@ fn checked_run(plan: Plan, seed: Int) -> Shift {
 test "the rules hold whatever goes wrong" (seed: u32) { _ = checked_run(faulty_plan(seed), seed) }
 
 test "the rules hold through long outages" (seed: u32) { _ = checked_run(silent_plan(seed), seed) }
+
+test "the rules hold when orders arrive during the shift" (seed: u32) {
+  _ = checked_run(timed_plan(seed), seed)
+}
 
 test "breaks alone never cause a recount, or a wait for a lease to run out" (seed: u32) {
   shift = checked_run(random_plan(seed), seed)

@@ -1,6 +1,7 @@
 // The warehouse floor: people, carts and shelves, a tick at a time. A picker with a cart does what
 // their handheld says. One without a cart walks back and takes one from somebody earlier in the
 // lineup, or else a new one from the start. One who's held up by a parked cart takes that instead.
+import ./backlog { Backlog }
 import ./handheld { Proposal, Setup }
 import ./lane { Lane }
 import ./ledger { is_finished }
@@ -9,7 +10,7 @@ import ./pace {
   Meter, Stretch, Workload, are_paces_of, has_no_full_meter, is_slowest_first, is_whole_pace,
 }
 import ./pick_list { is_same_order }
-import ./plan { Plan }
+import ./plan { Order, Plan }
 import ./radio { is_named_by_outage }
 import ./timesheet { Activity, Timesheet }
 import ./true_pace { is_true_meter, is_true_pace }
@@ -45,7 +46,6 @@ pub data Worker { task: Task, position: Millimetres, timesheet: Timesheet, break
 pub type Reason = met | took_break | battery_died | no_radio | moved_up
 
 pub data Cart {
-  started_at: Duration,
   last_picker: PickerId,
   left_because: Reason = :met,
   contents: Map<ShelfId, Size> = Map(),  // What's really in it, whatever its list says.
@@ -63,6 +63,7 @@ pub data Handover {
 pub type Shift {
   pub readonly plan: Plan,
   pub readonly network: Network,
+  pub readonly backlog: Backlog,
   pub readonly lane: Lane,
   pub readonly workers: List<Worker>,
   pub readonly stock: List<Size?>,
@@ -72,6 +73,7 @@ pub type Shift {
   claim @network.handhelds.size == @workers.size and @workers.size == @plan.pickers.size
   claim @plan.is_valid() and @network.radio.conditions == @plan.radio
   claim @lane.cart_length == @plan.cart_length and @carts.size == @lane.front + @lane.positions.size
+  claim @backlog.now == @network.now and @backlog.starts.size == @carts.size
   claim every device in @network.handhelds { is_setup_for(device.setup, @plan) }
   // Whoever holds a cart is beside it, and it's the one that their handheld gives instructions for.
   claim every picker, worker in @workers {
@@ -86,8 +88,10 @@ pub type Shift {
   }
   // The network's ledger is true to the plan, the carts and the shelves.
   claim not @network.was_misused
-  claim @network.ledger.orders.size == @plan.orders.size
-  claim every cart, order in @plan.orders { @network.ledger.orders[cart] == order.list }
+  claim @network.ledger.orders.size == @carts.size
+  claim every cart, start in @backlog.starts {
+    @plan.orders.get(start.order)?.list == @network.ledger.orders[cart]
+  }
   claim every cart: CartId {
     every shelf: ShelfId {
       @network.ledger.units_in(cart, shelf) == units_in(@carts, cart, shelf)
@@ -147,7 +151,8 @@ pub fn Shift.new(plan: Plan, seed: Int) -> Shift {
   workload = Workload { line_length: plan.line_length, orders: plan.orders.size, units }
   setup = Setup { team_size: plan.pickers.size, workload }
   Shift {
-    network: Network(plan.orders.map(order => order.list), setup, plan.radio, seed),
+    network: Network(setup, plan.radio, seed),
+    backlog: Backlog(plan),
     lane: Lane(plan.cart_length),
     workers: plan.pickers.map(_ => Worker {
       task: :walking_back(0),
@@ -167,7 +172,7 @@ pub fn run(plan: Plan, seed: Int) -> Shift {
   // Every order is finished, and each unit that the plan ordered is counted once on its list.
   claim every cart, account in result.network.desk.accounts {
     account.finish is not none
-      and is_same_order(account.list, plan.orders[cart].list)
+      and is_same_order(account.list, result.order_in(cart).list)
       and every line in account.list.lines {
         line.picked + line.missing + line.recount == line.ordered
       }
@@ -190,6 +195,10 @@ pub fn run(plan: Plan, seed: Int) -> Shift {
 }
 
 pub fn Shift.is_over(self) -> Bool { @lane.front == @plan.orders.size }
+
+pub fn Shift.order_in(self, cart: CartId) -> read Order {
+  @plan.orders[@backlog.starts[cart].order]
+}
 
 // After the shift, the handhelds are put on charge, and go on talking until they all agree.
 pub fn Shift.proposal(self) -> Proposal {
@@ -254,6 +263,7 @@ pub fn Shift.tick(edit self) {
   }
 
   @network.tick()
+  @backlog.advance_to(@network.now)
 
   // Later pickers go first, so that one who's waiting for a cart gets it before it moves off.
   for picker in reverse 0..@workers.size {
@@ -414,12 +424,16 @@ fn Shift.start_order(edit self, picker: PickerId) {
   proved require @is_empty_handed(picker) and @workers[picker].position == 0
   claim touches_no_cart(old self, self, picker)
 
+  if @backlog.is_between_orders() { return @look_for_parked_cart(picker) }
+
   cart = @lane.enter() else {
     @held_up_by(picker, @lane.next_cart() - 1)
     return @spend(picker, :blocked)
   }
 
-  @carts.push(Cart { started_at: @network.now, last_picker: picker })
+  order = @backlog.start_next()
+  @network.open_account(@plan.orders[order].list)
+  @carts.push(Cart { last_picker: picker })
   @take_cart(picker, cart)
 }
 
@@ -430,7 +444,8 @@ fn Shift.meet(edit self, picker: PickerId, cart: CartId) {
   if @pusher(cart) is some(other) {
     if other > picker {
       @workers[picker].task = :walking_back(cart + 1)
-      return @spend(picker, :walking)
+      is_idle = @workers[picker].position == 0 and @backlog.is_between_orders()
+      return @spend(picker, if is_idle { :idle } else { :walking })
     }
 
     if @is_waiting_for_handheld(other) { return @spend(picker, :radio) }

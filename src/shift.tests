@@ -1,3 +1,4 @@
+import ./backlog { Start }
 import ./pick_list { Line, PickList }
 import ./plan { Order, Picker, Shelf, Span }
 import ./radio { Conditions, Outage }
@@ -235,6 +236,40 @@ test "no pace is a guess if the plan orders no units" {
   var plan = even_plan([500, 1000], 3)
   for edit order in plan.orders { order.list = PickList([]) }
   expect run(plan, 1).proposal() == Proposal { paces: [200s, 100s], lineup: [0, 1], guessed: [] }
+}
+
+test "an order starts as it arrives, and one that's listed later doesn't wait for it" {
+  var plan = even_plan([1000], 2)
+  plan.orders[0].arrives = 500s
+  expect run(plan, 1).backlog.starts == [Start { order: 1, at: 0.1s }, Start { order: 0, at: 500s }]
+}
+
+test "of those who wait at the start, the last in the lineup goes, and the others stay idle" {
+  var plan = even_plan([500, 1000, 2000], 20)
+  for i, edit order in plan.orders { order.arrives = 100s * (i + 1) }
+  var shift = Shift(plan, 1)
+  shift.run_until(1999.9s)
+  expect shift.lane.front == 19 and shift.handovers.is_empty()
+  expect shift.time(0, :idle) == 1999.9s and shift.time(1, :idle) == 1999.9s
+}
+
+// The first cart is in the way for over 50 s.
+test "with no room at the start, a picker is idle until an order arrives, and then blocked" {
+  var plan = even_plan([1000, 1000], 2)
+  plan.cart_length = 50_000
+  plan.orders[1].arrives = 20.1s
+  var shift = Shift(plan, 1)
+  shift.run_until(30s)
+  expect shift.time(0, :idle) == 20s and shift.time(0, :blocked) == 10s
+}
+
+test "a picker who's waiting for an order takes their break, and keeps their pace" {
+  var plan = even_plan([1000], 1)
+  plan.orders[0].arrives = 300s
+  plan.pickers[0].breaks = [Span { start: 10s, length: 60s }]
+  shift = run(plan, 1)
+  expect shift.time(0, :away) == 60s and shift.time(0, :walking) == 50s - tick_length
+  expect shift.backlog.starts[0].at == 300s and shift.proposal().paces == [110s]
 }
 
 expect run(even_plan([1000], 0), 1).network.now == 0s

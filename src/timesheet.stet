@@ -7,7 +7,7 @@ pub table Activity | title: Str {
   handover         | "Handover"  // Taking a cart, or waiting for its picker to finish a pick.
   radio            | "Radio"     // Waiting for a handheld, even a teammate's, or off the air.
   away             | "Away"
-  idle             | "Idle"  // With no cart left to take.
+  idle             | "Idle"  // With no cart left to take, or no order waiting.
 }
 
 pub type Timesheet { times: List<Duration> }

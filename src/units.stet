@@ -6,7 +6,10 @@ pub type Millimetres = Int
 // At a millimetre a second, a cart goes one of these in a microsecond.
 pub type Nanometres = Int
 
-// Each of these is an index into one of the plan's lists. Cart n carries order n.
+// Carts are numbered as they enter the line.
 pub type CartId = Size
+
+// Each of these is an index into one of the plan's lists.
+pub type OrderId = Size
 pub type PickerId = Size
 pub type ShelfId = Size
