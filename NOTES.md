@@ -1,7 +1,9 @@
 # Notes
 
 ## Open questions about the spec
-None.
+- May a plan with no arrivals get a different report, so that the last in the lineup always goes
+  first? It has to keep today's, so there, when a push by someone between two pickers in the lineup
+  makes room at the start, the earlier one takes the cart. With any arrival, the later one does.
 
 ## Rules that must always hold
 1. Two pickers are never responsible for one cart, and only the responsible one moves or fills it.

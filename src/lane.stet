@@ -36,12 +36,14 @@ pub fn Lane.first_behind(self, position: Millimetres) -> CartId {
   @front + @positions.count(at => at > position)
 }
 
+pub fn Lane.has_room(self) -> Bool { @positions.last() is not some(last) or last >= @cart_length }
+
 // Puts the next cart at the start, or returns none if there's no room yet.
 pub fn Lane.enter(edit self) -> CartId? {
   claim @front == old @front
   claim @positions == if result is none { old @positions } else { old @positions + [0] }
 
-  if @positions.last() is some(last) and last < @cart_length { return none }
+  if not @has_room() { return none }
   cart = @next_cart()
   @positions.push(0)
   cart

@@ -58,8 +58,17 @@ fn Clipboard.note_handover(edit self, shift: Shift, cart: CartId) {
   }
 }
 
+fn has_to_give_way(shift: Shift, picker: PickerId) -> Bool {
+  last = shift.workers.find_last_where(one => one.position == 0 and one.task is :walking_back(_))
+  last is some(other) and other > picker and shift.plan.orders.any(order => order.arrives > 0s)
+}
+
 fn Clipboard.check_start_and_finish(edit self, shift: Shift, cart: CartId) {
-  if not @lane.has(cart) { expect shift.backlog.starts[cart].at == shift.network.now }
+  if not @lane.has(cart) {
+    expect shift.backlog.starts[cart].at == shift.network.now
+    if holder(shift.workers, cart) is some(starter) { expect not has_to_give_way(shift, starter) }
+  }
+
   if shift.lane.position(cart) == shift.plan.line_length
       and holder(shift.workers, cart) is some(picker) {
     @seen_at_packing.add((cart, picker))
@@ -151,7 +160,8 @@ fn Clipboard.looks_like(self, shift: Shift, picker: PickerId, activity: Activity
     :working => in_hand is some(cart)
       and (has_moved or order_of(shift, cart).list.lines.any(line => line.position == now.position))
     :blocked => (in_hand is not none or (now.position == 0 and @orders_waiting(shift, picker) > 0))
-      and @has_no_room(shift, in_hand else shift.lane.next_cart(), now.position)
+      and (@has_no_room(shift, in_hand else shift.lane.next_cart(), now.position)
+        or (in_hand is none and has_to_give_way(shift, picker)))
     :walking => in_hand is none
       and now.task is not :pushing(_)
       and (has_moved or now.task != was.task)

@@ -420,11 +420,19 @@ fn Shift.held_up_by(edit self, picker: PickerId, cart: CartId) {
   if @is_parked(cart) { @switch_task(picker, :fetching(cart), :moved_up) }
 }
 
+// Later pickers have their turns first, but room can open between two turns. In a plan with no
+// arrivals, it goes to whoever's turn is next, so that such a plan keeps its report.
+fn Shift.gives_way(self, picker: PickerId) -> Bool {
+  @workers[picker + 1..].any(worker => worker.position == 0 and worker.task is :walking_back(_))
+    and @plan.orders.any(order => order.arrives > 0s)
+}
+
 fn Shift.start_order(edit self, picker: PickerId) {
   proved require @is_empty_handed(picker) and @workers[picker].position == 0
   claim touches_no_cart(old self, self, picker)
 
   if @backlog.is_between_orders() { return @look_for_parked_cart(picker) }
+  if @lane.has_room() and @gives_way(picker) { return @spend(picker, :blocked) }
 
   cart = @lane.enter() else {
     @held_up_by(picker, @lane.next_cart() - 1)
