@@ -1,11 +1,14 @@
 // Which orders are still to arrive, which are waiting, and which one starts next.
-import ./plan { Plan }
+import ./plan { Order, Plan }
 import ./units { OrderId }
 
 pub data Start { order: OrderId, at: Duration }
 
 // What it takes to put an order in its turn.
-data Entry { order: OrderId, arrives: Duration }
+data Entry { order: OrderId, arrives: Duration, rank: Rank }
+
+// The lowest goes first. It's whether the order has no van, when that leaves, and its units.
+type Rank = (Bool, Duration, Int)
 
 pub type Backlog {
   pub readonly now: Duration = 0s,
@@ -14,13 +17,23 @@ pub type Backlog {
   pub readonly starts: List<Start> = [],  // One for each cart that has entered.
 }
 
+fn rank(plan: Plan, order: Order) -> Rank {
+  match plan.start_orders {
+    :as_listed => (false, 0s, 0)
+    :by_urgency => {
+      units = order.list.lines.sum(line => line.ordered)
+      if order.van is some(van) { (false, plan.vans[van].leaves, units) } else { (true, 0s, units) }
+    }
+  }
+}
+
 fn entry_for(plan: Plan, order: OrderId) -> Entry {
-  Entry { order, arrives: plan.orders[order].arrives }
+  Entry { order, arrives: plan.orders[order].arrives, rank: rank(plan, plan.orders[order]) }
 }
 
 fn arrives_first(a: Entry, b: Entry) -> Bool { a.arrives < b.arrives }
 
-fn starts_first(a: Entry, b: Entry) -> Bool { a.order < b.order }
+fn starts_first(a: Entry, b: Entry) -> Bool { (a.rank, a.order) < (b.rank, b.order) }
 
 pub fn Backlog.new(plan: Plan) -> Backlog {
   entries = List.filled_by(plan.orders.size, order => entry_for(plan, order))

@@ -469,3 +469,29 @@ test "a picker who's waiting for an order goes for a parked cart" with scenarios
     """
   expect_report(input, report)
 }
+
+test "an order for an unknown van is refused" with scenarios {
+  input = `
+    {
+      "line_metres": 10,
+      "shelves": [{"item": "eggs", "at": 5}],
+      "pickers": [{"name": "Ann", "speed": 1}],
+      "vans": [{"name": "North", "leaves": 60}],
+      "orders": [{"name": "A", "items": {"eggs": 1}, "van": "Nroth"}]
+    }
+    `
+  expect_refusal(input, `order "A" is for "Nroth", which isn't a van`)
+}
+
+test "two vans with one name are refused" with scenarios {
+  input = `
+    {
+      "line_metres": 10,
+      "shelves": [{"item": "eggs", "at": 5}],
+      "pickers": [{"name": "Ann", "speed": 1}],
+      "vans": [{"name": "North", "leaves": 60}, {"name": "North", "leaves": 90}],
+      "orders": [{"name": "A", "items": {"eggs": 1}, "van": "North"}]
+    }
+    `
+  expect_refusal(input, `two vans are called "North"`)
+}

@@ -2,7 +2,7 @@
 import json { Json }
 import ./pick_list { Line, PickList, has_no_shelf_twice }
 import ./radio { Conditions, Outage, Percent }
-import ./units { Millimetres, PickerId }
+import ./units { Millimetres, PickerId, VanId }
 
 // These are the most that a plan may have. They keep a pace from being cut short, and a shift from
 // taking too long to simulate.
@@ -32,7 +32,12 @@ pub spec fn Picker.is_valid(self) -> Bool {
     and @pick_time.micros() % 100_000 == 0
 }
 
-pub data Order { name: Text, list: PickList, arrives: Duration = 0s }
+pub data Van { name: Text, leaves: Duration }
+
+pub data Order { name: Text, list: PickList, arrives: Duration = 0s, van: VanId? = none }
+
+// Which of the waiting orders a cart gets.
+pub type StartRule = as_listed | by_urgency
 
 pub data Plan {
   line_length: Millimetres,
@@ -42,6 +47,8 @@ pub data Plan {
   pickers: List<Picker>,  // The lineup, beginning at the start of the line.
   orders: List<Order>,
   radio: Conditions,
+  vans: List<Van> = [],
+  start_orders: StartRule = :as_listed,
 }
 
 // What a shift relies on. `read` gives no other kind of plan.
@@ -113,12 +120,15 @@ data PlanFile is Json {
   pickers: List<PickerEntry>,
   orders: List<OrderEntry>,
   radio: RadioEntry = RadioEntry {},
+  vans: List<VanEntry> = [],
+  start_orders: StartRule = :as_listed,
 }
 
 data ShelfEntry { item: Name, at: Metres, stock: Stock? }
-data OrderEntry { name: Name, items: Map<Text, Quantity>, arrives: Seconds = 0 }
+data OrderEntry { name: Name, items: Map<Text, Quantity>, arrives: Seconds = 0, van: Name? }
 data OutageEntry { at: Seconds, seconds: PositiveSeconds, picker: Name? }
 data SpanEntry { at: Seconds, seconds: PositiveSeconds }
+data VanEntry { name: Name, leaves: Seconds }
 
 data PickerEntry {
   name: Name,
@@ -145,6 +155,7 @@ pub fn read(source: [u8]) -> Plan {
   if file.pickers.is_empty() { fail Invalid { reason: "there are no pickers" } }
   shelf_ids = ids_by_name("shelves", file.shelves.map(shelf => shelf.item))
   picker_ids = ids_by_name("pickers", file.pickers.map(picker => picker.name))
+  van_ids = ids_by_name("vans", file.vans.map(van => van.name))
   _ = ids_by_name("orders", file.orders.map(order => order.name))
 
   shelves = file.shelves.map(entry => read_shelf(entry, file.line_metres))
@@ -153,8 +164,10 @@ pub fn read(source: [u8]) -> Plan {
     cart_length: millimetres(file.cart_metres),
     handover_time: duration(file.handover_seconds),
     pickers: file.pickers.map(entry => read_picker(entry, file.pick_seconds)),
-    orders: file.orders.map(entry => read_order(entry, shelves, shelf_ids)),
+    orders: file.orders.map(entry => read_order(entry, shelves, shelf_ids, van_ids)),
     radio: read_radio(file.radio, picker_ids),
+    vans: file.vans.map(entry => Van { name: entry.name, leaves: duration(entry.leaves) }),
+    start_orders: file.start_orders,
     shelves,
   }
 
@@ -213,7 +226,12 @@ fn read_spans(entries: [SpanEntry]) -> List<Span> {
   spans.sorted_by(span => span.start)
 }
 
-fn read_order(entry: OrderEntry, shelves: [Shelf], shelf_ids: Map<Text, Size>) -> Order {
+fn read_order(
+  entry: OrderEntry,
+  shelves: [Shelf],
+  shelf_ids: Map<Text, Size>,
+  van_ids: Map<Text, VanId>,
+) -> Order {
   proved require has_no_id_twice(shelf_ids)
   claim if succeeds { result.list.is_blank() }
 
@@ -231,7 +249,13 @@ fn read_order(entry: OrderEntry, shelves: [Shelf], shelf_ids: Map<Text, Size>) -
     lines.push(Line(shelf, shelves[shelf].position, quantity))
   }
 
-  Order { name: entry.name, list: PickList(lines), arrives: duration(entry.arrives) }
+  order = Order { name: entry.name, list: PickList(lines), arrives: duration(entry.arrives) }
+  van_name = entry.van else return order
+  van = van_ids.get(van_name) else fail Invalid {
+    reason: "order {json.quote(entry.name)} is for {json.quote(van_name)}, which isn't a van",
+  }
+
+  Order { ..order, van }
 }
 
 fn read_radio(entry: RadioEntry, picker_ids: Map<Text, PickerId>) -> Conditions {

@@ -47,6 +47,20 @@ test "an order can arrive during the shift" {
   expect plan.orders.map(order => order.arrives) == [0s, 20.5s]
 }
 
+test "an order can be for a van, even one that leaves before it arrives" {
+  vans = `"vans": [{"name": "North", "leaves": 90}, {"name": "South", "leaves": 0.5}], "orders"`
+  plan = read(sample.replace(`"orders"`, vans).replace(`"B"`, `"B", "van": "South", "arrives": 9`))
+  expect plan.vans == [Van { name: "North", leaves: 90s }, Van { name: "South", leaves: 0.5s }]
+  expect plan.orders.map(order => order.van) == [none, 1]
+}
+
+test "a plan can say how its orders start" {
+  rule = each(StartRule.all)
+  expect read(
+    sample.replace(`"orders"`, "\"start_orders\": \"{rule.name}\", \"orders\"")
+  ).start_orders == rule
+}
+
 test "each default can be overridden" {
   settings = `"cart_metres": 1.5, "pick_seconds": 7, "handover_seconds": 0.3, "line_metres"`
   plan = read(
@@ -84,6 +98,21 @@ test refusal {
   `"B"`, `"B", "arrives": -1`                 => `"orders[1].arrives": must be 0 to 1000000`
   `"B"`, `"B", "arrives": 0.05`               => `"orders[1].arrives": must have at most 1 digits after the point`
   `"stock"`, `"stok"`                         => `"shelves[0]": line 3: stok isn't allowed here. Did you mean stock?`
+}
+
+test "a wrong van or rule is refused" {
+  (field, reason) = each(
+    (`"start_orders": "soonest"`, `"start_orders": must be as_listed or by_urgency`),
+    (`"start_orders": 1`, `"start_orders": must be as_listed or by_urgency`),
+    (`"start_orders": null`, `"start_orders": is null`),
+    (`"vans": [{"name": "North"}]`, `"vans[0].leaves": is needed`),
+    (`"vans": [{"name": "North", "leaves": 1000000.1}]`, `"vans[0].leaves": must be 0 to 1000000`),
+    (
+      `"vans": [{"name": " ", "leaves": 1}]`,
+      `"vans[0].name": can't be blank or have control characters`,
+    ),
+  )
+  expect refusal(`"orders"`, "{field}, \"orders\"") == reason
 }
 
 test "each limit is allowed, and the least bit more is refused" {

@@ -1,7 +1,7 @@
 // Random plans, for the tests that run whole shifts.
 import random { Rng }
 import ./pick_list { Line, PickList }
-import ./plan { Order, Picker, Plan, Shelf, Span }
+import ./plan { Order, Picker, Plan, Shelf, Span, Van }
 import ./radio { Conditions, Outage }
 import ./shift { Shift }
 
@@ -86,7 +86,8 @@ pub fn silent_plan(seed: Int) -> Plan {
   plan
 }
 
-// Any of those, with orders that arrive during the shift, often together or after a lull.
+// Any of those, with orders that arrive during the shift, often together or after a lull, and vans
+// that often leave together.
 pub fn timed_plan(seed: Int) -> Plan {
   var rng = random.stream(seed, 3)
   var plan = [random_plan(seed), faulty_plan(seed), silent_plan(seed)][rng.below(3)]
@@ -94,6 +95,13 @@ pub fn timed_plan(seed: Int) -> Plan {
   for edit order in plan.orders {
     if rng.chance(0.7) { order.arrives = times[rng.below(4)] }
   }
+
+  plan.vans = List.filled_by(rng.below(4), i => Van { name: "van {i}", leaves: 60s * rng.below(5) })
+  for edit order in plan.orders {
+    if not plan.vans.is_empty() and rng.chance(0.7) { order.van = rng.below(plan.vans.size) }
+  }
+
+  if rng.chance(0.5) { plan.start_orders = :by_urgency }
 
   plan
 }

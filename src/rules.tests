@@ -91,12 +91,23 @@ fn check_end(shift: Shift) {
   }
 }
 
+// Narrows the waiting orders down as the manager would: by van, by units, and then as listed.
+fn choose(plan: Plan, waiting: [Size]) -> Size? {
+  if plan.start_orders is :as_listed { return waiting.first() }
+  leaving = plan.orders.map(order => order.van.map(van => plan.vans[van].leaves))
+  units = plan.orders.map(order => order.list.lines.sum(line => line.ordered))
+  earliest = waiting.filter_map(order => leaving[order]).min()
+  urgent = waiting.filter(order => leaving[order] == earliest)
+  fewest = urgent.map(order => units[order]).min()
+  urgent.first_where(order => units[order] == fewest)
+}
+
 // Goes through the starts with a plain list of the orders that are left.
 fn check_starts(shift: Shift) {
   var left = List.filled_by(shift.plan.orders.size, order => Size(order))
   for start in shift.backlog.starts {
     waiting = left.filter(order => shift.plan.orders[order].arrives <= start.at)
-    expect waiting.first() == start.order
+    expect choose(shift.plan, waiting) == start.order
     left.retain(order => order != start.order)
   }
 }

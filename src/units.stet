@@ -13,3 +13,4 @@ pub type CartId = Size
 pub type OrderId = Size
 pub type PickerId = Size
 pub type ShelfId = Size
+pub type VanId = Size
