@@ -495,3 +495,142 @@ test "two vans with one name are refused" with scenarios {
     `
   expect_refusal(input, `two vans are called "North"`)
 }
+
+test "by urgency, the earliest van goes first, then the fewest units, and no van goes last"
+    with scenarios {
+  input = `
+    {
+      "line_metres": 60,
+      "start_orders": "by_urgency",
+      "shelves": [{"item": "eggs", "at": 10}, {"item": "milk", "at": 40, "stock": 2}],
+      "pickers": [{"name": "Ann", "speed": 1}, {"name": "Bo", "speed": 2}],
+      "vans": [
+        {"name": "South", "leaves": 200},
+        {"name": "North", "leaves": 70},
+        {"name": "East", "leaves": 200}
+      ],
+      "orders": [
+        {"name": "A", "items": {"eggs": 3, "milk": 2}, "van": "South"},
+        {"name": "B", "items": {"eggs": 1}},
+        {"name": "C", "items": {"eggs": 1, "milk": 1}, "van": "North"},
+        {"name": "D", "items": {"eggs": 2}, "van": "East"},
+        {"name": "E", "items": {"eggs": 2}, "van": "South"}
+      ]
+    }
+    `
+  report = """
+    Finished 5 orders in 0:03:05.
+    Units: 11 picked, 1 missing, 0 to recount.
+    For the vans: 4 on time, 0 late.
+    Messages: 601 sent, 0 lost.
+
+    Vans
+    Van     Leaves  Orders  Late  Last finished
+    North  0:01:10       1     0        0:00:42
+    South  0:03:20       2     0        0:02:32
+    East   0:03:20       1     0        0:01:03
+
+    Finished orders
+    Order  Started  Finished  By  Picked  Missing  Recount
+    C      0:00:00   0:00:42  Bo       2        0        0
+    D      0:00:02   0:01:03  Bo       2        0        0
+    E      0:01:05   0:01:54  Bo       2        0        0
+    A      0:01:21   0:02:32  Bo       4        1        0
+    B      0:02:15   0:03:04  Bo       1        0        0
+
+    Units to follow up
+    Order  Item  Missing  Recount  Of those, in the cart
+    A      milk        1        0
+
+    Handovers
+       Time  Order      At  From  To  Why
+    0:00:48  D      34.3 m  Ann   Bo  met
+    0:01:16  E       8.8 m  Ann   Bo  met
+    0:02:03  A      25.2 m  Ann   Bo  met
+    0:02:42  B      20.1 m  Ann   Bo  met
+
+    Handover points
+    From  To  Count  Nearest  Median  Farthest
+    Ann   Bo      4    8.8 m  22.7 m    34.3 m
+
+    Pickers' time
+    Picker  Working  Blocked  Walking  Handover    Radio     Away     Idle
+    Ann     0:01:58  0:00:02  0:00:34   0:00:08  0:00:00  0:00:00  0:00:22
+    Bo      0:02:15  0:00:00  0:00:37   0:00:10  0:00:01  0:00:00  0:00:00
+
+    Proposed lineup, from the start of the line
+    Picker  Pace for an average order
+    Ann                        72.0 s
+    Bo                         42.0 s
+    That's the lineup that was used.
+
+    """
+  expect_report(input, report)
+}
+
+// A is finished at 27.2 s and C at 39.8 s. C arrives while Ann is waiting for room, and passes B.
+test "an order is late by a tenth of a second, but not if it's finished as its van leaves"
+    with scenarios {
+  input = `
+    {
+      "line_metres": 20,
+      "start_orders": "by_urgency",
+      "shelves": [{"item": "eggs", "at": 0}],
+      "pickers": [{"name": "Ann", "speed": 1}, {"name": "Bo", "speed": 2}],
+      "vans": [
+        {"name": "North", "leaves": 27.2},
+        {"name": "South", "leaves": 39.7},
+        {"name": "West", "leaves": 300}
+      ],
+      "orders": [
+        {"name": "A", "items": {"eggs": 3}, "van": "North"},
+        {"name": "B", "items": {"eggs": 1}, "van": "West"},
+        {"name": "C", "items": {"eggs": 1}, "van": "South", "arrives": 10}
+      ]
+    }
+    `
+  report = """
+    Finished 3 orders in 0:00:54.
+    Units: 5 picked, 0 missing, 0 to recount.
+    For the vans: 2 on time, 1 late.
+    Messages: 167 sent, 0 lost.
+
+    Vans
+    Van     Leaves  Orders  Late  Last finished
+    North  0:00:27       1     0        0:00:27
+    South  0:00:39       1     1        0:00:39
+    West   0:05:00       1     0        0:00:54
+
+    Late orders
+    Order  Van    Late by
+    C      South  0:00:01
+
+    Finished orders
+    Order  Started  Finished  By  Picked  Missing  Recount
+    A      0:00:00   0:00:27  Bo       3        0        0
+    C      0:00:17   0:00:39  Bo       1        0        0
+    B      0:00:33   0:00:54  Bo       1        0        0
+
+    Handovers
+       Time  Order     At  From  To  Why
+    0:00:30  C      6.3 m  Ann   Bo  met
+    0:00:44  B      3.2 m  Ann   Bo  met
+
+    Handover points
+    From  To  Count  Nearest  Median  Farthest
+    Ann   Bo      2    3.2 m   4.8 m     6.3 m
+
+    Pickers' time
+    Picker  Working  Blocked  Walking  Handover    Radio     Away     Idle
+    Ann     0:00:19  0:00:17  0:00:03   0:00:04  0:00:00  0:00:00  0:00:10
+    Bo      0:00:40  0:00:00  0:00:07   0:00:06  0:00:00  0:00:00  0:00:00
+
+    Proposed lineup, from the start of the line
+    Picker  Pace for an average order
+    Ann                        28.3 s
+    Bo                         18.3 s
+    That's the lineup that was used.
+
+    """
+  expect_report(input, report)
+}

@@ -1,7 +1,9 @@
 // Writes up a finished shift for the manager.
 import unicode { Align, format_table }
 import ./handheld { Proposal }
+import ./lateness { late_orders }
 import ./pick_list { Line }
+import ./plan { Van }
 import ./shift { Reason, Shift }
 import ./timesheet { Activity }
 import ./units { CartId, Millimetres, PickerId }
@@ -10,6 +12,8 @@ import ./units { CartId, Millimetres, PickerId }
 pub fn describe(shift: Shift, proposal: Proposal, trial: Shift?) -> Text {
   sections = [
     summary(shift),
+    section("Vans", vans(shift), [:left, :right, :right, :right, :right]),
+    section("Late orders", missed_vans(shift), [:left, :left, :right]),
     section("Finished orders", orders(shift), [
       :left,
       :right,
@@ -71,15 +75,60 @@ fn summary(shift: Shift) -> Text {
   """
     Finished {shift.plan.orders.size.with_noun("order", "orders")} in {clock(shift.network.now)}.
     Units: {picked} picked, {missing} missing, {recount} to recount.
-    Messages: {radio.sent} sent, {radio.lost} lost.
+    {van_totals(shift)}Messages: {radio.sent} sent, {radio.lost} lost.
 
     """
+}
+
+fn van_totals(shift: Shift) -> Text {
+  if shift.plan.vans.is_empty() { return "" }
+  late = late_orders(shift).size
+  on_time = shift.plan.orders.count(order => order.van is not none) - late
+  "For the vans: {on_time} on time, {late} late.\n"
+}
+
+data Load { van: Van, orders: Size = 0, late: Size = 0, last_finished: Duration = 0s }
+
+fn vans(shift: Shift) -> Rows {
+  var loads = shift.plan.vans.map(van => Load { van })
+  for cart in 0..shift.carts.size {
+    van = shift.order_in(cart).van else continue
+    edit load = loads[van]
+    load.orders += 1
+    load.last_finished = max(load.last_finished, shift.finish_of(cart).at)
+  }
+
+  for late in late_orders(shift) { loads[late.van].late += 1 }
+
+  var rows: Rows = [["Van", "Leaves", "Orders", "Late", "Last finished"]]
+  for load in loads.sorted_by(load => load.van.leaves) {
+    last_finished = if load.orders == 0 { "" } else { clock(load.last_finished) }
+    rows.push([
+      load.van.name,
+      clock(load.van.leaves),
+      "{load.orders}",
+      "{load.late}",
+      last_finished,
+    ])
+  }
+
+  rows
+}
+
+fn missed_vans(shift: Shift) -> Rows {
+  var rows: Rows = [["Order", "Van", "Late by"]]
+  for late in late_orders(shift) {
+    van = shift.plan.vans[late.van]
+    rows.push([shift.order_in(late.cart).name, van.name, clock(late.by.round_up(1s))])
+  }
+
+  rows
 }
 
 fn orders(shift: Shift) -> Rows {
   var rows: Rows = [["Order", "Started", "Finished", "By", "Picked", "Missing", "Recount"]]
   for cart, start in shift.backlog.starts {
-    finish = shift.network.desk.accounts[cart].finish else panic("the shift isn't over")
+    finish = shift.finish_of(cart)
     lines = final_lines(shift, cart)
     rows.push([
       shift.order_in(cart).name,

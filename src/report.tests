@@ -31,6 +31,23 @@ fn middle(places: [Int]) -> Int {
   }
 }
 
+data Delivery { order: Text, van: Van, finished_at: Duration }
+
+fn deliveries(shift: Shift) -> List<Delivery> {
+  var all = List<Delivery>()
+  for cart, account in shift.network.desk.accounts {
+    order = order_of(shift, cart)
+    (some(van), some(finish)) = (order.van, account.finish) else continue
+    all.push(Delivery { order: order.name, van: shift.plan.vans[van], finished_at: finish.at })
+  }
+
+  all
+}
+
+fn misses(shift: Shift) -> List<Delivery> {
+  deliveries(shift).filter(one => one.finished_at > one.van.leaves)
+}
+
 fn check_orders(report: Str, shift: Shift) {
   var rows = List<Text>(), all_picked = 0, all_missing = 0, all_recount = 0
   for cart, account in shift.network.desk.accounts {
@@ -47,12 +64,38 @@ fn check_orders(report: Str, shift: Shift) {
   }
 
   expect lines_under(report, "Finished orders") == rows
+  late = misses(shift).size
+  on_time = deliveries(shift).size - late
+  var van_totals = List<Text>()
+  if shift.plan.vans.size > 0 {
+    van_totals.push("For the vans: {on_time} on time, {late} late.")
+  }
+
   noun = if rows.size == 1 { "order" } else { "orders" }
-  expect report.lines()[..3] == [
-    "Finished {rows.size} {noun} in {as_clock(shift.network.now.micros())}.",
-    "Units: {all_picked} picked, {all_missing} missing, {all_recount} to recount.",
-    "Messages: {shift.network.radio.sent} sent, {shift.network.radio.lost} lost.",
-  ]
+  expect report.cut_text("\n\n").0.lines().map(line => "{line}")
+    == [
+      "Finished {rows.size} {noun} in {as_clock(shift.network.now.micros())}.",
+      "Units: {all_picked} picked, {all_missing} missing, {all_recount} to recount.",
+    ]
+      + van_totals
+      + ["Messages: {shift.network.radio.sent} sent, {shift.network.radio.lost} lost."]
+}
+
+fn check_vans(report: Str, shift: Shift) {
+  var rows = List<(Duration, Int, Text)>()
+  for id, van in shift.plan.vans {
+    finishes = deliveries(shift).filter(one => one.van == van).map(one => one.finished_at)
+    late = finishes.count(at => at > van.leaves)
+    var row = "{van.name}|{as_clock(van.leaves.micros())}|{finishes.size}|{late}"
+    if finishes.max() is some(last) { row.add("|{as_clock(last.micros())}") }
+    rows.push((van.leaves, id, row))
+  }
+
+  expect lines_under(report, "Vans") == rows.sorted().map(row => row.2)
+  expect lines_under(report, "Late orders") == misses(shift).map(one => {
+    by = as_clock(one.finished_at.micros() - one.van.leaves.micros() + 999_999)
+    "{one.order}|{one.van.name}|{by}"
+  })
 }
 
 fn check_follow_ups(report: Str, shift: Shift) {
@@ -142,6 +185,7 @@ test "each cell of a report says what the shift recorded" (seed: u32) {
   trial = run(shift.plan.with_lineup(proposal.lineup), seed)
   report = describe(shift, proposal, trial)
   check_orders(report, shift)
+  check_vans(report, shift)
   check_follow_ups(report, shift)
   check_handovers(report, shift)
   check_handover_points(report, shift)

@@ -2,6 +2,7 @@
 // their handheld says. One without a cart walks back and takes one from somebody earlier in the
 // lineup, or else a new one from the start. One who's held up by a parked cart takes that instead.
 import ./backlog { Backlog }
+import ./desk { Finish }
 import ./handheld { Proposal, Setup }
 import ./lane { Lane }
 import ./ledger { is_finished }
@@ -198,6 +199,10 @@ pub fn Shift.is_over(self) -> Bool { @lane.front == @plan.orders.size }
 
 pub fn Shift.order_in(self, cart: CartId) -> read Order {
   @plan.orders[@backlog.starts[cart].order]
+}
+
+pub fn Shift.finish_of(self, cart: CartId) -> Finish {
+  @network.desk.accounts[cart].finish else panic("the shift isn't over")
 }
 
 // After the shift, the handhelds are put on charge, and go on talking until they all agree.
