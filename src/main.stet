@@ -21,9 +21,16 @@ fn simulate_and_report(shift_plan: plan.Plan, seed: Int) -> Text {
 
   finished = shift.run(shift_plan, seed)
   proposal = finished.proposal()
+  proposed = shift_plan.with_lineup(proposal.lineup)
   is_unchanged = proposal.lineup.is_sorted()
-  trial = if is_unchanged { none } else { shift.run(shift_plan.with_lineup(proposal.lineup), seed) }
-  report.describe(finished, proposal, trial)
+  trial = if is_unchanged { none } else { shift.run(proposed, seed) }
+  urgent_trial = if shift_plan.start_orders is :as_listed and not shift_plan.vans.is_empty() {
+    shift.run(plan.Plan { ..proposed, start_orders: :by_urgency }, seed)
+  } else {
+    none
+  }
+
+  report.describe(finished, proposal, trial, urgent_trial)
 }
 
 fn main() -> u8 {

@@ -9,7 +9,8 @@ import ./timesheet { Activity }
 import ./units { CartId, Millimetres, PickerId }
 
 // `trial` is the same shift run with the proposed lineup, if that's a different one.
-pub fn describe(shift: Shift, proposal: Proposal, trial: Shift?) -> Text {
+// `urgent_trial` is that lineup's shift by urgency, if the plan has vans and doesn't go by that.
+pub fn describe(shift: Shift, proposal: Proposal, trial: Shift?, urgent_trial: Shift?) -> Text {
   sections = [
     summary(shift),
     section("Vans", vans(shift), [:left, :right, :right, :right, :right]),
@@ -36,7 +37,8 @@ pub fn describe(shift: Shift, proposal: Proposal, trial: Shift?) -> Text {
     section("Pickers' time", timesheets(shift), [Align.left] + Activity.all.map(_ => Align.right)),
     section("Proposed lineup, from the start of the line", lineup(shift, proposal), [:left, :right])
       + guesses(shift, proposal)
-      + verdict(shift, trial),
+      + verdict(shift, trial)
+      + urgency_verdict(urgent_trial),
   ]
 
   sections.filter(text => not text.is_empty()).join("\n")
@@ -232,11 +234,19 @@ fn guesses(shift: Shift, proposal: Proposal) -> Text {
 
 fn verdict(shift: Shift, trial: Shift?) -> Text {
   rerun = trial else return "That's the lineup that was used.\n"
-  """
+  times = """
     With that lineup the shift takes {clock(rerun.network.now)} instead of {clock(shift.network.now)},
     and pickers are blocked for {clock(blocked_time(rerun))} instead of {clock(blocked_time(shift))}.
 
     """
+  if shift.plan.vans.is_empty() { return times }
+  "{times}Late orders: {late_orders(rerun).size} instead of {late_orders(shift).size}.\n"
+}
+
+fn urgency_verdict(urgent_trial: Shift?) -> Text {
+  rerun = urgent_trial else return ""
+  (time, late) = (clock(rerun.network.now), late_orders(rerun).size)
+  "With that lineup and by_urgency, the shift takes {time}, with {late} late.\n"
 }
 
 fn blocked_time(shift: Shift) -> Duration {

@@ -172,18 +172,26 @@ fn check_lineup(report: Str, shift: Shift, proposal: Proposal, trial: Shift) {
   blocked = [trial, shift].map(
     one => as_clock(one.workers.sum(worker => worker.timesheet.time(:blocked).micros()))
   )
+  var late = List<Text>()
+  if shift.plan.vans.size > 0 {
+    late.push("Late orders: {misses(trial).size} instead of {misses(shift).size}.")
+  }
+
   expect lines_under(report, "Proposed lineup, from the start of the line")
-    == rows + guesses + [
-      "With that lineup the shift takes {lengths[0]} instead of {lengths[1]},",
-      "and pickers are blocked for {blocked[0]} instead of {blocked[1]}.",
-    ]
+    == rows
+      + guesses
+      + [
+        "With that lineup the shift takes {lengths[0]} instead of {lengths[1]},",
+        "and pickers are blocked for {blocked[0]} instead of {blocked[1]}.",
+      ]
+      + late
 }
 
 test "each cell of a report says what the shift recorded" (seed: u32) {
   shift = run(each(faulty_plan(seed), silent_plan(seed), timed_plan(seed)), seed)
   proposal = shift.proposal()
   trial = run(shift.plan.with_lineup(proposal.lineup), seed)
-  report = describe(shift, proposal, trial)
+  report = describe(shift, proposal, trial, none)
   check_orders(report, shift)
   check_vans(report, shift)
   check_follow_ups(report, shift)
@@ -197,7 +205,7 @@ test "each cell of a report says what the shift recorded" (seed: u32) {
 test "each pace in a report is the true one, or is called a guess" (seed: u32) {
   plan = each(faulty_plan(seed), timed_plan(seed))
   shift = run(plan, seed)
-  report = describe(shift, shift.proposal(), none)
+  report = describe(shift, shift.proposal(), none, none)
   lines = lines_under(report, "Proposed lineup, from the start of the line")
   units = plan.orders.sum(order => order.list.lines.sum(line => line.ordered))
   for picker in plan.pickers {
