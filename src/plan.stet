@@ -64,6 +64,11 @@ pub spec fn Plan.units(self) -> Int {
   @orders.sum(order => order.list.lines.sum(line => line.ordered))
 }
 
+pub spec fn Order.units(self) -> Int { @list.lines.sum(line => line.ordered) }
+
+// When an order's van leaves, if it has one.
+pub spec fn Plan.leaving_time(self, order: Order) -> Duration? { @vans.get(try order.van)?.leaves }
+
 pub fn Plan.count_units(self) -> Int {
   claim result == @units()
 

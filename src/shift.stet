@@ -1,7 +1,7 @@
 // The warehouse floor: people, carts and shelves, a tick at a time. A picker with a cart does what
 // their handheld says. One without a cart walks back and takes one from somebody earlier in the
 // lineup, or else a new one from the start. One who's held up by a parked cart takes that instead.
-import ./backlog { Backlog }
+import ./backlog { Backlog, is_in_turn }
 import ./desk { Finish }
 import ./handheld { Proposal, Setup }
 import ./lane { Lane }
@@ -74,6 +74,7 @@ pub type Shift {
   claim @network.handhelds.size == @workers.size and @workers.size == @plan.pickers.size
   claim @plan.is_valid() and @network.radio.conditions == @plan.radio
   claim @lane.cart_length == @plan.cart_length and @carts.size == @lane.front + @lane.positions.size
+  claim identical(@backlog.plan, @plan)
   claim @backlog.now == @network.now and @backlog.starts.size == @carts.size
   claim every device in @network.handhelds { is_setup_for(device.setup, @plan) }
   // Whoever holds a cart is beside it, and it's the one that their handheld gives instructions for.
@@ -170,10 +171,18 @@ pub fn run(plan: Plan, seed: Int) -> Shift {
   claim identical(result.plan, plan)
   claim result.network.desk.accounts.size == plan.orders.size
 
+  // Each order starts once, never before it arrives, and never ahead of its turn.
+  claim result.backlog.starts.size == plan.orders.size
+  claim every order in 0..plan.orders.size {
+    result.backlog.starts.count(start => start.order == order) == 1
+  }
+
+  claim every cart in 0..plan.orders.size { is_in_turn(plan, result.backlog.starts, cart) }
+
   // Every order is finished, and each unit that the plan ordered is counted once on its list.
   claim every cart, account in result.network.desk.accounts {
     account.finish is not none
-      and is_same_order(account.list, result.order_in(cart).list)
+      and is_same_order(account.list, plan.orders[result.backlog.starts[cart].order].list)
       and every line in account.list.lines {
         line.picked + line.missing + line.recount == line.ordered
       }
