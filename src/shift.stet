@@ -10,7 +10,7 @@ import ./network { Network, has_same_timings, tick_length }
 import ./pace {
   Meter, Stretch, Workload, are_paces_of, has_no_full_meter, is_slowest_first, is_whole_pace,
 }
-import ./pick_list { is_same_order }
+import ./pick_list { PickList, is_same_order }
 import ./plan { Order, Plan }
 import ./radio { is_named_by_outage }
 import ./timesheet { Activity, Timesheet }
@@ -99,6 +99,7 @@ pub type Shift {
       @network.ledger.units_in(cart, shelf) == units_in(@carts, cart, shelf)
     }
   }
+  claim every cart, list in @network.ledger.orders { has_only_items_of(@carts, cart, list) }
   claim every shelf in @network.ledger.empty_shelves {
     0 <= shelf < @stock.size and @stock[shelf] == 0
   }
@@ -197,6 +198,11 @@ pub fn run(plan: Plan, seed: Int) -> Shift {
           line.shelf < result.stock.size and result.stock[line.shelf] == 0
         }
     }
+  }
+
+  // No cart has an item that its own order didn't ask for.
+  claim every cart, start in result.backlog.starts {
+    has_only_items_of(result.carts, cart, plan.orders[start.order].list)
   }
 
   var shift = Shift(plan, seed)

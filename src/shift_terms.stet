@@ -19,6 +19,12 @@ pub spec fn units_in(carts: [Cart], cart: Int, shelf: ShelfId) -> Int {
   if 0 <= cart < carts.size { carts[cart].contents.get(shelf) else 0 } else { 0 }
 }
 
+pub spec fn has_only_items_of(carts: [Cart], cart: Int, list: PickList) -> Bool {
+  every shelf: ShelfId {
+    units_in(carts, cart, shelf) == 0 or any line in list.lines { line.shelf == shelf }
+  }
+}
+
 pub spec fn place_in(lane: Lane, cart: Int) -> Int { lane.positions.get(cart - lane.front) else 0 }
 
 // Nobody has filled this cart or moved it, except to drop it off.
