@@ -93,7 +93,6 @@ pub fn Backlog.new(plan: Plan) -> Backlog {
 
   var to_arrive = Heap<Entry>(), waiting = Heap<Entry>()
   for order in 0..plan.orders.size {
-    invariant to_arrive.size + waiting.size == order
     invariant every other in 0..plan.orders.size {
       to_arrive.items().count(entry => entry.order == other)
           + waiting.items().count(entry => entry.order == other)

@@ -287,7 +287,6 @@ pub fn Shift.tick(edit self) {
 
   // Later pickers go first, so that one who's waiting for a cart gets it before it moves off.
   for picker in reverse 0..@workers.size {
-    invariant identical(@plan, old @plan) and @lane.front >= old @lane.front
     invariant every other in 0..picker {
       if @workers[other].task is :pushing(push) { (old @workers)[other].holds(push.cart) }
     }
