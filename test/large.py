@@ -1,6 +1,6 @@
 #!/usr/bin/env python3
-# Runs the built program on a long, crowded shift with every kind of fault, and on the largest
-# numbers that a plan may have.
+# Runs the built program on a long, crowded shift with every kind of fault, without vans and with
+# them, and on the largest numbers that a plan may have.
 import json
 import os
 import random
@@ -28,7 +28,7 @@ def spans(count):
 
 
 speeds = rng.sample(range(60, 160), 20)
-report = run({
+day = {
     "line_metres": 1000,
     "shelves": [{"item": f"item{i}", "at": i / 5, "stock": rng.randrange(60)} for i in range(5000)],
     "pickers": [
@@ -40,9 +40,21 @@ report = run({
         for i in range(1000)
     ],
     "radio": {"loss_percent": 30, "repeat_percent": 10, "max_delay_seconds": 2, "outages": spans(5)},
-})
+}
+report = run(day)
 proposed = re.findall(r"speed(\d+)", report.split("Proposed lineup")[1])
 assert list(map(int, proposed)) == sorted(speeds)
+
+day["vans"] = [{"name": f"van{i}", "leaves": 4000 * (i + 1)} for i in range(24)]
+for order in day["orders"]:
+    order.update(van=f"van{rng.randrange(24)}", arrives=rng.randrange(80_000))
+report = run(day)
+on_time, late = map(int, re.search(r"(\d+) on time, (\d+) late", report).groups())
+assert on_time + late == 1000 and late == len(re.findall(r"^order\d+ +van", report, re.M))
+starts = re.findall(r"^order(\d+) +(\d+):(\d+):(\d+) ", report, re.M)
+assert sorted(int(order) for order, *_ in starts) == list(range(1000))
+for order, hours, minutes, seconds in (map(int, start) for start in starts):
+    assert 3600 * hours + 60 * minutes + seconds >= day["orders"][order]["arrives"]
 
 most = 1_000_000
 run({
@@ -61,3 +73,12 @@ report = run({
     "orders": [{"name": "A", "items": {"rice": most}}],
 })
 assert " 601000000.0 s\n" in report
+
+# An order can arrive at the last moment, for a van that left at the first. It takes 12.2 s.
+report = run({
+    "line_metres": 10, "shelves": [],
+    "pickers": [{"name": "Ann", "speed": 1}],
+    "vans": [{"name": "First", "leaves": 0}, {"name": "Last", "leaves": most}],
+    "orders": [{"name": "A", "items": {}, "van": "First", "arrives": most}],
+})
+assert "A      First  277:46:53\n" in report

@@ -10,11 +10,16 @@ import sys
 MOST_TIMES_SLOWER = 5
 
 
-def plan(pickers=20, orders=400, shelves=5000, lines=30, breaks=0, dead_batteries=0, outages=0):
+def plan(pickers=20, orders=400, shelves=5000, lines=30, breaks=0, dead_batteries=0, outages=0,
+         vans=0, arriving_until=0):
     rng = random.Random(1)
 
     def spans(count):
         return [{"at": rng.randrange(40_000), "seconds": 3} for _ in range(count)]
+
+    def timing():
+        van = {"van": f"van{rng.randrange(vans)}"} if vans else {}
+        return {**van, "arrives": rng.randrange(arriving_until)} if arriving_until else van
 
     return {
         "line_metres": 1000,
@@ -27,9 +32,13 @@ def plan(pickers=20, orders=400, shelves=5000, lines=30, breaks=0, dead_batterie
             for i in range(pickers)
         ],
         "orders": [
-            {"name": f"order{i}", "items": {f"item{n}": 2 for n in rng.sample(range(shelves), lines)}}
+            {
+                "name": f"order{i}", **timing(),
+                "items": {f"item{n}": 2 for n in rng.sample(range(shelves), lines)},
+            }
             for i in range(orders)
         ],
+        "vans": [{"name": f"van{i}", "leaves": rng.randrange(40_000)} for i in range(vans)],
         "radio": {"outages": [{**span, "picker": f"picker{rng.randrange(pickers)}"} for span in spans(outages)]},
     }
 
@@ -53,6 +62,8 @@ large_plans = {
     "many breaks": plan(breaks=30),
     "many dead batteries": plan(dead_batteries=30),
     "many outages": plan(outages=3000),
+    "many vans": plan(vans=100_000),
+    "orders that arrive all day": plan(vans=20, arriving_until=86_400),
 }
 
 ordinary = seconds_to_run(plan())
