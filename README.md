@@ -10,7 +10,8 @@ other over an unreliable radio, and propose a better lineup.
 
 The report has the finished orders, the units that are missing or need a recount, each handover and
 where they cluster, each picker's blocked time, and the proposed lineup with how the same shift goes
-in that order. The exit code is 2 for a wrong plan or option, and 3 if the report can't be written.
+in that order. If the plan has vans, it says which orders miss them. The exit code is 2 for a
+wrong plan or option, and 3 if the report can't be written.
 
 A picker who never picked is given the team's average time for a pick, so they may be ranked wrongly.
 A line under the proposed lineup says that their pace is a guess.
@@ -27,7 +28,11 @@ is given in metres from its start. Packing is at the end. Times are seconds into
     {"name": "Ann", "speed": 1.2, "breaks": [{"at": 40, "seconds": 60}]},
     {"name": "Bo", "speed": 0.7, "pick_seconds": 8, "dead_batteries": [{"at": 25, "seconds": 90}]}
   ],
-  "orders": [{"name": "A", "items": {"eggs": 2, "milk": 1}}, {"name": "B", "items": {"milk": 2}}],
+  "vans": [{"name": "North", "leaves": 300}],
+  "orders": [
+    {"name": "A", "items": {"eggs": 2, "milk": 1}},
+    {"name": "B", "items": {"milk": 2}, "van": "North", "arrives": 30}
+  ],
   "radio": {"loss_percent": 20, "outages": [{"at": 10, "seconds": 15, "picker": "Bo"}]}
 }
 ```
@@ -41,6 +46,10 @@ is given in metres from its start. Packing is at the end. Times are seconds into
 | `pickers` | the lineup, from the start of the line | |
 | a picker's `speed` | metres a second with a cart. They walk twice as fast without one | |
 | a picker's `breaks`, `dead_batteries` | when they leave, and for how long | none |
+| `vans` | each van's `name`, and when it `leaves` | none |
+| an order's `van` | the name of one of those | none |
+| an order's `arrives` | the earliest that it may start, which can be after its van leaves | 0 |
+| `start_orders` | `"as_listed"` or `"by_urgency"` | `"as_listed"` |
 | `radio.loss_percent`, `radio.repeat_percent` | 0 to 99 | 0 |
 | `radio.max_delay_seconds` | each message is delayed at random by up to this | 0 |
 | `radio.outages` | when one picker's radio is silent, or with no `picker`, everyone's | none |
@@ -56,7 +65,34 @@ a plan that's over one of these limits is refused too.
 | the units of all orders together | 1000000 |
 
 A day with 20 pickers and 1,000 orders takes a few seconds to simulate. Very heavy loss is slow to
-simulate: at 99%, a large shift can take minutes.
+simulate: at 99%, a large shift can take minutes. Waiting for orders is simulated too, so with 20
+pickers, arrivals that are spread over the full million seconds take about ten seconds.
+
+## Orders and vans
+An order is *waiting* from when it arrives until it starts. A cart gets one of the waiting orders as
+it enters the line, and keeps it. Choosing takes no time and sends no messages.
+- `as_listed` takes the first that's listed.
+- `by_urgency` takes the one whose van leaves first, even if that time has passed, and orders with
+  no van come last. Ties go to the fewest units, and then to the first listed.
+
+Urgency is a simple rule, which may not give the fewest late orders.
+
+A picker who's at the start with no order waiting stays there, and that counts as Idle, even if
+there's no room. They still take their breaks, and go for a parked cart. If several stand there, the
+last in the lineup goes first. Waiting for orders doesn't affect a pace.
+
+An order is *late* if it's finished after its van leaves, even by 0.1 s. It's still picked in full.
+Missing or flagged units don't make it late, and an order with no van never is.
+
+The report lists orders in the order that they started. If the plan has a van, it also has:
+- how many of the vans' orders were on time, and how many late
+- a table "Vans", by leaving time, and a table "Late orders", with "Late by" rounded up to a second
+- how many are late with the proposed lineup, if that differs. That rerun keeps `start_orders`, and
+  chooses its orders afresh.
+- if orders start as listed, how the shift goes with the proposed lineup and `by_urgency`, even when
+  that's no better. That's one more run, with the same seed.
+
+An unknown van, two vans with one name or any other `start_orders` makes a plan wrong.
 
 ## How the nodes work
 A picker is *responsible* for a cart while their handheld has its list and a lease that hasn't run
@@ -72,7 +108,8 @@ as `no radio`. They come back in at packing once no outage names them, and their
 counts as Radio. Nobody leaves for an outage that names no picker, or for lost or slow messages.
 
 The nodes' rules are in src/handheld.stet and src/desk.stet, the simulated network is in
-src/radio.stet and src/network.stet, and the people and carts are in src/shift.stet.
+src/radio.stet and src/network.stet, and the people and carts are in src/shift.stet. Which order
+starts is in src/backlog.stet, and which are late in src/lateness.stet.
 
 ## What's proved, and what's tested
 These are proved for any plan that the command accepts, however messages are lost, repeated or
@@ -81,7 +118,14 @@ delayed, and whenever people take breaks or batteries die.
   one. A cart is moved or filled only while the picker who holds it is responsible for it. Dropping
   it off needs no lease, but waits until the desk has finished its order.
 - **Every unit is accounted for.** When a shift ends, every order is finished, with a list of just
-  the units that were ordered. Each is counted once, as picked, missing or flagged for recount.
+  the units that were ordered. Each is counted once, as picked, missing or flagged for recount. No
+  cart has an item that its own order didn't ask for, however orders are started.
+- **Orders start in their turn.** Each starts once, never before it arrives, and never while the
+  plan's rule puts another waiting order first. That an order starts as soon as it can, and that its
+  recorded start is when its cart entered, are only tested.
+- **Late means late.** The list of late orders has just those that were finished after their vans
+  left, each once, in the order that they started. How late they are, and the report's counts and
+  tables, are only tested.
 - **The lists tell the truth.** Of each item on a finished list, the cart has all the units that are
   called picked, and any more are flagged for recount, so it never has more than was ordered. An
   item is called missing only if its shelf has run out. When the desk recovers a list, it flags
@@ -102,26 +146,28 @@ delayed, and whenever people take breaks or batteries die.
   30 s. That they leave no sooner, and when they come back, are only tested.
 
 The main claims are on `Shift`, `run`, `Shift.tick`, `Shift.take_turn` and `Shift.proposal` in
-src/shift.stet, and on `Desk.receive` and `Radio`. The reasons are in src/custody.stet,
-src/ledger.stet, src/freshness.stet and src/true_pace.stet.
+src/shift.stet, and on `Backlog`, `late_orders`, `Desk.receive` and `Radio`. The reasons are in
+src/custody.stet, src/ledger.stet, src/freshness.stet and src/true_pace.stet.
 
 Where the proofs stop:
 - They don't say that a shift ends, that anyone makes progress, or that nothing panics. Indexes,
   overflow and a few conditions, such as that only the front cart leaves, are checked at run time.
-- They begin with the plan as it was read, and end with the finished shift and its proposal. Nothing
-  is proved about the report, or that the plan is what its JSON says.
+- They begin with the plan as it was read, and end with the finished shift, its proposal and its
+  late orders. Nothing is proved about the report, or that the plan is what its JSON says.
 - A pace's value is proved unless the shift itself has 36,000 years of picking in it, or of one
   person's pushing. That's over 10^13 steps to simulate.
 
 Only tested, on random shifts with all kinds of faults:
 - A shift ends, and the handhelds then agree on the timings.
 - Without dead batteries or radio faults, nothing is flagged for recount.
-- A cart has no item that isn't on its list, and a shelf loses just what goes into carts.
+- A shelf loses just what goes into carts.
+- In a plan with arrivals, nobody starts an order while someone later in the lineup stands at the
+  start for one.
 - The records of handovers, their reasons, each order's start and finish, each picker's time and who
   is off the line for an outage fit what an onlooker sees on every tick (src/records.tests).
 - Each cell of the report says what those records and the lists do, and each guess has its line
   (src/report.tests).
 
 Tested by examples: reading the plan, the radio's other faults and its counts, the report's layout,
-the exit codes, that ties keep their order, that the rerun has the proposed lineup and the same seed,
+the exit codes, that ties keep their order, that each rerun has the right lineup, rule and seed,
 that handover points settle, and how long large plans take (test/scaling.py).
