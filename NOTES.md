@@ -62,4 +62,5 @@
 - Finding a shelf empty counts as a timed pick. If the plan orders no units, no pace is a guess.
 - The proposal is made after the shift, once every handheld has heard every other's timings. Those
   last messages aren't in the report's count.
-- Each rerun with the proposed lineup has the same seed, and each picker keeps their breaks and faults.
+- Each rerun with the proposed lineup has the same seed, and each picker keeps their breaks and
+  faults.
