@@ -1,15 +1,13 @@
 # Notes
 
 ## Open questions about the spec
-- May a plan with no arrivals get a different report, so that the last in the lineup always goes
-  first? It has to keep today's, so there, when a push by someone between two pickers in the lineup
-  makes room at the start, the earlier one takes the cart. With any arrival, the later one does.
+None.
 
 ## Rules that must always hold
 1. Two pickers are never responsible for one cart, and only the responsible one moves or fills it.
 2. Each ordered unit ends up picked, declared missing or flagged for recount, and only one of those.
-3. The list tells the truth: a unit called picked is in the cart, one called missing wasn't on the
-   shelf, and no customer gets a unit twice.
+3. The list tells the truth: a unit called picked is in the cart, one is called missing only if every
+   shelf of its item has run out, and no customer gets a unit twice.
 4. Pickers never pass one another with carts.
 5. A proposed lineup has every picker once, from slowest to fastest by measured pace, and time spent
    blocked counts neither for nor against anyone.
@@ -21,6 +19,7 @@
    waiting order first.
 10. However orders are started, each is finished with just its own units.
 11. An order is called late exactly when it's finished after its van leaves.
+12. No shelf gives more units than its stock.
 
 ## Other rules that a user would notice
 - Time moves in steps of 0.1 s, and the same plan and seed always give the same report.
@@ -29,7 +28,7 @@
 - An order can start in the very step that it arrives. Urgency counts the units that were ordered,
   whatever is in stock.
 - An order is finished when the desk confirms it, so a slow radio can make it late.
-- Each item has one shelf, and isn't restocked.
+- No shelf is restocked.
 - A picker who walks back takes the first cart that's parked or held by someone earlier in the
   lineup. That person first finishes the unit in hand, and any wait for their handheld.
 - A break waits for the same things, so a radio outage can put it off until its picker leaves the
@@ -44,9 +43,12 @@
 - Someone who leaves parks their cart where it stands, and comes back in at packing. Unless their
   battery died, their handheld keeps the cart's list until someone takes it.
 - A picker who's held up by a parked cart leaves their own and takes that one.
-- Finding a shelf empty takes as long as one pick, and declares the rest of that item missing.
-- A recovery flags all that's open up to the cart's place. A flagged unit is never picked, even if
-  the recount would show that it isn't in the cart.
+- Taking a shelf's last unit doesn't show that it's empty. That takes one more reach, if the order
+  still needs a unit.
+- A recovery flags all that's open up to the cart's place. An item's open units count as being at the
+  first of its shelves that the desk hasn't heard is empty. A flagged unit is never picked, even if
+  the recount would show that it isn't in the cart, and a later shelf has it.
+- In "Units to follow up", items whose first shelves are at one place go as the order names them.
 - A picker waits at packing until the desk has confirmed the order.
 - Waiting at the start for room counts as Blocked if an order is waiting, and waiting for one's
   handheld as Radio.
