@@ -78,8 +78,8 @@ it enters the line, and keeps it. Choosing takes no time and sends no messages.
 Urgency is a simple rule, which may not give the fewest late orders.
 
 A picker who's at the start with no order waiting stays there, and that counts as Idle, even if
-there's no room. They still take their breaks, and go for a parked cart. If several stand there, the
-last in the lineup goes first. Waiting for orders doesn't affect a pace.
+there's no room. They still take their breaks, and go for a parked cart. Waiting for orders doesn't
+affect a pace. In any plan, if several stand at the start, the last in the lineup goes first.
 
 An order is *late* if it's finished after its van leaves, even by 0.1 s. It's still picked in full.
 Missing or flagged units don't make it late, and an order with no van never is.
@@ -161,8 +161,7 @@ Only tested, on random shifts with all kinds of faults:
 - A shift ends, and the handhelds then agree on the timings.
 - Without dead batteries or radio faults, nothing is flagged for recount.
 - A shelf loses just what goes into carts.
-- In a plan with arrivals, nobody starts an order while someone later in the lineup stands at the
-  start for one.
+- Nobody starts an order while someone later in the lineup stands at the start for one.
 - The records of handovers, their reasons, each order's start and finish, each picker's time and who
   is off the line for an outage fit what an onlooker sees on every tick (src/records.tests).
 - Each cell of the report says what those records and the lists do, and each guess has its line

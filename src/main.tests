@@ -884,3 +884,60 @@ test "the new fields' defaults change nothing in a report" with scenarios {
     .replace(`"items"`, `"arrives": 0, "items"`)
   expect_report(spelled_out, small_report.utf8_lossy())
 }
+
+test "the last in the lineup goes first in a plan with no arrivals" with scenarios {
+  input = `
+    {
+      "line_metres": 10,
+      "cart_metres": 3,
+      "shelves": [{"item": "eggs", "at": 1}],
+      "pickers": [
+        {"name": "Ann", "speed": 1},
+        {"name": "Bo", "speed": 2},
+        {"name": "Cy", "speed": 1},
+        {"name": "Di", "speed": 1, "breaks": [{"at": 6, "seconds": 3}]}
+      ],
+      "orders": [{"name": "A", "items": {"eggs": 1}}, {"name": "B", "items": {"eggs": 2}}]
+    }
+    `
+  report = """
+    Finished 2 orders in 0:00:35.
+    Units: 3 picked, 0 missing, 0 to recount.
+    Messages: 131 sent, 0 lost.
+
+    Finished orders
+    Order  Started  Finished  By  Picked  Missing  Recount
+    A      0:00:00   0:00:18  Di       1        0        0
+    B      0:00:11   0:00:35  Di       2        0        0
+
+    Handovers
+       Time  Order     At  From  To  Why
+    0:00:08  A      1.0 m  Di    Bo  left for a break
+    0:00:13  A      6.2 m  Bo    Di  met
+    0:00:24  B      1.0 m  Cy    Di  met
+
+    Handover points
+    From  To  Count  Nearest  Median  Farthest
+    Bo    Di      1    6.2 m   6.2 m     6.2 m
+    Cy    Di      1    1.0 m   1.0 m     1.0 m
+
+    Pickers' time
+    Picker  Working  Blocked  Walking  Handover    Radio     Away     Idle
+    Ann     0:00:00  0:00:10  0:00:00   0:00:00  0:00:00  0:00:00  0:00:24
+    Bo      0:00:02  0:00:08  0:00:01   0:00:02  0:00:00  0:00:00  0:00:21
+    Cy      0:00:11  0:00:10  0:00:00   0:00:02  0:00:00  0:00:00  0:00:11
+    Di      0:00:18  0:00:00  0:00:06   0:00:07  0:00:00  0:00:03  0:00:00
+
+    Proposed lineup, from the start of the line
+    Picker  Pace for an average order
+    Ann                  not measured
+    Cy                         17.5 s
+    Di                         17.5 s
+    Bo                         12.5 s
+    Bo never picked, so that pace is a guess.
+    With that lineup the shift takes 0:00:28 instead of 0:00:35,
+    and pickers are blocked for 0:00:22 instead of 0:00:29.
+
+    """
+  expect_report(input, report)
+}

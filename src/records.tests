@@ -60,7 +60,7 @@ fn Clipboard.note_handover(edit self, shift: Shift, cart: CartId) {
 
 fn has_to_give_way(shift: Shift, picker: PickerId) -> Bool {
   last = shift.workers.find_last_where(one => one.position == 0 and one.task is :walking_back(_))
-  last is some(other) and other > picker and shift.plan.orders.any(order => order.arrives > 0s)
+  last is some(other) and other > picker
 }
 
 fn Clipboard.check_start_and_finish(edit self, shift: Shift, cart: CartId) {

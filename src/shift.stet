@@ -439,11 +439,9 @@ fn Shift.held_up_by(edit self, picker: PickerId, cart: CartId) {
   if @is_parked(cart) { @switch_task(picker, :fetching(cart), :moved_up) }
 }
 
-// Later pickers have their turns first, but room can open between two turns. In a plan with no
-// arrivals, it goes to whoever's turn is next, so that such a plan keeps its report.
+// Later pickers have their turns first, but room can open between two turns.
 fn Shift.gives_way(self, picker: PickerId) -> Bool {
   @workers[picker + 1..].any(worker => worker.position == 0 and worker.task is :walking_back(_))
-    and @plan.orders.any(order => order.arrives > 0s)
 }
 
 fn Shift.start_order(edit self, picker: PickerId) {

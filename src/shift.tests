@@ -255,15 +255,14 @@ test "of those who wait at the start, the last in the lineup goes, and the other
 
 // Picker 3 parks the first cart by the start. All go for it, and picker 1 gets it, so it's their
 // push that makes room, after picker 2's turn and before picker 0's.
-test "the last in the lineup goes first, whoever makes the room, unless the plan has no arrivals" {
+test "the last in the lineup goes first, whoever makes the room, with or without arrivals" {
   var plan = even_plan([500, 2000, 500, 1000], 2)
-  (arrives, starter) = each((1s, 2), (0s, 0))
   plan.cart_length = 4000
-  plan.orders[1].arrives = arrives
+  plan.orders[1].arrives = each(1s, 0s)
   plan.pickers[3].breaks = [Span { start: 2s, length: 10h }]
   var shift = Shift(plan, 1)
   while shift.carts.size < 2 { shift.tick() }
-  expect shift.pusher(0) == 1 and shift.pusher(1) == starter
+  expect shift.pusher(0) == 1 and shift.pusher(1) == 2
 }
 
 // The first cart is in the way for over 50 s.
