@@ -117,11 +117,11 @@ pub fn Handheld.is_responsible(self, cart: CartId, now: Duration) -> Bool {
   @held.get(cart) is some(grant) and now < grant.lease.until
 }
 
-// The first open line of the cart in hand, if the cart is at that shelf.
+// The next line of the cart in hand, if the cart is at that shelf.
 pub spec fn Handheld.next_pick(self) -> Line? {
   hand = try @in_hand
-  lines = (try @held.get(hand.cart)).list.lines
-  next = lines[try lines.find_where(line => line.open() > 0)]
+  list = (try @held.get(hand.cart)).list
+  next = list.lines[try list.next]
   if next.position == hand.position { next } else { none }
 }
 

@@ -85,8 +85,7 @@ pub proof fn picker_reaches(
   outcome: Outcome,
 ) {
   require is_true_list(ledger, cart, before), is_recorded(before, after, outcome)
-  require before.lines.find_where(line => line.open() > 0) is some(next)
-    and before.lines[next].shelf == shelf
+  require before.next is some(next) and before.lines[next].shelf == shelf
   require ledger.is_covered_by(cart, before)
   require if outcome == :picked { not ledger.empty_shelves.has(shelf) }
   claim ledger.after_reach(cart, shelf, outcome).is_covered_by(cart, after)

@@ -23,9 +23,12 @@ pub fn Line.open(self) -> Int { @ordered - @picked - @missing - @recount }
 // What a picker finds on reaching for a unit.
 pub type Outcome = picked | shelf_empty
 
-// The lines are in the order that a cart reaches their shelves.
-pub type PickList { pub readonly lines: List<Line> }
+pub type PickList {
+  pub readonly lines: List<Line>,  // As the order names them.
+  pub readonly next: Size?,        // The line to pick next. A handheld asks for it on every tick.
+}
   claim has_no_shelf_twice(@lines)
+  claim is_next(@lines, @next)
 
 pub spec fn has_no_shelf_twice(lines: [Line]) -> Bool {
   every i, line in lines {
@@ -33,15 +36,38 @@ pub spec fn has_no_shelf_twice(lines: [Line]) -> Bool {
   }
 }
 
-pub fn PickList.new(lines: [Line]) -> PickList {
-  proved require has_no_shelf_twice(lines)
-  claim is_permutation(result.lines, lines)
-  claim every i in 1..result.lines.size { result.lines[i - 1].position <= result.lines[i].position }
-
-  PickList { lines: lines.sorted_by(line => line.position) }
+// It's the open line that a cart reaches first. Of those at one place, it's the first that's named.
+pub spec fn is_next(lines: [Line], next: Size?) -> Bool {
+  chosen = next else return every line in lines { line.open() == 0 }
+  chosen < lines.size and lines[chosen].open() > 0 and every i, line in lines {
+    line.open() == 0
+      or line.position > lines[chosen].position
+      or (line.position == lines[chosen].position and i >= chosen)
+  }
 }
 
-pub fn PickList.next_line(self) -> Line? { @lines.first_where(line => line.open() > 0) }
+fn find_next(lines: [Line]) -> Size? {
+  claim is_next(lines, result)
+
+  var next: Size? = none
+  for i, line in lines {
+    invariant is_next(lines[..i], next)
+
+    if line.open() == 0 { continue }
+    if next is not some(nearest) or line.position < lines[nearest].position { next = i }
+  }
+
+  next
+}
+
+pub fn PickList.new(lines: [Line]) -> PickList {
+  proved require has_no_shelf_twice(lines)
+  claim result.lines == lines
+
+  PickList { lines, next: find_next(lines) }
+}
+
+pub fn PickList.next_line(self) -> read Line? { @lines[try @next] }
 
 pub fn PickList.open(self) -> Int { @lines.sum(line => line.open()) }
 
@@ -65,9 +91,9 @@ pub spec fn is_same_order(a: PickList, b: PickList) -> Bool {
   }
 }
 
-// The outcome has gone on the first open line, and on no other.
+// The outcome has gone on the next line, and on no other.
 pub spec fn is_recorded(before: PickList, after: PickList, outcome: Outcome) -> Bool {
-  next = before.lines.find_where(line => line.open() > 0) else return false
+  next = before.next else return false
   is_same_order(after, before)
     and (every i, line in after.lines { i == next or line == before.lines[i] })
     and after.lines[next].recount == before.lines[next].recount
@@ -94,13 +120,14 @@ pub fn PickList.record(edit self, outcome: Outcome) {
       and line.recount == (old @lines)[i].recount
   }
 
-  next =
-    @lines.find_where(line => line.open() > 0) else panic("a complete list has nothing to pick")
+  next = @next else panic("a complete list has nothing to pick")
   edit line = @lines[next]
   match outcome {
     :picked => line.picked += 1
     :shelf_empty => line.missing += line.open()
   }
+
+  @next = find_next(@lines)
 }
 
 // Brings an old copy of a list up to date with a cart that has reached `position`. Any open unit up
@@ -118,4 +145,6 @@ pub fn PickList.flag_for_recount(edit self, position: Millimetres) {
   for edit line in @lines {
     if line.position <= position { line.recount += line.open() }
   }
+
+  @next = find_next(@lines)
 }

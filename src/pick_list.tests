@@ -18,11 +18,15 @@ test "lines are picked in the order that a cart reaches them" {
   expect list.is_complete()
 }
 
+test "lines at one place are picked as the order names them" {
+  expect PickList([Line(2, 5000, 1), Line(1, 2000, 1), Line(0, 2000, 1)]).next_line()?.shelf == 1
+}
+
 test "an empty shelf settles the rest of its line, and no other" {
   var list = three_lines()
   list.record(:picked)
   list.record(:shelf_empty)
-  expect counts(list) == [(1, 2, 0), (0, 0, 0), (0, 0, 0)]
+  expect counts(list) == [(0, 0, 0), (1, 2, 0), (0, 0, 0)]
   expect list.open() == 3
 }
 
@@ -30,7 +34,7 @@ test "a recount covers the open units up to the cart, including the shelf where 
   var list = three_lines()
   list.record(:picked)
   list.flag_for_recount(5000)
-  expect counts(list) == [(1, 0, 2), (0, 0, 2), (0, 0, 0)]
+  expect counts(list) == [(0, 0, 0), (1, 0, 2), (0, 0, 2)]
   expect list.next_line()?.shelf == 0
 }
 

@@ -35,7 +35,7 @@ test "a plan is read, with its defaults" {
       },
     ],
     orders: [
-      Order { name: "A", list: PickList([Line(1, 4000, 1), Line(0, 12_500, 2)]) },
+      Order { name: "A", list: PickList([Line(0, 12_500, 2), Line(1, 4000, 1)]) },
       Order { name: "B", list: PickList([]) },
     ],
     radio: Conditions { loss: 10, outages: [Outage { from: 60s, until: 90s, picker: 1 }] },

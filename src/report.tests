@@ -101,7 +101,8 @@ fn check_vans(report: Str, shift: Shift) {
 fn check_follow_ups(report: Str, shift: Shift) {
   var rows = List<Text>()
   for cart, account in shift.network.desk.accounts {
-    for line in account.list.lines.filter(line => line.missing > 0 or line.recount > 0) {
+    short = account.list.lines.filter(line => line.missing > 0 or line.recount > 0)
+    for line in short.sorted_by(line => shift.plan.shelves[line.shelf].position) {
       item = shift.plan.shelves[line.shelf].item
       var row = "{order_of(shift, cart).name}|{item}|{line.missing}|{line.recount}"
       unlisted = (shift.carts[cart].contents.get(line.shelf) else 0) - line.picked
