@@ -1,6 +1,6 @@
-import ./pick_list { Line, PickList }
+import ./pick_list { PickList }
 import ./plan { StartRule, Van }
-import ./random_plans { random_plan }
+import ./random_plans { line_for, random_plan }
 
 // The orders as they start, if all start at 100 s. Each is given as its van and its units.
 fn starts(rule: StartRule, orders: [(Size?, Size)]) -> List<OrderId> {
@@ -10,7 +10,7 @@ fn starts(rule: StartRule, orders: [(Size?, Size)]) -> List<OrderId> {
     vans: [200s, 50s, 200s, 1_000_000s].map(leaves => Van { name: "van", leaves }),
     orders: orders.map(((van, units)) => Order {
       name: "order",
-      list: PickList([Line(0, 0, units)]),
+      list: PickList([line_for(0, [0], units)]),
       van,
     }),
   }

@@ -1,11 +1,11 @@
-import ./pick_list { Line }
+import ./random_plans { line_for }
 
 const first_ask = Ask { picker: 0, cart: 0, position: 0, at: 1s }
 
 // Its one order is for two units at 0 m, and one at 9 m.
 fn new_desk() -> Desk {
   var desk = Desk()
-  desk.open_account(PickList([Line(0, 0, 2), Line(1, 9000, 1)]))
+  desk.open_account(PickList([line_for(0, [0], 2), line_for(1, [9000], 1)]))
   desk
 }
 

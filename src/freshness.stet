@@ -9,7 +9,7 @@ import ./handheld { Handheld, only_copies_lists, records, reuses_no_ask }
 import ./ledger { Ledger, is_true_handheld, is_true_list }
 import ./messages { Ask, Grant, Message }
 import ./pick_list { Outcome, PickList }
-import ./units { CartId, Millimetres, ShelfId }
+import ./units { CartId, ItemId, Millimetres }
 
 pub spec fn is_awaited(world: World, ask: Ask) -> Bool {
   ask.picker < world.handhelds.size and world.handhelds[ask.picker].open_ask == ask
@@ -109,8 +109,8 @@ pub proof fn handheld_records(
   require after.handhelds[picker].held.get(cart) is some(grant)
     and ledger.is_covered_by(cart, grant.list)
   require every other: CartId {
-    every shelf: ShelfId {
-      other == cart or ledger.units_in(other, shelf) == was.units_in(other, shelf)
+    every item: ItemId {
+      other == cart or ledger.units_in(other, item) == was.units_in(other, item)
     }
   }
 

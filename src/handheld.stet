@@ -131,14 +131,14 @@ pub fn Handheld.instruction(self, now: Duration) -> Instruction {
     @in_hand is some(hand) and @is_responsible(hand.cart, now)
   }
 
-  claim if result is :pick(shelf) { @next_pick()?.shelf == shelf }
+  claim if result is :pick(shelf) { @next_pick()?.shelf() == shelf }
 
   hand = @in_hand else return :wait
   if hand.is_closed { return :drop_off }
   if not @is_responsible(hand.cart, now) { return :wait }
   match @held[hand.cart].list.next_line() {
     some(line) => if line.position == hand.position {
-      :pick(line.shelf)
+      :pick(line.shelf())
     } else {
       :push_to(line.position)
     }

@@ -1,5 +1,6 @@
 import ./messages { Lease }
-import ./pick_list { Line, PickList }
+import ./pick_list { PickList }
+import ./random_plans { line_for }
 
 const setup = Setup { team_size: 2, workload: Workload { line_length: 9000, orders: 1, units: 1 } }
 
@@ -16,7 +17,7 @@ fn first_grant() -> Grant {
   Grant {
     ask: Ask { picker: 0, cart: 7, position: 0, at: 1s },
     lease: Lease { term: 1, until: 31s },
-    list: PickList([Line(3, 4000, 1)]),
+    list: PickList([line_for(3, [4000], 1)]),
   }
 }
 
@@ -37,7 +38,7 @@ test "the screen leads a picker to each shelf, and then to packing" {
   var handheld = responsible_handheld()
   expect handheld.instruction(2s) == :push_to(4000)
   handheld.record_move(Stretch { distance: 4000, elapsed: 1s, blocked: 0s })
-  expect handheld.instruction(3s) == :pick(3)
+  expect handheld.instruction(3s) == :pick(ShelfId { item: 3, index: 0 })
   handheld.record_pick(:picked, 1s)
   expect handheld.instruction(4s) == :push_to(9000)
   handheld.record_move(Stretch { distance: 5000, elapsed: 1s, blocked: 0s })

@@ -4,43 +4,50 @@ import ./desk { Account }
 import ./handheld { Handheld }
 import ./messages { Message }
 import ./pick_list { Line, Outcome, PickList, is_recorded, is_same_order }
-import ./units { CartId, ShelfId }
+import ./units { CartId, ItemId, Millimetres, ShelfId }
+
+pub data Pick { cart: CartId, shelf: ShelfId, position: Millimetres }
 
 // What's really so, whatever any node believes.
 pub spec data Ledger {
-  orders: List<PickList>,          // One for each cart that has entered.
-  picks: List<(CartId, ShelfId)>,  // One for each unit that has gone into a cart.
+  orders: List<PickList>,  // One for each cart that has entered.
+  picks: List<Pick>,       // One for each unit that has gone into a cart.
   empty_shelves: List<ShelfId>,
 }
 
-pub spec fn Ledger.units_in(self, cart: Int, shelf: ShelfId) -> Int {
-  @picks.count(pick => pick.0 == cart and pick.1 == shelf)
+pub spec fn Ledger.units_in(self, cart: Int, item: ItemId) -> Int {
+  @picks.count(pick => pick.cart == cart and pick.shelf.item == item)
 }
 
 // The list has each unit in the cart down as picked, or else flagged for recount.
 pub spec fn Ledger.is_covered_by(self, cart: Int, list: PickList) -> Bool {
-  every line in list.lines { @units_in(cart, line.shelf) <= line.picked + line.recount }
+  every line in list.lines { @units_in(cart, line.item) <= line.picked + line.recount }
 }
 
 pub spec fn Ledger.has_no_picks_beyond(self, cart: Int, position: Int) -> Bool {
-  if 0 <= cart < @orders.size {
-    every line in @orders[cart].lines {
-      line.position <= position or @units_in(cart, line.shelf) == 0
-    }
-  }
+  every pick in @picks { pick.cart != cart or pick.position <= position }
 }
 
-pub spec fn Ledger.after_reach(self, cart: CartId, shelf: ShelfId, outcome: Outcome) -> Ledger {
+pub spec fn Ledger.after_reach(self, cart: CartId, line: Line, outcome: Outcome) -> Ledger {
   match outcome {
-    :picked => Ledger { ..self, picks: @picks + [(cart, shelf)] }
-    :shelf_empty => Ledger { ..self, empty_shelves: @empty_shelves + [shelf] }
+    :picked => Ledger {
+      ..self,
+      picks: @picks + [Pick { cart, shelf: line.shelf(), position: line.position }],
+    }
+    :shelf_empty => Ledger { ..self, empty_shelves: @empty_shelves + [line.shelf()] }
   }
 }
 
-// A copy may be out of date, but nothing on it is wrong.
+// A copy may be out of date, but nothing on it is wrong. It can only be behind the cart by picks
+// from its own shelf or a later one, since those that it has passed are empty.
 pub spec fn is_true_line(ledger: Ledger, cart: Int, line: Line) -> Bool {
-  line.picked <= ledger.units_in(cart, line.shelf) <= line.ordered - line.missing
-    and (line.missing == 0 or ledger.empty_shelves.has(line.shelf))
+  line.picked <= ledger.units_in(cart, line.item) <= line.ordered - line.missing
+    and (every index in 0..line.shelves_passed {
+      ledger.empty_shelves.has(ShelfId { item: line.item, index })
+    })
+    and (line.missing == 0 or (line.is_at_last_shelf() and ledger.empty_shelves.has(line.shelf())))
+    and (ledger.units_in(cart, line.item) <= line.picked + line.recount
+      or any pick in ledger.picks { pick.cart == cart and pick.position >= line.position })
 }
 
 pub spec fn is_true_list(ledger: Ledger, cart: Int, list: PickList) -> Bool {
@@ -81,14 +88,14 @@ pub proof fn picker_reaches(
   cart: CartId,
   before: PickList,
   after: PickList,
-  shelf: ShelfId,
+  line: Line,
   outcome: Outcome,
 ) {
   require is_true_list(ledger, cart, before), is_recorded(before, after, outcome)
-  require before.next is some(next) and before.lines[next].shelf == shelf
+  require before.next is some(next) and before.lines[next] == line
   require ledger.is_covered_by(cart, before)
-  require if outcome == :picked { not ledger.empty_shelves.has(shelf) }
-  claim ledger.after_reach(cart, shelf, outcome).is_covered_by(cart, after)
-  claim keeps_lists_true(ledger, ledger.after_reach(cart, shelf, outcome))
-  claim is_true_list(ledger.after_reach(cart, shelf, outcome), cart, after)
+  require if outcome == :picked { not ledger.empty_shelves.has(line.shelf()) }
+  claim ledger.after_reach(cart, line, outcome).is_covered_by(cart, after)
+  claim keeps_lists_true(ledger, ledger.after_reach(cart, line, outcome))
+  claim is_true_list(ledger.after_reach(cart, line, outcome), cart, after)
 }

@@ -8,7 +8,7 @@ import ./messages { Message }
 import ./pace { Meter, Stretch, adds_pick, adds_stretch }
 import ./pick_list { Outcome, PickList }
 import ./radio { Conditions, Radio }
-import ./units { CartId, Millimetres, PickerId, ShelfId }
+import ./units { CartId, ItemId, Millimetres, PickerId }
 
 pub const tick_length = 100ms
 
@@ -74,7 +74,7 @@ pub fn Network.new(setup: Setup, conditions: Conditions, seed: Int) -> Network {
 
 // A cart enters empty, with nothing recorded on its list.
 pub spec fn Network.allows_list(self, list: PickList) -> Bool {
-  list.is_blank() and every shelf: ShelfId { @ledger.units_in(@ledger.orders.size, shelf) == 0 }
+  list.is_blank() and every item: ItemId { @ledger.units_in(@ledger.orders.size, item) == 0 }
 }
 
 // The desk is told which list the next cart is for. That takes no message.
@@ -102,7 +102,7 @@ pub spec fn ledger_after(ledger: Ledger, device: Handheld, input: Input) -> Ledg
   if input is :reached(outcome, _)
       and device.in_hand is some(hand)
       and device.next_pick() is some(line) {
-    ledger.after_reach(hand.cart, line.shelf, outcome)
+    ledger.after_reach(hand.cart, line, outcome)
   } else {
     ledger
   }
@@ -119,7 +119,7 @@ pub spec fn Network.allows(self, picker: PickerId, input: Input) -> Bool {
     :reached(outcome, _) => device.in_hand is some(hand)
       and device.is_responsible(hand.cart, @now)
       and device.next_pick() is some(line)
-      and (outcome == :shelf_empty or not @ledger.empty_shelves.has(line.shelf))
+      and (outcome == :shelf_empty or not @ledger.empty_shelves.has(line.shelf()))
       and every other, teammate in @handhelds {
         other == picker or teammate.in_hand?.cart != hand.cart
       }
@@ -196,7 +196,7 @@ pub fn Network.input(edit self, picker: PickerId, input: Input) {
         hand.cart,
         was.held[hand.cart].list,
         @handhelds[picker].held[hand.cart].list,
-        line.shelf,
+        line,
         outcome,
       )
       freshness.handheld_records(before, old @ledger, @world(), @ledger, picker, hand.cart, outcome)

@@ -1,10 +1,10 @@
 import random
 import ./pace { Workload }
-import ./pick_list { Line }
+import ./random_plans { line_for }
 
 // Three pickers, and two orders of 50 units each from a shelf at the start.
 fn new_network(conditions: Conditions, seed: Int) -> Network {
-  list = PickList([Line(0, 0, 50)])
+  list = PickList([line_for(0, [0], 50)])
   var network = Network(
     Setup { team_size: 3, workload: Workload { line_length: 9000, orders: 2, units: 100 } },
     conditions,

@@ -1,10 +1,22 @@
 // An order's pick list, which says what has become of each ordered unit.
-import ./units { Millimetres, ShelfId }
+import ./units { ItemId, Millimetres, ShelfId }
 
-// The units that an order wants from one shelf.
+// Where an item's shelves are. Lists are copied into messages, so they all share one of these.
+pub type Places = Frozen<List<Millimetres>>
+
+// There's at least one, and they're in the order that a cart reaches them.
+pub spec fn is_route(places: [Millimetres]) -> Bool {
+  places.size > 0 and every i in 0..places.size {
+    every j in i + 1..places.size { places[i] <= places[j] }
+  }
+}
+
+// The units that an order wants of one item.
 pub type Line {
-  pub readonly shelf: ShelfId,
-  pub readonly position: Millimetres,
+  pub readonly item: ItemId,
+  pub readonly places: Places,
+  pub readonly shelves_passed: Size = 0,  // Each was found empty, and wasn't the last.
+  pub readonly position: Millimetres,     // Of the shelf after those.
   pub readonly ordered: Size,
   pub readonly picked: Size = 0,
   pub readonly missing: Size = 0,
@@ -12,10 +24,18 @@ pub type Line {
 }
   // No unit is counted twice.
   claim @picked + @missing + @recount <= @ordered
+  claim is_route(@places.value) and @places.get(@shelves_passed) == @position
 
-pub fn Line.new(shelf: ShelfId, position: Millimetres, ordered: Size) -> Line {
-  Line { shelf, position, ordered }
+pub fn Line.new(item: ItemId, take places: Places, ordered: Size) -> Line {
+  proved require is_route(places.value)
+
+  Line { item, position: places[0], places, ordered }
 }
+
+// The shelf to try for the open units.
+pub fn Line.shelf(self) -> ShelfId { ShelfId { item: @item, index: @shelves_passed } }
+
+pub fn Line.is_at_last_shelf(self) -> Bool { @shelves_passed == @places.size - 1 }
 
 // How many units are still to be dealt with.
 pub fn Line.open(self) -> Int { @ordered - @picked - @missing - @recount }
@@ -27,12 +47,12 @@ pub type PickList {
   pub readonly lines: List<Line>,  // As the order names them.
   pub readonly next: Size?,        // The line to pick next. A handheld asks for it on every tick.
 }
-  claim has_no_shelf_twice(@lines)
+  claim has_no_item_twice(@lines)
   claim is_next(@lines, @next)
 
-pub spec fn has_no_shelf_twice(lines: [Line]) -> Bool {
+pub spec fn has_no_item_twice(lines: [Line]) -> Bool {
   every i, line in lines {
-    every j, other in lines { i == j or line.shelf != other.shelf }
+    every j, other in lines { i == j or line.item != other.item }
   }
 }
 
@@ -61,7 +81,7 @@ fn find_next(lines: [Line]) -> Size? {
 }
 
 pub fn PickList.new(lines: [Line]) -> PickList {
-  proved require has_no_shelf_twice(lines)
+  proved require has_no_item_twice(lines)
   claim result.lines == lines
 
   PickList { lines, next: find_next(lines) }
@@ -73,7 +93,9 @@ pub fn PickList.open(self) -> Int { @lines.sum(line => line.open()) }
 
 // Nothing has been recorded on it yet.
 pub spec fn PickList.is_blank(self) -> Bool {
-  every line in @lines { line.picked + line.missing + line.recount == 0 }
+  every line in @lines {
+    line.shelves_passed + line.picked + line.missing + line.recount == 0
+  }
 }
 
 pub fn PickList.is_complete(self) -> Bool {
@@ -85,8 +107,8 @@ pub fn PickList.is_complete(self) -> Bool {
 // Whether the two lists are for the same units, whatever has become of them.
 pub spec fn is_same_order(a: PickList, b: PickList) -> Bool {
   a.lines.size == b.lines.size and every i, line in a.lines {
-    line.shelf == b.lines[i].shelf
-      and line.position == b.lines[i].position
+    line.item == b.lines[i].item
+      and line.places == b.lines[i].places
       and line.ordered == b.lines[i].ordered
   }
 }
@@ -96,14 +118,20 @@ pub spec fn is_recorded(before: PickList, after: PickList, outcome: Outcome) -> 
   next = before.next else return false
   is_same_order(after, before)
     and (every i, line in after.lines { i == next or line == before.lines[i] })
-    and after.lines[next].recount == before.lines[next].recount
-    and after.lines[next].picked
-      == before.lines[next].picked + (if outcome == :picked { 1 } else { 0 })
-    and after.lines[next].open()
-      == if outcome == :picked { before.lines[next].open() - 1 } else { 0 }
+    and is_recorded_on(before.lines[next], after.lines[next], outcome)
 }
 
-// Records one reach for the next line. An empty shelf settles all that's left of that line.
+pub spec fn is_recorded_on(before: Line, after: Line, outcome: Outcome) -> Bool {
+  moves_on = outcome == :shelf_empty and before.shelves_passed + 1 < before.places.size
+  gives_up = outcome == :shelf_empty and not moves_on
+  after.recount == before.recount
+    and after.picked == before.picked + (if outcome == :picked { 1 } else { 0 })
+    and after.shelves_passed == before.shelves_passed + (if moves_on { 1 } else { 0 })
+    and after.missing == before.missing + if gives_up { before.open() } else { 0 }
+}
+
+// Records one reach for the next line. An empty shelf sends it on to the item's next one, and the
+// last settles all that's left of it.
 pub fn PickList.record(edit self, outcome: Outcome) {
   claim is_recorded(old self, self, outcome)
   claim is_same_order(self, old self)
@@ -124,7 +152,11 @@ pub fn PickList.record(edit self, outcome: Outcome) {
   edit line = @lines[next]
   match outcome {
     :picked => line.picked += 1
-    :shelf_empty => line.missing += line.open()
+    :shelf_empty if line.is_at_last_shelf() => line.missing += line.open()
+    :shelf_empty => {
+      line.shelves_passed += 1
+      line.position = line.places[line.shelves_passed]
+    }
   }
 
   @next = find_next(@lines)
@@ -132,6 +164,7 @@ pub fn PickList.record(edit self, outcome: Outcome) {
 
 // Brings an old copy of a list up to date with a cart that has reached `position`. Any open unit up
 // to there may be in the cart already. None beyond it can be, since carts only go forward.
+// This copy may not know that a shelf was empty, so having a later one doesn't spare a line.
 pub fn PickList.flag_for_recount(edit self, position: Millimetres) {
   claim is_same_order(self, old self)
   claim every i, line in @lines {
@@ -139,7 +172,8 @@ pub fn PickList.flag_for_recount(edit self, position: Millimetres) {
   }
 
   claim every i, line in @lines {
-    if line.position <= position { line.open() == 0 } else { line == (old @lines)[i] }
+    line.shelves_passed == (old @lines)[i].shelves_passed
+      and if line.position <= position { line.open() == 0 } else { line == (old @lines)[i] }
   }
 
   for edit line in @lines {

@@ -1,8 +1,8 @@
 // What the manager supplies, and how it's read from JSON.
 import json { Json }
-import ./pick_list { Line, PickList, has_no_shelf_twice }
+import ./pick_list { Line, PickList, Places, has_no_item_twice, is_route }
 import ./radio { Conditions, Outage, Percent }
-import ./units { Millimetres, PickerId, VanId }
+import ./units { ItemId, Millimetres, PickerId, VanId }
 
 // These are the most that a plan may have. They keep a pace from being cut short, and a shift from
 // taking too long to simulate.
@@ -12,7 +12,12 @@ const max_line_metres = 10_000
 const max_units = 1_000_000  // Of all the orders together.
 
 // Stock is none if the shelf never runs out.
-pub data Shelf { item: Text, position: Millimetres, stock: Size? = none }
+pub data Shelf { position: Millimetres, stock: Size? = none }
+
+// Its shelves are in the order that a cart reaches them.
+pub data Item { name: Text, shelves: List<Shelf> }
+
+pub fn Item.places(self) -> Places { Frozen.of(@shelves.map(shelf => shelf.position)) }
 
 pub data Span { start: Duration, length: Duration }
 
@@ -43,7 +48,7 @@ pub data Plan {
   line_length: Millimetres,
   cart_length: Millimetres,
   handover_time: Duration,
-  shelves: List<Shelf>,
+  items: List<Item>,
   pickers: List<Picker>,  // The lineup, beginning at the start of the line.
   orders: List<Order>,
   radio: Conditions,
@@ -57,7 +62,16 @@ pub spec fn Plan.is_valid(self) -> Bool {
     and 0 < @line_length <= 1000 * max_line_metres
     and @units() <= max_units
     and (every picker in @pickers { picker.is_valid() })
-    and every order in @orders { order.list.is_blank() }
+    and every order in @orders {
+      order.list.is_blank() and has_all_shelves(order.list.lines, @items)
+    }
+}
+
+// Each line has a place for each of its item's shelves.
+pub spec fn has_all_shelves(lines: [Line], items: [Item]) -> Bool {
+  every line in lines {
+    line.item < items.size and line.places.size == items[line.item].shelves.size
+  }
 }
 
 pub spec fn Plan.units(self) -> Int {
@@ -158,22 +172,27 @@ pub fn read(source: [u8]) -> Plan {
 
   file = json.decode_strict<PlanFile>(source) catch e { fail Invalid { reason: "{e}" } }
   if file.pickers.is_empty() { fail Invalid { reason: "there are no pickers" } }
-  shelf_ids = ids_by_name("shelves", file.shelves.map(shelf => shelf.item))
+  item_ids = ids_by_name("shelves", file.shelves.map(shelf => shelf.item))
   picker_ids = ids_by_name("pickers", file.pickers.map(picker => picker.name))
   van_ids = ids_by_name("vans", file.vans.map(van => van.name))
   _ = ids_by_name("orders", file.orders.map(order => order.name))
 
-  shelves = file.shelves.map(entry => read_shelf(entry, file.line_metres))
+  items = file.shelves.map(entry => Item {
+    name: entry.item,
+    shelves: [read_shelf(entry, file.line_metres)],
+  })
+
+  places = items.map(item => item.places())
   plan = Plan {
     line_length: millimetres(file.line_metres),
     cart_length: millimetres(file.cart_metres),
     handover_time: duration(file.handover_seconds),
     pickers: file.pickers.map(entry => read_picker(entry, file.pick_seconds)),
-    orders: file.orders.map(entry => read_order(entry, shelves, shelf_ids, van_ids)),
+    orders: file.orders.map(entry => read_order(entry, places, item_ids, van_ids)),
     radio: read_radio(file.radio, picker_ids),
     vans: file.vans.map(entry => Van { name: entry.name, leaves: duration(entry.leaves) }),
     start_orders: file.start_orders,
-    shelves,
+    items,
   }
 
   if plan.count_units() > max_units {
@@ -211,7 +230,7 @@ fn read_shelf(entry: ShelfEntry, line_metres: LineMetres) -> Shelf {
     fail Invalid { reason: "the shelf for {json.quote(entry.item)} is past the end of the line" }
   }
 
-  Shelf { item: entry.item, position: millimetres(entry.at), stock: entry.stock }
+  Shelf { position: millimetres(entry.at), stock: entry.stock }
 }
 
 fn read_picker(entry: PickerEntry, usual_pick_seconds: PickSeconds) -> Picker {
@@ -233,25 +252,25 @@ fn read_spans(entries: [SpanEntry]) -> List<Span> {
 
 fn read_order(
   entry: OrderEntry,
-  shelves: [Shelf],
-  shelf_ids: Map<Text, Size>,
+  places: [Places],
+  item_ids: Map<Text, ItemId>,
   van_ids: Map<Text, VanId>,
 ) -> Order {
-  proved require has_no_id_twice(shelf_ids)
+  proved require has_no_id_twice(item_ids)
   claim if succeeds { result.list.is_blank() }
 
   var lines = List<Line>()
-  for item, quantity in entry.items {
-    invariant has_no_shelf_twice(lines)
+  for item_name, quantity in entry.items {
+    invariant has_no_item_twice(lines)
     invariant every line in lines {
-      every name, id in shelf_ids { id != line.shelf or not _rest.has(name) }
+      every name, id in item_ids { id != line.item or not _rest.has(name) }
     }
 
-    shelf = shelf_ids.get(item) else fail Invalid {
-      reason: "order {json.quote(entry.name)} wants {json.quote(item)}, which has no shelf",
+    item = item_ids.get(item_name) else fail Invalid {
+      reason: "order {json.quote(entry.name)} wants {json.quote(item_name)}, which has no shelf",
     }
 
-    lines.push(Line(shelf, shelves[shelf].position, quantity))
+    lines.push(Line(item, places[item], quantity))
   }
 
   order = Order { name: entry.name, list: PickList(lines), arrives: duration(entry.arrives) }

@@ -1,3 +1,5 @@
+import ./random_plans { line_for }
+
 const sample = `
   {
     "line_metres": 20,
@@ -16,9 +18,9 @@ test "a plan is read, with its defaults" {
     line_length: 20_000,
     cart_length: 1000,
     handover_time: 2s,
-    shelves: [
-      Shelf { item: "milk", position: 12_500, stock: 3 },
-      Shelf { item: "eggs", position: 4000 },
+    items: [
+      Item { name: "milk", shelves: [Shelf { position: 12_500, stock: 3 }] },
+      Item { name: "eggs", shelves: [Shelf { position: 4000 }] },
     ],
     pickers: [
       Picker {
@@ -35,7 +37,7 @@ test "a plan is read, with its defaults" {
       },
     ],
     orders: [
-      Order { name: "A", list: PickList([Line(0, 12_500, 2), Line(1, 4000, 1)]) },
+      Order { name: "A", list: PickList([line_for(0, [12_500], 2), line_for(1, [4000], 1)]) },
       Order { name: "B", list: PickList([]) },
     ],
     radio: Conditions { loss: 10, outages: [Outage { from: 60s, until: 90s, picker: 1 }] },

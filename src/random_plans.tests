@@ -1,19 +1,14 @@
 // Random plans, for the tests that run whole shifts.
 import random { Rng }
 import ./pick_list { Line, PickList }
-import ./plan { Order, Picker, Plan, Shelf, Span, Van }
+import ./plan { Item, Order, Picker, Plan, Shelf, Span, Van }
 import ./radio { Conditions, Outage }
 import ./shift { Shift }
 
 // The line is short and crowded, and shelves often share a place or are at its very ends.
 pub fn random_plan(seed: Int) -> Plan {
   var rng = random.new(seed)
-  shelves = List.filled_by(5, i => Shelf {
-    item: "item {i}",
-    position: 2000 * rng.between(0, 6),
-    stock: if rng.chance(0.5) { rng.below(8) } else { none },
-  })
-
+  items = List.filled_by(5, i => Item { name: "item {i}", shelves: random_shelves(edit rng) })
   pickers = List.filled_by(rng.between(1, 5), i => Picker {
     name: "picker {i}",
     speed: 10 * rng.between(30, 200),
@@ -25,17 +20,32 @@ pub fn random_plan(seed: Int) -> Plan {
     line_length: 12_000,
     cart_length: 500 * rng.between(1, 5),
     handover_time: 1s * rng.below(3),
-    orders: List.filled_by(rng.between(1, 8), i => random_order(edit rng, i, shelves)),
+    orders: List.filled_by(rng.between(1, 8), i => random_order(edit rng, i, items)),
     radio: Conditions {},
-    shelves,
+    items,
     pickers,
   }
 }
 
-fn random_order(edit rng: Rng, number: Int, shelves: [Shelf]) -> Order {
+// Half of the items have one shelf. The others have less on each, so that they often run out.
+fn random_shelves(edit rng: Rng) -> List<Shelf> {
+  var positions = List.filled_by(7, i => 2000 * i)
+  rng.shuffle(edit positions)
+  (count, limited, most) = if rng.chance(0.5) { (1, 0.5, 7) } else { (rng.between(2, 4), 0.8, 3) }
+  positions[..count].sorted().map(position => Shelf {
+    position,
+    stock: if rng.chance(limited) { rng.below(most + 1) } else { none },
+  })
+}
+
+pub fn line_for(item: Size, places: List<Int>, ordered: Size) -> Line {
+  Line(item, Frozen.of(places), ordered)
+}
+
+fn random_order(edit rng: Rng, number: Int, items: [Item]) -> Order {
   var lines = List<Line>()
-  for id, shelf in shelves {
-    if rng.chance(0.5) { lines.push(Line(id, shelf.position, rng.between(1, 3))) }
+  for id, item in items {
+    if rng.chance(0.5) { lines.push(Line(id, item.places(), rng.between(1, 3))) }
   }
 
   Order { name: "order {number}", list: PickList(lines) }

@@ -158,7 +158,7 @@ fn Clipboard.looks_like(self, shift: Shift, picker: PickerId, activity: Activity
     and shift.plan.orders.any(order => order.arrives > shift.network.now)
   match activity {
     :working => in_hand is some(cart)
-      and (has_moved or order_of(shift, cart).list.lines.any(line => line.position == now.position))
+      and (has_moved or order_of(shift, cart).list.lines.any(line => line.places.has(now.position)))
     :blocked => (in_hand is not none or (now.position == 0 and @orders_waiting(shift, picker) > 0))
       and (@has_no_room(shift, in_hand else shift.lane.next_cart(), now.position)
         or (in_hand is none and has_to_give_way(shift, picker)))
@@ -193,7 +193,10 @@ fn Clipboard.check_timesheet(self, shift: Shift, picker: PickerId) {
     return
   }
 
-  if shift.plan.shelves.any(shelf => shelf.position == now.position) { return }
+  if shift.plan.items.any(item => item.shelves.any(shelf => shelf.position == now.position)) {
+    return
+  }
+
   moving = 1s * (now.position - was.position) / shift.plan.pickers[picker].speed
   expect now.timesheet.time(:blocked) - was.timesheet.time(:blocked) == tick_length - moving
 }

@@ -150,11 +150,11 @@ fn orders(shift: Shift) -> Rows {
 fn follow_ups(shift: Shift) -> Rows {
   var rows: Rows = [["Order", "Item", "Missing", "Recount", "Of those, in the cart"]]
   for cart in 0..shift.carts.size {
-    for line in final_lines(shift, cart).sorted_by(line => line.position) {
+    for line in final_lines(shift, cart).sorted_by(line => line.places[0]) {
       if line.picked == line.ordered { continue }
-      in_cart = shift.carts[cart].contents.get(line.shelf) else 0
+      in_cart = shift.carts[cart].contents.get(line.item) else 0
       found = if line.recount == 0 { "" } else { "{in_cart - line.picked}" }
-      item = shift.plan.shelves[line.shelf].item
+      item = shift.plan.items[line.item].name
       rows.push([shift.order_in(cart).name, item, "{line.missing}", "{line.recount}", found])
     }
   }

@@ -102,10 +102,10 @@ fn check_follow_ups(report: Str, shift: Shift) {
   var rows = List<Text>()
   for cart, account in shift.network.desk.accounts {
     short = account.list.lines.filter(line => line.missing > 0 or line.recount > 0)
-    for line in short.sorted_by(line => shift.plan.shelves[line.shelf].position) {
-      item = shift.plan.shelves[line.shelf].item
+    for line in short.sorted_by(line => shift.plan.items[line.item].shelves[0].position) {
+      item = shift.plan.items[line.item].name
       var row = "{order_of(shift, cart).name}|{item}|{line.missing}|{line.recount}"
-      unlisted = (shift.carts[cart].contents.get(line.shelf) else 0) - line.picked
+      unlisted = (shift.carts[cart].contents.get(line.item) else 0) - line.picked
       if line.recount > 0 { row.add("|{unlisted}") }
       rows.push(row)
     }

@@ -5,10 +5,10 @@ import ./plan { Plan }
 import ./random_plans {
   faulty_plan, is_named_by_outage, order_of, random_plan, silent_plan, timed_plan,
 }
-import ./shift { Shift }
+import ./shift { Shift, run }
 import ./timesheet { Activity }
 
-data CartView { id: Int, position: Int, units: Int, pushers: List<Int> }
+data CartView { id: Int, position: Int, contents: Map<Size, Size>, pushers: List<Int> }
 
 fn view_carts(shift: Shift) -> List<CartView> {
   var views = List<CartView>()
@@ -19,7 +19,7 @@ fn view_carts(shift: Shift) -> List<CartView> {
       if worker.task is :pushing(push) and push.cart == id { pushers.push(picker) }
     }
 
-    views.push(CartView { id, position, units: shift.carts[id].contents.values().sum(), pushers })
+    views.push(CartView { id, position, contents: shift.carts[id].contents, pushers })
   }
 
   views
@@ -41,10 +41,30 @@ fn check_tick(before: [CartView], after: [CartView], shift: Shift) {
       .map(device => Int(device.id))
     expect responsible.size <= 1 and cart.pushers.size <= 1
     expect cart.position >= was.position
-    if cart.position != was.position or cart.units != was.units {
+    if cart.position != was.position or cart.contents != was.contents {
       expect responsible.size == 1 and responsible == was.pushers
     }
   }
+}
+
+// Each unit that went into a cart came off a shelf beside it, and that item's earlier shelves had
+// run out. `stock` is the onlooker's own count.
+fn check_stock(edit stock: [List<Size?>], before: [CartView], after: [CartView], shift: Shift) {
+  for cart in after {
+    was = before.first_where(view => view.id == cart.id)
+    for item, units in cart.contents {
+      taken = units - (was?.contents.get(item) else 0)
+      if taken == 0 { continue }
+      index = shift.plan.items[item].shelves.find_where(shelf => shelf.position == cart.position)
+        else panic("the cart isn't at one of that item's shelves")
+      expect stock[item][..index].all(left => left == 0)
+      edit left = stock[item][index] else continue
+      expect taken <= left
+      left -= taken
+    }
+  }
+
+  expect shift.stock == stock
 }
 
 // Times how long each picker has stood with a cart, waiting for their handheld in their own outage.
@@ -66,23 +86,18 @@ fn check_end(shift: Shift) {
     order = order_of(shift, cart)
     account = shift.network.desk.accounts[cart]
     expect account.finish is not none
-    expect account.list.lines.map(line => line.shelf) == order.list.lines.map(line => line.shelf)
+    expect account.list.lines.map(line => line.item) == order.list.lines.map(line => line.item)
     for i, line in account.list.lines {
       expect line.picked + line.missing + line.recount == order.list.lines[i].ordered
       expect line.picked
-        <= (shift.carts[cart].contents.get(line.shelf) else 0)
+        <= (shift.carts[cart].contents.get(line.item) else 0)
         <= line.picked + line.recount
-      if line.missing > 0 { expect shift.stock[line.shelf] == 0 }
+      if line.missing > 0 { expect shift.stock[line.item].all(left => left == 0) }
     }
 
     expect shift.carts[cart].contents.all(
-      (shelf, _) => order.list.lines.any(line => line.shelf == shelf)
+      (item, _) => order.list.lines.any(line => line.item == item)
     )
-  }
-
-  for id, shelf in shift.plan.shelves {
-    taken = shift.carts.sum(cart => cart.contents.get(id) else 0)
-    expect shift.stock[id].map(left => left + taken) == shelf.stock.map(stock => Int(stock))
   }
 
   for worker in shift.workers {
@@ -132,11 +147,13 @@ fn check_proposal(shift: Shift) {
 fn checked_run(plan: Plan, seed: Int) -> Shift {
   var shift = Shift(plan, seed), before = List<CartView>()
   var stopwatches = plan.pickers.map(_ => 0s)
+  var stock = plan.items.map(item => item.shelves.map(shelf => shelf.stock))
   while not shift.is_over() {
     expect shift.network.now < 3h
     shift.tick()
     after = view_carts(shift)
     check_tick(before, after, shift)
+    check_stock(edit stock, before, after, shift)
     check_stopwatches(edit stopwatches, shift)
     before = after
   }
@@ -160,4 +177,28 @@ test "breaks alone never cause a recount, or a wait for a lease to run out" (see
   for account in shift.network.desk.accounts {
     expect account.lease.term == 1 and account.list.lines.all(line => line.recount == 0)
   }
+}
+
+// Carts never pass, so with no recounts, it's as if each order had the warehouse to itself in turn.
+test "orders get what a walk down each item's shelves gives, in as many picks" (seed: u32) {
+  plan = random_plan(seed)
+  finished = run(plan, seed)
+  var stock = plan.items.map(item => item.shelves.map(shelf => shelf.stock)), picks = 0
+  for account in finished.network.desk.accounts {
+    for line in account.list.lines {
+      var needed = line.ordered
+      for edit left in stock[line.item] {
+        taken = min(needed, left else needed)
+        if edit left is some(units) { units -= taken }
+        needed -= taken
+        picks += taken
+        if needed > 0 { picks += 1 }  // This one finds the shelf empty.
+      }
+
+      expect line.missing == needed and line.picked == line.ordered - needed
+    }
+  }
+
+  expect finished.stock == stock
+  expect finished.network.handhelds.sum(device => device.meters[device.id].picks) == picks
 }

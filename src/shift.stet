@@ -15,7 +15,7 @@ import ./plan { Order, Plan }
 import ./radio { is_named_by_outage }
 import ./timesheet { Activity, Timesheet }
 import ./true_pace { is_true_meter, is_true_pace }
-import ./units { CartId, Millimetres, PickerId, ShelfId }
+import ./units { CartId, ItemId, Millimetres, PickerId, ShelfId }
 
 part shift_terms
 
@@ -49,7 +49,7 @@ pub type Reason = met | took_break | battery_died | no_radio | moved_up
 pub data Cart {
   last_picker: PickerId,
   left_because: Reason = :met,
-  contents: Map<ShelfId, Size> = Map(),  // What's really in it, whatever its list says.
+  contents: Map<ItemId, Size> = Map(),  // What's really in it, whatever its list says.
 }
 
 pub data Handover {
@@ -67,8 +67,8 @@ pub type Shift {
   pub readonly backlog: Backlog,
   pub readonly lane: Lane,
   pub readonly workers: List<Worker>,
-  pub readonly stock: List<Size?>,
-  pub readonly carts: List<Cart> = [],  // Those that have entered.
+  pub readonly stock: List<List<Size?>>,  // What's left on each shelf of each item.
+  pub readonly carts: List<Cart> = [],    // Those that have entered.
   pub readonly handovers: List<Handover> = [],
 }
   claim @network.handhelds.size == @workers.size and @workers.size == @plan.pickers.size
@@ -95,14 +95,12 @@ pub type Shift {
     @plan.orders.get(start.order)?.list == @network.ledger.orders[cart]
   }
   claim every cart: CartId {
-    every shelf: ShelfId {
-      @network.ledger.units_in(cart, shelf) == units_in(@carts, cart, shelf)
+    every item: ItemId {
+      @network.ledger.units_in(cart, item) == units_in(@carts, cart, item)
     }
   }
   claim every cart, list in @network.ledger.orders { has_only_items_of(@carts, cart, list) }
-  claim every shelf in @network.ledger.empty_shelves {
-    0 <= shelf < @stock.size and @stock[shelf] == 0
-  }
+  claim every shelf in @network.ledger.empty_shelves { has_run_out(@stock, shelf) }
   claim every cart: CartId {
     cart < @lane.front or @network.ledger.has_no_picks_beyond(cart, place_in(@lane, cart))
   }
@@ -162,7 +160,7 @@ pub fn Shift.new(plan: Plan, seed: Int) -> Shift {
       position: 0,
       timesheet: Timesheet(),
     }),
-    stock: plan.shelves.map(shelf => shelf.stock),
+    stock: plan.items.map(item => item.shelves.map(shelf => shelf.stock)),
     plan,
   }
 }
@@ -189,13 +187,16 @@ pub fn run(plan: Plan, seed: Int) -> Shift {
       }
   }
 
-  // A unit that's called picked is in the cart, and one that's called missing had run out. Any
-  // other unit in the cart is flagged for recount, so nobody gets more than they ordered.
+  // A unit that's called picked is in the cart, and one that's called missing had run out on every
+  // shelf. Any other unit in the cart is flagged for recount, so nobody gets more than they
+  // ordered.
   claim every cart, account in result.network.desk.accounts {
     every line in account.list.lines {
-      line.picked <= units_in(result.carts, cart, line.shelf) <= line.picked + line.recount
+      line.picked <= units_in(result.carts, cart, line.item) <= line.picked + line.recount
         and if line.missing > 0 {
-          line.shelf < result.stock.size and result.stock[line.shelf] == 0
+          line.item < plan.items.size and every index in 0..plan.items[line.item].shelves.size {
+            has_run_out(result.stock, ShelfId { item: line.item, index })
+          }
         }
     }
   }
@@ -583,7 +584,7 @@ fn Shift.push_cart(edit self, picker: PickerId, push: Push, goal: Millimetres) {
 
 fn Shift.pick(edit self, picker: PickerId, push: Push, shelf: ShelfId) {
   proved require may_touch(self, self, picker, push.cart)
-  proved require @network.handhelds[picker].next_pick()?.shelf == shelf
+  proved require @network.handhelds[picker].next_pick()?.shelf() == shelf
   proved require @workers[picker].task == :pushing(push)
   claim touches_own_cart(old self, self, picker)
 
@@ -594,11 +595,12 @@ fn Shift.pick(edit self, picker: PickerId, push: Push, shelf: ShelfId) {
     :pushing(Push { ..push, pick_progress: if is_done { 0s } else { progress }, silent_wait: 0s })
   if not is_done { return }
 
-  if @stock[shelf] == 0 {
+  edit stock = @stock[shelf.item][shelf.index]
+  if stock == 0 {
     return @network.input(picker, :reached(:shelf_empty, progress))
   }
 
-  if edit @stock[shelf] is some(left) { left -= 1 }
-  @carts[push.cart].contents.get_or_insert(shelf, 0) += 1
+  if edit stock is some(left) { left -= 1 }
+  @carts[push.cart].contents.get_or_insert(shelf.item, 0) += 1
   @network.input(picker, :reached(:picked, progress))
 }

@@ -1,13 +1,17 @@
 import ./backlog { Start }
 import ./pick_list { Line, PickList }
-import ./plan { Order, Picker, Shelf, Span }
+import ./plan { Item, Order, Picker, Shelf, Span }
 import ./radio { Conditions, Outage }
 
 // A 100 m line with a shelf every 10 m. Each order wants a unit from every shelf, and each picker
 // takes as long to pick one as to walk a metre.
 fn even_plan(speeds: [Millimetres], order_count: Size) -> Plan {
-  shelves = List.filled_by(10, i => Shelf { item: "item {i}", position: 5000 + 10_000 * i })
-  list = PickList(List.filled_by(10, i => Line(i, shelves[i].position, 1)))
+  items = List.filled_by(10, i => Item {
+    name: "item {i}",
+    shelves: [Shelf { position: 5000 + 10_000 * i }],
+  })
+
+  list = PickList(List.filled_by(10, i => Line(i, items[i].places(), 1)))
   Plan {
     line_length: 100_000,
     cart_length: 1000,
@@ -19,7 +23,7 @@ fn even_plan(speeds: [Millimetres], order_count: Size) -> Plan {
     }),
     orders: List.filled_by(order_count, i => Order { name: "order {i}", list }),
     radio: Conditions {},
-    shelves,
+    items,
   }
 }
 
@@ -57,7 +61,7 @@ test "a fast picker behind a slow one is blocked, and the shift takes longer" {
 
 test "when a shelf runs out, the later orders are the ones that go short" {
   var plan = even_plan([500, 1000], 3)
-  plan.shelves[4].stock = 2
+  plan.items[4].shelves[0].stock = 2
   shift = run(plan, 1)
   lines = shift.network.desk.accounts.map(account => account.list.lines[4])
   expect lines.map(line => [line.picked, line.missing]) == [[1, 0], [1, 0], [0, 1]]
@@ -228,7 +232,7 @@ test "a fast picker who was stuck behind a slow one is measured at their true pa
 
 test "finding a shelf empty is a timed pick, so it leaves no pace to guess" {
   var plan = even_plan([1000], 1)
-  for edit shelf in plan.shelves { shelf.stock = 0 }
+  for edit item in plan.items { item.shelves[0].stock = 0 }
   expect run(plan, 1).proposal() == Proposal { paces: [110s], lineup: [0], guessed: [] }
 }
 

@@ -15,14 +15,20 @@ spec fn Shift.is_empty_handed(self, picker: Int) -> Bool {
 }
 
 // A cart that's yet to enter is empty, and at the start.
-pub spec fn units_in(carts: [Cart], cart: Int, shelf: ShelfId) -> Int {
-  if 0 <= cart < carts.size { carts[cart].contents.get(shelf) else 0 } else { 0 }
+pub spec fn units_in(carts: [Cart], cart: Int, item: ItemId) -> Int {
+  if 0 <= cart < carts.size { carts[cart].contents.get(item) else 0 } else { 0 }
 }
 
 pub spec fn has_only_items_of(carts: [Cart], cart: Int, list: PickList) -> Bool {
-  every shelf: ShelfId {
-    units_in(carts, cart, shelf) == 0 or any line in list.lines { line.shelf == shelf }
+  every item: ItemId {
+    units_in(carts, cart, item) == 0 or any line in list.lines { line.item == item }
   }
+}
+
+pub spec fn has_run_out(stock: [List<Size?>], shelf: ShelfId) -> Bool {
+  shelf.item < stock.size
+    and shelf.index < stock[shelf.item].size
+    and stock[shelf.item][shelf.index] == 0
 }
 
 pub spec fn place_in(lane: Lane, cart: Int) -> Int { lane.positions.get(cart - lane.front) else 0 }
@@ -30,8 +36,8 @@ pub spec fn place_in(lane: Lane, cart: Int) -> Int { lane.positions.get(cart - l
 // Nobody has filled this cart or moved it, except to drop it off.
 pub spec fn is_untouched(before: Shift, after: Shift, cart: Int) -> Bool {
   (cart < after.lane.front or place_in(after.lane, cart) == place_in(before.lane, cart))
-    and every shelf: ShelfId {
-      units_in(after.carts, cart, shelf) == units_in(before.carts, cart, shelf)
+    and every item: ItemId {
+      units_in(after.carts, cart, item) == units_in(before.carts, cart, item)
     }
 }
 

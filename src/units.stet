@@ -10,7 +10,10 @@ pub type Nanometres = Int
 pub type CartId = Size
 
 // Each of these is an index into one of the plan's lists.
+pub type ItemId = Size
 pub type OrderId = Size
 pub type PickerId = Size
-pub type ShelfId = Size
 pub type VanId = Size
+
+// An item's shelves are counted from the start of the line.
+pub data ShelfId { item: ItemId, index: Size }
