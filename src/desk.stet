@@ -144,7 +144,7 @@ fn Account.answer_report(edit self, grant: Grant, is_at_packing: Bool, now: Dura
   if grant.lease.term != @lease.term { return :revoked(cart, grant.lease.term) }
 
   // Reports can overtake each other, but within a term a list only gets closer to complete.
-  if grant.list.open() < @list.open() { @list = grant.list }
+  if grant.list.progress() > @list.progress() { @list = grant.list }
   @newest_ask_at = max(@newest_ask_at, grant.ask.at)
   if is_at_packing and @list.is_complete() {
     @finish = Finish { picker: grant.ask.picker, at: now }

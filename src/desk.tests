@@ -26,7 +26,8 @@ fn with_picks(take grant: Grant, count: Int) -> Grant {
 test "a new order goes out whole, and again if the answer was lost" {
   var desk = new_desk()
   grant = desk.grant_for(first_ask, 1s)
-  expect grant.lease == Lease { term: 1, until: 31s } and grant.list.open() == 3
+  expect grant.lease == Lease { term: 1, until: 31s }
+    and grant.list.lines.sum(line => line.open()) == 3
   expect desk.grant_for(first_ask, 50s) == Grant { ..grant, lease: Lease { term: 1, until: 80s } }
 }
 
@@ -57,7 +58,19 @@ test "a late report doesn't undo a newer one" {
   grant = desk.grant_for(first_ask, 1s)
   _ = desk.answer(:progress(with_picks(grant, 2)), 2s)
   _ = desk.answer(:progress(with_picks(grant, 1)), 3s)
-  expect desk.accounts[0].list.open() == 1
+  expect desk.accounts[0].list.lines.sum(line => line.open()) == 1
+}
+
+test "the desk hears that a shelf was empty, so a recovery before the next one flags nothing" {
+  var desk = Desk()
+  desk.open_account(PickList([line_for(0, [0, 9000], 2)]))
+  first = desk.grant_for(first_ask, 1s)
+  var moved_on = copy first
+  moved_on.list.record(:shelf_empty)
+  _ = desk.answer(:progress(moved_on), 2s)
+  _ = desk.answer(:progress(first), 3s)
+  recovered = desk.grant_for(Ask { picker: 1, cart: 0, position: 4000, at: 20s }, 40s)
+  expect recovered.lease.term == 2 and recovered.list == moved_on.list
 }
 
 test "an order is closed once, when it's both complete and at packing" {

@@ -89,7 +89,10 @@ pub fn PickList.new(lines: [Line]) -> PickList {
 
 pub fn PickList.next_line(self) -> read Line? { @lines[try @next] }
 
-pub fn PickList.open(self) -> Int { @lines.sum(line => line.open()) }
+// It grows with each reach that's recorded, even one that only finds a shelf empty.
+pub fn PickList.progress(self) -> Int {
+  @lines.sum(line => line.picked + line.missing + line.recount + line.shelves_passed)
+}
 
 // Nothing has been recorded on it yet.
 pub spec fn PickList.is_blank(self) -> Bool {

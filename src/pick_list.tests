@@ -31,7 +31,7 @@ test "an empty shelf settles the rest of its line, and no other" {
   list.record(:picked)
   list.record(:shelf_empty)
   expect counts(list) == [(0, 0, 0), (1, 2, 0), (0, 0, 0)]
-  expect list.open() == 3
+  expect list.lines.sum(line => line.open()) == 3
 }
 
 test "a recount covers the open units up to the cart, including the shelf where it stands" {

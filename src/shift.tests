@@ -122,6 +122,20 @@ test "picks that only a dead handheld knew of are flagged, and not picked again"
   expect shift.time(0, :away) == 60s
 }
 
+// The one unit at 5 m is picked just after 6 s, and that shelf is found empty a second later.
+test "units that a dead handheld may have picked are flagged, and not picked at the next shelf" {
+  var plan = even_plan([1000], 1)
+  plan.items[0].shelves = [Shelf { position: 5000, stock: 1 }, Shelf { position: 50_000 }]
+  plan.orders[0].list = PickList([Line(0, plan.items[0].places(), 3)])
+  (silent_from, picked, recount, in_cart) = each((4s, 0, 3, 1), (7s, 1, 2, 1), (9s, 3, 0, 3))
+  plan.radio.outages = [Outage { from: silent_from, until: 40s }]
+  plan.pickers[0].dead_batteries = [Span { start: 20s, length: 60s }]
+  shift = run(plan, 1)
+  line = shift.network.desk.accounts[0].list.lines[0]
+  expect line.picked == picked and line.recount == recount
+  expect shift.carts[0].contents.get(0) == in_cart
+}
+
 test "an order is finished even if the battery dies as it's handed in" {
   var plan = even_plan([1000], 1)
   plan.pickers[0].dead_batteries = [Span { start: 110s + tick_length * each(0..8), length: 5s }]
