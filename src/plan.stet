@@ -172,16 +172,12 @@ pub fn read(source: [u8]) -> Plan {
 
   file = json.decode_strict<PlanFile>(source) catch e { fail Invalid { reason: "{e}" } }
   if file.pickers.is_empty() { fail Invalid { reason: "there are no pickers" } }
-  item_ids = ids_by_name("shelves", file.shelves.map(shelf => shelf.item))
   picker_ids = ids_by_name("pickers", file.pickers.map(picker => picker.name))
   van_ids = ids_by_name("vans", file.vans.map(van => van.name))
   _ = ids_by_name("orders", file.orders.map(order => order.name))
 
-  items = file.shelves.map(entry => Item {
-    name: entry.item,
-    shelves: [read_shelf(entry, file.line_metres)],
-  })
-
+  items = read_items(file.shelves, file.line_metres)
+  item_ids = ids_by_name("items", items.map(item => item.name))
   places = items.map(item => item.places())
   plan = Plan {
     line_length: millimetres(file.line_metres),
@@ -223,6 +219,26 @@ fn ids_by_name(kind: Str, names: [Name]) -> Map<Text, Size> {
   }
 
   ids
+}
+
+fn read_items(entries: [ShelfEntry], line_metres: LineMetres) -> List<Item> {
+  var shelves_by_item = Map<Text, List<Shelf>>()
+  for entry in entries {
+    shelves_by_item.get_or_insert(entry.item, []).push(read_shelf(entry, line_metres))
+  }
+
+  shelves_by_item.map((name, shelves) => read_item(name, shelves))
+}
+
+fn read_item(name: Str, listed: [Shelf]) -> Item {
+  shelves = listed.sorted_by(shelf => shelf.position)
+  for i in 1..shelves.size {
+    if shelves[i - 1].position == shelves[i].position {
+      fail Invalid { reason: "two shelves for {json.quote(name)} are at the same place" }
+    }
+  }
+
+  Item { name, shelves }
 }
 
 fn read_shelf(entry: ShelfEntry, line_metres: LineMetres) -> Shelf {

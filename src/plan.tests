@@ -44,6 +44,18 @@ test "a plan is read, with its defaults" {
   }
 }
 
+test "an item's shelves can be listed in any order" {
+  more = `"at": 4}, {"item": "milk", "at": 12.51}, {"item": "milk", "at": 0, "stock": 0}`
+  plan = read(sample.replace(`"at": 4}`, more))
+  expect plan.items.map(item => item.name) == ["milk", "eggs"]
+  expect plan.items[0].shelves == [
+    Shelf { position: 0, stock: 0 },
+    Shelf { position: 12_500, stock: 3 },
+    Shelf { position: 12_510 },
+  ]
+  expect plan.orders[0].list.lines[0] == line_for(0, [0, 12_500, 12_510], 2)
+}
+
 test "an order can arrive during the shift" {
   plan = read(sample.replace(`"name": "B"`, `"name": "B", "arrives": 20.5`))
   expect plan.orders.map(order => order.arrives) == [0s, 20.5s]
@@ -86,7 +98,8 @@ fn refusal(from: Str, to: Str) -> Text {
 test refusal {
   `"at": 12.5`, `"at": 20`                    => "accepted"
   `"at": 12.5`, `"at": 20.01`                 => `the shelf for "milk" is past the end of the line`
-  `"item": "eggs"`, `"item": "milk"`          => `two shelves are called "milk"`
+  `"eggs", "at": 4`, `"milk", "at": 12.50`    => `two shelves for "milk" are at the same place`
+  `"at": 4`, `"at": 12.5`                     => "accepted"
   `"name": "Bo"`, `"name": "Ann"`             => `two pickers are called "Ann"`
   `"name": "B"`, `"name": "A"`                => `two orders are called "A"`
   `"eggs": 1`, `"ham": 1`                     => `order "A" wants "ham", which has no shelf`
