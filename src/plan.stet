@@ -17,6 +17,8 @@ pub data Shelf { position: Millimetres, stock: Size? = none }
 // Its shelves are in the order that a cart reaches them.
 pub data Item { name: Text, shelves: List<Shelf> }
 
+pub spec fn Item.is_valid(self) -> Bool { is_route(@shelves.map(shelf => shelf.position)) }
+
 pub fn Item.places(self) -> Places { Frozen.of(@shelves.map(shelf => shelf.position)) }
 
 pub data Span { start: Duration, length: Duration }
@@ -222,8 +224,14 @@ fn ids_by_name(kind: Str, names: [Name]) -> Map<Text, Size> {
 }
 
 fn read_items(entries: [ShelfEntry], line_metres: LineMetres) -> List<Item> {
+  claim if succeeds {
+    every item in result { item.is_valid() }
+  }
+
   var shelves_by_item = Map<Text, List<Shelf>>()
   for entry in entries {
+    invariant every _, shelves in shelves_by_item { shelves.size > 0 }
+
     shelves_by_item.get_or_insert(entry.item, []).push(read_shelf(entry, line_metres))
   }
 
@@ -231,6 +239,9 @@ fn read_items(entries: [ShelfEntry], line_metres: LineMetres) -> List<Item> {
 }
 
 fn read_item(name: Str, listed: [Shelf]) -> Item {
+  proved require listed.size > 0
+  claim if succeeds { result.is_valid() }
+
   shelves = listed.sorted_by(shelf => shelf.position)
   for i in 1..shelves.size {
     if shelves[i - 1].position == shelves[i].position {
@@ -266,6 +277,10 @@ fn read_spans(entries: [SpanEntry]) -> List<Span> {
   spans.sorted_by(span => span.start)
 }
 
+spec fn has_places_of(lines: [Line], places: [Places]) -> Bool {
+  every line in lines { line.item < places.size and line.places == places[line.item] }
+}
+
 fn read_order(
   entry: OrderEntry,
   places: [Places],
@@ -273,11 +288,14 @@ fn read_order(
   van_ids: Map<Text, VanId>,
 ) -> Order {
   proved require has_no_id_twice(item_ids)
-  claim if succeeds { result.list.is_blank() }
+  proved require every route in places { is_route(route.value) }
+  claim if succeeds {
+    result.list.is_blank() and has_places_of(result.list.lines, places)
+  }
 
   var lines = List<Line>()
   for item_name, quantity in entry.items {
-    invariant has_no_item_twice(lines)
+    invariant has_no_item_twice(lines) and has_places_of(lines, places)
     invariant every line in lines {
       every name, id in item_ids { id != line.item or not _rest.has(name) }
     }

@@ -5,13 +5,13 @@ import ./backlog { Backlog, is_in_turn }
 import ./desk { Finish }
 import ./handheld { Proposal, Setup }
 import ./lane { Lane }
-import ./ledger { is_finished }
+import ./ledger { is_finished, is_true_line }
 import ./network { Network, has_same_timings, tick_length }
 import ./pace {
   Meter, Stretch, Workload, are_paces_of, has_no_full_meter, is_slowest_first, is_whole_pace,
 }
-import ./pick_list { PickList, is_same_order }
-import ./plan { Order, Plan }
+import ./pick_list { Line, PickList, is_same_order }
+import ./plan { Order, Plan, has_all_shelves }
 import ./radio { is_named_by_outage }
 import ./timesheet { Activity, Timesheet }
 import ./true_pace { is_true_meter, is_true_pace }
@@ -144,6 +144,20 @@ pub proof fn pickers_never_pass(
   claim shift.workers[b].position + shift.plan.cart_length <= shift.workers[a].position
 }
 
+// A list only passes a shelf that's empty, and has a place for each shelf in the plan.
+proof fn missing_means_sold_out(shift: Shift, cart: Int, line: Line) {
+  require 0 <= cart < shift.carts.size, shift.network.desk.accounts[cart].list.lines.has(line)
+  claim line.missing == 0 or shift.is_sold_out(line.item)
+
+  prove is_true_line(shift.network.ledger, cart, line)
+  prove has_all_shelves(shift.network.ledger.orders[cart].lines, shift.plan.items)
+  prove line.item < shift.plan.items.size
+    and line.places.size == shift.plan.items[line.item].shelves.size
+  prove line.missing == 0 or every index in 0..line.places.size {
+    shift.network.ledger.empty_shelves.has(ShelfId { item: line.item, index })
+  }
+}
+
 pub fn Shift.new(plan: Plan, seed: Int) -> Shift {
   proved require plan.is_valid()
   claim identical(result.plan, plan)
@@ -187,18 +201,19 @@ pub fn run(plan: Plan, seed: Int) -> Shift {
       }
   }
 
-  // A unit that's called picked is in the cart, and one that's called missing had run out on every
-  // shelf. Any other unit in the cart is flagged for recount, so nobody gets more than they
-  // ordered.
+  // A unit that's called picked is in the cart. Any other unit in the cart is flagged for recount,
+  // so nobody gets more than they ordered.
   claim every cart, account in result.network.desk.accounts {
     every line in account.list.lines {
       line.picked <= units_in(result.carts, cart, line.item) <= line.picked + line.recount
-        and if line.missing > 0 {
-          line.item < plan.items.size and every index in 0..plan.items[line.item].shelves.size {
-            has_run_out(result.stock, ShelfId { item: line.item, index })
-          }
-        }
     }
+  }
+
+  // A unit is called missing only if every shelf of its item has run out.
+  claim every cart, account in result.network.desk.accounts {
+    every line in account.list.lines { line.missing == 0 or result.is_sold_out(line.item) }
+  } by {
+    missing_means_sold_out(result, cart, line)
   }
 
   // No cart has an item that its own order didn't ask for.

@@ -31,6 +31,13 @@ pub spec fn has_run_out(stock: [List<Size?>], shelf: ShelfId) -> Bool {
     and stock[shelf.item][shelf.index] == 0
 }
 
+// Every shelf that the plan has for this item has run out.
+pub spec fn Shift.is_sold_out(self, item: ItemId) -> Bool {
+  item < @plan.items.size and every index in 0..@plan.items[item].shelves.size {
+    has_run_out(@stock, ShelfId { item, index })
+  }
+}
+
 pub spec fn place_in(lane: Lane, cart: Int) -> Int { lane.positions.get(cart - lane.front) else 0 }
 
 // Nobody has filled this cart or moved it, except to drop it off.
