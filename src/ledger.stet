@@ -19,6 +19,10 @@ pub spec fn Ledger.units_in(self, cart: Int, item: ItemId) -> Int {
   @picks.count(pick => pick.cart == cart and pick.shelf.item == item)
 }
 
+pub spec fn Ledger.units_from(self, shelf: ShelfId) -> Int {
+  @picks.count(pick => pick.shelf == shelf)
+}
+
 // The list has each unit in the cart down as picked, or else flagged for recount.
 pub spec fn Ledger.is_covered_by(self, cart: Int, list: PickList) -> Bool {
   every line in list.lines { @units_in(cart, line.item) <= line.picked + line.recount }

@@ -2,7 +2,7 @@
 import json { Json }
 import ./pick_list { Line, PickList, Places, has_no_item_twice, is_route }
 import ./radio { Conditions, Outage, Percent }
-import ./units { ItemId, Millimetres, PickerId, VanId }
+import ./units { ItemId, Millimetres, PickerId, ShelfId, VanId }
 
 // These are the most that a plan may have. They keep a pace from being cut short, and a shift from
 // taking too long to simulate.
@@ -69,15 +69,21 @@ pub spec fn Plan.is_valid(self) -> Bool {
     }
 }
 
-// Each line has a place for each of its item's shelves.
+// Each line has the place of each of its item's shelves.
 pub spec fn has_all_shelves(lines: [Line], items: [Item]) -> Bool {
   every line in lines {
-    line.item < items.size and line.places.size == items[line.item].shelves.size
+    line.item < items.size
+      and line.places.size == items[line.item].shelves.size
+      and every index, shelf in items[line.item].shelves { line.places[index] == shelf.position }
   }
 }
 
 pub spec fn Plan.units(self) -> Int {
   @orders.sum(order => order.list.lines.sum(line => line.ordered))
+}
+
+pub spec fn Plan.shelf(self, id: ShelfId) -> Shelf? {
+  (try @items.get(id.item)).shelves.get(id.index)
 }
 
 pub spec fn Order.units(self) -> Int { @list.lines.sum(line => line.ordered) }

@@ -5,13 +5,13 @@ import ./backlog { Backlog, is_in_turn }
 import ./desk { Finish }
 import ./handheld { Proposal, Setup }
 import ./lane { Lane }
-import ./ledger { is_finished, is_true_line }
+import ./ledger { Ledger, is_finished, is_true_line }
 import ./network { Network, has_same_timings, tick_length }
 import ./pace {
   Meter, Stretch, Workload, are_paces_of, has_no_full_meter, is_slowest_first, is_whole_pace,
 }
 import ./pick_list { Line, PickList, is_same_order }
-import ./plan { Order, Plan, has_all_shelves }
+import ./plan { Item, Order, Plan, has_all_shelves }
 import ./radio { is_named_by_outage }
 import ./timesheet { Activity, Timesheet }
 import ./true_pace { is_true_meter, is_true_pace }
@@ -100,6 +100,8 @@ pub type Shift {
     }
   }
   claim every cart, list in @network.ledger.orders { has_only_items_of(@carts, cart, list) }
+  claim is_stock_left(@stock, @plan.items, @network.ledger)
+  claim every pick in @network.ledger.picks { @plan.shelf(pick.shelf)?.position == pick.position }
   claim every shelf in @network.ledger.empty_shelves { has_run_out(@stock, shelf) }
   claim every cart: CartId {
     cart < @lane.front or @network.ledger.has_no_picks_beyond(cart, place_in(@lane, cart))
@@ -214,6 +216,11 @@ pub fn run(plan: Plan, seed: Int) -> Shift {
     every line in account.list.lines { line.missing == 0 or result.is_sold_out(line.item) }
   } by {
     missing_means_sold_out(result, cart, line)
+  }
+
+  // No shelf gives more units than its stock. The ledger has a pick for each unit in a cart.
+  claim every shelf: ShelfId {
+    if plan.shelf(shelf)?.stock is some(stock) { result.network.ledger.units_from(shelf) <= stock }
   }
 
   // No cart has an item that its own order didn't ask for.

@@ -31,6 +31,19 @@ pub spec fn has_run_out(stock: [List<Size?>], shelf: ShelfId) -> Bool {
     and stock[shelf.item][shelf.index] == 0
 }
 
+// Each shelf has what the plan gave it, less the units that have gone from it into carts.
+pub spec fn is_stock_left(stock: [List<Size?>], items: [Item], ledger: Ledger) -> Bool {
+  stock.size == items.size and every item, planned in items {
+    stock[item].size == planned.shelves.size and every index, shelf in planned.shelves {
+      match stock[item][index] {
+        some(left) =>
+          shelf.stock is some(first) and left == first - ledger.units_from(ShelfId { item, index })
+        none => shelf.stock is none
+      }
+    }
+  }
+}
+
 // Every shelf that the plan has for this item has run out.
 pub spec fn Shift.is_sold_out(self, item: ItemId) -> Bool {
   item < @plan.items.size and every index in 0..@plan.items[item].shelves.size {
