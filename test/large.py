@@ -1,6 +1,6 @@
 #!/usr/bin/env python3
-# Runs the built program on a long, crowded shift with every kind of fault, without vans and with
-# them, and on the largest numbers that a plan may have.
+# Runs the built program on a long, crowded shift with every kind of fault, without vans, with them
+# and with more shelves for each item, and on the largest numbers that a plan may have.
 import json
 import os
 import random
@@ -56,7 +56,24 @@ assert sorted(int(order) for order, *_ in starts) == list(range(1000))
 for order, hours, minutes, seconds in (map(int, start) for start in starts):
     assert 3600 * hours + 60 * minutes + seconds >= day["orders"][order]["arrives"]
 
+# Each item gets two more shelves. The last never runs out, so nothing is missing any more.
+assert " 0 missing" not in report
+for i in range(5000):
+    day["shelves"].append({"item": f"item{i}", "at": 1000})
+    day["shelves"].append({"item": f"item{i}", "at": rng.randrange(1000) + 0.05, "stock": 2})
+assert " 0 missing" in run(day)
+
 most = 1_000_000
+
+# One item is at every place that the longest line has, and every other shelf has a unit.
+report = run({
+    "line_metres": 10_000, "pick_seconds": 0.1,
+    "shelves": [{"item": "rice", "at": n / 100, "stock": n % 2} for n in range(most, -1, -1)],
+    "pickers": [{"name": "Ann", "speed": 1}],
+    "orders": [{"name": "A", "items": {"rice": most}}],
+})
+assert "500000 picked, 500000 missing" in report
+
 run({
     "line_metres": 10_000, "cart_metres": most, "pick_seconds": 600,
     "shelves": [{"item": "rice", "at": 10_000, "stock": 0}],

@@ -11,7 +11,7 @@ MOST_TIMES_SLOWER = 5
 
 
 def plan(pickers=20, orders=400, shelves=5000, lines=30, breaks=0, dead_batteries=0, outages=0,
-         vans=0, arriving_until=0):
+         vans=0, arriving_until=0, more_shelves_each=0):
     rng = random.Random(1)
 
     def spans(count):
@@ -23,7 +23,9 @@ def plan(pickers=20, orders=400, shelves=5000, lines=30, breaks=0, dead_batterie
 
     return {
         "line_metres": 1000,
-        "shelves": [{"item": f"item{i}", "at": rng.randrange(1000)} for i in range(shelves)],
+        "shelves": [{"item": f"item{i}", "at": rng.randrange(1000)} for i in range(shelves)] + [
+            {"item": f"item{i}", "at": n + 0.5} for i in range(shelves) for n in range(more_shelves_each)
+        ],
         "pickers": [
             {
                 "name": f"picker{i}", "speed": rng.randint(60, 160) / 100,
@@ -59,6 +61,7 @@ large_plans = {
     "many small orders": plan(orders=800, lines=1),
     "long orders": plan(orders=60, lines=200),
     "many shelves": plan(shelves=100_000),
+    "many shelves for each item": plan(shelves=100, more_shelves_each=1000),
     "many breaks": plan(breaks=30),
     "many dead batteries": plan(dead_batteries=30),
     "many outages": plan(outages=3000),
