@@ -269,7 +269,7 @@ fn Network.deliver_to_desk(edit self, message: Message) {
   prove custody.stays_safe(before, @world())
   proof if not @was_misused { freshness.desk_answers(before, @world(), @ledger, message) }
 
-  if answer is some(reply) { @radio.send(:desk, reply, @now) }
+  if take answer is some(reply) { @radio.send(:desk, reply, @now) }
 }
 
 fn Network.deliver_to_handheld(edit self, picker: PickerId, message: Message) {
@@ -294,7 +294,7 @@ fn Network.deliver_to_handheld(edit self, picker: PickerId, message: Message) {
     freshness.handheld_copies(before, @world(), @ledger, picker, message)
   }
 
-  if answer is some(reply) { @radio.send(:handheld(picker), reply, @now) }
+  if take answer is some(reply) { @radio.send(:handheld(picker), reply, @now) }
 }
 
 fn Network.transmit(edit self, picker: PickerId) {
@@ -307,5 +307,5 @@ fn Network.transmit(edit self, picker: PickerId) {
     freshness.handheld_copies(before, @world(), @ledger, picker, none)
   }
 
-  for envelope in outbox { @radio.send(:handheld(picker), envelope, @now) }
+  for envelope in take outbox { @radio.send(:handheld(picker), envelope, @now) }
 }

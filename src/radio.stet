@@ -89,7 +89,7 @@ fn Outage.cuts_off(self, node: Node, now: Duration) -> Bool {
   @from <= now < @until and (@picker is not some(picker) or node == :handheld(picker))
 }
 
-pub fn Radio.send(edit self, sender: Node, envelope: Envelope, now: Duration) {
+pub fn Radio.send(edit self, sender: Node, take envelope: Envelope, now: Duration) {
   claim every packet in @in_flight.items() {
     packet.envelope == envelope or (old @in_flight).items().has(packet)
   }
@@ -113,7 +113,7 @@ pub fn Radio.send(edit self, sender: Node, envelope: Envelope, now: Duration) {
 }
 
 // A copy that would arrive during an outage is dropped.
-fn Radio.launch(edit self, envelope: Envelope, now: Duration) {
+fn Radio.launch(edit self, take envelope: Envelope, now: Duration) {
   proved require @has_looked_ahead_to(now)
 
   delay = min_delay + 1ms * @rng.between(0, @conditions.max_delay.ms())
