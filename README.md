@@ -23,7 +23,11 @@ is given in metres from its start. Packing is at the end. Times are seconds into
 ```json
 {
   "line_metres": 60,
-  "shelves": [{"item": "eggs", "at": 12}, {"item": "milk", "at": 41.5, "stock": 2}],
+  "shelves": [
+    {"item": "eggs", "at": 12},
+    {"item": "milk", "at": 41.5, "stock": 2},
+    {"item": "milk", "at": 3, "stock": 1}
+  ],
   "pickers": [
     {"name": "Ann", "speed": 1.2, "breaks": [{"at": 40, "seconds": 60}]},
     {"name": "Bo", "speed": 0.7, "pick_seconds": 8, "dead_batteries": [{"at": 25, "seconds": 90}]}
@@ -68,6 +72,19 @@ A day with 20 pickers and 1,000 orders takes a few seconds to simulate. Very hea
 simulate: at 99%, a large shift can take minutes. Waiting for orders is simulated too, so with 20
 pickers, arrivals that are spread over the full million seconds take about ten seconds.
 
+## Items on several shelves
+`shelves` can list an item any number of times, in any order, each with its own `at` and `stock`.
+Two shelves of one item at the same place make a plan wrong.
+- A picker takes an item from the first of its shelves that the cart reaches. If that turns out to be
+  empty, what's still needed is picked at the next, and so on. Other items are picked on the way.
+- Finding a shelf empty takes one pick's time, and is timed as a pick. Each order finds out for
+  itself, even if an earlier one emptied the shelf.
+- What's still needed is missing once the item's last shelf is found empty.
+- Items at one place are picked in the order that the order names them.
+
+"Units to follow up" has at most one row for an order's item, which counts all of its shelves. An
+order's rows go by each item's first shelf.
+
 ## Orders and vans
 An order is *waiting* from when it arrives until it starts. A cart gets one of the waiting orders as
 it enters the line, and keeps it. Choosing takes no time and sends no messages.
@@ -100,7 +117,9 @@ out. A dispatch desk gives out new orders, and renews each lease for 30 s whenev
 A picker who takes a cart scans it, and their handheld asks for the list until it comes. The
 handheld that has it gives it up and sends it straight over. If that one is dead or out of reach,
 the desk waits for the lease to run out and sends its own copy, with each open unit up to the cart's
-place flagged for recount. All the nodes read the same clock.
+place flagged for recount. An item's open units count as being at the first of its shelves that the
+desk hasn't heard is empty. Once flagged, they aren't picked at a later shelf, since they may be in
+the cart already. All the nodes read the same clock.
 
 A picker with a cart who has waited 30 s on end for their handheld, with an outage naming them
 throughout, parks the cart and leaves the line. A teammate takes it, and the report gives the reason
@@ -127,9 +146,12 @@ delayed, and whenever people take breaks or batteries die.
   left, each once, in the order that they started. How late they are, and the report's counts and
   tables, are only tested.
 - **The lists tell the truth.** Of each item on a finished list, the cart has all the units that are
-  called picked, and any more are flagged for recount, so it never has more than was ordered. An
-  item is called missing only if its shelf has run out. When the desk recovers a list, it flags
-  nothing further on than where the cart was scanned.
+  called picked, and any more are flagged for recount, so it never has more than was ordered. When
+  the desk recovers a list, it flags nothing that its copy has further on than where the cart was
+  scanned.
+- **Missing means sold out.** A unit is called missing only if every shelf of its item has run out.
+- **No shelf gives more than its stock.** Each unit in a cart came off a shelf of that item, with the
+  cart at that shelf's place, and a shelf loses just those units.
 - **No passing.** Each cart, and whoever holds it, stays at least a cart's length behind every cart
   that entered the line before it.
 - **The lineup.** It has each picker once, from slowest to fastest, by paces that are worked out
@@ -153,14 +175,17 @@ Where the proofs stop:
 - They don't say that a shift ends, that anyone makes progress, or that nothing panics. Indexes,
   overflow and a few conditions, such as that only the front cart leaves, are checked at run time.
 - They begin with the plan as it was read, and end with the finished shift, its proposal and its
-  late orders. Nothing is proved about the report, or that the plan is what its JSON says.
+  late orders. Nothing is proved about the report, or that the plan is what its JSON says, which
+  includes gathering each item's shelves.
 - A pace's value is proved unless the shift itself has 36,000 years of picking in it, or of one
   person's pushing. That's over 10^13 steps to simulate.
 
 Only tested, on random shifts with all kinds of faults:
 - A shift ends, and the handhelds then agree on the timings.
 - Without dead batteries or radio faults, nothing is flagged for recount.
-- A shelf loses just what goes into carts.
+- A unit is picked only once its item's earlier shelves have run out.
+- Without dead batteries or radio faults, each order gets what a walk down its items' shelves would
+  give, and the shift has as many picks.
 - Nobody starts an order while someone later in the lineup stands at the start for one.
 - The records of handovers, their reasons, each order's start and finish, each picker's time and who
   is off the line for an outage fit what an onlooker sees on every tick (src/records.tests).
@@ -169,4 +194,5 @@ Only tested, on random shifts with all kinds of faults:
 
 Tested by examples: reading the plan, the radio's other faults and its counts, the report's layout,
 the exit codes, that ties keep their order, that each rerun has the right lineup, rule and seed,
-that handover points settle, and how long large plans take (test/scaling.py).
+that the desk hears of an empty shelf, that handover points settle, and how long large plans take
+(test/scaling.py).
