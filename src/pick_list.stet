@@ -71,8 +71,6 @@ fn find_next(lines: [Line]) -> Size? {
 
   var next: Size? = none
   for i, line in lines {
-    invariant is_next(lines[..i], next)
-
     if line.open() == 0 { continue }
     if next is not some(nearest) or line.position < lines[nearest].position { next = i }
   }

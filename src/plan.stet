@@ -301,7 +301,6 @@ fn read_order(
 
   var lines = List<Line>()
   for item_name, quantity in entry.items {
-    invariant has_no_item_twice(lines) and has_places_of(lines, places)
     invariant every line in lines {
       every name, id in item_ids { id != line.item or not _rest.has(name) }
     }

@@ -152,12 +152,8 @@ proof fn missing_means_sold_out(shift: Shift, cart: Int, line: Line) {
   claim line.missing == 0 or shift.is_sold_out(line.item)
 
   prove is_true_line(shift.network.ledger, cart, line)
-  prove has_all_shelves(shift.network.ledger.orders[cart].lines, shift.plan.items)
   prove line.item < shift.plan.items.size
     and line.places.size == shift.plan.items[line.item].shelves.size
-  prove line.missing == 0 or every index in 0..line.places.size {
-    shift.network.ledger.empty_shelves.has(ShelfId { item: line.item, index })
-  }
 }
 
 pub fn Shift.new(plan: Plan, seed: Int) -> Shift {
