@@ -6,8 +6,8 @@ None.
 ## Rules that must always hold
 1. Two pickers are never responsible for one cart, and only the responsible one moves or fills it.
 2. Each ordered unit ends up picked, declared missing or flagged for recount, and only one of those.
-3. The list tells the truth: a unit called picked is in the cart, one is called missing only if every
-   shelf of its item has run out, and no customer gets a unit twice.
+3. The list tells the truth: a unit called picked is in the cart, one is called missing only if
+   every shelf of its item has run out, and no customer gets a unit twice.
 4. Pickers never pass one another with carts.
 5. A proposed lineup has every picker once, from slowest to fastest by measured pace, and time spent
    blocked counts neither for nor against anyone.
@@ -45,9 +45,9 @@ None.
 - A picker who's held up by a parked cart leaves their own and takes that one.
 - Taking a shelf's last unit doesn't show that it's empty. That takes one more reach, if the order
   still needs a unit.
-- A recovery flags all that's open up to the cart's place. An item's open units count as being at the
-  first of its shelves that the desk hasn't heard is empty. A flagged unit is never picked, even if
-  the recount would show that it isn't in the cart, and a later shelf has it.
+- A recovery flags all that's open up to the cart's place. An item's open units count as being at
+  the first of its shelves that the desk hasn't heard is empty. A flagged unit is never picked, even
+  if the recount would show that it isn't in the cart, and a later shelf has it.
 - In "Units to follow up", items whose first shelves are at one place go as the order names them.
 - A picker waits at packing until the desk has confirmed the order.
 - Waiting at the start for room counts as Blocked if an order is waiting, and waiting for one's

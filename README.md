@@ -75,8 +75,8 @@ pickers, arrivals that are spread over the full million seconds take about ten s
 ## Items on several shelves
 `shelves` can list an item any number of times, in any order, each with its own `at` and `stock`.
 Two shelves of one item at the same place make a plan wrong.
-- A picker takes an item from the first of its shelves that the cart reaches. If that turns out to be
-  empty, what's still needed is picked at the next, and so on. Other items are picked on the way.
+- A picker takes an item from the first of its shelves that the cart reaches. If that turns out to
+  be empty, what's still needed is picked at the next, and so on. Other items are picked on the way.
 - Finding a shelf empty takes one pick's time, and is timed as a pick. Each order finds out for
   itself, even if an earlier one emptied the shelf.
 - What's still needed is missing once the item's last shelf is found empty.
@@ -150,8 +150,8 @@ delayed, and whenever people take breaks or batteries die.
   the desk recovers a list, it flags nothing that its copy has further on than where the cart was
   scanned.
 - **Missing means sold out.** A unit is called missing only if every shelf of its item has run out.
-- **No shelf gives more than its stock.** Each unit in a cart came off a shelf of that item, with the
-  cart at that shelf's place, and a shelf loses just those units.
+- **No shelf gives more than its stock.** Each unit in a cart came off a shelf of that item, with
+  the cart at that shelf's place, and a shelf loses just those units.
 - **No passing.** Each cart, and whoever holds it, stays at least a cart's length behind every cart
   that entered the line before it.
 - **The lineup.** It has each picker once, from slowest to fastest, by paces that are worked out
