@@ -133,39 +133,39 @@ starts is in src/backlog.stet, and which are late in src/lateness.stet.
 ## What's proved, and what's tested
 These are proved for any plan that the command accepts, however messages are lost, repeated or
 delayed, and whenever people take breaks or batteries die.
-- **One responsible picker.** Two pickers are never responsible for one cart, and no two people hold
-  one. A cart is moved or filled only while the picker who holds it is responsible for it. Dropping
-  it off needs no lease, but waits until the desk has finished its order.
-- **Every unit is accounted for.** When a shift ends, every order is finished, with a list of just
-  the units that were ordered. Each is counted once, as picked, missing or flagged for recount. No
-  cart has an item that its own order didn't ask for, however orders are started.
-- **Orders start in their turn.** Each starts once, never before it arrives, and never while the
-  plan's rule puts another waiting order first. That an order starts as soon as it can, and that its
-  recorded start is when its cart entered, are only tested.
-- **Late means late.** The list of late orders has just those that were finished after their vans
-  left, each once, in the order that they started. How late they are, and the report's counts and
-  tables, are only tested.
-- **The lists tell the truth.** Of each item on a finished list, the cart has all the units that are
-  called picked, and any more are flagged for recount, so it never has more than was ordered. When
-  the desk recovers a list, it flags nothing that its copy has further on than where the cart was
-  scanned.
+- **One responsible picker.** A cart never has two responsible pickers, or two people holding it,
+  though it can have none for a while. It's moved or filled only while the picker who holds it is
+  responsible for it, and leaves the line only once the desk has finished its order.
+- **Every unit is accounted for.** When a shift ends, every order is finished, and each unit that
+  was ordered is counted once, as picked, missing or flagged for recount. No cart has an item that
+  its own order didn't ask for.
+- **Picked means in the cart.** A finished cart has every unit that's called picked, and never more
+  than was ordered. Any other unit in it is flagged for recount. A flagged unit may not be there.
+- **A recovery spares the items ahead.** When the desk sends its own copy of a list, it flags no
+  item whose shelf is still ahead of the cart. For an item on several shelves, only the first that
+  the desk hasn't heard is empty counts, so it can be flagged though a later shelf has it.
 - **Missing means sold out.** A unit is called missing only if every shelf of its item has run out.
 - **No shelf gives more than its stock.** Each unit in a cart came off a shelf of that item, with
   the cart at that shelf's place, and a shelf loses just those units.
 - **No passing.** Each cart, and whoever holds it, stays at least a cart's length behind every cart
   that entered the line before it.
-- **The lineup.** It has each picker once, from slowest to fastest, by paces that are worked out
-  from the final timings on each picker's own handheld. Anyone who never pushed a cart goes first,
-  and anyone who never picked is given the team's time for a pick.
-- **Blocked time is left out.** A handheld's timings have only the time that went in moving a cart
-  or picking. So each pace is just what that picker's speeds in the plan give, rounded to 0.1 s,
-  unless the proposal calls it a guess. It does that only for someone who never picked.
-- **No pace is cut short.** The plan's limits see to that, even for a guess, in any shift that's
-  short enough to simulate.
-- **Outages are silent.** No message reaches or leaves a node while its radio is out.
-- **A silent handheld doesn't hold a cart.** Each turn that a picker spends holding a cart and waiting
-  for their handheld, within their own outage, is counted, and nobody has a cart once the count is
-  30 s. That they leave no sooner, and when they come back, are only tested.
+- **Orders start in their turn.** Each starts once, never before it arrives, and never while the
+  plan's rule puts another waiting order first. That it starts as soon as it can is only tested.
+- **Late means late.** The late orders are just those whose recorded finish is after their van
+  leaves. Each is listed once, in the order that they started. How late they are is only tested.
+- **The lineup.** It has each picker once, from slowest to fastest, by the final timings on each
+  picker's own handheld. Anyone who never pushed a cart has no pace, and goes first.
+- **Blocked time is left out.** Each pace is just what that picker's speed and pick time in the plan
+  give, rounded to 0.1 s, unless it's called a guess. Only someone who never picked gets a guess,
+  which uses the team's time for a pick.
+- **No pace is cut short.** The plan's limits keep each pace, even a guess, small enough for the
+  program to work out in full.
+- **Outages are silent.** The radio drops each message whose sender is in an outage, or that's due
+  to arrive in its receiver's. That the radio is told the right sender, and hands each message over
+  when it's due, is only tested.
+- **A silent handheld doesn't hold a cart.** A picker lets go of their cart once they've waited 30 s
+  on end for their handheld, in an outage that names them. That they leave no sooner, and when they
+  come back, are only tested.
 
 The main claims are on `Shift`, `run`, `Shift.tick`, `Shift.take_turn` and `Shift.proposal` in
 src/shift.stet, and on `Backlog`, `late_orders`, `Desk.receive` and `Radio`. The reasons are in
@@ -174,11 +174,14 @@ src/custody.stet, src/ledger.stet, src/freshness.stet and src/true_pace.stet.
 Where the proofs stop:
 - They don't say that a shift ends, that anyone makes progress, or that nothing panics. Indexes,
   overflow and a few conditions, such as that only the front cart leaves, are checked at run time.
+- They take each order's recorded start and finish on trust. It's only tested that those times are
+  right, and that an order isn't finished before its cart reaches packing.
+- They don't limit how often a list is recovered, and so how many units are flagged.
 - They begin with the plan as it was read, and end with the finished shift, its proposal and its
   late orders. Nothing is proved about the report, or that the plan is what its JSON says, which
   includes gathering each item's shelves.
-- A pace's value is proved unless the shift itself has 36,000 years of picking in it, or of one
-  person's pushing. That's over 10^13 steps to simulate.
+- The rules on paces leave out a shift with 36,000 years of picking in it, or of one person's
+  pushing. That's far too long to simulate.
 
 Only tested, on random shifts with all kinds of faults:
 - A shift ends, and the handhelds then agree on the timings.
