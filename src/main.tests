@@ -1223,3 +1223,108 @@ test "two shelves of one item at the same place are refused" with scenarios {
     `
   expect_refusal(input, `two shelves for "milk" are at the same place`)
 }
+
+test "on a quiet day, a fast picker who got no order is proposed for the front" with scenarios {
+  input = `
+    {
+      "line_metres": 100,
+      "shelves": [{"item": "milk", "at": 50}],
+      "pickers": [{"name": "Ann", "speed": 1.5}, {"name": "Bo", "speed": 0.5}],
+      "vans": [{"name": "North", "leaves": 120}, {"name": "South", "leaves": 720}],
+      "orders": [
+        {"name": "A", "items": {"milk": 1}, "van": "North"},
+        {"name": "B", "items": {"milk": 1}, "van": "South", "arrives": 600}
+      ]
+    }
+    `
+  report = """
+    Finished 2 orders in 0:13:27.
+    Units: 2 picked, 0 missing, 0 to recount.
+    For the vans: 0 on time, 2 late.
+    Messages: 890 sent, 0 lost.
+
+    Vans
+    Van     Leaves  Orders  Late  Last finished
+    North  0:02:00       1     1        0:03:27
+    South  0:12:00       1     1        0:13:27
+
+    Late orders
+    Order  Van    Late by
+    A      North  0:01:28
+    B      South  0:01:28
+
+    Finished orders
+    Order  Started  Finished  By  Picked  Missing  Recount
+    A      0:00:00   0:03:27  Bo       1        0        0
+    B      0:10:00   0:13:27  Bo       1        0        0
+
+    Pickers' time
+    Picker  Working  Blocked  Walking  Handover    Radio     Away     Idle
+    Ann     0:00:00  0:00:00  0:00:00   0:00:00  0:00:00  0:00:00  0:13:27
+    Bo      0:06:50  0:00:00  0:01:39   0:00:04  0:00:00  0:00:00  0:04:52
+
+    Proposed lineup, from the start of the line
+    Picker  Pace for an average order
+    Bo                        205.0 s
+    Ann                        71.7 s
+    Ann never pushed a cart, so that pace is a guess.
+    With that lineup the shift takes 0:11:14 instead of 0:13:27,
+    and pickers are blocked for 0:00:00 instead of 0:00:00.
+    Late orders: 0 instead of 2.
+    With that lineup and by_urgency, the shift takes 0:11:14, with 0 late.
+
+    """
+  expect_report(input, report)
+}
+
+// Di makes the only pick, at the very start of the line, and leaves without moving the cart.
+test "someone who never pushed a cart has their own pick time, or else the team's" with scenarios {
+  input = `
+    {
+      "line_metres": 30,
+      "shelves": [{"item": "milk", "at": 0}],
+      "pickers": [
+        {"name": "Ann", "speed": 1, "pick_seconds": 9},
+        {"name": "Bo", "speed": 0.5},
+        {"name": "Cy", "speed": 1, "pick_seconds": 2},
+        {"name": "Di", "speed": 2, "pick_seconds": 8, "breaks": [{"at": 5, "seconds": 600}]}
+      ],
+      "orders": [{"name": "A", "items": {"milk": 1}}]
+    }
+    `
+  report = """
+    Finished 1 order in 0:00:42.
+    Units: 1 picked, 0 missing, 0 to recount.
+    Messages: 110 sent, 0 lost.
+
+    Finished orders
+    Order  Started  Finished  By  Picked  Missing  Recount
+    A      0:00:00   0:00:42  Cy       1        0        0
+
+    Handovers
+       Time  Order     At  From  To  Why
+    0:00:10  A      0.0 m  Di    Cy  left for a break
+
+    Pickers' time
+    Picker  Working  Blocked  Walking  Handover    Radio     Away     Idle
+    Ann     0:00:00  0:00:00  0:00:00   0:00:00  0:00:00  0:00:00  0:00:42
+    Bo      0:00:00  0:00:00  0:00:00   0:00:00  0:00:00  0:00:00  0:00:42
+    Cy      0:00:30  0:00:00  0:00:00   0:00:02  0:00:00  0:00:00  0:00:10
+    Di      0:00:08  0:00:00  0:00:00   0:00:02  0:00:00  0:00:32  0:00:00
+
+    Proposed lineup, from the start of the line
+    Picker  Pace for an average order
+    Bo                         68.0 s
+    Ann                        38.0 s
+    Cy                         38.0 s
+    Di                         23.0 s
+    Bo never pushed a cart, so that pace is a guess.
+    Ann never pushed a cart, so that pace is a guess.
+    Cy never picked, so that pace is a guess.
+    Di never pushed a cart, so that pace is a guess.
+    With that lineup the shift takes 0:00:42 instead of 0:00:42,
+    and pickers are blocked for 0:00:00 instead of 0:00:00.
+
+    """
+  expect_report(input, report)
+}
