@@ -202,3 +202,12 @@ test "orders get what a walk down each item's shelves gives, in as many picks" (
   expect finished.stock == stock
   expect finished.network.handhelds.sum(device => device.meters[device.id].picks) == picks
 }
+
+// They all pick alike here, so that the team's time for a pick is right for anyone.
+test "a faster walker is never proposed behind a slower one, however little they did" (seed: u32) {
+  var plan = timed_plan(seed)
+  for edit picker in plan.pickers { picker.pick_time = 2s }
+  lineup = run(plan, seed).proposal().lineup
+  times = lineup.map(picker => 1s * plan.line_length / plan.pickers[picker].speed)
+  for i in 1..times.size { expect times[i] < times[i - 1] + 100ms }  // Paces are rounded.
+}

@@ -247,6 +247,9 @@ pub fn Shift.proposal(self) -> Proposal {
   claim are_paces_of(result.paces, @meters(), workload)
   claim is_slowest_first(result.lineup, result.paces)
 
+  // Nobody is left out of the ranking, however little they did.
+  claim @plan.orders.is_empty() or every time in result.paces { time is not none }
+
   // No pace is cut short, whatever the plan, short of a shift that really takes 36,000 years' work.
   claim if has_no_full_meter(@meters()) {
     every picker, meter in @meters() {
