@@ -9,8 +9,8 @@ None.
 3. The list tells the truth: a unit called picked is in the cart, one is called missing only if
    every shelf of its item has run out, and no customer gets a unit twice.
 4. Pickers never pass one another with carts.
-5. A proposed lineup has every picker once, from slowest to fastest by measured pace, and time spent
-   blocked counts neither for nor against anyone.
+5. A proposed lineup has every picker once, from slowest to fastest by pace. A pace that isn't called
+   a guess is wholly measured, and time spent blocked counts neither for nor against anyone.
 6. Breaks, dead batteries and lost messages only delay orders. Every order is finished in the end.
 7. No picker stands holding a cart, waiting for their handheld, for over 30 s on end within their own
    outage. Leaving the line breaks none of the rules above.
@@ -60,8 +60,11 @@ None.
 - A pace is the time that a picker would need for an average order alone, from their measured
   walking and picking.
 - A lineup is only proposed, so a shift keeps the one that it began with.
-- Pickers who tie on pace keep their order, and any who never pushed a cart go first.
-- Finding a shelf empty counts as a timed pick. If the plan orders no units, no pace is a guess.
+- Pickers who tie on pace keep their order. With no orders, every pace is "not measured", and none is
+  called a guess.
+- Someone who held a cart but never moved it counts as never having pushed one.
+- Finding a shelf empty counts as a timed pick. If the plan orders no units, never picking doesn't
+  make a pace a guess.
 - The proposal is made after the shift, once every handheld has heard every other's timings. Those
   last messages aren't in the report's count.
 - Each rerun with the proposed lineup has the same seed, and each picker keeps their breaks and

@@ -13,8 +13,9 @@ where they cluster, each picker's blocked time, and the proposed lineup with how
 in that order. If the plan has vans, it says which orders miss them. The exit code is 2 for a
 wrong plan or option, and 3 if the report can't be written.
 
-A picker who never picked is given the team's average time for a pick, so they may be ranked wrongly.
-A line under the proposed lineup says that their pace is a guess.
+A picker who never pushed a cart is taken to walk at their speed in the plan. One who never picked is
+given the team's average time for a pick, so they may be ranked wrongly. Either way, one line under
+the proposed lineup says that their pace is a guess.
 
 ## The plan
 It's a JSON file, or `-` for standard input. The aisles are one path that runs one way, and a place
@@ -154,10 +155,12 @@ delayed, and whenever people take breaks or batteries die.
 - **Late means late.** The late orders are just those whose recorded finish is after their van
   leaves. Each is listed once, in the order that they started. How late they are is only tested.
 - **The lineup.** It has each picker once, from slowest to fastest, by the final timings on each
-  picker's own handheld. Anyone who never pushed a cart has no pace, and goes first.
+  picker's own handheld. If there are any orders, everyone has a pace.
 - **Blocked time is left out.** Each pace is just what that picker's speed and pick time in the plan
-  give, rounded to 0.1 s, unless it's called a guess. Only someone who never picked gets a guess,
-  which uses the team's time for a pick.
+  give, rounded to 0.1 s, unless it's called a guess.
+- **Guesses are owned up to.** A pace is called a guess just if its picker never pushed a cart, or
+  never picked though units were ordered. It then uses their speed in the plan if they never pushed,
+  and the team's time for a pick if they never picked.
 - **No pace is cut short.** The plan's limits keep each pace, even a guess, small enough for the
   program to work out in full.
 - **Outages are silent.** The radio drops each message whose sender is in an outage, or that's due

@@ -1,7 +1,7 @@
 // The rules that each picker's handheld follows. It knows only what its picker scans, what the
 // radio brings, and the time.
 import ./messages { Ask, Envelope, Grant, Message }
-import ./pace { Meter, Pace, Stretch, Workload, are_paces_of, is_guess, is_slowest_first }
+import ./pace { Guess, Meter, Pace, Stretch, Workload, are_paces_of, is_slowest_first }
 import ./pick_list { Line, Outcome, is_recorded }
 import ./units { CartId, Millimetres, PickerId, ShelfId }
 
@@ -11,15 +11,13 @@ const reading_interval = 30s
 // What the screen tells the picker to do with the cart in hand.
 pub type Instruction = wait | push_to(Millimetres) | pick(ShelfId) | drop_off
 
-// What every handheld is told before the shift.
-pub data Setup { team_size: Size, workload: Workload }
+// What every handheld is told before the shift. The speeds are each picker's, as in the plan.
+pub data Setup { speeds: List<Millimetres>, workload: Workload }
 
-// The paces are listed by picker, and the lineup begins at the start of the line.
-pub data Proposal {
-  paces: List<Pace>,
-  lineup: List<PickerId>,
-  guessed: List<PickerId>,  // Those whose pace is a guess, in the lineup's order.
-}
+pub fn Setup.team_size(self) -> Size { @speeds.size }
+
+// The paces and guesses are listed by picker, and the lineup begins at the start of the line.
+pub data Proposal { paces: List<Pace>, guesses: List<Guess?>, lineup: List<PickerId> }
 
 pub data CartInHand { cart: CartId, position: Millimetres, is_closed: Bool = false }
 
@@ -39,7 +37,7 @@ pub type Handheld {
   pub readonly meters: List<Meter>,
   next_reading_at: Duration = reading_interval,
 }
-  claim @meters.size == @setup.team_size
+  claim @meters.size == @setup.team_size()
   claim every cart, grant in @held { grant.ask.cart == cart }
   claim if @open_ask is some(ask) {
     ask.picker == @id
@@ -108,7 +106,7 @@ pub spec fn Handheld.holds_list_of(self, cart: CartId, grant: Grant) -> Bool {
 pub spec fn Handheld.own_meter(self) -> Meter { @meters.get(@id) else Meter {} }
 
 pub fn Handheld.new(id: PickerId, setup: Setup) -> Handheld {
-  Handheld { id, setup, meters: List.filled(setup.team_size, Meter {}) }
+  Handheld { id, setup, meters: List.filled(setup.team_size(), Meter {}) }
 }
 
 fn Handheld.packing_at(self) -> Millimetres { @setup.workload.line_length }
@@ -203,16 +201,15 @@ pub fn Handheld.record_pick(edit self, outcome: Outcome, time: Duration) {
 }
 
 pub fn Handheld.proposal(self) -> Proposal {
-  claim are_paces_of(result.paces, @meters, @setup.workload)
+  claim are_paces_of(result.paces, @meters, @setup.speeds, @setup.workload)
   claim is_slowest_first(result.lineup, result.paces)
-  claim every picker, meter in @meters {
-    result.guessed.has(picker) == is_guess(result.paces[picker], meter, @setup.workload)
+  claim result.guesses.size == @meters.size and every picker, meter in @meters {
+    result.guesses[picker] == pace.guess(meter, @setup.workload)
   }
 
-  paces = pace.measure(@meters, @setup.workload)
-  lineup = pace.propose_lineup(paces)
-  guessed = lineup.filter(picker => is_guess(paces[picker], @meters[picker], @setup.workload))
-  Proposal { paces, lineup, guessed }
+  paces = pace.measure(@meters, @setup.speeds, @setup.workload)
+  guesses = @meters.map(meter => pace.guess(meter, @setup.workload))
+  Proposal { paces, guesses, lineup: pace.propose_lineup(paces) }
 }
 
 // Returns what's due to be sent. Nothing is acknowledged: it's all said again until it's stale.
@@ -268,7 +265,7 @@ fn Handheld.to_teammates(self, message: Message) -> List<Envelope> {
   claim every envelope in result { envelope.message == message }
 
   var envelopes = List<Envelope>()
-  for picker in 0..@setup.team_size {
+  for picker in 0..@setup.team_size() {
     if picker != @id { envelopes.push(Envelope { to: :handheld(picker), message }) }
   }
 

@@ -2,7 +2,10 @@ import ./messages { Lease }
 import ./pick_list { PickList }
 import ./random_plans { line_for }
 
-const setup = Setup { team_size: 2, workload: Workload { line_length: 9000, orders: 1, units: 1 } }
+const setup = Setup {
+  speeds: [1000, 500],
+  workload: Workload { line_length: 9000, orders: 1, units: 1 },
+}
 
 // Picker 0 scanned cart 7 at 1s, and is responsible until 31s. It needs one unit, from 4 m.
 fn responsible_handheld() -> Handheld {
@@ -105,7 +108,8 @@ test "a proposal uses the newest reading of a teammate, whichever arrives last" 
   handheld.record_move(Stretch { distance: 4000, elapsed: 60s, blocked: 56s })
   _ = handheld.receive(:reading(1, Meter { distance: 2000, pushing_time: 4s }), 5s)
   _ = handheld.receive(:reading(1, Meter { distance: 1000, pushing_time: 0.5s }), 6s)
-  expect handheld.proposal() == Proposal { paces: [9s, 18s], lineup: [1, 0], guessed: [1, 0] }
+  expect handheld.proposal()
+    == Proposal { paces: [9s, 18s], guesses: [:never_picked, :never_picked], lineup: [1, 0] }
 }
 
 test "nothing that comes by radio replaces a handheld's own timings" {

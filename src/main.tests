@@ -37,6 +37,7 @@ test "a lineup that's already right is left alone, and so is one that did no wor
       `{"line_metres": 9, "shelves": [], "pickers": [{"name": "Ann", "speed": 1}], "orders": []}`
     report = run_command("-", input: no_orders).stdout
     expect report.starts_with("Finished 0 orders in 0:00:00.") and report.contains("not measured")
+    expect not report.contains("guess")
   })
 }
 
@@ -740,8 +741,9 @@ test "pickers wait for orders to arrive, and urgency is shown even when it's no 
 
     Proposed lineup, from the start of the line
     Picker  Pace for an average order
-    Ann                  not measured
+    Ann                        65.0 s
     Bo                         35.0 s
+    Ann never pushed a cart, so that pace is a guess.
     That's the lineup that was used.
     With that lineup and by_urgency, the shift takes 0:03:57, with 1 late.
 
@@ -930,10 +932,11 @@ test "the last in the lineup goes first in a plan with no arrivals" with scenari
 
     Proposed lineup, from the start of the line
     Picker  Pace for an average order
-    Ann                  not measured
+    Ann                        17.5 s
     Cy                         17.5 s
     Di                         17.5 s
     Bo                         12.5 s
+    Ann never pushed a cart, so that pace is a guess.
     Bo never picked, so that pace is a guess.
     With that lineup the shift takes 0:00:28 instead of 0:00:35,
     and pickers are blocked for 0:00:22 instead of 0:00:29.

@@ -55,7 +55,7 @@ pub proof fn one_responsible_picker(network: Network, cart: CartId, a: PickerId,
 
 pub fn Network.new(setup: Setup, conditions: Conditions, seed: Int) -> Network {
   claim not result.was_misused
-  claim result.handhelds.size == setup.team_size and result.ledger.orders.is_empty()
+  claim result.handhelds.size == setup.team_size() and result.ledger.orders.is_empty()
   claim every device in result.handhelds {
     device.in_hand is none and device.setup == setup and device.own_meter() == Meter {}
   }
@@ -65,7 +65,7 @@ pub fn Network.new(setup: Setup, conditions: Conditions, seed: Int) -> Network {
 
   Network {
     desk: Desk(),
-    handhelds: List.filled_by(setup.team_size, id => Handheld(id, setup)),
+    handhelds: List.filled_by(setup.team_size(), id => Handheld(id, setup)),
     radio: Radio(conditions, seed),
     ledger: proof_only(Ledger { orders: [], picks: [], empty_shelves: [] }),
     was_misused: proof_only(false),

@@ -6,7 +6,10 @@ import ./random_plans { line_for }
 fn new_network(conditions: Conditions, seed: Int) -> Network {
   list = PickList([line_for(0, [0], 50)])
   var network = Network(
-    Setup { team_size: 3, workload: Workload { line_length: 9000, orders: 2, units: 100 } },
+    Setup {
+      speeds: [1000, 1000, 1000],
+      workload: Workload { line_length: 9000, orders: 2, units: 100 },
+    },
     conditions,
     seed,
   )

@@ -73,8 +73,11 @@ pub fn Meter.is_newer_than(self, other: Meter) -> Bool {
 pub data Workload { line_length: Millimetres, orders: Size, units: Size }
 
 // How long a picker would take over an average order alone, to a tenth of a second. So a longer one
-// is slower. It's none if they've never pushed a cart.
+// is slower. It's none if there are no orders.
 pub type Pace = Duration?
+
+// Why a pace isn't wholly measured.
+pub type Guess = never_pushed | never_picked
 
 // A longer Duration than this, which is some 36,000 years, is cut short.
 pub const max_micros = 1 << 60
@@ -86,9 +89,9 @@ pub spec fn micros_per_pick(meters: [Meter], meter: Meter) -> Int {
   if picks == 0 { 0 } else { meters.sum(other => other.picking_time.micros()) / picks }
 }
 
-pub spec fn micros_per_line(meter: Meter, workload: Workload) -> Int {
+pub spec fn micros_per_line(meter: Meter, speed: Millimetres, workload: Workload) -> Int {
   if meter.distance == 0 {
-    0
+    if speed == 0 { 0 } else { workload.line_length * 1_000_000 / speed }
   } else {
     meter.pushing_time.micros() * workload.line_length * 1_000_000
       / (meter.distance * 1_000_000 + meter.overrun)
@@ -102,45 +105,68 @@ pub spec fn has_no_full_meter(meters: [Meter]) -> Bool {
 }
 
 // No time is negative, or long enough to be cut short.
-pub spec fn is_in_range(meters: [Meter], meter: Meter, workload: Workload) -> Bool {
-  meter.distance >= 0
+pub spec fn is_in_range(
+  meters: [Meter],
+  meter: Meter,
+  speed: Millimetres,
+  workload: Workload,
+) -> Bool {
+  speed > 0
+    and meter.distance >= 0
     and meter.overrun >= 0
     and 0 <= meter.pushing_time.micros() < max_micros
     and 0 <= meter.picking_time.micros() < max_micros
     and workload.line_length >= 0
     and (every other in meters { other.picking_time >= 0s })
     and meters.sum(other => other.picking_time.micros()) < max_micros
-    and micros_per_line(meter, workload) + micros_per_pick(meters, meter) * workload.units
+    and micros_per_line(meter, speed, workload) + micros_per_pick(meters, meter) * workload.units
       < max_micros / 2
 }
 
 // A pace is the time to push a cart down the whole line and pick an average order's units, at the
-// rates on that picker's meter, to the nearest tenth of a second.
+// rates on that picker's meter, to the nearest tenth of a second. `speed` is theirs in the plan,
+// which only counts if they never pushed a cart.
 pub spec fn is_whole_pace(
   time: Duration,
   meter: Meter,
+  speed: Millimetres,
   meters: [Meter],
   workload: Workload,
 ) -> Bool {
   if workload.orders == 0 { return false }
-  exact = micros_per_line(meter, workload)
+  exact = micros_per_line(meter, speed, workload)
     + micros_per_pick(meters, meter) * workload.units / workload.orders
   time.micros() == (exact + 50_000) / 100_000 * 100_000
 }
 
-pub spec fn is_pace_of(pace: Pace, meter: Meter, meters: [Meter], workload: Workload) -> Bool {
-  if meter.distance == 0 or workload.orders == 0 { return pace is none }
+pub spec fn is_pace_of(
+  pace: Pace,
+  meter: Meter,
+  speed: Millimetres,
+  meters: [Meter],
+  workload: Workload,
+) -> Bool {
+  if workload.orders == 0 { return pace is none }
   pace is some(time)
-    and if is_in_range(meters, meter, workload) { is_whole_pace(time, meter, meters, workload) }
+    and if is_in_range(meters, meter, speed, workload) {
+      is_whole_pace(time, meter, speed, meters, workload)
+    }
 }
 
-pub spec fn are_paces_of(paces: [Pace], meters: [Meter], workload: Workload) -> Bool {
-  paces.size == meters.size
-    and every picker, meter in meters { is_pace_of(paces[picker], meter, meters, workload) }
+pub spec fn are_paces_of(
+  paces: [Pace],
+  meters: [Meter],
+  speeds: [Millimetres],
+  workload: Workload,
+) -> Bool {
+  paces.size == meters.size and speeds.size == meters.size and every picker, meter in meters {
+    is_pace_of(paces[picker], meter, speeds[picker], meters, workload)
+  }
 }
 
-pub fn measure(meters: [Meter], workload: Workload) -> List<Pace> {
-  claim are_paces_of(result, meters, workload)
+pub fn measure(meters: [Meter], speeds: [Millimetres], workload: Workload) -> List<Pace> {
+  require speeds.size == meters.size
+  claim are_paces_of(result, meters, speeds, workload)
 
   // Someone whose part of the line had no picks is taken to pick as the rest of the team does.
   var team = Meter {}
@@ -155,26 +181,34 @@ pub fn measure(meters: [Meter], workload: Workload) -> List<Pace> {
     team.picking_time += meter.picking_time
   }
 
-  meters.map(
-    meter => pace(meter, time_per_pick(if meter.picks > 0 { meter } else { team }), workload)
-  )
+  List.filled_by(meters.size, picker => {
+    meter = meters[picker]
+    pace(meter, speeds[picker], time_per_pick(if meter.picks > 0 { meter } else { team }), workload)
+  })
 }
 
-// Whether a pace has time in it for picks, though none of its picker's were timed.
-pub fn is_guess(pace: Pace, meter: Meter, workload: Workload) -> Bool {
-  pace is not none and meter.picks == 0 and workload.units > 0
+// It's none if the pace is wholly measured, or there's no pace.
+pub fn guess(meter: Meter, workload: Workload) -> Guess? {
+  if workload.orders == 0 { return none }
+  if meter.distance == 0 { return :never_pushed }
+  if meter.picks == 0 and workload.units > 0 { :never_picked } else { none }
 }
 
 fn time_per_pick(meter: Meter) -> Duration {
   if meter.picks == 0 { 0s } else { meter.picking_time / meter.picks }
 }
 
-fn pace(meter: Meter, pick_time: Duration, workload: Workload) -> Pace {
-  if meter.distance == 0 or workload.orders == 0 { return none }
+// Someone who never pushed a cart is taken to walk at `speed`.
+fn time_per_line(meter: Meter, speed: Millimetres, workload: Workload) -> Duration {
   line_nanometres = i128(workload.line_length) * 1_000_000
+  if meter.distance == 0 { return 1us * Int(line_nanometres / speed) }
   timed_nanometres = i128(meter.distance) * 1_000_000 + meter.overrun
-  pushing_micros = Int(line_nanometres * meter.pushing_time.micros() / timed_nanometres)
-  total = 1us * pushing_micros + pick_time * workload.units / workload.orders
+  1us * Int(line_nanometres * meter.pushing_time.micros() / timed_nanometres)
+}
+
+fn pace(meter: Meter, speed: Millimetres, pick_time: Duration, workload: Workload) -> Pace {
+  if workload.orders == 0 { return none }
+  total = time_per_line(meter, speed, workload) + pick_time * workload.units / workload.orders
   (total + 50ms).round_down(100ms)
 }
 
@@ -192,7 +226,7 @@ pub spec fn is_slowest_first(lineup: [PickerId], paces: [Pace]) -> Bool {
     }
 }
 
-// Picker n has paces[n]. Those with no pace go first, where a slow picker blocks nobody.
+// Picker n has paces[n]. Those who tie keep their order, so all do if there are no paces.
 pub fn propose_lineup(paces: [Pace]) -> List<PickerId> {
   claim is_slowest_first(result, paces)
 

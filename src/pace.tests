@@ -1,6 +1,9 @@
 // An average order is 100 m and 10 units.
 const workload = Workload { line_length: 100_000, orders: 4, units: 40 }
 
+// These aren't what the meters below show, so it's plain when one is used.
+const speeds: List<Millimetres> = [250, 250, 400]
+
 fn meter(
   metres: Int,
   elapsed: Duration,
@@ -15,16 +18,18 @@ fn meter(
 }
 
 test "a pace is the time for an average order, leaving out time spent blocked" {
-  expect measure([meter(50, 25s, 0s, 3, 4s), meter(50, 925s, 900s, 3, 4s)], workload) == [90s, 90s]
+  expect measure([meter(50, 25s, 0s, 3, 4s), meter(50, 925s, 900s, 3, 4s)], speeds[..2], workload)
+    == [90s, 90s]
 }
 
 test "a pace doesn't depend on how many picks there were in someone's part of the line" {
-  expect measure([meter(10, 10s, 0s, 90, 4s), meter(90, 90s, 0s, 1, 4s)], workload) == [140s, 140s]
+  expect measure([meter(10, 10s, 0s, 90, 4s), meter(90, 90s, 0s, 1, 4s)], speeds[..2], workload)
+    == [140s, 140s]
 }
 
-test "someone with no picks gets the team's time for one, and someone with no walking has no pace" {
+test "someone with no picks gets the team's time for one, and with no walking, the plan's speed" {
   meters = [meter(10, 5s, 0s, 0, 0s), meter(10, 10s, 0s, 1, 2s), meter(0, 9s, 9s, 1, 6s)]
-  expect measure(meters, workload) == [90s, 120s, none]
+  expect measure(meters, speeds, workload) == [90s, 120s, 310s]
 }
 
 test propose_lineup {

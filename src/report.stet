@@ -2,6 +2,7 @@
 import unicode { Align, format_table }
 import ./handheld { Proposal }
 import ./lateness { late_orders }
+import ./pace { Guess }
 import ./pick_list { Line }
 import ./plan { Van }
 import ./shift { Reason, Shift }
@@ -226,10 +227,19 @@ fn lineup(shift: Shift, proposal: Proposal) -> Rows {
   rows
 }
 
+table explain_guess(guess: Guess) -> Str {
+  :never_pushed => "never pushed a cart"
+  :never_picked => "never picked"
+}
+
 fn guesses(shift: Shift, proposal: Proposal) -> Text {
-  proposal.guessed
-    .map(picker => "{name(shift, picker)} never picked, so that pace is a guess.\n")
-    .join("")
+  var lines = ""
+  for picker in proposal.lineup {
+    guess = proposal.guesses[picker] else continue
+    lines.add("{name(shift, picker)} {explain_guess(guess)}, so that pace is a guess.\n")
+  }
+
+  lines
 }
 
 fn verdict(shift: Shift, trial: Shift?) -> Text {

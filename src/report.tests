@@ -159,15 +159,20 @@ fn check_timesheets(report: Str, shift: Shift) {
 
 fn check_lineup(report: Str, shift: Shift, proposal: Proposal, trial: Shift) {
   rows = proposal.lineup.map(picker => {
-    pace = proposal.paces[picker].map(as_seconds)
-    "{shift.plan.pickers[picker].name}|{pace else "not measured"}"
+    pace = proposal.paces[picker] else panic("the plan has orders")
+    "{shift.plan.pickers[picker].name}|{as_seconds(pace)}"
   })
 
   has_units = shift.plan.orders.any(order => not order.list.lines.is_empty())
-  guesses = proposal.lineup
-    .filter(picker => has_units and proposal.paces[picker] is not none)
-    .filter(picker => shift.network.handhelds[picker].meters[picker].picks == 0)
-    .map(picker => "{shift.plan.pickers[picker].name} never picked, so that pace is a guess.")
+  var guesses = List<Text>()
+  for picker in proposal.lineup {
+    (who, meter) = (shift.plan.pickers[picker].name, shift.network.handhelds[picker].meters[picker])
+    if meter.distance == 0 {
+      guesses.push("{who} never pushed a cart, so that pace is a guess.")
+    } else if has_units and meter.picks == 0 {
+      guesses.push("{who} never picked, so that pace is a guess.")
+    }
+  }
 
   lengths = [trial, shift].map(one => as_clock(one.network.now.micros()))
   blocked = [trial, shift].map(
@@ -212,7 +217,7 @@ test "each pace in a report is the true one, or is called a guess" (seed: u32) {
   for picker in plan.pickers {
     alone = 1s * plan.line_length / picker.speed + picker.pick_time * units / plan.orders.size
     expect lines.has("{picker.name}|{as_seconds(alone + 50ms)}")
-      or lines.has("{picker.name}|not measured")
+      or lines.has("{picker.name} never pushed a cart, so that pace is a guess.")
       or lines.has("{picker.name} never picked, so that pace is a guess.")
   }
 }

@@ -137,10 +137,9 @@ fn check_proposal(shift: Shift) {
   units = shift.plan.orders.sum(order => order.list.lines.sum(line => line.ordered))
   for id, picker in shift.plan.pickers {
     if shift.network.handhelds[id].meters[id].picks == 0 { continue }
-    measured = proposal.paces[id] else continue
     walking = 1s * shift.plan.line_length / picker.speed
     picking = picker.pick_time * units / shift.plan.orders.size
-    expect measured == (walking + picking + 50ms).round_down(100ms)
+    expect proposal.paces[id] == (walking + picking + 50ms).round_down(100ms)
   }
 }
 

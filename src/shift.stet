@@ -162,7 +162,7 @@ pub fn Shift.new(plan: Plan, seed: Int) -> Shift {
 
   units = plan.count_units()
   workload = Workload { line_length: plan.line_length, orders: plan.orders.size, units }
-  setup = Setup { team_size: plan.pickers.size, workload }
+  setup = Setup { speeds: plan.pickers.map(picker => picker.speed), workload }
   Shift {
     network: Network(setup, plan.radio, seed),
     backlog: Backlog(plan),
@@ -241,10 +241,11 @@ pub fn Shift.finish_of(self, cart: CartId) -> Finish {
 
 // After the shift, the handhelds are put on charge, and go on talking until they all agree.
 pub fn Shift.proposal(self) -> Proposal {
+  spec speeds = @network.handhelds[0].setup.speeds
   spec workload = @network.handhelds[0].setup.workload
 
   // Each pace is from that picker's final timings, and not from a reading that was out of date.
-  claim are_paces_of(result.paces, @meters(), workload)
+  claim are_paces_of(result.paces, @meters(), speeds, workload)
   claim is_slowest_first(result.lineup, result.paces)
 
   // Nobody is left out of the ranking, however little they did.
@@ -253,21 +254,29 @@ pub fn Shift.proposal(self) -> Proposal {
   // No pace is cut short, whatever the plan, short of a shift that really takes 36,000 years' work.
   claim if has_no_full_meter(@meters()) {
     every picker, meter in @meters() {
-      if result.paces[picker] is some(time) { is_whole_pace(time, meter, @meters(), workload) }
+      if result.paces[picker] is some(time) {
+        is_whole_pace(time, meter, speeds[picker], @meters(), workload)
+      }
     }
   } by {
     true_pace.limits_keep_paces_in_range(@meters(), @plan, workload)
   }
 
-  // A pace is called a guess only if its picker never picked, and there was something to pick.
+  // A pace is called a guess just if its picker never pushed a cart, or else never picked though
+  // there was something to pick.
   claim every picker, meter in @meters() {
-    if result.guessed.has(picker) { meter.picks == 0 and @plan.units() > 0 }
+    match result.guesses[picker] {
+      some(:never_pushed) => result.paces[picker] is not none and meter.distance == 0
+      some(:never_picked) => meter.distance > 0 and meter.picks == 0 and @plan.units() > 0
+      none => result.paces[picker] is none
+        or (meter.distance > 0 and (meter.picks > 0 or @plan.units() == 0))
+    }
   }
 
   // Any other is that picker's true pace, however long they were blocked.
   claim every picker, meter in @meters() {
     if result.paces[picker] is some(time)
-        and not result.guessed.has(picker)
+        and result.guesses[picker] is none
         and has_no_full_meter(@meters()) {
       is_true_pace(time, @plan.pickers[picker], workload)
     }

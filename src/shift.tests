@@ -241,19 +241,28 @@ test "in a team of five, one picker's outage costs about as much as their dead b
 test "a fast picker who was stuck behind a slow one is measured at their true pace" {
   shift = run(even_plan([2000, 500, 1000], 9), 1)
   expect shift.time(0, :blocked) > 100s
-  expect shift.proposal() == Proposal { paces: [55s, 220s, 110s], lineup: [1, 2, 0], guessed: [] }
+  expect shift.proposal()
+    == Proposal { paces: [55s, 220s, 110s], guesses: [none, none, none], lineup: [1, 2, 0] }
 }
 
 test "finding a shelf empty is a timed pick, so it leaves no pace to guess" {
   var plan = even_plan([1000], 1)
   for edit item in plan.items { item.shelves[0].stock = 0 }
-  expect run(plan, 1).proposal() == Proposal { paces: [110s], lineup: [0], guessed: [] }
+  expect run(plan, 1).proposal() == Proposal { paces: [110s], guesses: [none], lineup: [0] }
 }
 
-test "no pace is a guess if the plan orders no units" {
+test "it takes no picks to measure a pace if the plan orders no units" {
   var plan = even_plan([500, 1000], 3)
   for edit order in plan.orders { order.list = PickList([]) }
-  expect run(plan, 1).proposal() == Proposal { paces: [200s, 100s], lineup: [0, 1], guessed: [] }
+  expect run(plan, 1).proposal()
+    == Proposal { paces: [200s, 100s], guesses: [none, none], lineup: [0, 1] }
+}
+
+test "the pace of someone who never pushed a cart is a guess, even with no units ordered" {
+  var plan = even_plan([1000, 500], 1)
+  plan.orders[0].list = PickList([])
+  expect run(plan, 1).proposal()
+    == Proposal { paces: [100s, 200s], guesses: [:never_pushed, none], lineup: [1, 0] }
 }
 
 test "an order starts as it arrives, and one that's listed later doesn't wait for it" {

@@ -2,7 +2,7 @@
 part of shift
 
 pub spec fn is_setup_for(setup: Setup, plan: Plan) -> Bool {
-  setup.team_size == plan.pickers.size
+  setup.speeds == plan.pickers.map(picker => picker.speed)
     and setup.workload.line_length == plan.line_length
     and setup.workload.orders == plan.orders.size
     and setup.workload.units == plan.units()

@@ -49,7 +49,8 @@ pub proof fn true_meter_gives_true_pace(
   workload: Workload,
 ) {
   require is_true_meter(meter, picker), picker.is_valid(), meter.picks > 0 or workload.units == 0
-  require is_pace_of(pace, meter, meters, workload), is_in_range(meters, meter, workload)
+  require is_pace_of(pace, meter, picker.speed, meters, workload)
+  require is_in_range(meters, meter, picker.speed, workload), meter.distance > 0
   claim is_true_pace(pace, picker, workload)
 
   scales_to_line(meter.pushing_time.micros(), picker.speed, workload.line_length * 1_000_000)
@@ -65,11 +66,15 @@ pub proof fn limits_keep_paces_in_range(meters: [Meter], plan: Plan, workload: W
   require plan.is_valid(), meters.size == plan.pickers.size, has_no_full_meter(meters)
   require workload.line_length == plan.line_length, workload.units == plan.units()
   require every picker, meter in meters { is_true_meter(meter, plan.pickers[picker]) }
-  claim every meter in meters { is_in_range(meters, meter, workload) }
+  claim every picker, meter in meters {
+    is_in_range(meters, meter, plan.pickers[picker].speed, workload)
+  }
 
   sum_le(meters, meter => meter.picking_time.micros(), meter => 600_000_000 * meter.picks)
   prove every meter in meters { 0 <= micros_per_pick(meters, meter) <= 600_000_000 }
-  prove every picker, meter in meters { micros_per_line(meter, workload) <= 1_000_000_000_000 } by {
+  prove every picker, meter in meters {
+    micros_per_line(meter, plan.pickers[picker].speed, workload) <= 1_000_000_000_000
+  } by {
     if meter.distance > 0 {
       scales_to_line(
         meter.pushing_time.micros(),
