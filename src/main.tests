@@ -1331,3 +1331,85 @@ test "someone who never pushed a cart has their own pick time, or else the team'
     """
   expect_report(input, report)
 }
+
+test "a break within a late start adds no time away" with scenarios {
+  input = `
+    {
+      "line_metres": 60,
+      "shelves": [{"item": "milk", "at": 30}],
+      "pickers": [
+        {
+          "name": "Ann",
+          "speed": 1,
+          "breaks": [{"at": 0, "seconds": 3600}, {"at": 1800, "seconds": 600}]
+        }
+      ],
+      "orders": [{"name": "A", "items": {"milk": 1}}]
+    }
+    `
+  report = """
+    Finished 1 order in 1:01:37.
+    Units: 1 picked, 0 missing, 0 to recount.
+    Messages: 138 sent, 0 lost.
+
+    Finished orders
+    Order  Started  Finished  By   Picked  Missing  Recount
+    A      1:00:30   1:01:37  Ann       1        0        0
+
+    Pickers' time
+    Picker  Working  Blocked  Walking  Handover    Radio     Away     Idle
+    Ann     0:01:05  0:00:00  0:00:29   0:00:02  0:00:00  1:00:00  0:00:00
+
+    Proposed lineup, from the start of the line
+    Picker  Pace for an average order
+    Ann                        65.0 s
+    That's the lineup that was used.
+
+    """
+  expect_report(input, report)
+}
+
+// The chain waits for a pick and still lasts 100 s. The battery takes 100 s, and the last break 60.
+test "a chain of breaks is one, and one that's due in a dead battery follows it" with scenarios {
+  input = `
+    {
+      "line_metres": 60,
+      "shelves": [{"item": "milk", "at": 8}],
+      "pickers": [
+        {
+          "name": "Ann",
+          "speed": 1,
+          "breaks": [
+            {"at": 90, "seconds": 22},
+            {"at": 12, "seconds": 60},
+            {"at": 12, "seconds": 60},
+            {"at": 50, "seconds": 50},
+            {"at": 160, "seconds": 60}
+          ],
+          "dead_batteries": [{"at": 150, "seconds": 100}]
+        }
+      ],
+      "orders": [{"name": "A", "items": {"milk": 1}}]
+    }
+    `
+  report = """
+    Finished 1 order in 0:06:19.
+    Units: 1 picked, 0 missing, 0 to recount.
+    Messages: 402 sent, 0 lost.
+
+    Finished orders
+    Order  Started  Finished  By   Picked  Missing  Recount
+    A      0:00:00   0:06:19  Ann       1        0        0
+
+    Pickers' time
+    Picker  Working  Blocked  Walking  Handover    Radio     Away     Idle
+    Ann     0:01:05  0:00:00  0:00:48   0:00:06  0:00:00  0:04:20  0:00:00
+
+    Proposed lineup, from the start of the line
+    Picker  Pace for an average order
+    Ann                        65.0 s
+    That's the lineup that was used.
+
+    """
+  expect_report(input, report)
+}
