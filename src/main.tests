@@ -1,4 +1,5 @@
 // These tests run the real main on a simulated machine.
+import random
 import server/scenarios { CommandResult, run_command }
 
 const small_plan = `
@@ -1412,4 +1413,44 @@ test "a chain of breaks is one, and one that's due in a dead battery follows it"
 
     """
   expect_report(input, report)
+}
+
+// Each is a start and an end, in seconds. They're in no order, and often overlap, touch or repeat.
+fn random_breaks(edit rng: random.Rng) -> List<(Int, Int)> {
+  List.filled_by(rng.between(1, 6), _ => {
+    start = 5 * rng.below(12)
+    (start, start + 5 * rng.between(1, 6))
+  })
+}
+
+// The small plan, in which Ann has these breaks.
+fn plan_with_breaks(breaks: [(Int, Int)]) -> Text {
+  entries = breaks.map(((start, end)) => "\{\"at\": {start}, \"seconds\": {end - start}}")
+  small_plan.replace(`"speed": 1`, "\"speed\": 1, \"breaks\": [{entries.join(", ")}]")
+}
+
+// The last order arrives after all the breaks, so none is cut short by the end of the shift.
+test "a picker is away for as many seconds as any of their breaks covers" (seed: u32) {
+  var rng = random.new(seed)
+  breaks = random_breaks(edit rng)
+  input = plan_with_breaks(breaks).replace(`"name": "C"`, `"name": "C", "arrives": 300`)
+  seconds = List.filled_by(300, second => Int(second))
+  covered = seconds.count(second => breaks.any(((start, end)) => start <= second < end))
+  expect shift.run(plan.read(input), 1).workers[0].timesheet.time(:away) == 1s * covered
+}
+
+test "a break that lies within another changes nothing in a report" (seed: u32) {
+  var rng = random.new(seed)
+  breaks = random_breaks(edit rng)
+  (start, end) = breaks[rng.below(breaks.size)]
+  inner_start = rng.between(start, end - 1)
+  var more = copy breaks
+  more.insert(rng.below(breaks.size + 1), (inner_start, rng.between(inner_start + 1, end)))
+
+  battery = "\"dead_batteries\": [\{\"at\": {rng.below(90)}, \"seconds\": 20}], \"breaks\""
+  reports = [breaks, more].map(listed => {
+    simulate_and_report(plan.read(plan_with_breaks(listed).replace(`"breaks"`, battery)), 1)
+  })
+
+  expect reports[0] == reports[1]
 }
