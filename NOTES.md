@@ -20,6 +20,7 @@ None.
 10. However orders are started, each is finished with just its own units.
 11. An order is called late exactly when it's finished after its van leaves.
 12. No shelf gives more units than its stock.
+13. A break that lies within another of the same picker's changes nothing.
 
 ## Other rules that a user would notice
 - Time moves in steps of 0.1 s, and the same plan and seed always give the same report.
@@ -33,6 +34,8 @@ None.
   lineup. That person first finishes the unit in hand, and any wait for their handheld.
 - A break waits for the same things, so a radio outage can put it off until its picker leaves the
   line. It then lasts its full length.
+- Breaks that only touch aren't joined, and nor are those that overlap only because one had to wait.
+  Each is taken in full. A dead battery that begins during a break runs alongside it.
 - The 30 s before someone leaves for an outage begin once they have hold of the cart. Outages that
   name them and touch or overlap count as one. A pick that's half done is begun again.
 - A break or dead battery can run while someone is off the line for an outage, and counts as Away.

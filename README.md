@@ -59,6 +59,10 @@ is given in metres from its start. Packing is at the end. Times are seconds into
 | `radio.max_delay_seconds` | each message is delayed at random by up to this | 0 |
 | `radio.outages` | when one picker's radio is silent, or with no `picker`, everyone's | none |
 
+A picker's breaks that overlap in the plan, even through a chain, are one break, from the earliest
+start to the latest end. If it has to wait, it still lasts that long. A break that's due during a
+dead battery follows it in full.
+
 Metres and speeds can have two decimal places, and seconds one. No number can be over a million, and
 a plan that's over one of these limits is refused too.
 
@@ -197,6 +201,9 @@ Only tested, on random shifts with all kinds of faults:
   is off the line for an outage fit what an onlooker sees on every tick (src/records.tests).
 - Each cell of the report says what those records and the lists do, and each guess has its line
   (src/report.tests).
+
+Tested on one plan with random breaks: a picker is away for as long as their breaks cover, and a
+break within another changes nothing in the report.
 
 Tested by examples: reading the plan, the radio's other faults and its counts, the report's layout,
 the exit codes, that ties keep their order, that each rerun has the right lineup, rule and seed,

@@ -23,11 +23,13 @@ pub fn Item.places(self) -> Places { Frozen.of(@shelves.map(shelf => shelf.posit
 
 pub data Span { start: Duration, length: Duration }
 
+fn Span.end(self) -> Duration { @start + @length }
+
 pub data Picker {
   name: Text,
   speed: Millimetres,  // How far they push a cart in a second.
   pick_time: Duration,
-  breaks: List<Span> = [],  // The earliest is first.
+  breaks: List<Span> = [],  // The earliest is first, and none overlap.
   dead_batteries: List<Span> = [],
 }
 
@@ -273,7 +275,7 @@ fn read_picker(entry: PickerEntry, usual_pick_seconds: PickSeconds) -> Picker {
     name: entry.name,
     speed: millimetres(entry.speed),
     pick_time: duration(entry.pick_seconds else usual_pick_seconds),
-    breaks: read_spans(entry.breaks),
+    breaks: join_overlaps(read_spans(entry.breaks)),
     dead_batteries: read_spans(entry.dead_batteries),
   }
 }
@@ -281,6 +283,20 @@ fn read_picker(entry: PickerEntry, usual_pick_seconds: PickSeconds) -> Picker {
 fn read_spans(entries: [SpanEntry]) -> List<Span> {
   spans = entries.map(entry => Span { start: duration(entry.at), length: duration(entry.seconds) })
   spans.sorted_by(span => span.start)
+}
+
+// The earliest span is first. Two that only touch stay apart.
+fn join_overlaps(spans: [Span]) -> List<Span> {
+  var joined = List<Span>()
+  for span in spans {
+    if edit joined.last() is some(last) and span.start < last.end() {
+      last.length = max(last.end(), span.end()) - last.start
+    } else {
+      joined.push(span)
+    }
+  }
+
+  joined
 }
 
 spec fn has_places_of(lines: [Line], places: [Places]) -> Bool {

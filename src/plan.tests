@@ -56,6 +56,13 @@ test "an item's shelves can be listed in any order" {
   expect plan.orders[0].list.lines[0] == line_for(0, [0, 12_500, 12_510], 2)
 }
 
+test "breaks that overlap by a tenth of a second are joined, and those that only touch aren't" {
+  touching = read(sample.replace(`"at": 90`, `"at": 16`)).pickers[0].breaks
+  expect touching == [Span { start: 9s, length: 7s }, Span { start: 16s, length: 5s }]
+  overlapping = read(sample.replace(`"at": 90`, `"at": 15.9`)).pickers[0].breaks
+  expect overlapping == [Span { start: 9s, length: 11.9s }]
+}
+
 test "an order can arrive during the shift" {
   plan = read(sample.replace(`"name": "B"`, `"name": "B", "arrives": 20.5`))
   expect plan.orders.map(order => order.arrives) == [0s, 20.5s]

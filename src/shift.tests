@@ -67,9 +67,10 @@ test "when a shelf runs out, the later orders are the ones that go short" {
   expect lines.map(line => [line.picked, line.missing]) == [[1, 0], [1, 0], [0, 1]]
 }
 
+// The second break falls due while the first, which had to wait, is still going on.
 test "a break waits for the unit in hand, and then lasts its full length" {
   var plan = even_plan([1000], 1)
-  plan.pickers[0].breaks = [Span { start: 5.5s, length: 60s }, Span { start: 6s, length: 9s }]
+  plan.pickers[0].breaks = [Span { start: 5.5s, length: 60s }, Span { start: 65.6s, length: 9s }]
   var shift = Shift(plan, 1)
   while shift.workers[0].task is not :away(_, _) { shift.tick() }
   expect shift.carts[0].contents.get(0) == 1 and shift.lane.position(0) == 5000
