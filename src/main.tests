@@ -1454,3 +1454,57 @@ test "a break that lies within another changes nothing in a report" (seed: u32) 
 
   expect reports[0] == reports[1]
 }
+
+// Simulating this outage to its end would take longer than a test may.
+test "a large team's report doesn't wait for a radio that's broken for good" with scenarios {
+  names = List.filled_by(100, i => "P{i + 1}")
+  pickers = names.map(name => `{"name": "NAME", "speed": 1}`.replace("NAME", name))
+  input = `
+    {
+      "line_metres": 100,
+      "shelves": [{"item": "milk", "at": 50}],
+      "pickers": [PICKERS],
+      "orders": [{"name": "A", "items": {"milk": 1}}],
+      "radio": {"outages": [{"at": 10, "seconds": 999999, "picker": "P1"}]}
+    }
+    `.replace("PICKERS", pickers.join(", "))
+  idle = "0:00:00  0:00:00  0:00:00   0:00:00  0:00:00  0:00:00  0:01:47"
+  report = """
+    Finished 1 order in 0:01:47.
+    Units: 1 picked, 0 missing, 0 to recount.
+    Messages: 30017 sent, 594 lost.
+
+    Finished orders
+    Order  Started  Finished  By    Picked  Missing  Recount
+    A      0:00:00   0:01:47  P100       1        0        0
+
+    Pickers' time
+    Picker  Working  Blocked  Walking  Handover    Radio     Away     Idle
+    {names[..99].map(name => "{name.pad_end(8)}{idle}").join("\n")}
+    P100    0:01:45  0:00:00  0:00:00   0:00:02  0:00:00  0:00:00  0:00:00
+
+    Proposed lineup, from the start of the line
+    Picker  Pace for an average order
+    {names.map(name => "{name.pad_end(26)}105.0 s").join("\n")}
+    {names[..99].map(name => "{name} never pushed a cart, so that pace is a guess.").join("\n")}
+    That's the lineup that was used.
+
+    """
+  expect_report(input, report)
+}
+
+// The shift takes 23 s, and ends with messages in the air.
+test "an outage loses no message after the shift has ended" with scenarios {
+  input = `
+    {
+      "line_metres": 10,
+      "shelves": [],
+      "pickers": [{"name": "Ann", "speed": 1}],
+      "orders": [{"name": "A", "items": {}}],
+      "radio": {"max_delay_seconds": 10, "outages": [{"at": 24, "seconds": LENGTH}]}
+    }
+    `.replace("LENGTH", each("1", "999"))
+  with_tool(() => {
+    expect run_command("-", input: input).stdout.lines()[2] == "Messages: 44 sent, 0 lost."
+  })
+}
