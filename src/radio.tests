@@ -65,3 +65,15 @@ test "a delayed message is lost if every copy would arrive during an outage, and
   expect 575 < arrived.size < 675  // Half of the single ones, and three quarters of the repeated.
   expect radio.lost == 1000 - arrived.size
 }
+
+// The delays are short, so many messages arrive together, and their order is easily upset.
+test "what has arrived, and in what order, doesn't depend on how long an outage will last" (
+  seed: u32,
+) {
+  var rng = random.new(seed)
+  (from, deadline) = (10s + 1ms * rng.between(1, 100), 10s + 1ms * rng.between(1, 100))
+  until = max(from, deadline) + 1ms * rng.between(1, 100)
+  short = Conditions { repeats: 30, max_delay: 200ms, outages: [Outage { from, until }] }
+  long = Conditions { ..short, outages: [Outage { from, until: 1h }] }
+  expect arrivals(short, deadline) == arrivals(long, deadline)
+}

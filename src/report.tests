@@ -1,5 +1,7 @@
 // Reads the reports of random shifts back, and works out each cell again without the report's own
 // helpers. rules.tests checks that a shift's records are true to what happened.
+import random
+import ./radio { Outage }
 import ./random_plans { faulty_plan, order_of, silent_plan, timed_plan }
 import ./shift { run }
 
@@ -220,4 +222,21 @@ test "each pace in a report is the true one, or is called a guess" (seed: u32) {
       or lines.has("{picker.name} never pushed a cart, so that pace is a guess.")
       or lines.has("{picker.name} never picked, so that pace is a guess.")
   }
+}
+
+// The outage begins at about the time that the shift would end. If a teammate can take over, that
+// may be sooner. The longer one would take years to simulate.
+test "how long an outage outlasts the shift changes nothing" (seed: u32) {
+  var plan = timed_plan(seed), rng = random.stream(seed, 4)
+  picker: PickerId? = if rng.chance(0.7) { rng.below(plan.pickers.size) } else { none }
+  earliest = if picker is not none and plan.pickers.size > 1 { -300 } else { 1 }
+  from = max(run(plan, seed).network.now + 100ms * rng.between(earliest, 50), 0s)
+  plan.radio.outages.push(Outage { from, until: 1_000_000h, picker })
+  long = run(plan, seed)
+
+  plan.radio.outages[plan.radio.outages.size - 1].until =
+    max(from, long.network.now) + 100ms * rng.between(1, 50)
+  short = run(plan, seed)
+  expect describe(short, short.proposal(), none, none)
+    == describe(long, long.proposal(), none, none)
 }

@@ -11,7 +11,7 @@ MOST_TIMES_SLOWER = 5
 
 
 def plan(pickers=20, orders=400, shelves=5000, lines=30, breaks=0, dead_batteries=0, outages=0,
-         vans=0, arriving_until=0, more_shelves_each=0):
+         vans=0, arriving_until=0, more_shelves_each=0, broken_radios=0):
     rng = random.Random(1)
 
     def spans(count):
@@ -41,7 +41,9 @@ def plan(pickers=20, orders=400, shelves=5000, lines=30, breaks=0, dead_batterie
             for i in range(orders)
         ],
         "vans": [{"name": f"van{i}", "leaves": rng.randrange(40_000)} for i in range(vans)],
-        "radio": {"outages": [{**span, "picker": f"picker{rng.randrange(pickers)}"} for span in spans(outages)]},
+        "radio": {"outages": [{**span, "picker": f"picker{rng.randrange(pickers)}"} for span in spans(outages)] + [
+            {"at": 600, "seconds": 1_000_000, "picker": f"picker{i}"} for i in range(broken_radios)
+        ]},
     }
 
 
@@ -65,6 +67,7 @@ large_plans = {
     "many breaks": plan(breaks=30),
     "many dead batteries": plan(dead_batteries=30),
     "many outages": plan(outages=3000),
+    "a radio that's broken for good": plan(pickers=40, broken_radios=1),
     "many vans": plan(vans=100_000),
     "orders that arrive all day": plan(vans=20, arriving_until=86_400),
 }
