@@ -21,6 +21,8 @@ None.
 11. An order is called late exactly when it's finished after its van leaves.
 12. No shelf gives more units than its stock.
 13. A break that lies within another of the same picker's changes nothing.
+14. How long an outage outlasts the shift and its reruns changes neither the report nor the time that
+    it takes.
 
 ## Other rules that a user would notice
 - Time moves in steps of 0.1 s, and the same plan and seed always give the same report.
@@ -41,7 +43,8 @@ None.
 - A break or dead battery can run while someone is off the line for an outage, and counts as Away.
   They come back when all are over. Anyone who left for a break or a battery comes back when that's
   over, even during an outage.
-- An outage loses each message that's sent during it, or that would arrive during it.
+- An outage loses each message that's sent during it, or that would arrive during it. One that
+  isn't due until after the shift isn't counted as lost to an outage that it would arrive in.
 - A dead battery stops its picker at once. It wipes the handheld's lists, but not its timings.
 - Someone who leaves parks their cart where it stands, and comes back in at packing. Unless their
   battery died, their handheld keeps the cart's list until someone takes it.
@@ -68,7 +71,7 @@ None.
 - Someone who held a cart but never moved it counts as never having pushed one.
 - Finding a shelf empty counts as a timed pick. If the plan orders no units, never picking doesn't
   make a pace a guess.
-- The proposal is made after the shift, once every handheld has heard every other's timings. Those
-  last messages aren't in the report's count.
+- The proposal is made after the shift, once every handheld has heard every other's timings. No
+  outage affects those last messages, and they aren't in the report's count.
 - Each rerun with the proposed lineup has the same seed, and each picker keeps their breaks and
   faults.

@@ -77,6 +77,9 @@ A day with 20 pickers and 1,000 orders takes a few seconds to simulate. Very hea
 simulate: at 99%, a large shift can take minutes. Waiting for orders is simulated too, so with 20
 pickers, arrivals that are spread over the full million seconds take about ten seconds.
 
+For a radio that's broken for good, give it a very long outage. How long that outlasts the shift and
+its reruns changes neither the report nor the time that it takes.
+
 ## Items on several shelves
 `shelves` can list an item any number of times, in any order, each with its own `at` and `stock`.
 Two shelves of one item at the same place make a plan wrong.
@@ -192,6 +195,7 @@ Where the proofs stop:
 
 Only tested, on random shifts with all kinds of faults:
 - A shift ends, and the handhelds then agree on the timings.
+- How long an outage outlasts a shift doesn't change its report.
 - Without dead batteries or radio faults, nothing is flagged for recount.
 - A unit is picked only once its item's earlier shelves have run out.
 - Without dead batteries or radio faults, each order gets what a walk down its items' shelves would

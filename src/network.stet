@@ -23,9 +23,7 @@ pub type Network {
   pub readonly was_misused: ProofOnly<Bool>,
 }
   claim is_safe(@world())
-  claim every packet in @radio.in_flight.items() {
-    is_safe_message(@world(), packet.envelope.message)
-  }
+  claim every packet in @radio.packets() { is_safe_message(@world(), packet.envelope.message) }
   // That much holds whatever the pickers do. The rest needs them to do as their handhelds say.
   claim @desk.accounts.size == @ledger.orders.size
   claim @was_misused
@@ -34,7 +32,7 @@ pub type Network {
     is_true_handheld(@ledger, @desk.accounts, device) and knows_place(@ledger, device)
   }
   claim @was_misused or is_fresh(@world(), @ledger)
-  claim every packet in @radio.in_flight.items() { @can_trust(packet.envelope.message) }
+  claim every packet in @radio.packets() { @can_trust(packet.envelope.message) }
 
 spec fn Network.can_trust(self, message: Message) -> Bool {
   @was_misused
@@ -212,6 +210,12 @@ pub fn Network.instruction(self, picker: PickerId) -> Instruction {
 
 pub fn Network.has_own_outage(self, picker: PickerId) -> Bool {
   @radio.has_own_outage(picker, @now)
+}
+
+pub fn Network.end_outages(edit self) {
+  claim identical(@handhelds, old @handhelds)
+
+  @radio.end_outages()
 }
 
 // What neither the radio nor the passing of time can change.

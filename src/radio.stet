@@ -16,7 +16,8 @@ pub data Conditions {
   outages: List<Outage> = [],
 }
 
-pub data Packet { arrives_at: Duration, envelope: Envelope }
+// Messages are numbered as they're sent.
+pub data Packet { arrives_at: Duration, number: Size, envelope: Envelope }
 
 // Nothing arrives at the very time that it's sent, so an answer always comes on a later tick.
 const min_delay = 1us
@@ -28,15 +29,22 @@ pub type Radio {
   // A plan may have thousands of outages, so each message is only checked against these.
   nearby_outages: List<Outage>,
   looked_ahead_at: Duration = 0s,
-  pub readonly in_flight: Heap<Packet> = Heap(),
+  in_flight: Heap<Packet> = Heap(),
+  // The next two keep the length of an outage from changing anything before it's over. A packet
+  // that's in the air all through one joins `in_flight` only when it's due, since whatever is there
+  // affects the order of packets that arrive together.
+  outlasting: Heap<Packet> = Heap(),
+  losses_due: Heap<Duration> = Heap(),  // A message is lost when its last copy fails to arrive.
   pub readonly sent: Size = 0,
   pub readonly lost: Size = 0,
 }
   claim @nearby_outages == @conditions.outages_near(@looked_ahead_at)
   // Nothing reaches a node while its radio is out.
-  claim every packet in @in_flight.items() {
+  claim every packet in @packets() {
     is_on_air(@conditions, packet.envelope.to, packet.arrives_at)
   }
+
+pub spec fn Radio.packets(self) -> [Packet] { @in_flight.items() + @outlasting.items() }
 
 // Any outage at that time is for some other picker.
 spec fn is_on_air(conditions: Conditions, node: Node, time: Duration) -> Bool {
@@ -54,7 +62,7 @@ pub spec fn is_named_by_outage(conditions: Conditions, picker: Int, time: Durati
 }
 
 pub fn Radio.new(conditions: Conditions, seed: Int) -> Radio {
-  claim result.in_flight.size == 0 and result.conditions == conditions
+  claim result.packets().is_empty() and result.conditions == conditions
 
   Radio { conditions, rng: random.new(seed), nearby_outages: conditions.outages_near(0s) }
 }
@@ -75,6 +83,12 @@ pub fn Radio.look_ahead(edit self, now: Duration) {
   @nearby_outages = @conditions.outages_near(now)
 }
 
+// No outage affects what's sent from now on.
+pub fn Radio.end_outages(edit self) {
+  @conditions.outages.clear()
+  @nearby_outages.clear()
+}
+
 // Whether an outage names this picker. One that's for everyone doesn't count.
 pub fn Radio.has_own_outage(self, picker: PickerId, now: Duration) -> Bool {
   require @has_looked_ahead_to(now)
@@ -85,17 +99,23 @@ pub fn Radio.has_own_outage(self, picker: PickerId, now: Duration) -> Bool {
 
 fn arrives_first(a: Packet, b: Packet) -> Bool { a.arrives_at < b.arrives_at }
 
+fn arrives_or_was_sent_first(a: Packet, b: Packet) -> Bool {
+  (a.arrives_at, a.number) < (b.arrives_at, b.number)
+}
+
+fn is_earlier(a: Duration, b: Duration) -> Bool { a < b }
+
 fn Outage.cuts_off(self, node: Node, now: Duration) -> Bool {
   @from <= now < @until and (@picker is not some(picker) or node == :handheld(picker))
 }
 
 pub fn Radio.send(edit self, sender: Node, take envelope: Envelope, now: Duration) {
-  claim every packet in @in_flight.items() {
-    packet.envelope == envelope or (old @in_flight).items().has(packet)
+  claim every packet in @packets() {
+    packet.envelope == envelope or (old self).packets().has(packet)
   }
 
   // Nothing leaves a node while its radio is out.
-  claim is_on_air(@conditions, sender, now) or identical(@in_flight, old @in_flight)
+  claim is_on_air(@conditions, sender, now) or identical(@packets(), (old self).packets())
 
   @look_ahead(now)
   @sent += 1
@@ -106,26 +126,48 @@ pub fn Radio.send(edit self, sender: Node, take envelope: Envelope, now: Duratio
     return
   }
 
-  packets_before = @in_flight.size
-  if @rng.below(100) < @conditions.repeats { @launch(envelope, now) }
-  @launch(envelope, now)
-  if @in_flight.size == packets_before { @lost += 1 }
+  is_repeated = @rng.below(100) < @conditions.repeats
+  repeat_dropped_at = if is_repeated { @launch(envelope, now) } else { now }
+  dropped_at = @launch(envelope, now)
+  if (repeat_dropped_at, dropped_at) is (some(first), some(second)) {
+    @losses_due.push(max(first, second), is_earlier)
+  }
 }
 
-// A copy that would arrive during an outage is dropped.
-fn Radio.launch(edit self, take envelope: Envelope, now: Duration) {
+// A copy that would arrive during an outage is dropped, and then this returns when it was due.
+fn Radio.launch(edit self, take envelope: Envelope, now: Duration) -> Duration? {
   proved require @has_looked_ahead_to(now)
 
   delay = min_delay + 1ms * @rng.between(0, @conditions.max_delay.ms())
   arrives_at = now + delay
-  if @nearby_outages.any(outage => outage.cuts_off(envelope.to, arrives_at)) { return }
-  @in_flight.push(Packet { arrives_at, envelope }, arrives_first)
+  to = envelope.to
+  if @nearby_outages.any(outage => outage.cuts_off(to, arrives_at)) { return arrives_at }
+
+  packet = Packet { arrives_at, number: @sent, envelope }
+  if @nearby_outages.any(
+    outage => now < outage.from <= arrives_at and outage.cuts_off(to, outage.from)
+  ) {
+    @outlasting.push(packet, arrives_or_was_sent_first)
+  } else {
+    @in_flight.push(packet, arrives_first)
+  }
+
+  none
 }
 
 pub fn Radio.next_arrival(edit self, now: Duration) -> Envelope? {
-  claim every packet in @in_flight.items() { (old @in_flight).items().has(packet) }
+  claim every packet in @packets() { (old self).packets().has(packet) }
   claim if result is some(envelope) {
-    any packet in (old @in_flight).items() { packet.envelope == envelope }
+    any packet in (old self).packets() { packet.envelope == envelope }
+  }
+
+  while @losses_due.peek() is some(due) and due <= now {
+    @losses_due.pop(is_earlier)
+    @lost += 1
+  }
+
+  while @outlasting.peek() is some(next) and next.arrives_at <= now {
+    @in_flight.push(try @outlasting.pop(arrives_or_was_sent_first), arrives_first)
   }
 
   if (try @in_flight.peek()).arrives_at > now { return none }

@@ -73,7 +73,17 @@ test "what has arrived, and in what order, doesn't depend on how long an outage 
   var rng = random.new(seed)
   (from, deadline) = (10s + 1ms * rng.between(1, 100), 10s + 1ms * rng.between(1, 100))
   until = max(from, deadline) + 1ms * rng.between(1, 100)
-  short = Conditions { repeats: 30, max_delay: 200ms, outages: [Outage { from, until }] }
-  long = Conditions { ..short, outages: [Outage { from, until: 1h }] }
+  other = Outage { from: 10s + 1ms * rng.between(1, 20), until: 10s + 1ms * rng.between(21, 40) }
+  short = Conditions { repeats: 30, max_delay: 200ms, outages: [other, Outage { from, until }] }
+  long = Conditions { ..short, outages: [other, Outage { from, until: 1h }] }
   expect arrivals(short, deadline) == arrivals(long, deadline)
+}
+
+test "a message that's in the air all through an outage arrives when it's due" {
+  clear = Conditions { max_delay: 4s }
+  interrupted = Conditions { ..clear, outages: [Outage { from: 11s, until: 12s }] }
+  deadline = each(12s, 12.1s, 13s, 15s)
+  lost = Set.of(arrivals(clear, 12s)).difference(Set.of(arrivals(clear, 11s)))
+  expect arrivals(interrupted, deadline).sorted()
+    == arrivals(clear, deadline).filter(n => not lost.has(n)).sorted()
 }

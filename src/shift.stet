@@ -239,7 +239,8 @@ pub fn Shift.finish_of(self, cart: CartId) -> Finish {
   @network.desk.accounts[cart].finish else panic("the shift isn't over")
 }
 
-// After the shift, the handhelds are put on charge, and go on talking until they all agree.
+// After the shift, the handhelds are put on charge, where no outage reaches them, and go on talking
+// until they all agree.
 pub fn Shift.proposal(self) -> Proposal {
   spec speeds = @network.handhelds[0].setup.speeds
   spec workload = @network.handhelds[0].setup.workload
@@ -293,6 +294,7 @@ pub fn Shift.proposal(self) -> Proposal {
   }
 
   var after_hours = copy @network
+  after_hours.end_outages()
   for picker in 0..@workers.size { after_hours.input(picker, :new_battery) }
   while not after_hours.has_shared_readings() {
     invariant keeps_timings(@network, after_hours)
