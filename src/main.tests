@@ -1508,3 +1508,15 @@ test "an outage loses no message after the shift has ended" with scenarios {
     expect run_command("-", input: input).stdout.lines()[2] == "Messages: 44 sent, 0 lost."
   })
 }
+
+test "a slip in a shelf's name is refused" with scenarios {
+  input = `
+    {
+      "line_metres": 60,
+      "shelves": [{"item": "milk", "at": 3, "stock": 0}, {"item": "Milk ", "at": 40}],
+      "pickers": [{"name": "Ann", "speed": 1}],
+      "orders": [{"name": "A", "items": {"milk": 6}}]
+    }
+    `
+  expect_refusal(input, `items "milk" and "Milk " differ only in capitals or outer spaces`)
+}
