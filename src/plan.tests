@@ -1,3 +1,4 @@
+import random
 import ./random_plans { line_for }
 
 const sample = `
@@ -178,4 +179,45 @@ test "an outage follows its picker into a new lineup" {
   changed = read(sample).with_lineup([1, 0])
   expect changed.pickers.map(picker => picker.name) == ["Bo", "Ann"]
   expect changed.radio.outages[0].picker == 0
+}
+
+// No two of these are one item, though some are near misses of other kinds.
+const distinct_names: List<Text> = [
+  "az",
+  "a z",
+  "a  z",
+  "az.",
+  "az\u{a0}",
+  "áz",
+  "Áz",
+  "a\u{301}z",
+  "@z",
+  "`z",
+]
+
+// The same name, perhaps with capitals from A to Z, and with spaces at either end.
+fn mistyped(edit rng: random.Rng, name: Str) -> Text {
+  var typed = " ".repeat(rng.below(3))
+  for c in name.chars {
+    typed.add(if rng.chance(0.3) { "{c}".upper_ascii() } else { "{c}" })
+  }
+
+  typed + " ".repeat(rng.below(3))
+}
+
+test "a plan is refused just if it has two spellings of one item, and both are quoted" (seed: u32) {
+  var rng = random.new(seed), shelves = List<Text>(), spellings = Map<Text, List<Text>>()
+  for place in 0..rng.between(2, 7) {
+    name = distinct_names[rng.below(distinct_names.size)]
+    typed = if rng.chance(0.5) { mistyped(edit rng, name) } else { name }
+    shelves.push("\{\"item\": \"{typed}\", \"at\": {place}}")
+    spellings.get_or_insert(name, []).push_unique(typed)
+  }
+
+  reason = refusal(`"shelves": [`, "\"shelves\": [{shelves.join(", ")}, ")
+  if spellings.all((_, typed) => typed.size == 1) {
+    expect reason == "accepted"
+  } else {
+    expect spellings.any((_, typed) => typed.count(one => reason.contains(json.quote(one))) == 2)
+  }
 }
