@@ -32,6 +32,7 @@ None.
   whatever is in stock.
 - An order is finished when the desk confirms it, so a slow radio can make it late.
 - No shelf is restocked.
+- An order has to spell an item exactly as its shelves do.
 - A picker who walks back takes the first cart that's parked or held by someone earlier in the
   lineup. That person first finishes the unit in hand, and any wait for their handheld.
 - A break waits for the same things, so a radio outage can put it off until its picker leaves the

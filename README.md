@@ -82,7 +82,9 @@ its reruns changes neither the report nor the time that it takes.
 
 ## Items on several shelves
 `shelves` can list an item any number of times, in any order, each with its own `at` and `stock`.
-Two shelves of one item at the same place make a plan wrong.
+Two shelves of one item at the same place make a plan wrong. So do two shelves whose item names
+differ only in the capitals A to Z, in spaces at either end, or both. Other near misses, such as
+accents, make separate items.
 - A picker takes an item from the first of its shelves that the cart reaches. If that turns out to
   be empty, what's still needed is picked at the next, and so on. Other items are picked on the way.
 - Finding a shelf empty takes one pick's time, and is timed as a pick. Each order finds out for
@@ -207,7 +209,8 @@ Only tested, on random shifts with all kinds of faults:
   (src/report.tests).
 
 Tested on one plan with random breaks: a picker is away for as long as their breaks cover, and a
-break within another changes nothing in the report.
+break within another changes nothing in the report. Which shelves' names are too alike is tested on
+random names.
 
 Tested by examples: reading the plan, the radio's other faults and its counts, the report's layout,
 the exit codes, that ties keep their order, that each rerun has the right lineup, rule and seed,

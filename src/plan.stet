@@ -187,6 +187,7 @@ pub fn read(source: [u8]) -> Plan {
   _ = ids_by_name("orders", file.orders.map(order => order.name))
 
   items = read_items(file.shelves, file.line_metres)
+  refuse_misspellings(items)
   item_ids = ids_by_name("items", items.map(item => item.name))
   places = items.map(item => item.places())
   plan = Plan {
@@ -258,6 +259,18 @@ fn read_item(name: Str, listed: [Shelf]) -> Item {
   }
 
   Item { name, shelves }
+}
+
+// Otherwise a slip in one shelf's name would hide its stock from the orders.
+fn refuse_misspellings(items: [Item]) {
+  var spellings = Map<Text, Text>()
+  for item in items {
+    first = spellings.get_or_insert(item.name.trim_chars(" ").lower_ascii(), item.name)
+    if first != item.name {
+      names = "{json.quote(first)} and {json.quote(item.name)}"
+      fail Invalid { reason: "items {names} differ only in capitals or outer spaces" }
+    }
+  }
 }
 
 fn read_shelf(entry: ShelfEntry, line_metres: LineMetres) -> Shelf {
