@@ -1520,3 +1520,92 @@ test "a slip in a shelf's name is refused" with scenarios {
     `
   expect_refusal(input, `items "milk" and "Milk " differ only in capitals or outer spaces`)
 }
+
+// For half an hour, Ann has an outage of this many seconds in every 30.
+fn flickering_plan(seconds: Str) -> Text {
+  outage = `{"at": START, "seconds": LENGTH, "picker": "Ann"}`.replace("LENGTH", seconds)
+  outages = List.filled_by(60, i => outage.replace("START", "{5 + 30 * i}"))
+  `
+    {
+      "line_metres": 100,
+      "shelves": [],
+      "pickers": [{"name": "Bo", "speed": 1}, {"name": "Ann", "speed": 1}],
+      "orders": [{"name": "A", "items": {}}, {"name": "B", "items": {}}],
+      "radio": {"outages": [OUTAGES]}
+    }
+    `.replace("OUTAGES", outages.join(", "))
+}
+
+test "a picker leaves if their radio flickers and nothing gets through" with scenarios {
+  report = """
+    Finished 2 orders in 0:05:19.
+    Units: 0 picked, 0 missing, 0 to recount.
+    Messages: 1475 sent, 403 lost.
+
+    Finished orders
+    Order  Started  Finished  By  Picked  Missing  Recount
+    A      0:00:00   0:04:25  Bo       0        0        0
+    B      0:00:03   0:05:19  Bo       0        0        0
+
+    Handovers
+       Time  Order      At  From  To   Why
+    0:01:05  A      32.4 m  Ann   Bo   no radio
+    0:01:48  A      72.6 m  Bo    Ann  met
+    0:03:21  A      72.6 m  Ann   Bo   no radio
+    0:03:39  A      89.4 m  Bo    Ann  met
+    0:04:12  A      89.4 m  Ann   Bo   no radio
+    0:04:37  B      93.0 m  Bo    Ann  met
+    0:05:10  B      93.0 m  Ann   Bo   no radio
+
+    Handover points
+    From  To   Count  Nearest  Median  Farthest
+    Bo    Ann      3   72.6 m  89.4 m    93.0 m
+
+    Pickers' time
+    Picker  Working  Blocked  Walking  Handover    Radio     Away     Idle
+    Bo      0:02:47  0:01:06  0:00:36   0:00:16  0:00:00  0:00:00  0:00:32
+    Ann     0:00:32  0:00:00  0:00:35   0:00:10  0:04:01  0:00:00  0:00:00
+
+    Proposed lineup, from the start of the line
+    Picker  Pace for an average order
+    Bo                        100.0 s
+    Ann                       100.0 s
+    That's the lineup that was used.
+
+    """
+  expect_report(flickering_plan("29.5"), report)
+}
+
+test "a picker stays if each gap between outages ends their wait" with scenarios {
+  report = """
+    Finished 2 orders in 0:02:33.
+    Units: 0 picked, 0 missing, 0 to recount.
+    Messages: 430 sent, 151 lost.
+
+    Finished orders
+    Order  Started  Finished  By   Picked  Missing  Recount
+    A      0:00:00   0:02:03  Ann       0        0        0
+    B      0:00:03   0:02:33  Ann       0        0        0
+
+    Handovers
+       Time  Order      At  From  To   Why
+    0:02:03  B      99.4 m  Bo    Ann  met
+
+    Handover points
+    From  To   Count  Nearest  Median  Farthest
+    Bo    Ann      1   99.4 m  99.4 m    99.4 m
+
+    Pickers' time
+    Picker  Working  Blocked  Walking  Handover    Radio     Away     Idle
+    Bo      0:01:39  0:00:22  0:00:00   0:00:02  0:00:00  0:00:00  0:00:29
+    Ann     0:01:40  0:00:00  0:00:00   0:00:04  0:00:48  0:00:00  0:00:00
+
+    Proposed lineup, from the start of the line
+    Picker  Pace for an average order
+    Bo                        100.0 s
+    Ann                       100.0 s
+    That's the lineup that was used.
+
+    """
+  expect_report(flickering_plan("28"), report)
+}
