@@ -96,8 +96,23 @@ pub fn silent_plan(seed: Int) -> Plan {
   plan
 }
 
-// Any of those, with orders that arrive during the shift, often together or after a lull, and vans
-// that often leave together.
+// A plan in which one picker has many outages of under 30 s. A message may get through in a gap.
+pub fn flickering_plan(seed: Int) -> Plan {
+  var rng = random.stream(seed, 5)
+  var plan = if rng.chance(0.5) { random_plan(seed) } else { faulty_plan(seed) }
+  picker = rng.below(plan.pickers.size)
+  var from = 100ms * rng.below(300)
+  for _ in 0..20 {
+    until = from + 100ms * rng.between(1, 299)
+    plan.radio.outages.push(Outage { from, until, picker })
+    from = until + 100ms * rng.between(1, 12)
+  }
+
+  plan
+}
+
+// Any of the first three, with orders that arrive during the shift, often together or after a lull,
+// and vans that often leave together.
 pub fn timed_plan(seed: Int) -> Plan {
   var rng = random.stream(seed, 3)
   var plan = [random_plan(seed), faulty_plan(seed), silent_plan(seed)][rng.below(3)]

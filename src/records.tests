@@ -4,7 +4,7 @@ import ./lane { Lane }
 import ./network { tick_length }
 import ./plan { Plan }
 import ./random_plans {
-  faulty_plan, is_named_by_outage, order_of, random_plan, silent_plan, timed_plan,
+  faulty_plan, flickering_plan, is_named_by_outage, order_of, random_plan, silent_plan, timed_plan,
 }
 import ./shift { Handover, Reason, Shift, Worker }
 import ./timesheet { Activity }
@@ -108,12 +108,8 @@ fn Clipboard.is_away(self, shift: Shift, picker: PickerId) -> Bool {
 fn Clipboard.note_outage(edit self, shift: Shift, picker: PickerId) {
   is_named = is_named_by_outage(shift.plan, picker, shift.network.now)
   is_waiting = @cart_in_hand(shift, picker) is not none and @has_spent(shift, picker, :radio)
-  waited = if is_named and is_waiting {
-    (@silent_waits.get(picker) else 0s) + tick_length
-  } else {
-    0s
-  }
-
+  var waited = if is_waiting { @silent_waits.get(picker) else 0s } else { 0s }
+  if is_waiting and is_named { waited += tick_length }
   @silent_waits[picker] = waited
   if waited == 30s { @off_the_line.add(picker) }
   if not is_named and not @is_away(shift, picker) { @off_the_line.swap_remove(picker) }
@@ -226,5 +222,9 @@ test "a shift's records say what happened" (seed: u32, is_faulty: Bool) {
 }
 
 test "the records say what happened in long outages" (seed: u32) { watch(silent_plan(seed), seed) }
+
+test "the records say what happened as a radio flickered" (seed: u32) {
+  watch(flickering_plan(seed), seed)
+}
 
 test "the records say what happened as orders arrived" (seed: u32) { watch(timed_plan(seed), seed) }

@@ -3,7 +3,7 @@
 import ./network { tick_length }
 import ./plan { Plan }
 import ./random_plans {
-  faulty_plan, is_named_by_outage, order_of, random_plan, silent_plan, timed_plan,
+  faulty_plan, flickering_plan, is_named_by_outage, order_of, random_plan, silent_plan, timed_plan,
 }
 import ./shift { Shift, run }
 import ./timesheet { Activity }
@@ -67,14 +67,19 @@ fn check_stock(edit stock: [List<Size?>], before: [CartView], after: [CartView],
   expect shift.stock == stock
 }
 
-// Times how long each picker has stood with a cart, waiting for their handheld in their own outage.
+// Times how much of their own outages each picker has stood through with a cart, in one wait for
+// their handheld.
 fn check_stopwatches(edit stopwatches: [Duration], shift: Shift) {
   for picker, worker in shift.workers {
-    is_stuck = worker.task is :pushing(push)
+    is_waiting = worker.task is :pushing(push)
       and shift.network.now >= push.ready_at
       and shift.network.instruction(picker) == :wait
-      and is_named_by_outage(shift.plan, picker, shift.network.now)
-    stopwatches[picker] = if is_stuck { stopwatches[picker] + tick_length } else { 0s }
+    if not is_waiting {
+      stopwatches[picker] = 0s
+    } else if is_named_by_outage(shift.plan, picker, shift.network.now) {
+      stopwatches[picker] += tick_length
+    }
+
     expect stopwatches[picker] <= 30s
   }
 }
@@ -166,6 +171,10 @@ fn checked_run(plan: Plan, seed: Int) -> Shift {
 test "the rules hold whatever goes wrong" (seed: u32) { _ = checked_run(faulty_plan(seed), seed) }
 
 test "the rules hold through long outages" (seed: u32) { _ = checked_run(silent_plan(seed), seed) }
+
+test "the rules hold when a radio flickers" (seed: u32) {
+  _ = checked_run(flickering_plan(seed), seed)
+}
 
 test "the rules hold when orders arrive during the shift" (seed: u32) {
   _ = checked_run(timed_plan(seed), seed)

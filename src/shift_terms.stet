@@ -98,15 +98,15 @@ spec fn carries_on(before: Shift, after: Shift, picker: PickerId) -> Bool {
     and after.network.instruction(picker) == before.network.instruction(picker)
 }
 
-// A turn that begins with a wait for the handheld, in the picker's own outage, either adds a tick
-// to their silent wait or leaves them with no cart. Nobody else's turn can change that count.
+// A turn that begins with a wait for the handheld either leaves the picker with no cart, or keeps
+// their silent wait, with a tick more if an outage names them. Nobody else's turn can change it.
 spec fn counts_silent_wait(before: Shift, after: Shift, picker: PickerId) -> Bool {
   if before.workers[picker].task is :pushing(was)
       and before.network.now >= was.ready_at
       and before.network.instruction(picker) is :wait
-      and is_named_by_outage(before.plan.radio, picker, before.network.now)
       and after.workers[picker].task is :pushing(push) {
-    push.silent_wait == was.silent_wait + tick_length
+    is_named = is_named_by_outage(before.plan.radio, picker, before.network.now)
+    push.silent_wait == was.silent_wait + if is_named { tick_length } else { 0s }
   }
 }
 
