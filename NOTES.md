@@ -12,8 +12,8 @@ None.
 5. A proposed lineup has every picker once, from slowest to fastest by pace. A pace that isn't called
    a guess is wholly measured, and time spent blocked counts neither for nor against anyone.
 6. Breaks, dead batteries and lost messages only delay orders. Every order is finished in the end.
-7. No picker stands holding a cart, waiting for their handheld, for over 30 s on end within their own
-   outage. Leaving the line breaks none of the rules above.
+7. In one wait for their handheld, nobody holds a cart through over 30 s of their own outages.
+   Leaving the line breaks none of the rules above.
 8. No plan that's accepted has a pace cut short.
 9. Each order starts once, never before it arrives, and never while the chosen rule puts another
    waiting order first.
@@ -39,8 +39,8 @@ None.
   line. It then lasts its full length.
 - Breaks that only touch aren't joined, and nor are those that overlap only because one had to wait.
   Each is taken in full. A dead battery that begins during a break runs alongside it.
-- The 30 s before someone leaves for an outage begin once they have hold of the cart. Outages that
-  name them and touch or overlap count as one. A pick that's half done is begun again.
+- The 30 s before someone leaves for an outage begin once they have hold of the cart. Time that two
+  of their outages share counts once. A pick that's half done is begun again.
 - A break or dead battery can run while someone is off the line for an outage, and counts as Away.
   They come back when all are over. Anyone who left for a break or a battery comes back when that's
   over, even during an outage.

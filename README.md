@@ -131,10 +131,12 @@ place flagged for recount. An item's open units count as being at the first of i
 desk hasn't heard is empty. Once flagged, they aren't picked at a later shelf, since they may be in
 the cart already. All the nodes read the same clock.
 
-A picker with a cart who has waited 30 s on end for their handheld, with an outage naming them
-throughout, parks the cart and leaves the line. A teammate takes it, and the report gives the reason
-as `no radio`. They come back in at packing once no outage names them, and their time off the line
-counts as Radio. Nobody leaves for an outage that names no picker, or for lost or slow messages.
+Within one unbroken wait for their handheld, all the time that an outage names a picker is added up.
+When that reaches 30 s, they park their cart and leave the line. A gap between outages only pauses
+the count, which starts afresh when the wait ends. A teammate takes the cart, and the report gives
+the reason as `no radio`. They come back in at packing once no outage names them, and their time off
+the line counts as Radio. Nobody leaves for an outage that names no picker, or for lost or slow
+messages.
 
 The nodes' rules are in src/handheld.stet and src/desk.stet, the simulated network is in
 src/radio.stet and src/network.stet, and the people and carts are in src/shift.stet. Which order
@@ -175,9 +177,9 @@ delayed, and whenever people take breaks or batteries die.
 - **Outages are silent.** The radio drops each message whose sender is in an outage, or that's due
   to arrive in its receiver's. That the radio is told the right sender, and hands each message over
   when it's due, is only tested.
-- **A silent handheld doesn't hold a cart.** A picker lets go of their cart once they've waited 30 s
-  on end for their handheld, in an outage that names them. That they leave no sooner, and when they
-  come back, are only tested.
+- **A silent handheld doesn't hold a cart.** A picker lets go of their cart once outages that name
+  them have taken up 30 s of one wait for their handheld, whatever gaps there are between those.
+  That they leave no sooner, and when they come back, are only tested.
 
 The main claims are on `Shift`, `run`, `Shift.tick`, `Shift.take_turn` and `Shift.proposal` in
 src/shift.stet, and on `Backlog`, `late_orders`, `Desk.receive` and `Radio`. The reasons are in

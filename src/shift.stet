@@ -23,8 +23,8 @@ part shift_terms
 // forward, the handover points would swing to and fro, and hardly settle.
 const empty_handed_speedup = 2
 
-// Someone who has waited this long for their handheld, within an outage of their own, leaves the
-// line.
+// Someone leaves the line once their own outages have taken up this much of one wait for their
+// handheld.
 const max_silent_wait = 30s
 
 pub type Task =
@@ -38,7 +38,7 @@ pub data Push {
   cart: CartId,
   ready_at: Duration,  // When the handover is over.
   pick_progress: Duration = 0s,
-  silent_wait: Duration = 0s,  // For the handheld, on end, with an outage naming them throughout.
+  silent_wait: Duration = 0s,  // How long an outage has named them, in this wait for the handheld.
 }
 
 pub data Worker { task: Task, position: Millimetres, timesheet: Timesheet, breaks_taken: Size = 0 }
@@ -118,7 +118,7 @@ pub type Shift {
         and push.pick_progress.micros() % 100_000 == 0
     }
   }
-  // Nobody still has a cart after 30 s of waiting in their own outage. See `counts_silent_wait`.
+  // Nobody still has a cart after 30 s of their own outages in one wait. See `counts_silent_wait`.
   claim every worker in @workers {
     if worker.task is :pushing(push) { 0s <= push.silent_wait < 30s }
   }
@@ -579,7 +579,12 @@ fn Shift.wait_for_handheld(edit self, picker: PickerId, push: Push) {
   claim counts_silent_wait(old self, self, picker)
 
   @spend(picker, :radio)
-  silent_wait = if @network.has_own_outage(picker) { push.silent_wait + tick_length } else { 0s }
+  silent_wait = if @network.has_own_outage(picker) {
+    push.silent_wait + tick_length
+  } else {
+    push.silent_wait
+  }
+
   if silent_wait < max_silent_wait {
     @workers[picker].task = :pushing(Push { ..push, silent_wait })
   } else {

@@ -173,13 +173,16 @@ test "a picker leaves after 30 s of waiting in their own outage, and not a tick 
   expect shift.is_parked(0) == has_left
 }
 
-test "the 30 s run on through outages that touch, and start again after a gap" {
+// The outage for everyone keeps the wait going, and doesn't count.
+test "the 30 s run on through outages that touch or overlap, and pause in a gap" {
   var plan = plan_with_outage(20s)
-  (from, has_left) = each((20s, true), (20.1s, false))
+  (from, leaves_at) = each((10s, 30.1s), (20s, 30.1s), (20.1s, 30.2s), (30s, 40.1s))
   plan.radio.outages += [Outage { from, until: 45s, picker: 0 }, Outage { from: 0s, until: 60s }]
   var shift = Shift(plan, 1)
-  shift.run_until(44s)
-  expect shift.is_parked(0) == has_left
+  shift.run_until(leaves_at - tick_length)
+  expect not shift.is_parked(0)
+  shift.tick()
+  expect shift.is_parked(0)
 }
 
 test "a picker who's waiting for a receipt leaves too, and a teammate hands the order in" {
