@@ -30,7 +30,6 @@ None.
   stands still until somebody is.
 - An order can start in the very step that it arrives. Urgency counts the units that were ordered,
   whatever is in stock.
-- An order is finished when the desk confirms it, so a slow radio can make it late.
 - No shelf is restocked.
 - An order has to spell an item exactly as its shelves do.
 - A picker who walks back takes the first cart that's parked or held by someone earlier in the
@@ -44,8 +43,8 @@ None.
 - A break or dead battery can run while someone is off the line for an outage, and counts as Away.
   They come back when all are over. Anyone who left for a break or a battery comes back when that's
   over, even during an outage.
-- An outage loses each message that's sent during it, or that would arrive during it. One that
-  isn't due until after the shift isn't counted as lost to an outage that it would arrive in.
+- An outage loses each message that's sent during it, or that would arrive during it. The second
+  kind is counted as lost when it's due, so not at all if the shift has ended by then.
 - A dead battery stops its picker at once. It wipes the handheld's lists, but not its timings.
 - Someone who leaves parks their cart where it stands, and comes back in at packing. Unless their
   battery died, their handheld keeps the cart's list until someone takes it.

@@ -75,7 +75,9 @@ a plan that's over one of these limits is refused too.
 
 A day with 20 pickers and 1,000 orders takes a few seconds to simulate. Very heavy loss is slow to
 simulate: at 99%, a large shift can take minutes. Waiting for orders is simulated too, so with 20
-pickers, arrivals that are spread over the full million seconds take about ten seconds.
+pickers, arrivals that are spread over the full million seconds take about ten seconds. Very long
+delays, and orders of many thousands of different items, are slow to simulate too, and can take
+minutes.
 
 For a radio that's broken for good, give it a very long outage. How long that outlasts the shift and
 its reruns changes neither the report nor the time that it takes.
@@ -105,11 +107,16 @@ it enters the line, and keeps it. Choosing takes no time and sends no messages.
 Urgency is a simple rule, which may not give the fewest late orders.
 
 A picker who's at the start with no order waiting stays there, and that counts as Idle, even if
-there's no room. They still take their breaks, and go for a parked cart. Waiting for orders doesn't
-affect a pace. In any plan, if several stand at the start, the last in the lineup goes first.
+there's no room. They still take their breaks, and everyone who's idle goes for a parked cart.
+Waiting for orders doesn't affect a pace. In any plan, if several stand at the start, the last in
+the lineup goes first.
 
 An order is *late* if it's finished after its van leaves, even by 0.1 s. It's still picked in full.
 Missing or flagged units don't make it late, and an order with no van never is.
+
+For its van, an order is finished when the desk records it, whenever its picker hears of that. So a
+slow radio can make it late. The report's first line gives when the last cart leaves the line, which
+can be later than the last order's finish.
 
 The report lists orders in the order that they started. If the plan has a van, it also has:
 - how many of the vans' orders were on time, and how many late
@@ -169,9 +176,9 @@ delayed, and whenever people take breaks or batteries die.
   picker's own handheld. If there are any orders, everyone has a pace.
 - **Blocked time is left out.** Each pace is just what that picker's speed and pick time in the plan
   give, rounded to 0.1 s, unless it's called a guess.
-- **Guesses are owned up to.** A pace is called a guess just if its picker never pushed a cart, or
-  never picked though units were ordered. It then uses their speed in the plan if they never pushed,
-  and the team's time for a pick if they never picked.
+- **Guesses are owned up to.** A pace is called a guess just if its picker's handheld timed no
+  pushing, or timed no pick though units were ordered. Their speed in the plan stands in for the
+  first, and the team's time for a pick for the second.
 - **No pace is cut short.** The plan's limits keep each pace, even a guess, small enough for the
   program to work out in full.
 - **Outages are silent.** The radio drops each message whose sender is in an outage, or that's due
