@@ -67,20 +67,23 @@ fn check_stock(edit stock: [List<Size?>], before: [CartView], after: [CartView],
   expect shift.stock == stock
 }
 
+data Stopwatch { silent: Duration = 0s, worked: Duration = 0s }
+
 // Times how much of their own outages each picker has stood through with a cart, in one wait for
-// their handheld.
-fn check_stopwatches(edit stopwatches: [Duration], shift: Shift) {
+// their handheld. One tick of work ends a wait, even if the handheld then says to wait again.
+fn check_stopwatches(edit stopwatches: [Stopwatch], shift: Shift) {
   for picker, worker in shift.workers {
     is_waiting = worker.task is :pushing(push)
       and shift.network.now >= push.ready_at
       and shift.network.instruction(picker) == :wait
-    if not is_waiting {
-      stopwatches[picker] = 0s
-    } else if is_named_by_outage(shift.plan, picker, shift.network.now) {
-      stopwatches[picker] += tick_length
+    worked = worker.timesheet.time(:working)
+    edit stopwatch = stopwatches[picker]
+    if not is_waiting or worked > stopwatch.worked { stopwatch = Stopwatch { worked } }
+    if is_waiting and is_named_by_outage(shift.plan, picker, shift.network.now) {
+      stopwatch.silent += tick_length
     }
 
-    expect stopwatches[picker] <= 30s
+    expect stopwatch.silent <= 30s
   }
 }
 
@@ -150,7 +153,7 @@ fn check_proposal(shift: Shift) {
 
 fn checked_run(plan: Plan, seed: Int) -> Shift {
   var shift = Shift(plan, seed), before = List<CartView>()
-  var stopwatches = plan.pickers.map(_ => 0s)
+  var stopwatches = plan.pickers.map(_ => Stopwatch {})
   var stock = plan.items.map(item => item.shelves.map(shelf => shelf.stock))
   while not shift.is_over() {
     expect shift.network.now < 3h
@@ -174,6 +177,10 @@ test "the rules hold through long outages" (seed: u32) { _ = checked_run(silent_
 
 test "the rules hold when a radio flickers" (seed: u32) {
   _ = checked_run(flickering_plan(seed), seed)
+}
+
+test "the rules hold when the last step to packing is all that parts two waits" {
+  _ = checked_run(flickering_plan(2108467535), 2108467535)
 }
 
 test "the rules hold when orders arrive during the shift" (seed: u32) {
