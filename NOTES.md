@@ -9,8 +9,8 @@ None.
 3. The list tells the truth: a unit called picked is in the cart, one is called missing only if
    every shelf of its item has run out, and no customer gets a unit twice.
 4. Pickers never pass one another with carts.
-5. A proposed lineup has every picker once, from slowest to fastest by pace. A pace that isn't called
-   a guess is wholly measured, and time spent blocked counts neither for nor against anyone.
+5. A proposed lineup has every picker once, from slowest to fastest by pace. A pace that isn't
+   called a guess is wholly measured, and time spent blocked counts neither for nor against anyone.
 6. Breaks, dead batteries and lost messages only delay orders. Every order is finished in the end.
 7. In one wait for their handheld, nobody holds a cart through over 30 s of their own outages.
    Leaving the line breaks none of the rules above.
@@ -21,13 +21,13 @@ None.
 11. An order is called late exactly when it's finished after its van leaves.
 12. No shelf gives more units than its stock.
 13. A break that lies within another of the same picker's changes nothing.
-14. How long an outage outlasts the shift and its reruns changes neither the report nor the time that
-    it takes.
+14. How long an outage outlasts the shift and its reruns changes neither the report nor the time
+    that it takes.
 
 ## Other rules that a user would notice
 - Time moves in steps of 0.1 s, and the same plan and seed always give the same report.
-- While a cart's list is in the air or on a dead handheld, nobody is responsible for the cart, and it
-  stands still until somebody is.
+- While a cart's list is in the air or on a dead handheld, nobody is responsible for the cart, and
+  it stands still until somebody is.
 - An order can start in the very step that it arrives. Urgency counts the units that were ordered,
   whatever is in stock.
 - No shelf is restocked.
@@ -66,8 +66,8 @@ None.
 - A pace is the time that a picker would need for an average order alone, from their measured
   walking and picking.
 - A lineup is only proposed, so a shift keeps the one that it began with.
-- Pickers who tie on pace keep their order. With no orders, every pace is "not measured", and none is
-  called a guess.
+- Pickers who tie on pace keep their order. With no orders, every pace is "not measured", and none
+  is called a guess.
 - Someone who held a cart but never moved it counts as never having pushed one.
 - Finding a shelf empty counts as a timed pick. If the plan orders no units, never picking doesn't
   make a pace a guess.

@@ -13,9 +13,9 @@ where they cluster, each picker's blocked time, and the proposed lineup with how
 in that order. If the plan has vans, it says which orders miss them. The exit code is 2 for a
 wrong plan or option, and 3 if the report can't be written.
 
-A picker who never pushed a cart is taken to walk at their speed in the plan. One who never picked is
-given the team's average time for a pick, so they may be ranked wrongly. Either way, one line under
-the proposed lineup says that their pace is a guess.
+A picker who never pushed a cart is taken to walk at their speed in the plan. One who never picked
+is given the team's average time for a pick, so they may be ranked wrongly. Either way, one line
+under the proposed lineup says that their pace is a guess.
 
 ## The plan
 It's a JSON file, or `-` for standard input. The aisles are one path that runs one way, and a place
@@ -130,8 +130,8 @@ An unknown van, two vans with one name or any other `start_orders` makes a plan 
 
 ## How the nodes work
 A picker is *responsible* for a cart while their handheld has its list and a lease that hasn't run
-out. A dispatch desk gives out new orders, and renews each lease for 30 s whenever it hears a report.
-A picker who takes a cart scans it, and their handheld asks for the list until it comes. The
+out. A dispatch desk gives out new orders, and renews each lease for 30 s whenever it hears a
+report. A picker who takes a cart scans it, and their handheld asks for the list until it comes. The
 handheld that has it gives it up and sends it straight over. If that one is dead or out of reach,
 the desk waits for the lease to run out and sends its own copy, with each open unit up to the cart's
 place flagged for recount. An item's open units count as being at the first of its shelves that the
