@@ -150,10 +150,6 @@ pub proof fn pickers_never_pass(
 proof fn missing_means_sold_out(shift: Shift, cart: Int, line: Line) {
   require 0 <= cart < shift.carts.size, shift.network.desk.accounts[cart].list.lines.has(line)
   claim line.missing == 0 or shift.is_sold_out(line.item)
-
-  prove is_true_line(shift.network.ledger, cart, line)
-  prove line.item < shift.plan.items.size
-    and line.places.size == shift.plan.items[line.item].shelves.size
 }
 
 pub fn Shift.new(plan: Plan, seed: Int) -> Shift {
