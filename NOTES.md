@@ -4,24 +4,24 @@
 None.
 
 ## Rules that must always hold
+These hold through any breaks, dead batteries, outages and lost messages, and whoever leaves the
+line.
 1. Two pickers are never responsible for one cart, and only the responsible one moves or fills it.
-2. Each ordered unit ends up picked, declared missing or flagged for recount, and only one of those.
+2. Every order is finished in the end, with just its own units. Each unit that was ordered ends up
+   picked, declared missing or flagged for recount, and only one of those.
 3. The list tells the truth: a unit called picked is in the cart, one is called missing only if
    every shelf of its item has run out, and no customer gets a unit twice.
-4. Pickers never pass one another with carts.
-5. A proposed lineup has every picker once, from slowest to fastest by pace. A pace that isn't
-   called a guess is wholly measured, and time spent blocked counts neither for nor against anyone.
-6. Breaks, dead batteries and lost messages only delay orders. Every order is finished in the end.
+4. No shelf gives more units than its stock.
+5. Pickers never pass one another with carts.
+6. A proposed lineup has every picker once, from slowest to fastest by pace. No pace is cut short,
+   one that isn't called a guess is wholly measured, and time spent blocked counts neither for nor
+   against anyone.
 7. In one wait for their handheld, nobody holds a cart through over 30 s of their own outages.
-   Leaving the line breaks none of the rules above.
-8. No plan that's accepted has a pace cut short.
-9. Each order starts once, never before it arrives, and never while the chosen rule puts another
+8. Each order starts once, never before it arrives, and never while the chosen rule puts another
    waiting order first.
-10. However orders are started, each is finished with just its own units.
-11. An order is called late exactly when it's finished after its van leaves.
-12. No shelf gives more units than its stock.
-13. A break that lies within another of the same picker's changes nothing.
-14. How long an outage outlasts the shift and its reruns changes neither the report nor the time
+9. An order is called late exactly when it's finished after its van leaves.
+10. A break that lies within another of the same picker's changes nothing.
+11. How long an outage outlasts the shift and its reruns changes neither the report nor the time
     that it takes.
 
 ## Other rules that a user would notice
