@@ -1,4 +1,5 @@
-// These tests run the real main on a simulated machine.
+// These tests run the real main on a simulated machine, and try its input, its seed and its exit
+// codes. Those in end_to_end/ use the helpers here, and have a file for each subject.
 import server/scenarios { CommandResult, run_command }
 
 pub const small_plan = `
@@ -97,45 +98,7 @@ test "a plan that can't be read or is wrong is refused" with scenarios {
   })
 }
 
-test "a pick of over 600 s is refused" with scenarios {
-  slow = `
-    {
-      "line_metres": 10,
-      "shelves": [{"item": "eggs", "at": 5, "stock": 0}],
-      "pickers": [{"name": "Ann", "speed": 1, "pick_seconds": 600.1}],
-      "orders": [{"name": "A", "items": {"eggs": 1}}]
-    }
-    `
-  expect_refusal(slow, `"pickers[0].pick_seconds": must be 0.1 to 600`)
-}
-
-test "orders for over a million units in all are refused" with scenarios {
-  huge = `
-    {
-      "line_metres": 10,
-      "shelves": [{"item": "eggs", "at": 5, "stock": 0}],
-      "pickers": [{"name": "Ann", "speed": 1}],
-      "orders": [{"name": "A", "items": {"eggs": 1000000}}, {"name": "B", "items": {"eggs": 1}}]
-    }
-    `
-  expect_refusal(huge, "the orders have over 1000000 units in all")
-}
-
-// Its pace would be 2000000000010.0 s, which is too long for a Duration.
-test "a plan whose pace would be cut short is refused" with scenarios {
-  absurd = `
-    {
-      "line_metres": 10,
-      "pick_seconds": 1000000,
-      "shelves": [{"item": "eggs", "at": 5, "stock": 0}, {"item": "milk", "at": 6, "stock": 0}],
-      "pickers": [{"name": "Ann", "speed": 1}],
-      "orders": [{"name": "A", "items": {"eggs": 1000000, "milk": 1000000}}]
-    }
-    `
-  expect_refusal(absurd, `"pick_seconds": must be 0.1 to 600`)
-}
-
-test "the new fields' defaults change nothing in a report" with scenarios {
+test "spelling out the defaults for vans and arrivals changes nothing in a report" with scenarios {
   spelled_out = small_plan
     .replace(`"orders"`, `"vans": [], "start_orders": "as_listed", "orders"`)
     .replace(`"items"`, `"arrives": 0, "items"`)

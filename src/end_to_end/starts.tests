@@ -74,7 +74,7 @@ test "by urgency, the earliest van goes first, then the fewest units, and no van
   expect_report(input, report)
 }
 
-test "the last in the lineup goes first in a plan with no arrivals" with scenarios {
+test "of those who wait for room at the start, the last in the lineup goes first" with scenarios {
   input = `
     {
       "line_metres": 10,
