@@ -88,6 +88,85 @@ test "the seed decides which messages are lost" with scenarios {
   })
 }
 
+// Any change to the radio's random draws, or to the order in which it delivers, shows up here.
+test "a seed always gives the same report on a bad radio" with scenarios {
+  input = `
+    {
+      "line_metres": 60,
+      "shelves": [{"item": "eggs", "at": 10}, {"item": "milk", "at": 40, "stock": 2}],
+      "pickers": [
+        {"name": "Ann", "speed": 1.5, "pick_seconds": 4},
+        {"name": "Bo", "speed": 1, "pick_seconds": 5},
+        {"name": "Cy", "speed": 0.5, "pick_seconds": 6}
+      ],
+      "orders": [
+        {"name": "A", "items": {"eggs": 2, "milk": 1}},
+        {"name": "B", "items": {"milk": 2}},
+        {"name": "C", "items": {"eggs": 1}},
+        {"name": "D", "items": {"eggs": 1}}
+      ],
+      "radio": {
+        "loss_percent": 30,
+        "repeat_percent": 40,
+        "max_delay_seconds": 2,
+        "outages": [
+          {"at": 20, "seconds": 0.5},
+          {"at": 60, "seconds": 1, "picker": "Bo"},
+          {"at": 140, "seconds": 0.3},
+          {"at": 200, "seconds": 8, "picker": "Cy"}
+        ]
+      }
+    }
+    `
+  report = """
+    Finished 4 orders in 0:04:22.
+    Units: 6 picked, 1 missing, 0 to recount.
+    Messages: 1196 sent, 349 lost.
+
+    Finished orders
+    Order  Started  Finished  By  Picked  Missing  Recount
+    A      0:00:00   0:02:21  Cy       3        0        0
+    B      0:00:04   0:02:26  Cy       1        1        0
+    C      0:00:07   0:02:42  Cy       1        0        0
+    D      0:02:41   0:04:20  Cy       1        0        0
+
+    Units to follow up
+    Order  Item  Missing  Recount  Of those, in the cart
+    B      milk        1        0
+
+    Handovers
+       Time  Order      At  From  To  Why
+    0:02:21  B      59.5 m  Bo    Cy  met
+    0:02:22  C      58.5 m  Ann   Bo  met
+    0:02:32  C      59.5 m  Bo    Cy  met
+    0:02:56  D      12.0 m  Ann   Bo  met
+    0:03:14  D      28.8 m  Bo    Cy  met
+
+    Handover points
+    From  To  Count  Nearest  Median  Farthest
+    Ann   Bo      2   12.0 m  35.2 m    58.5 m
+    Bo    Cy      3   28.8 m  59.5 m    59.5 m
+
+    Pickers' time
+    Picker  Working  Blocked  Walking  Handover    Radio     Away     Idle
+    Ann     0:00:55  0:01:35  0:00:19   0:00:04  0:00:01  0:00:00  0:01:26
+    Bo      0:01:27  0:01:16  0:00:24   0:00:06  0:00:00  0:00:00  0:01:07
+    Cy      0:03:22  0:00:00  0:00:32   0:00:08  0:00:19  0:00:00  0:00:00
+
+    Proposed lineup, from the start of the line
+    Picker  Pace for an average order
+    Cy                        130.5 s
+    Bo                         68.8 s
+    Ann                        47.0 s
+    With that lineup the shift takes 0:02:39 instead of 0:04:22,
+    and pickers are blocked for 0:00:11 instead of 0:02:52.
+
+    """
+  scenarios.run(main, autostart: false, files: [("plan.json", input)], () => {
+    expect run_command("plan.json --seed 7") == CommandResult { stdout: report }
+  })
+}
+
 test "a plan that can't be read or is wrong is refused" with scenarios {
   with_tool(() => {
     expect run_command("x")

@@ -1,4 +1,5 @@
-// Breaks that overlap each other, or a dead battery. All but one of these tests run the command.
+// Breaks, how they overlap, and the carts that they leave parked. All but one of these tests run
+// the command.
 import random
 import server/scenarios { run_command }
 import ../main { expect_report, small_plan, with_tool }
@@ -81,6 +82,64 @@ test "a chain of breaks is one, and one that's due in a dead battery follows it"
     Proposed lineup, from the start of the line
     Picker  Pace for an average order
     Ann                        65.0 s
+    That's the lineup that was used.
+
+    """
+  expect_report(input, report)
+}
+
+test "a picker who's held up by a cart that's parked for a break leaves their own for it"
+    with scenarios {
+  input = `
+    {
+      "line_metres": 60,
+      "shelves": [{"item": "eggs", "at": 10}, {"item": "milk", "at": 40}],
+      "pickers": [
+        {"name": "Ann", "speed": 0.5},
+        {"name": "Bo", "speed": 1},
+        {"name": "Cy", "speed": 1.5, "breaks": [{"at": 25, "seconds": 600}]}
+      ],
+      "orders": [
+        {"name": "A", "items": {"eggs": 1, "milk": 1}},
+        {"name": "B", "items": {"milk": 1}},
+        {"name": "C", "items": {"milk": 1}}
+      ]
+    }
+    `
+  report = """
+    Finished 3 orders in 0:02:32.
+    Units: 4 picked, 0 missing, 0 to recount.
+    Messages: 732 sent, 0 lost.
+
+    Finished orders
+    Order  Started  Finished  By  Picked  Missing  Recount
+    A      0:00:00   0:01:11  Bo       2        0        0
+    B      0:00:02   0:01:52  Bo       1        0        0
+    C      0:00:05   0:02:32  Bo       1        0        0
+
+    Handovers
+       Time  Order      At  From  To   Why
+    0:00:31  A      27.0 m  Cy    Bo   left for a break
+    0:00:58  B      26.0 m  Bo    Ann  left for a parked cart ahead
+    0:01:23  B      37.2 m  Ann   Bo   met
+    0:02:03  C      38.3 m  Ann   Bo   met
+
+    Handover points
+    From  To  Count  Nearest  Median  Farthest
+    Ann   Bo      2   37.2 m  37.8 m    38.3 m
+
+    Pickers' time
+    Picker  Working  Blocked  Walking  Handover    Radio     Away     Idle
+    Ann     0:01:39  0:00:05  0:00:13   0:00:06  0:00:00  0:00:00  0:00:29
+    Bo      0:01:58  0:00:02  0:00:22   0:00:08  0:00:00  0:00:00  0:00:00
+    Cy      0:00:23  0:00:00  0:00:00   0:00:02  0:00:00  0:02:07  0:00:00
+
+    Proposed lineup, from the start of the line
+    Picker  Pace for an average order
+    Ann                       126.7 s
+    Bo                         66.7 s
+    Cy                         46.7 s
+    Ann never picked, so that pace is a guess.
     That's the lineup that was used.
 
     """

@@ -15,6 +15,35 @@ test "a lineup that's already right is left alone, and so is one that did no wor
   })
 }
 
+test "with no orders, nobody has a pace, and the lineup stays as it is" with scenarios {
+  input = `
+    {
+      "line_metres": 20,
+      "shelves": [{"item": "milk", "at": 5}],
+      "pickers": [{"name": "Ann", "speed": 2}, {"name": "Bo", "speed": 1}],
+      "orders": []
+    }
+    `
+  report = """
+    Finished 0 orders in 0:00:00.
+    Units: 0 picked, 0 missing, 0 to recount.
+    Messages: 0 sent, 0 lost.
+
+    Pickers' time
+    Picker  Working  Blocked  Walking  Handover    Radio     Away     Idle
+    Ann     0:00:00  0:00:00  0:00:00   0:00:00  0:00:00  0:00:00  0:00:00
+    Bo      0:00:00  0:00:00  0:00:00   0:00:00  0:00:00  0:00:00  0:00:00
+
+    Proposed lineup, from the start of the line
+    Picker  Pace for an average order
+    Ann                  not measured
+    Bo                   not measured
+    That's the lineup that was used.
+
+    """
+  expect_report(input, report)
+}
+
 // An average order takes each of them 26.25 s, so the least difference would round the other way.
 test "equally fast pickers get the same pace and keep their order, though some were blocked"
     with scenarios {

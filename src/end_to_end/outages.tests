@@ -164,6 +164,45 @@ test "a picker comes back in at packing once their outage is over" with scenario
   expect_report(outage_plan(`{"at": 10, "seconds": 120, "picker": "Bo"}`, order_count: 4), report)
 }
 
+test "a break and a dead battery count as Away while their picker is off the line" with scenarios {
+  input = `
+    {
+      "line_metres": 60,
+      "shelves": [{"item": "milk", "at": 50}],
+      "pickers": [
+        {
+          "name": "Ann",
+          "speed": 1,
+          "breaks": [{"at": 45, "seconds": 20}],
+          "dead_batteries": [{"at": 120, "seconds": 40}]
+        }
+      ],
+      "orders": [{"name": "A", "items": {"milk": 1}}],
+      "radio": {"outages": [{"at": 10, "seconds": 200, "picker": "Ann"}]}
+    }
+    `
+  report = """
+    Finished 1 order in 0:04:11.
+    Units: 1 picked, 0 missing, 0 to recount.
+    Messages: 196 sent, 110 lost.
+
+    Finished orders
+    Order  Started  Finished  By   Picked  Missing  Recount
+    A      0:00:00   0:04:10  Ann       1        0        0
+
+    Pickers' time
+    Picker  Working  Blocked  Walking  Handover    Radio     Away     Idle
+    Ann     0:01:05  0:00:00  0:00:11   0:00:04  0:01:50  0:01:00  0:00:00
+
+    Proposed lineup, from the start of the line
+    Picker  Pace for an average order
+    Ann                        65.0 s
+    That's the lineup that was used.
+
+    """
+  expect_report(input, report)
+}
+
 test "nobody leaves for an outage that names no picker" with scenarios {
   report = """
     Finished 2 orders in 0:11:04.

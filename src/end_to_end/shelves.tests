@@ -295,3 +295,15 @@ test "a slip in a shelf's name is refused" with scenarios {
     `
   expect_refusal(input, `items "milk" and "Milk " differ only in capitals or outer spaces`)
 }
+
+test "an order that spells an item unlike its shelves is refused" with scenarios {
+  input = `
+    {
+      "line_metres": 20,
+      "shelves": [{"item": "milk", "at": 5}],
+      "pickers": [{"name": "Ann", "speed": 1}],
+      "orders": [{"name": "A", "items": {"Milk": 1}}]
+    }
+    `
+  expect_refusal(input, `order "A" wants "Milk", which has no shelf`)
+}

@@ -133,6 +133,53 @@ test "an order is late by a tenth of a second, but not if it's finished as its v
   expect_report(input, report)
 }
 
+test "an order is on time once the desk records it, even if its picker never hears of that"
+    with scenarios {
+  input = `
+    {
+      "line_metres": 20,
+      "shelves": [],
+      "vans": [{"name": "North", "leaves": 30}],
+      "pickers": [{"name": "Ann", "speed": 1}, {"name": "Bo", "speed": 1}],
+      "orders": [{"name": "A", "items": {}, "van": "North"}],
+      "radio": {"outages": [{"at": 22.2, "seconds": 600, "picker": "Bo"}]}
+    }
+    `
+  report = """
+    Finished 1 order in 0:01:04.
+    Units: 0 picked, 0 missing, 0 to recount.
+    For the vans: 1 on time, 0 late.
+    Messages: 98 sent, 48 lost.
+
+    Vans
+    Van     Leaves  Orders  Late  Last finished
+    North  0:00:30       1     0        0:00:22
+
+    Finished orders
+    Order  Started  Finished  By  Picked  Missing  Recount
+    A      0:00:00   0:00:22  Bo       0        0        0
+
+    Handovers
+       Time  Order      At  From  To   Why
+    0:01:02  A      20.0 m  Bo    Ann  no radio
+
+    Pickers' time
+    Picker  Working  Blocked  Walking  Handover    Radio     Away     Idle
+    Ann     0:00:00  0:00:00  0:00:10   0:00:02  0:00:00  0:00:00  0:00:52
+    Bo      0:00:20  0:00:00  0:00:00   0:00:02  0:00:42  0:00:00  0:00:00
+
+    Proposed lineup, from the start of the line
+    Picker  Pace for an average order
+    Ann                        20.0 s
+    Bo                         20.0 s
+    Ann never pushed a cart, so that pace is a guess.
+    That's the lineup that was used.
+    With that lineup and by_urgency, the shift takes 0:01:04, with 0 late.
+
+    """
+  expect_report(input, report)
+}
+
 test "a new lineup's late orders are set beside the plan's" with scenarios {
   input = `
     {
