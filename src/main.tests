@@ -15,7 +15,7 @@ pub const small_plan = `
   }
   `
 
-pub const small_report = """
+const small_report = """
   Finished 3 orders in 0:02:35.
   Units: 5 picked, 2 missing, 0 to recount.
   Messages: 471 sent, 0 lost.
