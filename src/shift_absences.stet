@@ -30,7 +30,8 @@ fn Shift.start_break_if_due(edit self, picker: PickerId) {
 }
 
 fn Shift.go_away(edit self, picker: PickerId, time: Duration, reason: Reason) {
-  @switch_task(picker, :away(time, @workers[picker].task is :off_air), reason)
+  if @workers[picker].task is :pushing(push) { @leave_cart(picker, push.cart, reason) }
+  @workers[picker].task = :away(time, @workers[picker].task is :off_air)
 }
 
 // People come back in at packing, and find their place in the lineup by walking back from there.

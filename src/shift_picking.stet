@@ -18,9 +18,8 @@ fn Shift.work(edit self, picker: PickerId, push: Push) {
     :push_to(goal) => @push_cart(picker, push, goal)
     :pick(shelf) => @pick(picker, push, shelf)
     :drop_off => {
+      @let_go(picker, push.cart)
       @lane.leave(push.cart)
-      @network.input(picker, :let_go)
-      @workers[picker].task = :walking_back(push.cart + 1)
       @spend(picker, :handover)
     }
   }
@@ -42,7 +41,8 @@ fn Shift.wait_for_handheld(edit self, picker: PickerId, push: Push) {
   if silent_wait < max_silent_wait {
     @workers[picker].task = :pushing(Push { ..push, silent_wait })
   } else {
-    @switch_task(picker, :off_air, :no_radio)
+    @leave_cart(picker, push.cart, :no_radio)
+    @workers[picker].task = :off_air
     @workers[picker].position = @plan.line_length
   }
 }
@@ -70,12 +70,12 @@ fn Shift.push_cart(edit self, picker: PickerId, push: Push, goal: Millimetres) {
   )
   @spend(picker, :blocked, blocked)
   @spend(picker, :working, tick_length - blocked)
-  if moved < wanted { @held_up_by(picker, push.cart - 1) }
-}
 
-// Nobody may pass a parked cart, so the only way to get on is to move up and push it.
-fn Shift.held_up_by(edit self, picker: PickerId, cart: CartId) {
-  if @is_parked(cart) { @switch_task(picker, :fetching(cart), :moved_up) }
+  // Nobody may pass a parked cart, so the only way to get on is to move up and push it.
+  if moved < wanted and @is_parked(push.cart - 1) {
+    @leave_cart(picker, push.cart, :moved_up)
+    @workers[picker].task = :fetching(push.cart - 1)
+  }
 }
 
 fn Shift.pick(edit self, picker: PickerId, push: Push, shelf: ShelfId) {
@@ -113,11 +113,14 @@ fn Shift.can_stop(self, picker: PickerId) -> Bool {
   is_working and @network.now >= push.ready_at and push.pick_progress == 0s
 }
 
-// The picker lets go of their cart, if they have one.
-fn Shift.switch_task(edit self, picker: PickerId, next: Task, reason: Reason) {
-  proved require next is not :pushing(_)
-
-  if @workers[picker].task is :pushing(push) { @carts[push.cart].left_because = reason }
+// The picker sets off for the cart behind this one, unless the caller then gives them another task.
+fn Shift.let_go(edit self, picker: PickerId, cart: CartId) {
   @network.input(picker, :let_go)
-  @workers[picker].task = next
+  @workers[picker].task = :walking_back(cart + 1)
+}
+
+// The cart isn't finished, so the reason is kept for the record of its next handover.
+fn Shift.leave_cart(edit self, picker: PickerId, cart: CartId, reason: Reason) {
+  @carts[cart].left_because = reason
+  @let_go(picker, cart)
 }

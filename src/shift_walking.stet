@@ -33,7 +33,7 @@ fn Shift.meet(edit self, picker: PickerId, cart: CartId) {
 
     if @is_waiting_for_handheld(other) { return @spend(picker, :radio) }
     if not @can_stop(other) { return @spend(picker, :handover) }
-    @switch_task(other, :walking_back(cart + 1), :met)
+    @leave_cart(other, cart, :met)
   }
 
   @take_cart(picker, cart)
@@ -47,7 +47,8 @@ fn Shift.start_order(edit self, picker: PickerId) {
   if @lane.has_room() and @gives_way(picker) { return @spend(picker, :blocked) }
 
   cart = @lane.enter() else {
-    @held_up_by(picker, @lane.next_cart() - 1)
+    in_the_way = @lane.next_cart() - 1
+    if @is_parked(in_the_way) { @workers[picker].task = :fetching(in_the_way) }
     return @spend(picker, :blocked)
   }
 
@@ -63,11 +64,15 @@ fn Shift.gives_way(self, picker: PickerId) -> Bool {
 }
 
 fn Shift.look_for_parked_cart(edit self, picker: PickerId) {
+  proved require @is_empty_handed(picker)
   claim touches_no_cart(old self, self, picker)
 
   @spend(picker, :idle)
   for cart in @lane.front..@lane.next_cart() {
-    if @is_parked(cart) { return @switch_task(picker, :fetching(cart), :moved_up) }
+    if @is_parked(cart) {
+      @workers[picker].task = :fetching(cart)
+      return
+    }
   }
 }
 
