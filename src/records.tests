@@ -99,7 +99,7 @@ fn Clipboard.has_spent(self, shift: Shift, picker: PickerId, activity: Activity)
 }
 
 fn Clipboard.is_away(self, shift: Shift, picker: PickerId) -> Bool {
-  @workers[picker].task is :away(_, _)
+  (@workers[picker].task is :absent(absence) and absence.break_left > 0s)
     or shift.workers[picker].breaks_taken > @workers[picker].breaks_taken
     or not shift.network.handhelds[picker].has_power
 }
@@ -115,7 +115,7 @@ fn Clipboard.note_outage(edit self, shift: Shift, picker: PickerId) {
   if not is_named and not @is_away(shift, picker) { @off_the_line.swap_remove(picker) }
 
   worker = shift.workers[picker]
-  expect @off_the_line.has(picker) == (worker.task is :off_air | :away(_, true))
+  expect @off_the_line.has(picker) == (worker.task is :absent(absence) and absence.is_off_air)
   if @off_the_line.has(picker) { expect worker.position == shift.plan.line_length }
 }
 

@@ -22,14 +22,19 @@ pub type Task =
   | walking_back(CartId)  // to this cart, which may be yet to enter
   | fetching(CartId)      // a cart that nobody is holding
   | pushing(Push)
-  | off_air  // until no outage names them
-  | away(time_left: Duration, was_off_air: Bool)
+  | absent(Absence)
 
 pub data Push {
   cart: CartId,
   ready_at: Duration,  // When the handover is over.
   pick_progress: Duration = 0s,
   silent_wait: Duration = 0s,  // How long an outage has named them, in this wait for the handheld.
+}
+
+// What keeps someone off the line. So does a dead battery, which is seen on their handheld.
+pub data Absence {
+  break_left: Duration = 0s,
+  is_off_air: Bool = false,  // They left for an outage, so they stay until none names them.
 }
 
 pub data Worker { task: Task, position: Millimetres, timesheet: Timesheet, breaks_taken: Size = 0 }
@@ -263,8 +268,7 @@ fn Shift.take_turn(edit self, picker: PickerId) {
     :walking_back(cart) => @walk_back(picker, max(cart, @lane.front))
     :fetching(cart) => @fetch(picker, cart)
     :pushing(push) => @work(picker, push)
-    :off_air => @stay_off_air(picker)
-    :away(time_left, was_off_air) => @stay_away(picker, time_left, was_off_air)
+    :absent(absence) => @stay_away_or_come_back(picker, absence)
   }
 }
 

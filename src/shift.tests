@@ -72,7 +72,7 @@ test "a break waits for the unit in hand, and then lasts its full length" {
   var plan = even_plan([1000], 1)
   plan.pickers[0].breaks = [Span { start: 5.5s, length: 60s }, Span { start: 65.6s, length: 9s }]
   var shift = Shift(plan, 1)
-  while shift.workers[0].task is not :away(_, _) { shift.tick() }
+  while shift.workers[0].task is not :absent(_) { shift.tick() }
   expect shift.carts[0].contents.get(0) == 1 and shift.lane.position(0) == 5000
 
   finished = run(plan, 1)

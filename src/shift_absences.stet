@@ -1,4 +1,5 @@
-// Leaving the line for a break, a dead battery or an outage, and coming back.
+// Leaving the line for a break, a dead battery or an outage, and coming back. These can overlap,
+// and a picker comes back once all are over.
 part of shift
 
 // Someone whose battery dies drops everything, and is away until they have a new one.
@@ -9,12 +10,12 @@ fn Shift.check_battery(edit self, picker: PickerId) {
   now = @network.now
   is_dead =
     @plan.pickers[picker].dead_batteries.any(span => span.start < now <= span.start + span.length)
-  if is_dead and @workers[picker].task is not :away(_, _) {
-    @go_away(picker, tick_length, :battery_died)
-  }
-
-  if is_dead == @network.handhelds[picker].has_power {
-    @network.input(picker, if is_dead { :battery_died } else { :new_battery })
+  had_power = @network.handhelds[picker].has_power
+  if had_power and is_dead {
+    @leave_line(picker, :battery_died, @absence(picker))
+    @network.input(picker, :battery_died)
+  } else if not had_power and not is_dead {
+    @network.input(picker, :new_battery)
   }
 }
 
@@ -23,39 +24,41 @@ fn Shift.start_break_if_due(edit self, picker: PickerId) {
   claim @is_empty_handed(picker) or carries_on(old self, self, picker)
 
   next = @plan.pickers[picker].breaks.get(@workers[picker].breaks_taken) else return
-  if @network.now <= next.start or @workers[picker].task is :away(_, _) { return }
-  if not @can_stop(picker) { return }
+  if @network.now <= next.start or @is_away(picker) or not @can_stop(picker) { return }
   @workers[picker].breaks_taken += 1
-  @go_away(picker, next.length, :took_break)
+  @leave_line(picker, :took_break, Absence { ..@absence(picker), break_left: next.length })
 }
 
-fn Shift.go_away(edit self, picker: PickerId, time: Duration, reason: Reason) {
+// It's empty for someone who's on the line.
+fn Shift.absence(self, picker: PickerId) -> Absence {
+  if @workers[picker].task is :absent(absence) { absence } else { Absence {} }
+}
+
+// Whether they're on a break or have a dead battery, which both count as Away.
+fn Shift.is_away(self, picker: PickerId) -> Bool {
+  @absence(picker).break_left > 0s or not @network.handhelds[picker].has_power
+}
+
+// The picker parks their cart, if they have one, and waits at packing. They may be there already.
+fn Shift.leave_line(edit self, picker: PickerId, reason: Reason, absence: Absence) {
   if @workers[picker].task is :pushing(push) { @leave_cart(picker, push.cart, reason) }
-  @workers[picker].task = :away(time, @workers[picker].task is :off_air)
+  @workers[picker].task = :absent(absence)
+  @workers[picker].position = @plan.line_length
 }
 
 // People come back in at packing, and find their place in the lineup by walking back from there.
-fn Shift.stay_away(edit self, picker: PickerId, time_left: Duration, was_off_air: Bool) {
+fn Shift.stay_away_or_come_back(edit self, picker: PickerId, absence: Absence) {
   proved require @is_empty_handed(picker)
   claim touches_no_cart(old self, self, picker)
 
-  @spend(picker, :away)
-  edit worker = @workers[picker]
-  worker.position = @plan.line_length
-  worker.task = if time_left > tick_length {
-    :away(time_left - tick_length, was_off_air)
-  } else if was_off_air {
-    :off_air
+  if @is_away(picker) {
+    break_left = max(absence.break_left - tick_length, 0s)
+    @workers[picker].task = :absent(Absence { ..absence, break_left })
+    @spend(picker, :away)
+  } else if absence.is_off_air and @network.has_own_outage(picker) {
+    @spend(picker, :radio)
   } else {
-    :walking_back(0)
+    @workers[picker].task = :walking_back(@lane.front)
+    @walk_back(picker, @lane.front)
   }
-}
-
-fn Shift.stay_off_air(edit self, picker: PickerId) {
-  proved require @is_empty_handed(picker)
-  claim touches_no_cart(old self, self, picker)
-
-  if @network.has_own_outage(picker) { return @spend(picker, :radio) }
-  @workers[picker].task = :walking_back(@lane.front)
-  @walk_back(picker, @lane.front)
 }

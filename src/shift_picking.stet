@@ -41,9 +41,7 @@ fn Shift.wait_for_handheld(edit self, picker: PickerId, push: Push) {
   if silent_wait < max_silent_wait {
     @workers[picker].task = :pushing(Push { ..push, silent_wait })
   } else {
-    @leave_cart(picker, push.cart, :no_radio)
-    @workers[picker].task = :off_air
-    @workers[picker].position = @plan.line_length
+    @leave_line(picker, :no_radio, Absence { is_off_air: true })
   }
 }
 
