@@ -3,6 +3,7 @@ import cli
 import io
 import system
 import ./plan
+import ./plan_file
 import ./report
 import ./shift
 
@@ -36,7 +37,7 @@ fn simulate_and_report(shift_plan: plan.Plan, seed: Int) -> Text {
 fn main() -> u8 {
   options = cli.read<Options>("brigade") catch e { return cli.report(e) }
   source = io.reader_or_stdin(options.plan.path()).read_all() catch e { return refuse("{e}") }
-  shift_plan = plan.read(source) catch e { return refuse(e.reason) }
+  shift_plan = plan_file.read(source) catch e { return refuse(e.reason) }
 
   text = simulate_and_report(shift_plan, options.seed)
   io.with_stdout(print => print(text)) catch e {

@@ -3,7 +3,7 @@
 import random
 import server/scenarios { run_command }
 import ../main { expect_report, small_plan, with_tool }
-import ../plan
+import ../plan_file
 import ../shift
 
 test "a break within a late start adds no time away" with scenarios {
@@ -168,7 +168,7 @@ test "a picker is away for as many seconds as any of their breaks covers" (seed:
   input = plan_with_breaks(breaks).replace(`"name": "C"`, `"name": "C", "arrives": 300`)
   seconds = List.filled_by(300, second => Int(second))
   covered = seconds.count(second => breaks.any(((start, end)) => start <= second < end))
-  expect shift.run(plan.read(input), 1).workers[0].timesheet.time(:away) == 1s * covered
+  expect shift.run(plan_file.read(input), 1).workers[0].timesheet.time(:away) == 1s * covered
 }
 
 test "a break that lies within another changes nothing in a report" (seed: u32) with scenarios {

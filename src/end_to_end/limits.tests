@@ -1,4 +1,4 @@
-// Runs the command on plans that are over a limit. plan.tests tries the very edge of each.
+// Runs the command on plans that are over a limit. plan_file.tests tries the very edge of each.
 import server/scenarios
 import ../main { expect_refusal }
 
