@@ -1,6 +1,7 @@
 import random
 import ./pace { Workload }
 import ./random_plans { line_for }
+import ./units { Span }
 
 // Three pickers, and two orders of 50 units each from a shelf at the start.
 fn new_network(conditions: Conditions, seed: Int) -> Network {
@@ -40,8 +41,10 @@ test "a list moves from handheld to handheld with its picks, though half the mes
 }
 
 test "a handheld that's cut off stops before its cart is given to someone else" {
-  var network =
-    new_network(Conditions { outages: [radio.Outage { from: 5s, until: 60s, picker: 0 }] }, 1)
+  var network = new_network(
+    Conditions { outages: [radio.Outage { span: Span { from: 5s, until: 60s }, picker: 0 }] },
+    1,
+  )
   network.input(0, :scan(0, 0))
   network.wait(10s)
   network.input(1, :scan(0, 0))

@@ -1,12 +1,14 @@
 // What the manager supplies: the shelves, the pickers, the orders and the radio's faults.
 import ./pick_list { Line, PickList, Places, is_route }
 import ./radio { Conditions }
-import ./units { Millimetres, PickerId, ShelfId, VanId }
+import ./units { Millimetres, PickerId, ShelfId, Span, VanId }
 
 // These are the most that a plan may have. They keep a pace from being cut short, and a shift from
 // taking too long to simulate.
 pub const max_pick_seconds = 600
+
 pub const max_line_metres = 10_000
+
 pub const max_units = 1_000_000  // Of all the orders together.
 
 // Stock is none if the shelf never runs out.
@@ -18,10 +20,6 @@ pub data Item { name: Text, shelves: List<Shelf> }
 pub spec fn Item.is_valid(self) -> Bool { is_route(@shelves.map(shelf => shelf.position)) }
 
 pub fn Item.places(self) -> Places { Frozen.of(@shelves.map(shelf => shelf.position)) }
-
-pub data Span { start: Duration, length: Duration }
-
-pub fn Span.end(self) -> Duration { @start + @length }
 
 pub data Picker {
   name: Text,

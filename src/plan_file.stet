@@ -2,11 +2,10 @@
 import json { Json }
 import ./pick_list { Line, PickList, Places, is_route }
 import ./plan {
-  Item, Order, Picker, Plan, Shelf, Span, StartRule, Van, max_line_metres, max_pick_seconds,
-  max_units,
+  Item, Order, Picker, Plan, Shelf, StartRule, Van, max_line_metres, max_pick_seconds, max_units,
 }
 import ./radio { Conditions, Outage, Percent }
-import ./units { ItemId, Millimetres, PickerId, VanId }
+import ./units { ItemId, Millimetres, PickerId, Span, VanId }
 
 // A longer delay would make a shift take too long to simulate.
 const max_delay_seconds = 600
@@ -185,17 +184,20 @@ fn read_picker(entry: PickerEntry, usual_pick_seconds: PickSeconds) -> Picker {
   }
 }
 
+fn read_span(at: Seconds, seconds: PositiveSeconds) -> Span {
+  Span { from: duration(at), until: duration(at) + duration(seconds) }
+}
+
 fn read_spans(entries: [SpanEntry]) -> List<Span> {
-  spans = entries.map(entry => Span { start: duration(entry.at), length: duration(entry.seconds) })
-  spans.sorted_by(span => span.start)
+  entries.map(entry => read_span(entry.at, entry.seconds)).sorted_by(span => span.from)
 }
 
 // The earliest span is first. Two that only touch stay apart.
 fn join_overlaps(spans: [Span]) -> List<Span> {
   var joined = List<Span>()
   for span in spans {
-    if edit joined.last() is some(last) and span.start < last.end() {
-      last.length = max(last.end(), span.end()) - last.start
+    if edit joined.last() is some(last) and span.from < last.until {
+      last.until = max(last.until, span.until)
     } else {
       joined.push(span)
     }
@@ -252,7 +254,7 @@ fn read_radio(entry: RadioEntry, picker_ids: Map<Text, PickerId>) -> Conditions 
 }
 
 fn read_outage(entry: OutageEntry, picker_ids: Map<Text, PickerId>) -> Outage {
-  outage = Outage { from: duration(entry.at), until: duration(entry.at) + duration(entry.seconds) }
+  outage = Outage { span: read_span(entry.at, entry.seconds) }
   name = entry.picker else return outage
   picker = picker_ids.get(name)
     else fail Invalid { reason: "an outage names {json.quote(name)}, who isn't a picker" }

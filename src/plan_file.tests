@@ -28,20 +28,23 @@ test "a plan is read, with its defaults" {
         name: "Ann",
         speed: 800,
         pick_time: 5s,
-        breaks: [Span { start: 9s, length: 7s }, Span { start: 90s, length: 5s }],
+        breaks: [Span { from: 9s, until: 16s }, Span { from: 90s, until: 95s }],
       },
       Picker {
         name: "Bo",
         speed: 1250,
         pick_time: 3.5s,
-        dead_batteries: [Span { start: 1s, length: 2s }],
+        dead_batteries: [Span { from: 1s, until: 3s }],
       },
     ],
     orders: [
       Order { name: "A", list: PickList([line_for(0, [12_500], 2), line_for(1, [4000], 1)]) },
       Order { name: "B", list: PickList([]) },
     ],
-    radio: Conditions { loss: 10, outages: [Outage { from: 60s, until: 90s, picker: 1 }] },
+    radio: Conditions {
+      loss: 10,
+      outages: [Outage { span: Span { from: 60s, until: 90s }, picker: 1 }],
+    },
   }
 }
 
@@ -59,9 +62,9 @@ test "an item's shelves can be listed in any order" {
 
 test "breaks that overlap by a tenth of a second are joined, and those that only touch aren't" {
   touching = read(sample.replace(`"at": 90`, `"at": 16`)).pickers[0].breaks
-  expect touching == [Span { start: 9s, length: 7s }, Span { start: 16s, length: 5s }]
+  expect touching == [Span { from: 9s, until: 16s }, Span { from: 16s, until: 21s }]
   overlapping = read(sample.replace(`"at": 90`, `"at": 15.9`)).pickers[0].breaks
-  expect overlapping == [Span { start: 9s, length: 11.9s }]
+  expect overlapping == [Span { from: 9s, until: 20.9s }]
 }
 
 test "an order can arrive during the shift" {
@@ -93,8 +96,11 @@ test "each default can be overridden" {
   )
   expect plan.cart_length == 1500 and plan.handover_time == 0.3s
   expect plan.pickers.map(picker => picker.pick_time) == [7s, 3.5s]
-  expect plan.radio
-    == Conditions { repeats: 20, max_delay: 4s, outages: [Outage { from: 60s, until: 90s }] }
+  expect plan.radio == Conditions {
+    repeats: 20,
+    max_delay: 4s,
+    outages: [Outage { span: Span { from: 60s, until: 90s } }],
+  }
 }
 
 // Why the sample is refused once `from` is replaced by `to`.

@@ -1,13 +1,13 @@
 // The simulated radio. It loses, repeats and delays messages, but never makes one up.
 import random
 import ./messages { Envelope, Node }
-import ./units { PickerId }
+import ./units { PickerId, Span }
 
 pub type Percent = Int where 0 <= it <= 99  // If everything were lost, a shift would never end.
 pub type Delay = Duration where it >= 0s
 
 // A time when nothing reaches or leaves one picker's handheld, or with no picker, anyone's.
-pub data Outage { from: Duration, until: Duration, picker: PickerId? = none }
+pub data Outage { span: Span, picker: PickerId? = none }
 
 pub data Conditions {
   loss: Percent = 0,
@@ -49,7 +49,7 @@ pub spec fn Radio.packets(self) -> [Packet] { @in_flight.items() + @outlasting.i
 // Any outage at that time is for some other picker.
 spec fn is_on_air(conditions: Conditions, node: Node, time: Duration) -> Bool {
   every outage in conditions.outages {
-    if outage.from <= time < outage.until {
+    if outage.span.from <= time < outage.span.until {
       outage.picker is some(picker) and node != :handheld(picker)
     }
   }
@@ -57,7 +57,7 @@ spec fn is_on_air(conditions: Conditions, node: Node, time: Duration) -> Bool {
 
 pub spec fn is_named_by_outage(conditions: Conditions, picker: Int, time: Duration) -> Bool {
   any outage in conditions.outages {
-    outage.picker == picker and outage.from <= time < outage.until
+    outage.picker == picker and outage.span.from <= time < outage.span.until
   }
 }
 
@@ -70,7 +70,7 @@ pub fn Radio.new(conditions: Conditions, seed: Int) -> Radio {
 // Those that could catch a message that's sent within `lookahead` of this time.
 fn Conditions.outages_near(self, time: Duration) -> List<Outage> {
   last_arrival = time + lookahead + min_delay + @max_delay
-  @outages.filter(outage => time < outage.until and outage.from <= last_arrival)
+  @outages.filter(outage => time < outage.span.until and outage.span.from <= last_arrival)
 }
 
 pub fn Radio.has_looked_ahead_to(self, time: Duration) -> Bool {
@@ -106,7 +106,7 @@ fn arrives_or_was_sent_first(a: Packet, b: Packet) -> Bool {
 fn is_earlier(a: Duration, b: Duration) -> Bool { a < b }
 
 fn Outage.cuts_off(self, node: Node, now: Duration) -> Bool {
-  @from <= now < @until and (@picker is not some(picker) or node == :handheld(picker))
+  @span.covers(now) and (@picker is not some(picker) or node == :handheld(picker))
 }
 
 pub fn Radio.send(edit self, sender: Node, take envelope: Envelope, now: Duration) {
@@ -145,7 +145,7 @@ fn Radio.launch(edit self, take envelope: Envelope, now: Duration) -> Duration? 
 
   packet = Packet { arrives_at, number: @sent, envelope }
   if @nearby_outages.any(
-    outage => now < outage.from <= arrives_at and outage.cuts_off(to, outage.from)
+    outage => now < outage.span.from <= arrives_at and outage.cuts_off(to, outage.span.from)
   ) {
     @outlasting.push(packet, arrives_or_was_sent_first)
   } else {

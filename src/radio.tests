@@ -27,15 +27,17 @@ test "messages are lost, repeated and delayed about as often as asked" {
 fn arrivals_despite(outage: Outage) -> Int { arrivals(Conditions { outages: [outage] }, 11s).size }
 
 test arrivals_despite {
-  Outage { from: 10s, until: 11s }            => 0
-  Outage { from: 9s, until: 10s }             => 1000
-  Outage { from: 10s, until: 11s, picker: 0 } => 0
-  Outage { from: 10s, until: 11s, picker: 1 } => 1000
+  Outage { span: Span { from: 10s, until: 11s } }            => 0
+  Outage { span: Span { from: 9s, until: 10s } }             => 1000
+  Outage { span: Span { from: 10s, until: 11s }, picker: 0 } => 0
+  Outage { span: Span { from: 10s, until: 11s }, picker: 1 } => 1000
 }
 
 test "an outage cuts off what's sent to its picker too, and each lost message is counted" {
-  var radio =
-    Radio(Conditions { loss: 30, outages: [Outage { from: 0s, until: 9s, picker: 0 }] }, 1)
+  var radio = Radio(
+    Conditions { loss: 30, outages: [Outage { span: Span { from: 0s, until: 9s }, picker: 0 }] },
+    1,
+  )
   for n in 0..1000 {
     radio.send(:desk, Envelope { to: :handheld(n % 2), message: :closed(n) }, 1s)
   }
@@ -51,7 +53,7 @@ test "an outage cuts off what's sent to its picker too, and each lost message is
 }
 
 test "a delayed message is lost if every copy would arrive during an outage, and is counted once" {
-  outage = Outage { from: 11s, until: 13s }
+  outage = Outage { span: Span { from: 11s, until: 13s } }
   var radio = Radio(Conditions { repeats: 50, max_delay: 4s, outages: [outage] }, 1)
   for n in 0..1000 {
     radio.send(:handheld(0), Envelope { to: :desk, message: :closed(n) }, 10s)
@@ -73,15 +75,23 @@ test "what has arrived, and in what order, doesn't depend on how long an outage 
   var rng = random.new(seed)
   (from, deadline) = (10s + 1ms * rng.between(1, 100), 10s + 1ms * rng.between(1, 100))
   until = max(from, deadline) + 1ms * rng.between(1, 100)
-  other = Outage { from: 10s + 1ms * rng.between(1, 20), until: 10s + 1ms * rng.between(21, 40) }
-  short = Conditions { repeats: 30, max_delay: 200ms, outages: [other, Outage { from, until }] }
-  long = Conditions { ..short, outages: [other, Outage { from, until: 1h }] }
+  other = Outage {
+    span: Span { from: 10s + 1ms * rng.between(1, 20), until: 10s + 1ms * rng.between(21, 40) },
+  }
+
+  short = Conditions {
+    repeats: 30,
+    max_delay: 200ms,
+    outages: [other, Outage { span: Span { from, until } }],
+  }
+
+  long = Conditions { ..short, outages: [other, Outage { span: Span { from, until: 1h } }] }
   expect arrivals(short, deadline) == arrivals(long, deadline)
 }
 
 test "a message that's in the air all through an outage arrives when it's due" {
   clear = Conditions { max_delay: 4s }
-  interrupted = Conditions { ..clear, outages: [Outage { from: 11s, until: 12s }] }
+  interrupted = Conditions { ..clear, outages: [Outage { span: Span { from: 11s, until: 12s } }] }
   deadline = each(12s, 12.1s, 13s, 15s)
   lost = Set.of(arrivals(clear, 12s)).difference(Set.of(arrivals(clear, 11s)))
   expect arrivals(interrupted, deadline).sorted()

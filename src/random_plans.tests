@@ -1,9 +1,10 @@
 // Random plans, for the tests that run whole shifts.
 import random { Rng }
 import ./pick_list { Line, PickList }
-import ./plan { Item, Order, Picker, Plan, Shelf, Span, Van }
+import ./plan { Item, Order, Picker, Plan, Shelf, Van }
 import ./radio { Conditions, Outage }
 import ./shift { Shift }
+import ./units { Span }
 
 // The line is short and crowded, and shelves often share a place or are at its very ends.
 pub fn random_plan(seed: Int) -> Plan {
@@ -52,12 +53,12 @@ fn random_order(edit rng: Rng, number: Int, items: [Item]) -> Order {
 }
 
 fn random_spans(edit rng: Rng) -> List<Span> {
-  spans = List.filled_by(rng.below(4), _ => Span {
-    start: 100ms * rng.below(1500),
-    length: 100ms * rng.between(1, 600),
+  spans = List.filled_by(rng.below(4), _ => {
+    from = 100ms * rng.below(1500)
+    Span { from, until: from + 100ms * rng.between(1, 600) }
   })
 
-  spans.sorted_by(span => span.start)
+  spans.sorted_by(span => span.from)
 }
 
 // The same, with dead batteries and a bad radio.
@@ -69,8 +70,7 @@ pub fn faulty_plan(seed: Int) -> Plan {
     repeats: rng.below(50),
     max_delay: [0s, 1s, 10s, 45s][rng.below(4)],
     outages: random_spans(edit rng).map(span => Outage {
-      from: span.start,
-      until: span.start + span.length,
+      span,
       picker: if rng.chance(0.5) { rng.below(plan.pickers.size) } else { none },
     }),
   }
@@ -88,7 +88,7 @@ pub fn silent_plan(seed: Int) -> Plan {
     var from = 100ms * rng.between(1, 900)
     for _ in 0..2 {
       until = from + 100ms * rng.between(1, 900)
-      plan.radio.outages.push(Outage { from, until, picker })
+      plan.radio.outages.push(Outage { span: Span { from, until }, picker })
       from = until + 100ms * rng.between(-1, 1)
     }
   }
@@ -104,7 +104,7 @@ pub fn flickering_plan(seed: Int) -> Plan {
   var from = 100ms * rng.below(300)
   for _ in 0..20 {
     until = from + 100ms * rng.between(1, 299)
-    plan.radio.outages.push(Outage { from, until, picker })
+    plan.radio.outages.push(Outage { span: Span { from, until }, picker })
     from = until + 100ms * rng.between(1, 12)
   }
 
@@ -136,5 +136,7 @@ pub fn order_of(shift: Shift, cart: Size) -> Order {
 }
 
 pub fn is_named_by_outage(plan: Plan, picker: Size, time: Duration) -> Bool {
-  plan.radio.outages.any(outage => outage.picker == picker and outage.from <= time < outage.until)
+  plan.radio.outages.any(
+    outage => outage.picker == picker and outage.span.from <= time < outage.span.until
+  )
 }

@@ -4,6 +4,7 @@ import random
 import ./radio { Outage }
 import ./random_plans { faulty_plan, order_of, silent_plan, timed_plan }
 import ./shift { run }
+import ./units { Span }
 
 // A section's lines below its header, with a bar between cells. There are none if it's left out.
 fn lines_under(report: Str, title: Str) -> List<Text> {
@@ -231,10 +232,10 @@ test "how long an outage outlasts the shift changes nothing" (seed: u32) {
   picker: PickerId? = if rng.chance(0.7) { rng.below(plan.pickers.size) } else { none }
   earliest = if picker is not none and plan.pickers.size > 1 { -300 } else { 1 }
   from = max(run(plan, seed).network.now + 100ms * rng.between(earliest, 50), 0s)
-  plan.radio.outages.push(Outage { from, until: 1_000_000h, picker })
+  plan.radio.outages.push(Outage { span: Span { from, until: 1_000_000h }, picker })
   long = run(plan, seed)
 
-  plan.radio.outages[plan.radio.outages.size - 1].until =
+  plan.radio.outages[plan.radio.outages.size - 1].span.until =
     max(from, long.network.now) + 100ms * rng.between(1, 50)
   short = run(plan, seed)
   expect describe(short, short.proposal(), none, none)

@@ -1,7 +1,8 @@
 import ./backlog { Start }
 import ./pick_list { Line, PickList }
-import ./plan { Item, Order, Picker, Shelf, Span }
+import ./plan { Item, Order, Picker, Shelf }
 import ./radio { Conditions, Outage }
+import ./units { Span }
 
 // A 100 m line with a shelf every 10 m. Each order wants a unit from every shelf, and each picker
 // takes as long to pick one as to walk a metre.
@@ -70,7 +71,7 @@ test "when a shelf runs out, the later orders are the ones that go short" {
 // The second break falls due while the first, which had to wait, is still going on.
 test "a break waits for the unit in hand, and then lasts its full length" {
   var plan = even_plan([1000], 1)
-  plan.pickers[0].breaks = [Span { start: 5.5s, length: 60s }, Span { start: 65.6s, length: 9s }]
+  plan.pickers[0].breaks = [Span { from: 5.5s, until: 65.5s }, Span { from: 65.6s, until: 74.6s }]
   var shift = Shift(plan, 1)
   while shift.workers[0].task is not :absent(_) { shift.tick() }
   expect shift.carts[0].contents.get(0) == 1 and shift.lane.position(0) == 5000
@@ -83,7 +84,7 @@ test "a break waits for the unit in hand, and then lasts its full length" {
 test "the others finish the orders while any one picker is on a long break" {
   var plan = even_plan([500, 1000, 2000], each(3, 6))
   absent: PickerId = each(0, 1, 2)
-  plan.pickers[absent].breaks = [Span { start: each(0s, 0.3s, 20s, 45s), length: 10h }]
+  plan.pickers[absent].breaks = [Span { from: each(0s, 0.3s, 20s, 45s), until: 10h }]
   shift = run(plan, 1)
   expect shift.network.now < 1h
   expect shift.network.desk.accounts.all(
@@ -93,7 +94,7 @@ test "the others finish the orders while any one picker is on a long break" {
 
 test "a picker who's held up by a parked cart moves up to it" {
   var plan = even_plan([500, 1000], 2)
-  plan.pickers[1].breaks = [Span { start: 30s, length: 10h }]
+  plan.pickers[1].breaks = [Span { from: 30s, until: 10h }]
   shift = run(plan, 1)
   expect shift.handovers.size == 1
   expect shift.handovers[0] is Handover { cart: 0, from: 1, to: 0, reason: :took_break, .. }
@@ -106,7 +107,7 @@ fn recounts(shift: Shift, cart: CartId) -> List<Int> {
 
 test "a dead battery between shelves costs a lease's wait, and no recount" {
   var plan = even_plan([500, 1000], 1)
-  plan.pickers[1].dead_batteries = [Span { start: 22s, length: 10h }]
+  plan.pickers[1].dead_batteries = [Span { from: 22s, until: 10h }]
   shift = run(plan, 1)
   expect shift.handovers[0] is Handover { from: 1, to: 0, reason: :battery_died, .. }
   expect 5s < shift.time(0, :radio) < 31s
@@ -115,8 +116,8 @@ test "a dead battery between shelves costs a lease's wait, and no recount" {
 
 test "picks that only a dead handheld knew of are flagged, and not picked again" {
   var plan = even_plan([1000], 1)
-  plan.radio.outages = [Outage { from: 10s, until: 40s }]
-  plan.pickers[0].dead_batteries = [Span { start: 33s, length: 60s }]
+  plan.radio.outages = [Outage { span: Span { from: 10s, until: 40s } }]
+  plan.pickers[0].dead_batteries = [Span { from: 33s, until: 93s }]
   shift = run(plan, 1)
   expect recounts(shift, 0) == [0, 1, 1, 0, 0, 0, 0, 0, 0, 0]
   expect shift.carts[0].contents.values() == List.filled(10, Size(1))
@@ -129,8 +130,8 @@ test "units that a dead handheld may have picked are flagged, and not picked at 
   plan.items[0].shelves = [Shelf { position: 5000, stock: 1 }, Shelf { position: 50_000 }]
   plan.orders[0].list = PickList([Line(0, plan.items[0].places(), 3)])
   (silent_from, picked, recount, in_cart) = each((4s, 0, 3, 1), (7s, 1, 2, 1), (9s, 3, 0, 3))
-  plan.radio.outages = [Outage { from: silent_from, until: 40s }]
-  plan.pickers[0].dead_batteries = [Span { start: 20s, length: 60s }]
+  plan.radio.outages = [Outage { span: Span { from: silent_from, until: 40s } }]
+  plan.pickers[0].dead_batteries = [Span { from: 20s, until: 80s }]
   shift = run(plan, 1)
   line = shift.network.desk.accounts[0].list.lines[0]
   expect line.picked == picked and line.recount == recount
@@ -139,7 +140,8 @@ test "units that a dead handheld may have picked are flagged, and not picked at 
 
 test "an order is finished even if the battery dies as it's handed in" {
   var plan = even_plan([1000], 1)
-  plan.pickers[0].dead_batteries = [Span { start: 110s + tick_length * each(0..8), length: 5s }]
+  from = 110s + tick_length * each(0..8)
+  plan.pickers[0].dead_batteries = [Span { from, until: from + 5s }]
   shift = run(plan, 1)
   expect shift.network.desk.accounts[0].finish is not none
   expect recounts(shift, 0).sum() == 0
@@ -148,16 +150,16 @@ test "an order is finished even if the battery dies as it's handed in" {
 // The cart reaches packing at about the time that the outage begins.
 test "no order is finished while the radio is out for everyone" {
   var plan = even_plan([1000], 1)
-  outage = Outage { from: 1s * each(110..130), until: 700s }
-  plan.radio = Conditions { max_delay: 10s, outages: [outage] }
+  span = Span { from: 1s * each(110..130), until: 700s }
+  plan.radio = Conditions { max_delay: 10s, outages: [Outage { span }] }
   finish = run(plan, 1).network.desk.accounts[0].finish else panic("the shift is over")
-  expect not (outage.from < finish.at < outage.until)
+  expect not (span.from < finish.at < span.until)
 }
 
 // A lone picker's first ask goes unheard, so their wait begins with the second tick.
 fn plan_with_outage(until: Duration) -> Plan {
   var plan = even_plan([1000], 1)
-  plan.radio.outages = [Outage { from: 0s, until, picker: 0 }]
+  plan.radio.outages = [Outage { span: Span { from: 0s, until }, picker: 0 }]
   plan
 }
 
@@ -177,7 +179,10 @@ test "a picker leaves after 30 s of waiting in their own outage, and not a tick 
 test "the 30 s run on through outages that touch or overlap, and pause in a gap" {
   var plan = plan_with_outage(20s)
   (from, leaves_at) = each((10s, 30.1s), (20s, 30.1s), (20.1s, 30.2s), (30s, 40.1s))
-  plan.radio.outages += [Outage { from, until: 45s, picker: 0 }, Outage { from: 0s, until: 60s }]
+  plan.radio.outages += [
+    Outage { span: Span { from, until: 45s }, picker: 0 },
+    Outage { span: Span { from: 0s, until: 60s } },
+  ]
   var shift = Shift(plan, 1)
   shift.run_until(leaves_at - tick_length)
   expect not shift.is_parked(0)
@@ -187,7 +192,7 @@ test "the 30 s run on through outages that touch or overlap, and pause in a gap"
 
 test "a picker who's waiting for a receipt leaves too, and a teammate hands the order in" {
   var plan = even_plan([1000, 1000], 1)
-  plan.radio.outages = [Outage { from: 108s, until: 10h, picker: 1 }]
+  plan.radio.outages = [Outage { span: Span { from: 108s, until: 10h }, picker: 1 }]
   shift = run(plan, 1)
   expect shift.handovers is [Handover { position: 100_000, from: 1, to: 0, reason: :no_radio, .. }]
   expect shift.network.now < 200s and recounts(shift, 0).sum() == 0
@@ -196,8 +201,8 @@ test "a picker who's waiting for a receipt leaves too, and a teammate hands the 
 // The outage lasts until 100 s, and the picker leaves at 30.1 s.
 test "a break or a dead battery counts as Away while off the line, and all have to be over" {
   var plan = plan_with_outage(100s)
-  (start, back_at) = each((40s, 100s), (90s, 110.1s))
-  spans: List<Span> = [Span { start, length: 20s }]
+  (from, back_at) = each((40s, 100s), (90s, 110.1s))
+  spans: List<Span> = [Span { from, until: from + 20s }]
   if each(true, false) {
     plan.pickers[0].breaks = spans
   } else {
@@ -214,7 +219,7 @@ test "a break or a dead battery counts as Away while off the line, and all have 
 
 test "a break that an outage put off begins as its picker leaves" {
   var plan = plan_with_outage(100s)
-  plan.pickers[0].breaks = [Span { start: 10s, length: 20s }]
+  plan.pickers[0].breaks = [Span { from: 10s, until: 30s }]
   var shift = Shift(plan, 1)
   shift.run_until(50.1s)
   expect shift.time(0, :radio) == 30s and shift.time(0, :away) == 20s
@@ -222,7 +227,7 @@ test "a break that an outage put off begins as its picker leaves" {
 
 test "a picker who's off the line keeps their list, and carries on with no recount" {
   var plan = even_plan([1000], 1)
-  plan.radio.outages = [Outage { from: 10s, until: 200s, picker: 0 }]
+  plan.radio.outages = [Outage { span: Span { from: 10s, until: 200s }, picker: 0 }]
   shift = run(plan, 1)
   expect shift.time(0, :walking) > 0s and shift.handovers.is_empty()
   expect shift.network.desk.accounts[0].list.lines.all(line => line.picked == 1)
@@ -231,8 +236,8 @@ test "a picker who's off the line keeps their list, and carries on with no recou
 test "in a team of five, one picker's outage costs about as much as their dead battery" {
   var silent = even_plan([600, 800, 1000, 1200, 1400], 100), dead = copy silent
   absent: PickerId = each(0..5)
-  silent.radio.outages = [Outage { from: 100s, until: 1900s, picker: absent }]
-  dead.pickers[absent].dead_batteries = [Span { start: 100s, length: 1800s }]
+  silent.radio.outages = [Outage { span: Span { from: 100s, until: 1900s }, picker: absent }]
+  dead.pickers[absent].dead_batteries = [Span { from: 100s, until: 1900s }]
   finished = [silent, dead].map(plan => {
     var shift = Shift(plan, 1)
     shift.run_until(1900s)
@@ -290,7 +295,7 @@ test "the last in the lineup goes first, whoever makes the room, with or without
   var plan = even_plan([500, 2000, 500, 1000], 2)
   plan.cart_length = 4000
   plan.orders[1].arrives = each(1s, 0s)
-  plan.pickers[3].breaks = [Span { start: 2s, length: 10h }]
+  plan.pickers[3].breaks = [Span { from: 2s, until: 10h }]
   var shift = Shift(plan, 1)
   while shift.carts.size < 2 { shift.tick() }
   expect shift.pusher(0) == 1 and shift.pusher(1) == 2
@@ -309,7 +314,7 @@ test "with no room at the start, a picker is idle until an order arrives, and th
 test "a picker who's waiting for an order takes their break, and keeps their pace" {
   var plan = even_plan([1000], 1)
   plan.orders[0].arrives = 300s
-  plan.pickers[0].breaks = [Span { start: 10s, length: 60s }]
+  plan.pickers[0].breaks = [Span { from: 10s, until: 70s }]
   shift = run(plan, 1)
   expect shift.time(0, :away) == 60s and shift.time(0, :walking) == 50s - tick_length
   expect shift.backlog.starts[0].at == 300s and shift.proposal().paces == [110s]

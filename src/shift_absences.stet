@@ -2,14 +2,16 @@
 // and a picker comes back once all are over.
 part of shift
 
+// A turn is what a picker did in the tick that has just ended, so their breaks and batteries go by
+// when that tick began. Outages go by the clock, since a message is sent or arrives in an instant.
+fn Shift.turn_start(self) -> Duration { @network.now - tick_length }
+
 // Someone whose battery dies drops everything, and is away until they have a new one.
 fn Shift.check_battery(edit self, picker: PickerId) {
   claim touches_no_cart(old self, self, picker)
   claim @is_empty_handed(picker) or carries_on(old self, self, picker)
 
-  now = @network.now
-  is_dead =
-    @plan.pickers[picker].dead_batteries.any(span => span.start < now <= span.start + span.length)
+  is_dead = @plan.pickers[picker].dead_batteries.any(span => span.covers(@turn_start()))
   had_power = @network.handhelds[picker].has_power
   if had_power and is_dead {
     @leave_line(picker, :battery_died, @absence(picker))
@@ -24,9 +26,9 @@ fn Shift.start_break_if_due(edit self, picker: PickerId) {
   claim @is_empty_handed(picker) or carries_on(old self, self, picker)
 
   next = @plan.pickers[picker].breaks.get(@workers[picker].breaks_taken) else return
-  if @network.now <= next.start or @is_away(picker) or not @can_stop(picker) { return }
+  if @turn_start() < next.from or @is_away(picker) or not @can_stop(picker) { return }
   @workers[picker].breaks_taken += 1
-  @leave_line(picker, :took_break, Absence { ..@absence(picker), break_left: next.length })
+  @leave_line(picker, :took_break, Absence { ..@absence(picker), break_left: next.length() })
 }
 
 // It's empty for someone who's on the line.

@@ -6,6 +6,14 @@ pub type Millimetres = Int
 // At a millimetre a second, a cart goes one of these in a microsecond.
 pub type Nanometres = Int
 
+// A stretch of time. It includes its first moment and not its last, so two that touch don't
+// overlap.
+pub data Span { from: Duration, until: Duration }
+
+pub fn Span.length(self) -> Duration { @until - @from }
+
+pub fn Span.covers(self, time: Duration) -> Bool { @from <= time < @until }
+
 // Carts are numbered as they enter the line.
 pub type CartId = Size
 
