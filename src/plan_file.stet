@@ -1,8 +1,9 @@
 // Reads a plan from the manager's JSON, and says why if it's wrong.
 import json { Json }
-import ./pick_list { Line, PickList, Places, is_route }
+import ./pick_list { Line, PickList, Places }
 import ./plan {
-  Item, Order, Picker, Plan, Shelf, StartRule, Van, max_line_metres, max_pick_seconds, max_units,
+  Item, Order, Picker, Plan, Shelf, StartRule, Van, has_all_shelves, max_line_metres,
+  max_pick_seconds, max_units,
 }
 import ./radio { Conditions, Outage, Percent }
 import ./units { ItemId, Millimetres, PickerId, Span, VanId }
@@ -13,18 +14,28 @@ const max_delay_seconds = 600
 pub data Invalid { reason: Text }
 
 type Hundredths = Decimal(2)
+
 type Tenths = Decimal(1)
 
 // No warehouse comes near a million of these. It keeps sums and products far from overflowing.
 type Metres = Hundredths where 0 <= it <= 1_000_000
+
 type PositiveMetres = Hundredths where 0.01 <= it <= 1_000_000
+
 type Seconds = Tenths where 0 <= it <= 1_000_000
+
 type PositiveSeconds = Tenths where 0.1 <= it <= 1_000_000
+
 type Stock = Int where 0 <= it <= 1_000_000
+
 type LineMetres = Hundredths where 0.01 <= it <= max_line_metres
+
 type PickSeconds = Tenths where 0.1 <= it <= max_pick_seconds
+
 type DelaySeconds = Tenths where 0 <= it <= max_delay_seconds
+
 type Quantity = Int where 1 <= it <= max_units, "must be 1 to 1000000 units"
+
 type Name = Text where is_name(it), "can't be blank or have control characters"
 
 fn is_name(text: Str) -> Bool {
@@ -45,9 +56,13 @@ data PlanFile is Json {
 }
 
 data ShelfEntry { item: Name, at: Metres, stock: Stock? }
+
 data OrderEntry { name: Name, items: Map<Text, Quantity>, arrives: Seconds = 0, van: Name? }
+
 data OutageEntry { at: Seconds, seconds: PositiveSeconds, picker: Name? }
+
 data SpanEntry { at: Seconds, seconds: PositiveSeconds }
+
 data VanEntry { name: Name, leaves: Seconds }
 
 data PickerEntry {
@@ -66,6 +81,7 @@ data RadioEntry {
 }
 
 fn millimetres(metres: Hundredths) -> Millimetres { metres.units * 10 }
+
 fn duration(seconds: Tenths) -> Duration { 100ms * seconds.units }
 
 pub fn read(source: [u8]) -> Plan {
@@ -73,24 +89,26 @@ pub fn read(source: [u8]) -> Plan {
 
   file = json.decode_strict<PlanFile>(source) catch e { fail Invalid { reason: "{e}" } }
   if file.pickers.is_empty() { fail Invalid { reason: "there are no pickers" } }
-  picker_ids = ids_by_name("pickers", file.pickers.map(picker => picker.name))
-  van_ids = ids_by_name("vans", file.vans.map(van => van.name))
-  _ = ids_by_name("orders", file.orders.map(order => order.name))
+  picker_names = file.pickers.map(picker => picker.name)
+  van_names = file.vans.map(van => van.name)
+  refuse_repeats("pickers", picker_names)
+  refuse_repeats("vans", van_names)
+  refuse_repeats("orders", file.orders.map(order => order.name))
 
   items = read_items(file.shelves, file.line_metres)
   refuse_misspellings(items)
-  item_ids = ids_by_name("items", items.map(item => item.name))
-  places = items.map(item => item.places())
+  catalog = Catalog(items)
+  van_ids = ids_by_name(van_names)
   plan = Plan {
     line_length: millimetres(file.line_metres),
     cart_length: millimetres(file.cart_metres),
     handover_time: duration(file.handover_seconds),
     pickers: file.pickers.map(entry => read_picker(entry, file.pick_seconds)),
-    orders: file.orders.map(entry => read_order(entry, places, item_ids, van_ids)),
-    radio: read_radio(file.radio, picker_ids),
+    orders: file.orders.map(entry => read_order(entry, catalog, van_ids)),
+    radio: read_radio(file.radio, ids_by_name(picker_names)),
     vans: file.vans.map(entry => Van { name: entry.name, leaves: duration(entry.leaves) }),
     start_orders: file.start_orders,
-    items,
+    items: take catalog.items,
   }
 
   if plan.count_units() > max_units {
@@ -100,22 +118,28 @@ pub fn read(source: [u8]) -> Plan {
   plan
 }
 
+fn refuse_repeats(kind: Str, names: [Name]) {
+  var seen = Set<Text>()
+  for name in names {
+    is_new = seen.add(name)
+    if not is_new {
+      fail Invalid { reason: "two {kind} are called {json.quote(name)}" }
+    }
+  }
+}
+
 spec fn has_no_id_twice(ids: Map<Text, Size>) -> Bool {
   every name, id in ids {
     every other, other_id in ids { name == other or id != other_id }
   }
 }
 
-fn ids_by_name(kind: Str, names: [Name]) -> Map<Text, Size> {
-  claim if succeeds { has_no_id_twice(result) }
+fn ids_by_name(names: [Text]) -> Map<Text, Size> {
+  claim has_no_id_twice(result)
 
   var ids = Map<Text, Size>()
   for id, name in names {
     invariant has_no_id_twice(ids) and every _, earlier in ids { earlier < id }
-
-    if ids.has(name) {
-      fail Invalid { reason: "two {kind} are called {json.quote(name)}" }
-    }
 
     ids[name] = id
   }
@@ -206,33 +230,34 @@ fn join_overlaps(spans: [Span]) -> List<Span> {
   joined
 }
 
-spec fn has_places_of(lines: [Line], places: [Places]) -> Bool {
-  every line in lines { line.item < places.size and line.places == places[line.item] }
+// The items, ready for orders to look up. All the lines for an item share one list of its places.
+type Catalog { items: List<Item>, ids: Map<Text, ItemId>, places: List<Places> }
+  claim has_no_id_twice(@ids) and @places == @items.map(item => item.places())
+  claim every item in @items { item.is_valid() }
+
+fn Catalog.new(take items: List<Item>) -> Catalog {
+  proved require every item in items { item.is_valid() }
+
+  ids = ids_by_name(items.map(item => item.name))
+  Catalog { ids, places: items.map(item => item.places()), items }
 }
 
-fn read_order(
-  entry: OrderEntry,
-  places: [Places],
-  item_ids: Map<Text, ItemId>,
-  van_ids: Map<Text, VanId>,
-) -> Order {
-  proved require has_no_id_twice(item_ids)
-  proved require every route in places { is_route(route.value) }
+fn read_order(entry: OrderEntry, catalog: Catalog, van_ids: Map<Text, VanId>) -> Order {
   claim if succeeds {
-    result.list.is_blank() and has_places_of(result.list.lines, places)
+    result.list.is_blank() and has_all_shelves(result.list.lines, catalog.items)
   }
 
   var lines = List<Line>()
   for item_name, quantity in entry.items {
     invariant every line in lines {
-      every name, id in item_ids { id != line.item or not _rest.has(name) }
+      every name, id in catalog.ids { id != line.item or not _rest.has(name) }
     }
 
-    item = item_ids.get(item_name) else fail Invalid {
+    item = catalog.ids.get(item_name) else fail Invalid {
       reason: "order {json.quote(entry.name)} wants {json.quote(item_name)}, which has no shelf",
     }
 
-    lines.push(Line(item, places[item], quantity))
+    lines.push(Line(item, catalog.places[item], quantity))
   }
 
   order = Order { name: entry.name, list: PickList(lines), arrives: duration(entry.arrives) }
