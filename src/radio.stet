@@ -1,9 +1,11 @@
 // The simulated radio. It loses, repeats and delays messages, but never makes one up.
 import random
+import ./airwaves { Airwaves, Packet }
 import ./messages { Envelope, Node }
 import ./units { PickerId, Span }
 
 pub type Percent = Int where 0 <= it <= 99  // If everything were lost, a shift would never end.
+
 pub type Delay = Duration where it >= 0s
 
 // A time when nothing reaches or leaves one picker's handheld, or with no picker, anyone's.
@@ -16,11 +18,9 @@ pub data Conditions {
   outages: List<Outage> = [],
 }
 
-// Messages are numbered as they're sent.
-pub data Packet { arrives_at: Duration, number: Size, envelope: Envelope }
-
 // Nothing arrives at the very time that it's sent, so an answer always comes on a later tick.
 const min_delay = 1us
+
 const lookahead = 1m
 
 pub type Radio {
@@ -29,11 +29,7 @@ pub type Radio {
   // A plan may have thousands of outages, so each message is only checked against these.
   nearby_outages: List<Outage>,
   looked_ahead_at: Duration = 0s,
-  in_flight: Heap<Packet> = Heap(),
-  // The next two keep the length of an outage from changing anything before it's over. A packet
-  // that's in the air all through one joins `in_flight` only when it's due, since whatever is there
-  // affects the order of packets that arrive together.
-  outlasting: Heap<Packet> = Heap(),
+  airwaves: Airwaves = Airwaves(),
   losses_due: Heap<Duration> = Heap(),  // A message is lost when its last copy fails to arrive.
   pub readonly sent: Size = 0,
   pub readonly lost: Size = 0,
@@ -44,7 +40,7 @@ pub type Radio {
     is_on_air(@conditions, packet.envelope.to, packet.arrives_at)
   }
 
-pub spec fn Radio.packets(self) -> [Packet] { @in_flight.items() + @outlasting.items() }
+pub spec fn Radio.packets(self) -> [Packet] { @airwaves.packets() }
 
 // Any outage at that time is for some other picker.
 spec fn is_on_air(conditions: Conditions, node: Node, time: Duration) -> Bool {
@@ -97,16 +93,15 @@ pub fn Radio.has_own_outage(self, picker: PickerId, now: Duration) -> Bool {
   @nearby_outages.any(outage => outage.picker == picker and outage.cuts_off(:handheld(picker), now))
 }
 
-fn arrives_first(a: Packet, b: Packet) -> Bool { a.arrives_at < b.arrives_at }
-
-fn arrives_or_was_sent_first(a: Packet, b: Packet) -> Bool {
-  (a.arrives_at, a.number) < (b.arrives_at, b.number)
-}
-
 fn is_earlier(a: Duration, b: Duration) -> Bool { a < b }
 
 fn Outage.cuts_off(self, node: Node, now: Duration) -> Bool {
   @span.covers(now) and (@picker is not some(picker) or node == :handheld(picker))
+}
+
+// Whether it starts to cut off a packet's receiver while that packet is in the air.
+fn Outage.begins_in_flight(self, to: Node, sent_at: Duration, arrives_at: Duration) -> Bool {
+  sent_at < @span.from <= arrives_at and @cuts_off(to, @span.from)
 }
 
 pub fn Radio.send(edit self, sender: Node, take envelope: Envelope, now: Duration) {
@@ -144,12 +139,10 @@ fn Radio.launch(edit self, take envelope: Envelope, now: Duration) -> Duration? 
   if @nearby_outages.any(outage => outage.cuts_off(to, arrives_at)) { return arrives_at }
 
   packet = Packet { arrives_at, number: @sent, envelope }
-  if @nearby_outages.any(
-    outage => now < outage.span.from <= arrives_at and outage.cuts_off(to, outage.span.from)
-  ) {
-    @outlasting.push(packet, arrives_or_was_sent_first)
+  if @nearby_outages.any(outage => outage.begins_in_flight(to, now, arrives_at)) {
+    @airwaves.hold_back(packet)
   } else {
-    @in_flight.push(packet, arrives_first)
+    @airwaves.add(packet)
   }
 
   none
@@ -166,10 +159,5 @@ pub fn Radio.next_arrival(edit self, now: Duration) -> Envelope? {
     @lost += 1
   }
 
-  while @outlasting.peek() is some(next) and next.arrives_at <= now {
-    @in_flight.push(try @outlasting.pop(arrives_or_was_sent_first), arrives_first)
-  }
-
-  if (try @in_flight.peek()).arrives_at > now { return none }
-  (try @in_flight.pop(arrives_first)).envelope
+  (try @airwaves.take_due(now)).envelope
 }
