@@ -239,6 +239,7 @@ pub fn Network.tick(edit self) {
 
   @now += tick_length
   @radio.look_ahead(@now)
+  @radio.count_losses(@now)
   while @radio.next_arrival(@now) is some(envelope) {
     invariant keeps_inputs(old self, self)
 

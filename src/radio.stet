@@ -122,21 +122,26 @@ pub fn Radio.send(edit self, sender: Node, take envelope: Envelope, now: Duratio
   }
 
   is_repeated = @rng.below(100) < @conditions.repeats
-  repeat_dropped_at = if is_repeated { @launch(envelope, now) } else { now }
-  dropped_at = @launch(envelope, now)
-  if (repeat_dropped_at, dropped_at) is (some(first), some(second)) {
-    @losses_due.push(max(first, second), is_earlier)
+  if is_repeated {
+    fates = (@launch(envelope, now), @launch(envelope, now))
+    if fates is (:dropped(first), :dropped(second)) {
+      @losses_due.push(max(first, second), is_earlier)
+    }
+  } else if @launch(envelope, now) is :dropped(due) {
+    @losses_due.push(due, is_earlier)
   }
 }
 
-// A copy that would arrive during an outage is dropped, and then this returns when it was due.
-fn Radio.launch(edit self, take envelope: Envelope, now: Duration) -> Duration? {
+// What becomes of one copy of a message. It's dropped if it's due to arrive during an outage.
+type Fate = on_its_way | dropped(due: Duration)
+
+fn Radio.launch(edit self, take envelope: Envelope, now: Duration) -> Fate {
   proved require @has_looked_ahead_to(now)
 
   delay = min_delay + 1ms * @rng.between(0, @conditions.max_delay.ms())
   arrives_at = now + delay
   to = envelope.to
-  if @nearby_outages.any(outage => outage.cuts_off(to, arrives_at)) { return arrives_at }
+  if @nearby_outages.any(outage => outage.cuts_off(to, arrives_at)) { return :dropped(arrives_at) }
 
   packet = Packet { arrives_at, number: @sent, envelope }
   if @nearby_outages.any(outage => outage.begins_in_flight(to, now, arrives_at)) {
@@ -145,18 +150,21 @@ fn Radio.launch(edit self, take envelope: Envelope, now: Duration) -> Duration? 
     @airwaves.add(packet)
   }
 
-  none
+  :on_its_way
+}
+
+// A loss isn't counted until the message was due, since the shift may be over by then.
+pub fn Radio.count_losses(edit self, now: Duration) {
+  while @losses_due.peek() is some(due) and due <= now {
+    @losses_due.pop(is_earlier)
+    @lost += 1
+  }
 }
 
 pub fn Radio.next_arrival(edit self, now: Duration) -> Envelope? {
   claim every packet in @packets() { (old self).packets().has(packet) }
   claim if result is some(envelope) {
     any packet in (old self).packets() { packet.envelope == envelope }
-  }
-
-  while @losses_due.peek() is some(due) and due <= now {
-    @losses_due.pop(is_earlier)
-    @lost += 1
   }
 
   (try @airwaves.take_due(now)).envelope

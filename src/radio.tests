@@ -48,6 +48,7 @@ test "an outage cuts off what's sent to its picker too, and each lost message is
     arrived += 1
   }
 
+  radio.count_losses(2s)
   expect 300 < arrived < 400
   expect radio.sent == 1000 and radio.lost == 1000 - arrived
 }
@@ -64,6 +65,7 @@ test "a delayed message is lost if every copy would arrive during an outage, and
     if envelope.message is :closed(n) { arrived.add(n) }
   }
 
+  radio.count_losses(15s)
   expect 575 < arrived.size < 675  // Half of the single ones, and three quarters of the repeated.
   expect radio.lost == 1000 - arrived.size
 }
