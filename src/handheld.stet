@@ -1,7 +1,7 @@
 // The rules that each picker's handheld follows. It knows only what its picker scans, what the
 // radio brings, and the time.
 import ./messages { Ask, Envelope, Grant, Message }
-import ./pace { Guess, Meter, Pace, Stretch, Workload, are_paces_of, is_slowest_first }
+import ./pace { Guess, Member, Meter, Pace, Stretch, Workload, are_paces_of, is_slowest_first }
 import ./pick_list { Line, Outcome, is_recorded }
 import ./units { CartId, Millimetres, PickerId, ShelfId }
 
@@ -105,6 +105,12 @@ pub spec fn Handheld.holds_list_of(self, cart: CartId, grant: Grant) -> Bool {
 // What it has timed of its own picker.
 pub spec fn Handheld.own_meter(self) -> Meter { @meters.get(@id) else Meter {} }
 
+// What it knows of each picker.
+pub spec fn Handheld.team(self) -> [Member] {
+  range_list(0, @meters.size)
+    .map(picker => Member { meter: @meters[picker], speed: @setup.speeds[picker] })
+}
+
 pub fn Handheld.new(id: PickerId, setup: Setup) -> Handheld {
   Handheld { id, setup, meters: List.filled(setup.team_size(), Meter {}) }
 }
@@ -201,13 +207,18 @@ pub fn Handheld.record_pick(edit self, outcome: Outcome, time: Duration) {
 }
 
 pub fn Handheld.proposal(self) -> Proposal {
-  claim are_paces_of(result.paces, @meters, @setup.speeds, @setup.workload)
+  claim are_paces_of(result.paces, @team(), @setup.workload)
   claim is_slowest_first(result.lineup, result.paces)
   claim result.guesses.size == @meters.size and every picker, meter in @meters {
     result.guesses[picker] == pace.guess(meter, @setup.workload)
   }
 
-  paces = pace.measure(@meters, @setup.speeds, @setup.workload)
+  team = List.filled_by(@meters.size, picker => Member {
+    meter: @meters[picker],
+    speed: @setup.speeds[picker],
+  })
+
+  paces = pace.measure(team, @setup.workload)
   guesses = @meters.map(meter => pace.guess(meter, @setup.workload))
   Proposal { paces, guesses, lineup: pace.propose_lineup(paces) }
 }

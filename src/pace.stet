@@ -69,6 +69,10 @@ pub fn Meter.is_newer_than(self, other: Meter) -> Bool {
   @distance > other.distance or @picks > other.picks
 }
 
+// What's known of one picker. The speed is theirs in the plan, and only counts if they never pushed
+// a cart.
+pub data Member { meter: Meter, speed: Millimetres }
+
 // The shift's work, from which an average order is worked out.
 pub data Workload { line_length: Millimetres, orders: Size, units: Size }
 
@@ -83,107 +87,90 @@ pub type Guess = never_pushed | never_picked
 pub const max_micros = 1 << 60
 
 // The next two are in microseconds, and each division rounds down.
-pub spec fn micros_per_pick(meters: [Meter], meter: Meter) -> Int {
-  if meter.picks > 0 { return meter.picking_time.micros() / meter.picks }
-  picks = meters.sum(other => other.picks)
-  if picks == 0 { 0 } else { meters.sum(other => other.picking_time.micros()) / picks }
+pub spec fn micros_per_pick(member: Member, team: [Member]) -> Int {
+  if member.meter.picks > 0 {
+    return member.meter.picking_time.micros() / member.meter.picks
+  }
+
+  picks = team.sum(other => other.meter.picks)
+  if picks == 0 { 0 } else { team.sum(other => other.meter.picking_time.micros()) / picks }
 }
 
-pub spec fn micros_per_line(meter: Meter, speed: Millimetres, workload: Workload) -> Int {
+pub spec fn micros_per_line(member: Member, workload: Workload) -> Int {
+  meter = member.meter
   if meter.distance == 0 {
-    if speed == 0 { 0 } else { workload.line_length * 1_000_000 / speed }
+    if member.speed == 0 { 0 } else { workload.line_length * 1_000_000 / member.speed }
   } else {
     meter.pushing_time.micros() * workload.line_length * 1_000_000
       / (meter.distance * 1_000_000 + meter.overrun)
   }
 }
 
-// The team has spent less than that picking, and each of them less than that pushing.
-pub spec fn has_no_full_meter(meters: [Meter]) -> Bool {
-  meters.sum(meter => meter.picking_time.micros()) < max_micros
-    and every meter in meters { meter.pushing_time.micros() < max_micros }
+// The team has spent less than `max_micros` picking, and each of them less than that pushing.
+pub spec fn has_no_full_meter(team: [Member]) -> Bool {
+  team.sum(member => member.meter.picking_time.micros()) < max_micros
+    and every member in team { member.meter.pushing_time.micros() < max_micros }
 }
 
 // No time is negative, or long enough to be cut short.
-pub spec fn is_in_range(
-  meters: [Meter],
-  meter: Meter,
-  speed: Millimetres,
-  workload: Workload,
-) -> Bool {
-  speed > 0
+pub spec fn is_in_range(member: Member, team: [Member], workload: Workload) -> Bool {
+  meter = member.meter
+  member.speed > 0
     and meter.distance >= 0
     and meter.overrun >= 0
     and 0 <= meter.pushing_time.micros() < max_micros
     and 0 <= meter.picking_time.micros() < max_micros
     and workload.line_length >= 0
-    and (every other in meters { other.picking_time >= 0s })
-    and meters.sum(other => other.picking_time.micros()) < max_micros
-    and micros_per_line(meter, speed, workload) + micros_per_pick(meters, meter) * workload.units
+    and (every other in team { other.meter.picking_time >= 0s })
+    and team.sum(other => other.meter.picking_time.micros()) < max_micros
+    and micros_per_line(member, workload) + micros_per_pick(member, team) * workload.units
       < max_micros / 2
 }
 
 // A pace is the time to push a cart down the whole line and pick an average order's units, at the
-// rates on that picker's meter, to the nearest tenth of a second. `speed` is theirs in the plan,
-// which only counts if they never pushed a cart.
+// rates on that picker's meter, to the nearest tenth of a second.
 pub spec fn is_whole_pace(
   time: Duration,
-  meter: Meter,
-  speed: Millimetres,
-  meters: [Meter],
+  member: Member,
+  team: [Member],
   workload: Workload,
 ) -> Bool {
   if workload.orders == 0 { return false }
-  exact = micros_per_line(meter, speed, workload)
-    + micros_per_pick(meters, meter) * workload.units / workload.orders
+  exact = micros_per_line(member, workload)
+    + micros_per_pick(member, team) * workload.units / workload.orders
   time.micros() == (exact + 50_000) / 100_000 * 100_000
 }
 
-pub spec fn is_pace_of(
-  pace: Pace,
-  meter: Meter,
-  speed: Millimetres,
-  meters: [Meter],
-  workload: Workload,
-) -> Bool {
+pub spec fn is_pace_of(pace: Pace, member: Member, team: [Member], workload: Workload) -> Bool {
   if workload.orders == 0 { return pace is none }
   pace is some(time)
-    and if is_in_range(meters, meter, speed, workload) {
-      is_whole_pace(time, meter, speed, meters, workload)
-    }
+    and if is_in_range(member, team, workload) { is_whole_pace(time, member, team, workload) }
 }
 
-pub spec fn are_paces_of(
-  paces: [Pace],
-  meters: [Meter],
-  speeds: [Millimetres],
-  workload: Workload,
-) -> Bool {
-  paces.size == meters.size and speeds.size == meters.size and every picker, meter in meters {
-    is_pace_of(paces[picker], meter, speeds[picker], meters, workload)
-  }
+pub spec fn are_paces_of(paces: [Pace], team: [Member], workload: Workload) -> Bool {
+  paces.size == team.size
+    and every picker, member in team { is_pace_of(paces[picker], member, team, workload) }
 }
 
-pub fn measure(meters: [Meter], speeds: [Millimetres], workload: Workload) -> List<Pace> {
-  require speeds.size == meters.size
-  claim are_paces_of(result, meters, speeds, workload)
+pub fn measure(team: [Member], workload: Workload) -> List<Pace> {
+  claim are_paces_of(result, team, workload)
 
   // Someone whose part of the line had no picks is taken to pick as the rest of the team does.
-  var team = Meter {}
-  for picker, meter in meters {
-    invariant team.picks == meters[..picker].sum(other => other.picks)
-    invariant if every other in meters { other.picking_time >= 0s } {
-      team.picking_time.micros()
-        == min(meters[..picker].sum(other => other.picking_time.micros()), max_micros)
+  var total = Meter {}
+  for picker, member in team {
+    invariant total.picks == team[..picker].sum(other => other.meter.picks)
+    invariant if every other in team { other.meter.picking_time >= 0s } {
+      total.picking_time.micros()
+        == min(team[..picker].sum(other => other.meter.picking_time.micros()), max_micros)
     }
 
-    team.picks += meter.picks
-    team.picking_time += meter.picking_time
+    total.picks += member.meter.picks
+    total.picking_time += member.meter.picking_time
   }
 
-  List.filled_by(meters.size, picker => {
-    meter = meters[picker]
-    pace(meter, speeds[picker], time_per_pick(if meter.picks > 0 { meter } else { team }), workload)
+  team.map(member => {
+    pick_time = time_per_pick(if member.meter.picks > 0 { member.meter } else { total })
+    pace(member, pick_time, workload)
   })
 }
 
@@ -198,17 +185,17 @@ fn time_per_pick(meter: Meter) -> Duration {
   if meter.picks == 0 { 0s } else { meter.picking_time / meter.picks }
 }
 
-// Someone who never pushed a cart is taken to walk at `speed`.
-fn time_per_line(meter: Meter, speed: Millimetres, workload: Workload) -> Duration {
+fn time_per_line(member: Member, workload: Workload) -> Duration {
+  meter = member.meter
   line_nanometres = i128(workload.line_length) * 1_000_000
-  if meter.distance == 0 { return 1us * Int(line_nanometres / speed) }
+  if meter.distance == 0 { return 1us * Int(line_nanometres / member.speed) }
   timed_nanometres = i128(meter.distance) * 1_000_000 + meter.overrun
   1us * Int(line_nanometres * meter.pushing_time.micros() / timed_nanometres)
 }
 
-fn pace(meter: Meter, speed: Millimetres, pick_time: Duration, workload: Workload) -> Pace {
+fn pace(member: Member, pick_time: Duration, workload: Workload) -> Pace {
   if workload.orders == 0 { return none }
-  total = time_per_line(meter, speed, workload) + pick_time * workload.units / workload.orders
+  total = time_per_line(member, workload) + pick_time * workload.units / workload.orders
   (total + 50ms).round_down(100ms)
 }
 

@@ -7,7 +7,7 @@ import ./lane { Lane }
 import ./ledger { Ledger, is_finished, is_true_line }
 import ./network { Network, has_same_timings, tick_length }
 import ./pace {
-  Meter, Stretch, Workload, are_paces_of, has_no_full_meter, is_slowest_first, is_whole_pace,
+  Member, Stretch, Workload, are_paces_of, has_no_full_meter, is_slowest_first, is_whole_pace,
 }
 import ./pick_list { Line, PickList, is_same_order }
 import ./plan { Item, Order, Plan, has_all_shelves }

@@ -110,8 +110,13 @@ spec fn counts_silent_wait(before: Shift, after: Shift, picker: PickerId) -> Boo
   }
 }
 
-// Each picker's meter, as their own handheld has it.
-pub spec fn Shift.meters(self) -> [Meter] { @network.handhelds.map(device => device.own_meter()) }
+// Each picker's meter, as their own handheld has it, and their speed in the plan.
+pub spec fn Shift.team(self) -> [Member] {
+  range_list(0, @workers.size).map(picker => Member {
+    meter: @network.handhelds[picker].own_meter(),
+    speed: @plan.pickers[picker].speed,
+  })
+}
 
 spec fn keeps_timings(before: Network, after: Network) -> Bool {
   after.handhelds.size == before.handhelds.size and every picker, device in after.handhelds {

@@ -1,8 +1,8 @@
 // Why time spent blocked doesn't count against anyone. Nothing here runs. It sets what a handheld
 // measures beside the speeds in the plan, in which blocking, breaks and faults have no part.
 import ./pace {
-  Meter, Stretch, Workload, adds_pick, adds_stretch, has_no_full_meter, is_in_range, is_pace_of,
-  max_micros, micros_per_line, micros_per_pick,
+  Member, Meter, Stretch, Workload, adds_pick, adds_stretch, has_no_full_meter, is_in_range,
+  is_pace_of, max_micros, micros_per_line, micros_per_pick,
 }
 import ./plan { Picker, Plan }
 
@@ -15,6 +15,10 @@ pub spec fn is_true_meter(meter: Meter, picker: Picker) -> Bool {
     and (pushing == max_micros
       or pushing * picker.speed == meter.distance * 1_000_000 + meter.overrun)
     and meter.picking_time.micros() == min(meter.picks * picker.pick_time.micros(), max_micros)
+}
+
+spec fn is_true_member(member: Member, picker: Picker) -> Bool {
+  is_true_meter(member.meter, picker) and member.speed == picker.speed
 }
 
 // It's what an average order would take this picker alone, to the nearest tenth of a second.
@@ -43,17 +47,17 @@ pub proof fn picker_picks(before: Meter, after: Meter, picker: Picker) {
 
 pub proof fn true_meter_gives_true_pace(
   pace: Duration,
-  meter: Meter,
-  meters: [Meter],
+  member: Member,
+  team: [Member],
   picker: Picker,
   workload: Workload,
 ) {
-  require is_true_meter(meter, picker), picker.is_valid(), meter.picks > 0 or workload.units == 0
-  require is_pace_of(pace, meter, picker.speed, meters, workload)
-  require is_in_range(meters, meter, picker.speed, workload), meter.distance > 0
+  require is_true_member(member, picker), picker.is_valid()
+  require member.meter.distance > 0, member.meter.picks > 0 or workload.units == 0
+  require is_pace_of(pace, member, team, workload), is_in_range(member, team, workload)
   claim is_true_pace(pace, picker, workload)
 
-  scales_to_line(meter.pushing_time.micros(), picker.speed, workload.line_length * 1_000_000)
+  scales_to_line(member.meter.pushing_time.micros(), picker.speed, workload.line_length * 1_000_000)
 }
 
 proof fn scales_to_line(micros: Int, speed: Int, line: Int) {
@@ -62,23 +66,23 @@ proof fn scales_to_line(micros: Int, speed: Int, line: Int) {
 }
 
 // Why no pace is cut short. The line takes at most a million seconds, and a pick at most 600.
-pub proof fn limits_keep_paces_in_range(meters: [Meter], plan: Plan, workload: Workload) {
-  require plan.is_valid(), meters.size == plan.pickers.size, has_no_full_meter(meters)
+pub proof fn limits_keep_paces_in_range(team: [Member], plan: Plan, workload: Workload) {
+  require plan.is_valid(), team.size == plan.pickers.size, has_no_full_meter(team)
   require workload.line_length == plan.line_length, workload.units == plan.units()
-  require every picker, meter in meters { is_true_meter(meter, plan.pickers[picker]) }
-  claim every picker, meter in meters {
-    is_in_range(meters, meter, plan.pickers[picker].speed, workload)
-  }
+  require every picker, member in team { is_true_member(member, plan.pickers[picker]) }
+  claim every member in team { is_in_range(member, team, workload) }
 
-  sum_le(meters, meter => meter.picking_time.micros(), meter => 600_000_000 * meter.picks)
-  prove every meter in meters { 0 <= micros_per_pick(meters, meter) <= 600_000_000 }
-  prove every picker, meter in meters {
-    micros_per_line(meter, plan.pickers[picker].speed, workload) <= 1_000_000_000_000
-  } by {
-    if meter.distance > 0 {
+  sum_le(
+    team,
+    member => member.meter.picking_time.micros(),
+    member => 600_000_000 * member.meter.picks,
+  )
+  prove every member in team { 0 <= micros_per_pick(member, team) <= 600_000_000 }
+  prove every member in team { micros_per_line(member, workload) <= 1_000_000_000_000 } by {
+    if member.meter.distance > 0 {
       scales_to_line(
-        meter.pushing_time.micros(),
-        plan.pickers[picker].speed,
+        member.meter.pushing_time.micros(),
+        member.speed,
         workload.line_length * 1_000_000,
       )
     }
