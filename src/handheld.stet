@@ -1,11 +1,12 @@
 // The rules that each picker's handheld follows. It knows only what its picker scans, what the
 // radio brings, and the time.
 import ./messages { Ask, Envelope, Grant, Message }
-import ./pace { Guess, Member, Meter, Pace, Stretch, Workload, are_paces_of, is_slowest_first }
+import ./pace { Member, Meter, Proposal, Stretch, Workload, is_proposal_for }
 import ./pick_list { Line, Outcome, is_recorded }
 import ./units { CartId, Millimetres, PickerId, ShelfId }
 
 const resend_interval = 1s
+
 const reading_interval = 30s
 
 // What the screen tells the picker to do with the cart in hand.
@@ -15,9 +16,6 @@ pub type Instruction = wait | push_to(Millimetres) | pick(ShelfId) | drop_off
 pub data Setup { speeds: List<Millimetres>, workload: Workload }
 
 pub fn Setup.team_size(self) -> Size { @speeds.size }
-
-// The paces and guesses are listed by picker, and the lineup begins at the start of the line.
-pub data Proposal { paces: List<Pace>, guesses: List<Guess?>, lineup: List<PickerId> }
 
 pub data CartInHand { cart: CartId, position: Millimetres, is_closed: Bool = false }
 
@@ -207,20 +205,14 @@ pub fn Handheld.record_pick(edit self, outcome: Outcome, time: Duration) {
 }
 
 pub fn Handheld.proposal(self) -> Proposal {
-  claim are_paces_of(result.paces, @team(), @setup.workload)
-  claim is_slowest_first(result.lineup, result.paces)
-  claim result.guesses.size == @meters.size and every picker, meter in @meters {
-    result.guesses[picker] == pace.guess(meter, @setup.workload)
-  }
+  claim is_proposal_for(result, @team(), @setup.workload)
 
   team = List.filled_by(@meters.size, picker => Member {
     meter: @meters[picker],
     speed: @setup.speeds[picker],
   })
 
-  paces = pace.measure(team, @setup.workload)
-  guesses = @meters.map(meter => pace.guess(meter, @setup.workload))
-  Proposal { paces, guesses, lineup: pace.propose_lineup(paces) }
+  pace.propose(team, @setup.workload)
 }
 
 // Returns what's due to be sent. Nothing is acknowledged: it's all said again until it's stale.

@@ -1,4 +1,5 @@
 import ./messages { Lease }
+import ./pace { Pace }
 import ./pick_list { PickList }
 import ./random_plans { line_for }
 
@@ -108,8 +109,10 @@ test "a proposal uses the newest reading of a teammate, whichever arrives last" 
   handheld.record_move(Stretch { distance: 4000, elapsed: 60s, blocked: 56s })
   _ = handheld.receive(:reading(1, Meter { distance: 2000, pushing_time: 4s }), 5s)
   _ = handheld.receive(:reading(1, Meter { distance: 1000, pushing_time: 0.5s }), 6s)
-  expect handheld.proposal()
-    == Proposal { paces: [9s, 18s], guesses: [:never_picked, :never_picked], lineup: [1, 0] }
+  expect handheld.proposal() == Proposal {
+    lineup: [1, 0],
+    paces: [Pace { time: 9s, guess: :never_picked }, Pace { time: 18s, guess: :never_picked }],
+  }
 }
 
 test "nothing that comes by radio replaces a handheld's own timings" {

@@ -76,12 +76,17 @@ pub data Member { meter: Meter, speed: Millimetres }
 // The shift's work, from which an average order is worked out.
 pub data Workload { line_length: Millimetres, orders: Size, units: Size }
 
-// How long a picker would take over an average order alone, to a tenth of a second. So a longer one
-// is slower. It's none if there are no orders.
-pub type Pace = Duration?
-
 // Why a pace isn't wholly measured.
 pub type Guess = never_pushed | never_picked
+
+// How long a picker would take over an average order alone, to a tenth of a second. So a longer
+// time is slower.
+pub data Pace { time: Duration, guess: Guess? = none }
+
+pub data Proposal {
+  lineup: List<PickerId>,  // It begins at the start of the line.
+  paces: List<Pace>?,  // By picker. With no orders there's no average one, so nobody has a pace.
+}
 
 // A longer Duration than this, which is some 36,000 years, is cut short.
 pub const max_micros = 1 << 60
@@ -141,10 +146,19 @@ pub spec fn is_whole_pace(
   time.micros() == (exact + 50_000) / 100_000 * 100_000
 }
 
+// A pace is called a guess just if its picker never pushed a cart, or else never picked though
+// there was something to pick.
+pub spec fn is_guess_for(guess: Guess?, meter: Meter, workload: Workload) -> Bool {
+  match guess {
+    some(:never_pushed) => meter.distance == 0
+    some(:never_picked) => meter.distance != 0 and meter.picks == 0 and workload.units > 0
+    none => meter.distance != 0 and (meter.picks > 0 or workload.units == 0)
+  }
+}
+
 pub spec fn is_pace_of(pace: Pace, member: Member, team: [Member], workload: Workload) -> Bool {
-  if workload.orders == 0 { return pace is none }
-  pace is some(time)
-    and if is_in_range(member, team, workload) { is_whole_pace(time, member, team, workload) }
+  is_guess_for(pace.guess, member.meter, workload)
+    and if is_in_range(member, team, workload) { is_whole_pace(pace.time, member, team, workload) }
 }
 
 pub spec fn are_paces_of(paces: [Pace], team: [Member], workload: Workload) -> Bool {
@@ -152,7 +166,8 @@ pub spec fn are_paces_of(paces: [Pace], team: [Member], workload: Workload) -> B
     and every picker, member in team { is_pace_of(paces[picker], member, team, workload) }
 }
 
-pub fn measure(team: [Member], workload: Workload) -> List<Pace> {
+fn measure(team: [Member], workload: Workload) -> List<Pace> {
+  proved require workload.orders > 0
   claim are_paces_of(result, team, workload)
 
   // Someone whose part of the line had no picks is taken to pick as the rest of the team does.
@@ -174,13 +189,6 @@ pub fn measure(team: [Member], workload: Workload) -> List<Pace> {
   })
 }
 
-// It's none if the pace is wholly measured, or there's no pace.
-pub fn guess(meter: Meter, workload: Workload) -> Guess? {
-  if workload.orders == 0 { return none }
-  if meter.distance == 0 { return :never_pushed }
-  if meter.picks == 0 and workload.units > 0 { :never_picked } else { none }
-}
-
 fn time_per_pick(meter: Meter) -> Duration {
   if meter.picks == 0 { 0s } else { meter.picking_time / meter.picks }
 }
@@ -193,37 +201,61 @@ fn time_per_line(member: Member, workload: Workload) -> Duration {
   1us * Int(line_nanometres * meter.pushing_time.micros() / timed_nanometres)
 }
 
-fn pace(member: Member, pick_time: Duration, workload: Workload) -> Pace {
-  if workload.orders == 0 { return none }
-  total = time_per_line(member, workload) + pick_time * workload.units / workload.orders
-  (total + 50ms).round_down(100ms)
+fn guess(meter: Meter, workload: Workload) -> Guess? {
+  if meter.distance == 0 { return :never_pushed }
+  if meter.picks == 0 and workload.units > 0 { :never_picked } else { none }
 }
 
-pub spec fn is_slowest_first(lineup: [PickerId], paces: [Pace]) -> Bool {
-  lineup.size == paces.size
-    and (every picker in 0..paces.size {
+fn pace(member: Member, pick_time: Duration, workload: Workload) -> Pace {
+  total = time_per_line(member, workload) + pick_time * workload.units / workload.orders
+  Pace { time: (total + 50ms).round_down(100ms), guess: guess(member.meter, workload) }
+}
+
+pub spec fn has_everyone_once(lineup: [PickerId], team_size: Int) -> Bool {
+  lineup.size == team_size
+    and (every picker in 0..team_size {
       any listed in lineup { listed == picker }
     })
-    and (every picker in lineup { picker < paces.size })
-    // Nobody is put behind a slower picker, who would block them.
-    and every i in 0..lineup.size {
-      every j in i + 1..lineup.size {
-        if paces[lineup[i]] is some(behind) { paces[lineup[j]] is some(ahead) and ahead <= behind }
-      }
-    }
+    and every picker in lineup { picker < team_size }
 }
 
-// Picker n has paces[n]. Those who tie keep their order, so all do if there are no paces.
-pub fn propose_lineup(paces: [Pace]) -> List<PickerId> {
+// Nobody is put behind a slower picker, who would block them.
+pub spec fn is_slowest_first(lineup: [PickerId], paces: [Pace]) -> Bool {
+  has_everyone_once(lineup, paces.size) and every i in 0..lineup.size {
+    every j in i + 1..lineup.size { paces[lineup[j]].time <= paces[lineup[i]].time }
+  }
+}
+
+// Picker n has paces[n]. Those who tie keep their order.
+fn slowest_first(paces: [Pace]) -> List<PickerId> {
   claim is_slowest_first(result, paces)
 
-  var lineup = List.filled_by(paces.size, picker => PickerId(picker))
-  lineup.sort_with((a, b) => is_slower(paces[a], paces[b]))
+  var lineup = lineup_as_used(paces.size)
+  lineup.sort_with((a, b) => paces[a].time > paces[b].time)
   lineup
 }
 
-fn is_slower(a: Pace, b: Pace) -> Bool {
-  second = b else return false
-  first = a else return true
-  first > second
+fn lineup_as_used(team_size: Size) -> List<PickerId> {
+  List.filled_by(team_size, picker => PickerId(picker))
+}
+
+// Nobody is left out of the ranking, however little they did.
+pub spec fn is_proposal_for(proposal: Proposal, team: [Member], workload: Workload) -> Bool {
+  match proposal.paces {
+    some(paces) => workload.orders > 0
+      and are_paces_of(paces, team, workload)
+      and is_slowest_first(proposal.lineup, paces)
+    none => workload.orders == 0 and has_everyone_once(proposal.lineup, team.size)
+  }
+}
+
+pub fn propose(team: [Member], workload: Workload) -> Proposal {
+  claim is_proposal_for(result, team, workload)
+
+  if workload.orders == 0 {
+    return Proposal { lineup: lineup_as_used(team.size), paces: none }
+  }
+
+  paces = measure(team, workload)
+  Proposal { lineup: slowest_first(paces), paces }
 }

@@ -1,8 +1,7 @@
 // Writes up a finished shift for the manager.
 import unicode { Align, format_table }
-import ./handheld { Proposal }
 import ./lateness { late_orders }
-import ./pace { Guess }
+import ./pace { Guess, Proposal }
 import ./pick_list { Line }
 import ./plan { Van }
 import ./shift { Reason, Shift }
@@ -220,7 +219,7 @@ fn timesheets(shift: Shift) -> Rows {
 fn lineup(shift: Shift, proposal: Proposal) -> Rows {
   var rows: Rows = [["Picker", "Pace for an average order"]]
   for picker in proposal.lineup {
-    pace = proposal.paces[picker].map(time => "{time.float_seconds().to_fixed(1)} s")
+    pace = proposal.paces.map(paces => "{paces[picker].time.float_seconds().to_fixed(1)} s")
     rows.push([name(shift, picker), pace else "not measured"])
   }
 
@@ -233,9 +232,10 @@ table explain_guess(guess: Guess) -> Str {
 }
 
 fn guesses(shift: Shift, proposal: Proposal) -> Text {
+  paces = proposal.paces else return ""
   var lines = ""
   for picker in proposal.lineup {
-    guess = proposal.guesses[picker] else continue
+    guess = paces[picker].guess else continue
     lines.add("{name(shift, picker)} {explain_guess(guess)}, so that pace is a guess.\n")
   }
 

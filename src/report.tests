@@ -161,10 +161,10 @@ fn check_timesheets(report: Str, shift: Shift) {
 }
 
 fn check_lineup(report: Str, shift: Shift, proposal: Proposal, trial: Shift) {
-  rows = proposal.lineup.map(picker => {
-    pace = proposal.paces[picker] else panic("the plan has orders")
-    "{shift.plan.pickers[picker].name}|{as_seconds(pace)}"
-  })
+  paces = proposal.paces else panic("the plan has orders")
+  rows = proposal.lineup.map(
+    picker => "{shift.plan.pickers[picker].name}|{as_seconds(paces[picker].time)}"
+  )
 
   has_units = shift.plan.orders.any(order => not order.list.lines.is_empty())
   var guesses = List<Text>()

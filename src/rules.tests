@@ -139,15 +139,15 @@ fn check_starts(shift: Shift) {
 fn check_proposal(shift: Shift) {
   proposal = shift.proposal()
   expect proposal.lineup.sorted() == List.filled_by(shift.workers.size, picker => Size(picker))
-  paces = proposal.lineup.filter_map(picker => proposal.paces[picker])
-  expect paces.reversed().is_sorted()
+  paces = proposal.paces else panic("the plan has orders")
+  expect proposal.lineup.map(picker => paces[picker].time).reversed().is_sorted()
 
   units = shift.plan.orders.sum(order => order.list.lines.sum(line => line.ordered))
   for id, picker in shift.plan.pickers {
     if shift.network.handhelds[id].meters[id].picks == 0 { continue }
     walking = 1s * shift.plan.line_length / picker.speed
     picking = picker.pick_time * units / shift.plan.orders.size
-    expect proposal.paces[id] == (walking + picking + 50ms).round_down(100ms)
+    expect paces[id].time == (walking + picking + 50ms).round_down(100ms)
   }
 }
 

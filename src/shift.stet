@@ -2,12 +2,12 @@
 // rules that it always keeps, and whose turn it is. What a picker does in a turn is in the parts.
 import ./backlog { Backlog, is_in_turn }
 import ./desk { Finish }
-import ./handheld { Proposal, Setup }
+import ./handheld { Setup }
 import ./lane { Lane }
 import ./ledger { Ledger, is_finished, is_true_line }
 import ./network { Network, has_same_timings, tick_length }
 import ./pace {
-  Member, Stretch, Workload, are_paces_of, has_no_full_meter, is_slowest_first, is_whole_pace,
+  Member, Proposal, Stretch, Workload, has_no_full_meter, is_proposal_for, is_whole_pace,
 }
 import ./pick_list { Line, PickList, is_same_order }
 import ./plan { Item, Order, Plan, has_all_shelves }

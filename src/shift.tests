@@ -1,4 +1,5 @@
 import ./backlog { Start }
+import ./pace { Pace }
 import ./pick_list { Line, PickList }
 import ./plan { Item, Order, Picker, Shelf }
 import ./radio { Conditions, Outage }
@@ -250,28 +251,32 @@ test "in a team of five, one picker's outage costs about as much as their dead b
 test "a fast picker who was stuck behind a slow one is measured at their true pace" {
   shift = run(even_plan([2000, 500, 1000], 9), 1)
   expect shift.time(0, :blocked) > 100s
-  expect shift.proposal()
-    == Proposal { paces: [55s, 220s, 110s], guesses: [none, none, none], lineup: [1, 2, 0] }
+  expect shift.proposal() == Proposal {
+    lineup: [1, 2, 0],
+    paces: [Pace { time: 55s }, Pace { time: 220s }, Pace { time: 110s }],
+  }
 }
 
 test "finding a shelf empty is a timed pick, so it leaves no pace to guess" {
   var plan = even_plan([1000], 1)
   for edit item in plan.items { item.shelves[0].stock = 0 }
-  expect run(plan, 1).proposal() == Proposal { paces: [110s], guesses: [none], lineup: [0] }
+  expect run(plan, 1).proposal() == Proposal { lineup: [0], paces: [Pace { time: 110s }] }
 }
 
 test "it takes no picks to measure a pace if the plan orders no units" {
   var plan = even_plan([500, 1000], 3)
   for edit order in plan.orders { order.list = PickList([]) }
   expect run(plan, 1).proposal()
-    == Proposal { paces: [200s, 100s], guesses: [none, none], lineup: [0, 1] }
+    == Proposal { lineup: [0, 1], paces: [Pace { time: 200s }, Pace { time: 100s }] }
 }
 
 test "the pace of someone who never pushed a cart is a guess, even with no units ordered" {
   var plan = even_plan([1000, 500], 1)
   plan.orders[0].list = PickList([])
-  expect run(plan, 1).proposal()
-    == Proposal { paces: [100s, 200s], guesses: [:never_pushed, none], lineup: [1, 0] }
+  expect run(plan, 1).proposal() == Proposal {
+    lineup: [1, 0],
+    paces: [Pace { time: 100s, guess: :never_pushed }, Pace { time: 200s }],
+  }
 }
 
 test "an order starts as it arrives, and one that's listed later doesn't wait for it" {
@@ -317,7 +322,7 @@ test "a picker who's waiting for an order takes their break, and keeps their pac
   plan.pickers[0].breaks = [Span { from: 10s, until: 70s }]
   shift = run(plan, 1)
   expect shift.time(0, :away) == 60s and shift.time(0, :walking) == 50s - tick_length
-  expect shift.backlog.starts[0].at == 300s and shift.proposal().paces == [110s]
+  expect shift.backlog.starts[0].at == 300s and shift.proposal().paces == [Pace { time: 110s }]
 }
 
 expect run(even_plan([1000], 0), 1).network.now == 0s

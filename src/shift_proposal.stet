@@ -5,46 +5,37 @@ part of shift
 // until they all agree.
 pub fn Shift.proposal(self) -> Proposal {
   spec team = @team()
-  spec workload = @network.handhelds[0].setup.workload
+  spec workload = Workload {
+    line_length: @plan.line_length,
+    orders: @plan.orders.size,
+    units: @plan.units(),
+  }
 
-  // Each pace is from that picker's final timings, and not from a reading that was out of date.
-  claim are_paces_of(result.paces, team, workload)
-  claim is_slowest_first(result.lineup, result.paces)
-
-  // Nobody is left out of the ranking, however little they did.
-  claim @plan.orders.is_empty() or every time in result.paces { time is not none }
+  // The paces, the guesses and the lineup are from the plan and each picker's final timings, and
+  // not from a reading that was out of date.
+  claim is_proposal_for(result, team, workload)
 
   // No pace is cut short, whatever the plan, short of a shift that really takes 36,000 years' work.
-  claim if has_no_full_meter(team) {
-    every picker, member in team {
-      if result.paces[picker] is some(time) { is_whole_pace(time, member, team, workload) }
-    }
+  claim if result.paces is some(paces) and has_no_full_meter(team) {
+    every picker, member in team { is_whole_pace(paces[picker].time, member, team, workload) }
   } by {
     true_pace.limits_keep_paces_in_range(team, @plan, workload)
   }
 
-  // A pace is called a guess just if its picker never pushed a cart, or else never picked though
-  // there was something to pick.
+  // A pace that isn't called a guess is that picker's true pace, however long they were blocked.
   claim every picker, member in team {
-    match result.guesses[picker] {
-      some(:never_pushed) => result.paces[picker] is not none and member.meter.distance == 0
-      some(:never_picked) =>
-        member.meter.distance > 0 and member.meter.picks == 0 and @plan.units() > 0
-      none => result.paces[picker] is none
-        or (member.meter.distance > 0 and (member.meter.picks > 0 or @plan.units() == 0))
-    }
-  }
-
-  // Any other is that picker's true pace, however long they were blocked.
-  claim every picker, member in team {
-    if result.paces[picker] is some(time)
-        and result.guesses[picker] is none
-        and has_no_full_meter(team) {
-      is_true_pace(time, @plan.pickers[picker], workload)
+    if result.paces is some(paces) and paces[picker].guess is none and has_no_full_meter(team) {
+      is_true_pace(paces[picker].time, @plan.pickers[picker], workload)
     }
   } by {
-    if result.paces[picker] is some(measured) {
-      true_pace.true_meter_gives_true_pace(measured, member, team, @plan.pickers[picker], workload)
+    if result.paces is some(measured) {
+      true_pace.true_meter_gives_true_pace(
+        measured[picker],
+        member,
+        team,
+        @plan.pickers[picker],
+        workload,
+      )
     }
   }
 

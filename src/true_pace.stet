@@ -1,7 +1,7 @@
 // Why time spent blocked doesn't count against anyone. Nothing here runs. It sets what a handheld
 // measures beside the speeds in the plan, in which blocking, breaks and faults have no part.
 import ./pace {
-  Member, Meter, Stretch, Workload, adds_pick, adds_stretch, has_no_full_meter, is_in_range,
+  Member, Meter, Pace, Stretch, Workload, adds_pick, adds_stretch, has_no_full_meter, is_in_range,
   is_pace_of, max_micros, micros_per_line, micros_per_pick,
 }
 import ./plan { Picker, Plan }
@@ -23,11 +23,11 @@ spec fn is_true_member(member: Member, picker: Picker) -> Bool {
 
 // It's what an average order would take this picker alone, to the nearest tenth of a second.
 // There's no slack, so nothing that happens in a shift can tell two equally fast pickers apart.
-pub spec fn is_true_pace(pace: Duration, picker: Picker, workload: Workload) -> Bool {
+pub spec fn is_true_pace(time: Duration, picker: Picker, workload: Workload) -> Bool {
   if picker.speed <= 0 or workload.orders == 0 { return false }
   alone = workload.line_length * 1_000_000 / picker.speed
     + picker.pick_time.micros() * workload.units / workload.orders
-  pace.micros() == (alone + 50_000) / 100_000 * 100_000
+  time.micros() == (alone + 50_000) / 100_000 * 100_000
 }
 
 pub proof fn picker_pushes(before: Meter, after: Meter, picker: Picker, stretch: Stretch) {
@@ -46,7 +46,7 @@ pub proof fn picker_picks(before: Meter, after: Meter, picker: Picker) {
 }
 
 pub proof fn true_meter_gives_true_pace(
-  pace: Duration,
+  pace: Pace,
   member: Member,
   team: [Member],
   picker: Picker,
@@ -55,7 +55,7 @@ pub proof fn true_meter_gives_true_pace(
   require is_true_member(member, picker), picker.is_valid()
   require member.meter.distance > 0, member.meter.picks > 0 or workload.units == 0
   require is_pace_of(pace, member, team, workload), is_in_range(member, team, workload)
-  claim is_true_pace(pace, picker, workload)
+  claim is_true_pace(pace.time, picker, workload)
 
   scales_to_line(member.meter.pushing_time.micros(), picker.speed, workload.line_length * 1_000_000)
 }
