@@ -24,14 +24,14 @@ fn simulate_and_report(shift_plan: plan.Plan, seed: Int) -> Text {
   proposal = finished.proposal()
   proposed = shift_plan.with_lineup(proposal.lineup)
   is_unchanged = proposal.lineup.is_sorted()
-  trial = if is_unchanged { none } else { shift.run(proposed, seed) }
-  urgent_trial = if shift_plan.start_orders is :as_listed and not shift_plan.vans.is_empty() {
+  rerun = if is_unchanged { none } else { shift.run(proposed, seed) }
+  urgent_rerun = if shift_plan.start_orders is :as_listed and not shift_plan.vans.is_empty() {
     shift.run(plan.Plan { ..proposed, start_orders: :by_urgency }, seed)
   } else {
     none
   }
 
-  report.describe(finished, proposal, trial, urgent_trial)
+  report.describe(finished, proposal, rerun, urgent_rerun)
 }
 
 fn main() -> u8 {

@@ -8,47 +8,45 @@ import ./shift { Reason, Shift }
 import ./timesheet { Activity }
 import ./units { CartId, Millimetres, PickerId }
 
-// `trial` is the same shift run with the proposed lineup, if that's a different one.
-// `urgent_trial` is that lineup's shift by urgency, if the plan has vans and doesn't go by that.
-pub fn describe(shift: Shift, proposal: Proposal, trial: Shift?, urgent_trial: Shift?) -> Text {
+// `rerun` is the same shift with the proposed lineup, if that's a different one.
+// `urgent_rerun` is that lineup's shift by urgency, if the plan has vans and doesn't go by that.
+pub fn describe(shift: Shift, proposal: Proposal, rerun: Shift?, urgent_rerun: Shift?) -> Text {
   sections = [
     summary(shift),
-    section("Vans", vans(shift), [:left, :right, :right, :right, :right]),
-    section("Late orders", missed_vans(shift), [:left, :left, :right]),
-    section("Finished orders", orders(shift), [
-      :left,
-      :right,
-      :right,
-      :left,
-      :right,
-      :right,
-      :right,
-    ]),
-    section("Units to follow up", follow_ups(shift), [:left, :left, :right, :right, :right]),
-    section("Handovers", handovers(shift), [:right, :left, :right]),
-    section("Handover points", handover_points(shift), [
-      :left,
-      :left,
-      :right,
-      :right,
-      :right,
-      :right,
-    ]),
-    section("Pickers' time", timesheets(shift), [Align.left] + Activity.all.map(_ => Align.right)),
-    section("Proposed lineup, from the start of the line", lineup(shift, proposal), [:left, :right])
+    vans_table(shift),
+    late_orders_table(shift),
+    finished_orders_table(shift),
+    follow_ups_table(shift),
+    handovers_table(shift),
+    handover_points_table(shift),
+    timesheets_table(shift),
+    lineup_table(shift, proposal)
       + guesses(shift, proposal)
-      + verdict(shift, trial)
-      + urgency_verdict(urgent_trial),
+      + verdict(shift, rerun)
+      + urgency_verdict(urgent_rerun),
   ]
 
   sections.filter(text => not text.is_empty()).join("\n")
 }
 
-// The first row is the header.
-type Rows = List<List<Text>>
+data Column { heading: Text, align: Align }
 
-fn section(title: Str, rows: Rows, alignments: [Align]) -> Text {
-  if rows.size == 1 { "" } else { "{title}\n{format_table(rows, alignments)}" }
+fn left(heading: Str) -> Column { Column { heading, align: :left } }
+fn right(heading: Str) -> Column { Column { heading, align: :right } }
+
+// The first row has the headings.
+type Table { title: Text, alignments: List<Align>, rows: List<List<Text>> }
+
+fn Table.new(title: Str, columns: [Column]) -> Table {
+  headings = columns.map(column => column.heading)
+  Table { title, alignments: columns.map(column => column.align), rows: [headings] }
+}
+
+fn Table.add(edit self, take row: List<Text>) { @rows.push(row) }
+
+// A table with nothing under its headings is left out.
+fn Table.text(self) -> Text {
+  if @rows.size == 1 { "" } else { "{@title}\n{format_table(@rows, @alignments)}" }
 }
 
 // Rounds down to a second.
@@ -91,7 +89,7 @@ fn van_totals(shift: Shift) -> Text {
 
 data Load { van: Van, orders: Size = 0, late: Size = 0, last_finished: Duration = 0s }
 
-fn vans(shift: Shift) -> Rows {
+fn vans_table(shift: Shift) -> Text {
   var loads = shift.plan.vans.map(van => Load { van })
   for cart in 0..shift.carts.size {
     van = shift.order_in(cart).van else continue
@@ -102,10 +100,16 @@ fn vans(shift: Shift) -> Rows {
 
   for late in late_orders(shift) { loads[late.van].late += 1 }
 
-  var rows: Rows = [["Van", "Leaves", "Orders", "Late", "Last finished"]]
+  var sheet = Table("Vans", [
+    left("Van"),
+    right("Leaves"),
+    right("Orders"),
+    right("Late"),
+    right("Last finished"),
+  ])
   for load in loads.sorted_by(load => load.van.leaves) {
     last_finished = if load.orders == 0 { "" } else { clock(load.last_finished) }
-    rows.push([
+    sheet.add([
       load.van.name,
       clock(load.van.leaves),
       "{load.orders}",
@@ -114,25 +118,33 @@ fn vans(shift: Shift) -> Rows {
     ])
   }
 
-  rows
+  sheet.text()
 }
 
-fn missed_vans(shift: Shift) -> Rows {
-  var rows: Rows = [["Order", "Van", "Late by"]]
+fn late_orders_table(shift: Shift) -> Text {
+  var sheet = Table("Late orders", [left("Order"), left("Van"), right("Late by")])
   for late in late_orders(shift) {
     van = shift.plan.vans[late.van]
-    rows.push([shift.order_in(late.cart).name, van.name, clock(late.by.round_up(1s))])
+    sheet.add([shift.order_in(late.cart).name, van.name, clock(late.by.round_up(1s))])
   }
 
-  rows
+  sheet.text()
 }
 
-fn orders(shift: Shift) -> Rows {
-  var rows: Rows = [["Order", "Started", "Finished", "By", "Picked", "Missing", "Recount"]]
+fn finished_orders_table(shift: Shift) -> Text {
+  var sheet = Table("Finished orders", [
+    left("Order"),
+    right("Started"),
+    right("Finished"),
+    left("By"),
+    right("Picked"),
+    right("Missing"),
+    right("Recount"),
+  ])
   for cart, start in shift.backlog.starts {
     finish = shift.finish_of(cart)
     lines = final_lines(shift, cart)
-    rows.push([
+    sheet.add([
       shift.order_in(cart).name,
       clock(start.at),
       clock(finish.at),
@@ -143,23 +155,29 @@ fn orders(shift: Shift) -> Rows {
     ])
   }
 
-  rows
+  sheet.text()
 }
 
 // No node knows the last column. It's how many of the flagged units a recount would find.
-fn follow_ups(shift: Shift) -> Rows {
-  var rows: Rows = [["Order", "Item", "Missing", "Recount", "Of those, in the cart"]]
+fn follow_ups_table(shift: Shift) -> Text {
+  var sheet = Table("Units to follow up", [
+    left("Order"),
+    left("Item"),
+    right("Missing"),
+    right("Recount"),
+    right("Of those, in the cart"),
+  ])
   for cart in 0..shift.carts.size {
     for line in final_lines(shift, cart).sorted_by(line => line.places[0]) {
       if line.picked == line.ordered { continue }
       in_cart = shift.carts[cart].contents.get(line.item) else 0
       found = if line.recount == 0 { "" } else { "{in_cart - line.picked}" }
       item = shift.plan.items[line.item].name
-      rows.push([shift.order_in(cart).name, item, "{line.missing}", "{line.recount}", found])
+      sheet.add([shift.order_in(cart).name, item, "{line.missing}", "{line.recount}", found])
     }
   }
 
-  rows
+  sheet.text()
 }
 
 table explain(reason: Reason) -> Str {
@@ -170,10 +188,17 @@ table explain(reason: Reason) -> Str {
   :moved_up     => "left for a parked cart ahead"
 }
 
-fn handovers(shift: Shift) -> Rows {
-  var rows: Rows = [["Time", "Order", "At", "From", "To", "Why"]]
+fn handovers_table(shift: Shift) -> Text {
+  var sheet = Table("Handovers", [
+    right("Time"),
+    left("Order"),
+    right("At"),
+    left("From"),
+    left("To"),
+    left("Why"),
+  ])
   for handover in shift.handovers {
-    rows.push([
+    sheet.add([
       clock(handover.at),
       shift.order_in(handover.cart).name,
       metres(handover.position),
@@ -183,47 +208,58 @@ fn handovers(shift: Shift) -> Rows {
     ])
   }
 
-  rows
+  sheet.text()
 }
 
 // Where each pair of pickers tends to meet. Where a cart was parked says nothing about that.
-fn handover_points(shift: Shift) -> Rows {
+fn handover_points_table(shift: Shift) -> Text {
   var positions = Map<(PickerId, PickerId), List<Millimetres>>()
   for handover in shift.handovers {
     if handover.reason is not :met { continue }
     positions.get_or_insert((handover.from, handover.to), []).push(handover.position)
   }
 
-  var rows: Rows = [["From", "To", "Count", "Nearest", "Median", "Farthest"]]
+  var sheet = Table("Handover points", [
+    left("From"),
+    left("To"),
+    right("Count"),
+    right("Nearest"),
+    right("Median"),
+    right("Farthest"),
+  ])
   for (from, to) in positions.keys().sorted() {
     sorted = positions[(from, to)].sorted()
     last = sorted.size - 1
     median = (sorted[last / 2] + sorted[sorted.size / 2]) / 2
     places = [sorted[0], median, sorted[last]].map(metres)
-    rows.push([name(shift, from), name(shift, to), "{sorted.size}"] + places)
+    sheet.add([name(shift, from), name(shift, to), "{sorted.size}"] + places)
   }
 
-  rows
+  sheet.text()
 }
 
-fn timesheets(shift: Shift) -> Rows {
-  var rows: Rows = [["Picker"] + Activity.all.map(activity => "{activity.title}")]
+fn timesheets_table(shift: Shift) -> Text {
+  var sheet =
+    Table("Pickers' time", [left("Picker")] + Activity.all.map(activity => right(activity.title)))
   for picker, worker in shift.workers {
     times = Activity.all.map(activity => clock(worker.timesheet.time(activity)))
-    rows.push([name(shift, picker)] + times)
+    sheet.add([name(shift, picker)] + times)
   }
 
-  rows
+  sheet.text()
 }
 
-fn lineup(shift: Shift, proposal: Proposal) -> Rows {
-  var rows: Rows = [["Picker", "Pace for an average order"]]
+fn lineup_table(shift: Shift, proposal: Proposal) -> Text {
+  var sheet = Table("Proposed lineup, from the start of the line", [
+    left("Picker"),
+    right("Pace for an average order"),
+  ])
   for picker in proposal.lineup {
     pace = proposal.paces.map(paces => "{paces[picker].time.float_seconds().to_fixed(1)} s")
-    rows.push([name(shift, picker), pace else "not measured"])
+    sheet.add([name(shift, picker), pace else "not measured"])
   }
 
-  rows
+  sheet.text()
 }
 
 table explain_guess(guess: Guess) -> Str {
@@ -242,20 +278,22 @@ fn guesses(shift: Shift, proposal: Proposal) -> Text {
   lines
 }
 
-fn verdict(shift: Shift, trial: Shift?) -> Text {
-  rerun = trial else return "That's the lineup that was used.\n"
+fn verdict(shift: Shift, rerun: Shift?) -> Text {
+  proposed = rerun else return "That's the lineup that was used.\n"
+  (length, old_length) = (clock(proposed.network.now), clock(shift.network.now))
+  (blocked, old_blocked) = (clock(blocked_time(proposed)), clock(blocked_time(shift)))
   times = """
-    With that lineup the shift takes {clock(rerun.network.now)} instead of {clock(shift.network.now)},
-    and pickers are blocked for {clock(blocked_time(rerun))} instead of {clock(blocked_time(shift))}.
+    With that lineup the shift takes {length} instead of {old_length},
+    and pickers are blocked for {blocked} instead of {old_blocked}.
 
     """
   if shift.plan.vans.is_empty() { return times }
-  "{times}Late orders: {late_orders(rerun).size} instead of {late_orders(shift).size}.\n"
+  "{times}Late orders: {late_orders(proposed).size} instead of {late_orders(shift).size}.\n"
 }
 
-fn urgency_verdict(urgent_trial: Shift?) -> Text {
-  rerun = urgent_trial else return ""
-  (time, late) = (clock(rerun.network.now), late_orders(rerun).size)
+fn urgency_verdict(urgent_rerun: Shift?) -> Text {
+  urgent = urgent_rerun else return ""
+  (time, late) = (clock(urgent.network.now), late_orders(urgent).size)
   "With that lineup and by_urgency, the shift takes {time}, with {late} late.\n"
 }
 

@@ -1,5 +1,5 @@
 // Reads the reports of random shifts back, and works out each cell again without the report's own
-// helpers. rules.tests checks that a shift's records are true to what happened.
+// helpers. records.tests checks that a shift's records are true to what happened.
 import random
 import ./radio { Outage }
 import ./random_plans { faulty_plan, order_of, silent_plan, timed_plan }
@@ -160,7 +160,7 @@ fn check_timesheets(report: Str, shift: Shift) {
   expect lines_under(report, "Pickers' time") == rows
 }
 
-fn check_lineup(report: Str, shift: Shift, proposal: Proposal, trial: Shift) {
+fn check_lineup(report: Str, shift: Shift, proposal: Proposal, rerun: Shift) {
   paces = proposal.paces else panic("the plan has orders")
   rows = proposal.lineup.map(
     picker => "{shift.plan.pickers[picker].name}|{as_seconds(paces[picker].time)}"
@@ -177,13 +177,13 @@ fn check_lineup(report: Str, shift: Shift, proposal: Proposal, trial: Shift) {
     }
   }
 
-  lengths = [trial, shift].map(one => as_clock(one.network.now.micros()))
-  blocked = [trial, shift].map(
+  lengths = [rerun, shift].map(one => as_clock(one.network.now.micros()))
+  blocked = [rerun, shift].map(
     one => as_clock(one.workers.sum(worker => worker.timesheet.time(:blocked).micros()))
   )
   var late = List<Text>()
   if shift.plan.vans.size > 0 {
-    late.push("Late orders: {misses(trial).size} instead of {misses(shift).size}.")
+    late.push("Late orders: {misses(rerun).size} instead of {misses(shift).size}.")
   }
 
   expect lines_under(report, "Proposed lineup, from the start of the line")
@@ -199,15 +199,15 @@ fn check_lineup(report: Str, shift: Shift, proposal: Proposal, trial: Shift) {
 test "each cell of a report says what the shift recorded" (seed: u32) {
   shift = run(each(faulty_plan(seed), silent_plan(seed), timed_plan(seed)), seed)
   proposal = shift.proposal()
-  trial = run(shift.plan.with_lineup(proposal.lineup), seed)
-  report = describe(shift, proposal, trial, none)
+  rerun = run(shift.plan.with_lineup(proposal.lineup), seed)
+  report = describe(shift, proposal, rerun, none)
   check_orders(report, shift)
   check_vans(report, shift)
   check_follow_ups(report, shift)
   check_handovers(report, shift)
   check_handover_points(report, shift)
   check_timesheets(report, shift)
-  check_lineup(report, shift, proposal, trial)
+  check_lineup(report, shift, proposal, rerun)
 }
 
 // The true pace comes from the plan alone, so it doesn't matter why a measured one might be off.
