@@ -2,7 +2,7 @@
 // and takes the finished list in. It only ever answers, so it's up to handhelds to try again.
 import ./messages { Ask, Envelope, Grant, Lease, Message, lease_length }
 import ./pick_list { PickList }
-import ./units { CartId, PickerId }
+import ./units { PickerId }
 
 pub data Finish { picker: PickerId, at: Duration }
 

@@ -6,10 +6,10 @@
 import ./custody { World, changes_only_handheld, is_current, is_safe, is_safe_message, was_made }
 import ./desk { Account }
 import ./handheld { Handheld, only_copies_lists, records, reuses_no_ask }
-import ./ledger { Ledger, is_true_handheld, is_true_list }
+import ./ledger { Ledger, is_true_list }
 import ./messages { Ask, Grant, Message }
 import ./pick_list { Outcome, PickList }
-import ./units { CartId, ItemId, Millimetres }
+import ./units { CartId, ItemId }
 
 pub spec fn is_awaited(world: World, ask: Ask) -> Bool {
   ask.picker < world.handhelds.size and world.handhelds[ask.picker].open_ask == ask

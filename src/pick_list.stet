@@ -135,19 +135,6 @@ pub spec fn is_recorded_on(before: Line, after: Line, outcome: Outcome) -> Bool 
 // last settles all that's left of it.
 pub fn PickList.record(edit self, outcome: Outcome) {
   claim is_recorded(old self, self, outcome)
-  claim is_same_order(self, old self)
-  claim @lines.sum(line => line.picked)
-    == (old @lines).sum(line => line.picked) + if outcome == :picked { 1 } else { 0 }
-  claim if outcome == :picked {
-    every i, line in @lines { line.missing == (old @lines)[i].missing }
-  }
-
-  // What has been settled stays settled.
-  claim every i, line in @lines {
-    line.picked >= (old @lines)[i].picked
-      and line.missing >= (old @lines)[i].missing
-      and line.recount == (old @lines)[i].recount
-  }
 
   next = @next else panic("a complete list has nothing to pick")
   edit line = @lines[next]

@@ -4,13 +4,13 @@ import ./backlog { Backlog, is_in_turn }
 import ./desk { Finish }
 import ./handheld { Setup }
 import ./lane { Lane }
-import ./ledger { Ledger, is_finished, is_true_line }
+import ./ledger { Ledger, is_finished }
 import ./network { Network, has_same_timings, tick_length }
 import ./pace {
   Member, Proposal, Stretch, Workload, has_no_full_meter, is_proposal_for, is_whole_pace,
 }
 import ./pick_list { Line, PickList, is_same_order }
-import ./plan { Item, Order, Plan, has_all_shelves }
+import ./plan { Item, Order, Plan }
 import ./radio { is_named_by_outage }
 import ./timesheet { Activity, Timesheet }
 import ./true_pace { is_true_meter, is_true_pace }

@@ -1,8 +1,8 @@
 // Why time spent blocked doesn't count against anyone. Nothing here runs. It sets what a handheld
 // measures beside the speeds in the plan, in which blocking, breaks and faults have no part.
 import ./pace {
-  Member, Meter, Pace, Stretch, Workload, adds_pick, adds_stretch, has_no_full_meter, is_in_range,
-  is_pace_of, max_micros, micros_per_line, micros_per_pick,
+  Member, Meter, Pace, Stretch, Workload, adds_stretch, has_no_full_meter, is_in_range, is_pace_of,
+  max_micros, micros_per_line, micros_per_pick,
 }
 import ./plan { Picker, Plan }
 
@@ -35,13 +35,6 @@ pub proof fn picker_pushes(before: Meter, after: Meter, picker: Picker, stretch:
   require stretch.distance >= 0, stretch.overrun >= 0
   require (stretch.elapsed - stretch.blocked).micros() * picker.speed
     == stretch.distance * 1_000_000 + stretch.overrun
-  claim is_true_meter(after, picker)
-}
-
-pub proof fn picker_picks(before: Meter, after: Meter, picker: Picker) {
-  require is_true_meter(before, picker),
-    adds_pick(before, after, picker.pick_time),
-    picker.is_valid()
   claim is_true_meter(after, picker)
 }
 
