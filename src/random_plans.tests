@@ -6,7 +6,20 @@ import ./radio { Conditions, Outage }
 import ./shift { Shift }
 import ./units { Span }
 
-// The line is short and crowded, and shelves often share a place or are at its very ends.
+pub type PlanKind = plain | faulty | silent | flickering | timed
+
+pub fn plan_of(kind: PlanKind, seed: Int) -> Plan {
+  match kind {
+    :plain => random_plan(seed)
+    :faulty => faulty_plan(seed)
+    :silent => silent_plan(seed)
+    :flickering => flickering_plan(seed)
+    :timed => timed_plan(seed)
+  }
+}
+
+// It has breaks, but no faults. The line is short and crowded, and shelves often share a place or
+// are at its very ends.
 pub fn random_plan(seed: Int) -> Plan {
   var rng = random.new(seed)
   items = List.filled_by(5, i => Item { name: "item {i}", shelves: random_shelves(edit rng) })
@@ -61,7 +74,7 @@ fn random_spans(edit rng: Rng) -> List<Span> {
   spans.sorted_by(span => span.from)
 }
 
-// The same, with dead batteries and a bad radio.
+// A `random_plan` with dead batteries and a bad radio.
 pub fn faulty_plan(seed: Int) -> Plan {
   var plan = random_plan(seed), rng = random.stream(seed, 1)
   for edit picker in plan.pickers { picker.dead_batteries = random_spans(edit rng) }
@@ -78,7 +91,7 @@ pub fn faulty_plan(seed: Int) -> Plan {
   plan
 }
 
-// The same, with outages that are long enough to outlast a lease and 30 s more. Each names a
+// A `faulty_plan` with outages that are long enough to outlast a lease and 30 s more. Each names a
 // picker, and comes in two parts, which may overlap, touch or have a tick between them.
 pub fn silent_plan(seed: Int) -> Plan {
   var plan = faulty_plan(seed), rng = random.stream(seed, 2)
@@ -111,8 +124,8 @@ pub fn flickering_plan(seed: Int) -> Plan {
   plan
 }
 
-// Any of the first three, with orders that arrive during the shift, often together or after a lull,
-// and vans that often leave together.
+// A `random_plan`, `faulty_plan` or `silent_plan` with orders that arrive during the shift, often
+// together or after a lull, and vans that often leave together.
 pub fn timed_plan(seed: Int) -> Plan {
   var rng = random.stream(seed, 3)
   var plan = [random_plan(seed), faulty_plan(seed), silent_plan(seed)][rng.below(3)]

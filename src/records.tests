@@ -3,9 +3,7 @@
 import ./lane { Lane }
 import ./network { tick_length }
 import ./plan { Plan }
-import ./random_plans {
-  faulty_plan, flickering_plan, is_named_by_outage, order_of, random_plan, silent_plan, timed_plan,
-}
+import ./random_plans { PlanKind, is_named_by_outage, order_of, plan_of }
 import ./shift { Handover, Reason, Shift, Worker }
 import ./timesheet { Activity }
 import ./units { CartId, PickerId }
@@ -217,14 +215,8 @@ fn watch(plan: Plan, seed: Int) {
   expect shift.handovers.sorted_by(handover => (handover.at, handover.cart)) == clipboard.handovers
 }
 
-test "a shift's records say what happened" (seed: u32, is_faulty: Bool) {
-  watch(if is_faulty { faulty_plan(seed) } else { random_plan(seed) }, seed)
+// A thorough run gives a slow test only about 200 inputs, so each stands for a batch of seeds.
+test "a shift's records say what happened, in every kind of plan" (batch: u32) {
+  seed = 5 * Int(batch) + each(0..5)
+  watch(plan_of(each(PlanKind.all), seed), seed)
 }
-
-test "the records say what happened in long outages" (seed: u32) { watch(silent_plan(seed), seed) }
-
-test "the records say what happened as a radio flickered" (seed: u32) {
-  watch(flickering_plan(seed), seed)
-}
-
-test "the records say what happened as orders arrived" (seed: u32) { watch(timed_plan(seed), seed) }

@@ -3,7 +3,7 @@
 import ./network { tick_length }
 import ./plan { Plan }
 import ./random_plans {
-  faulty_plan, flickering_plan, is_named_by_outage, order_of, random_plan, silent_plan, timed_plan,
+  PlanKind, flickering_plan, is_named_by_outage, order_of, plan_of, random_plan, timed_plan,
 }
 import ./shift { Shift, run }
 import ./timesheet { Activity }
@@ -171,20 +171,14 @@ fn checked_run(plan: Plan, seed: Int) -> Shift {
   shift
 }
 
-test "the rules hold whatever goes wrong" (seed: u32) { _ = checked_run(faulty_plan(seed), seed) }
-
-test "the rules hold through long outages" (seed: u32) { _ = checked_run(silent_plan(seed), seed) }
-
-test "the rules hold when a radio flickers" (seed: u32) {
-  _ = checked_run(flickering_plan(seed), seed)
+// A thorough run gives a slow test only about 200 inputs, so each stands for a batch of seeds.
+test "the rules hold in every kind of plan" (batch: u32) {
+  seed = 9 * Int(batch) + each(0..9)
+  _ = checked_run(plan_of(each(PlanKind.all), seed), seed)
 }
 
 test "the rules hold when the last step to packing is all that parts two waits" {
   _ = checked_run(flickering_plan(2108467535), 2108467535)
-}
-
-test "the rules hold when orders arrive during the shift" (seed: u32) {
-  _ = checked_run(timed_plan(seed), seed)
 }
 
 test "breaks alone never cause a recount, or a wait for a lease to run out" (seed: u32) {
