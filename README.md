@@ -1,25 +1,118 @@
 # Grocery Bucket Brigade
 
-Simulates a shift in a grocery warehouse. Whoever finishes an order walks back and takes over the
-previous picker's cart, and so on down the line. The pickers' handhelds pass the pick lists to each
-other over an unreliable radio, and propose a better lineup.
+This program simulates a shift in a grocery warehouse, so that a manager can see when the orders
+would be finished, and in what order the pickers should stand.
 
-    stet build
-    tmp/main examples/morning.json
-    tmp/main examples/morning.json --seed 7    # other messages get lost
+The pickers work as a *bucket brigade*. They push their carts along one line of shelves to packing,
+and never pass each other. Whoever finishes an order walks back and takes over the previous picker's
+cart, and so on down the line, until the first picker starts a new order. Each picker has a
+handheld, and the handhelds pass the pick lists to each other over an unreliable radio. They also
+time their pickers, and propose a better *lineup*, which is the pickers' order along the line.
 
-The report has the finished orders, the units that are missing or need a recount, each handover and
-where they cluster, each picker's blocked time, and the proposed lineup with how the same shift goes
-in that order. If the plan has vans, it says which orders miss them. The exit code is 2 for a
-wrong plan or option, and 3 if the report can't be written.
+## Run a shift
+You give the program a *plan*, which lists the shelves, the pickers and the orders, and it prints a
+report. In this plan, Ann starts behind Bo, though she's twice as fast, and there are only two
+milks.
+
+```sh
+stet build
+tmp/main - <<'PLAN'
+{
+  "line_metres": 30,
+  "shelves": [{"item": "eggs", "at": 6}, {"item": "milk", "at": 21, "stock": 2}],
+  "pickers": [{"name": "Ann", "speed": 1}, {"name": "Bo", "speed": 0.5}],
+  "orders": [
+    {"name": "A", "items": {"milk": 1, "eggs": 2}},
+    {"name": "B", "items": {"milk": 3}},
+    {"name": "C", "items": {"eggs": 1}}
+  ]
+}
+PLAN
+```
+
+This is the whole report.
+
+```text
+Finished 3 orders in 0:02:35.
+Units: 5 picked, 2 missing, 0 to recount.
+Messages: 471 sent, 0 lost.
+
+Finished orders
+Order  Started  Finished  By  Picked  Missing  Recount
+A      0:00:00   0:01:17  Bo       3        0        0
+B      0:00:04   0:01:23  Bo       1        2        0
+C      0:01:32   0:02:35  Bo       1        0        0
+
+Units to follow up
+Order  Item  Missing  Recount  Of those, in the cart
+B      milk        2        0
+
+Handovers
+   Time  Order      At  From  To  Why
+0:01:18  B      28.6 m  Ann   Bo  met
+0:01:46  C       6.9 m  Ann   Bo  met
+
+Handover points
+From  To  Count  Nearest  Median  Farthest
+Ann   Bo      2    6.9 m  17.8 m    28.6 m
+
+Pickers' time
+Picker  Working  Blocked  Walking  Handover    Radio     Away     Idle
+Ann     0:00:50  0:00:37  0:00:14   0:00:04  0:00:00  0:00:00  0:00:48
+Bo      0:02:04  0:00:00  0:00:24   0:00:06  0:00:00  0:00:00  0:00:00
+
+Proposed lineup, from the start of the line
+Picker  Pace for an average order
+Bo                         71.7 s
+Ann                        41.7 s
+With that lineup the shift takes 0:01:58 instead of 0:02:35,
+and pickers are blocked for 0:00:05 instead of 0:00:37.
+```
+
+The `-` reads the plan from standard input. You can name a file instead, such as this longer plan,
+which has a break, a dead battery and a bad radio.
+
+```sh
+tmp/main examples/morning.json
+tmp/main examples/morning.json --seed 7
+```
+
+The seed chooses which messages are lost, repeated or delayed, and is 1 unless you give another. The
+same plan and seed always give the same report. The exit code is 2 for a wrong plan or option, and 3
+if the report can't be written.
+
+## Read the report
+Times are hours, minutes and seconds, and places are metres from the start of the line. A table that
+would have no rows is left out.
+
+- **Finished orders** says when each order started and finished, and who brought it to packing. Each
+  unit is picked, or missing because its item ran out, or flagged for recount because a fault left
+  it unknown whether it's in the cart.
+- **Units to follow up** lists the units that are missing or flagged. Here, A took one of the two
+  milks, so B is two short. The last column says how many flagged units a recount would find.
+- **Handovers** lists each time that a cart changed hands, and why. At 0:01:18, Bo had finished A
+  and walked back, so he met Ann and took B from her.
+- **Handover points** shows where each pair of pickers tends to meet. It leaves out carts that were
+  taken while parked.
+- **Pickers' time** says where each picker's shift went. Ann was *Blocked* for 37 s, which means
+  that the cart ahead was in her way. *Working* is pushing or picking, *Walking* is going without a
+  cart, and *Handover* is taking one. *Radio* is waiting for a handheld, *Away* is a break or a dead
+  battery, and *Idle* is having nothing to take.
+- **Proposed lineup** runs from the slowest picker to the fastest, by pace. A *pace* is the time
+  that a picker would need for an average order alone, from their measured walking and picking. It
+  leaves out time spent blocked.
+
+The lineup is only proposed, so a shift keeps the one that it began with. If the two differ, the
+last lines give a *rerun*, which is the same shift with the proposed lineup. Here it would take
+0:01:58 instead of 0:02:35. If the plan has vans, the report also says which orders miss them.
 
 A picker who never pushed a cart is taken to walk at their speed in the plan. One who never picked
 is given the team's average time for a pick, so they may be ranked wrongly. Either way, one line
 under the proposed lineup says that their pace is a guess.
 
-## The plan
-It's a JSON file, or `-` for standard input. The aisles are one path that runs one way, and a place
-is given in metres from its start. Packing is at the end. Times are seconds into the shift.
+## Write a plan
+A plan is JSON. The aisles are one path that runs one way, and a place is given in metres from its
+start. Packing is at the end. Times are seconds into the shift. This plan uses more of the fields.
 
 ```json
 {
@@ -44,6 +137,9 @@ is given in metres from its start. Packing is at the end. Times are seconds into
 
 | Field | Meaning | Default |
 |-|-|-|
+| `line_metres` | the length of the line | |
+| `shelves` | each shelf's `item`, and the place that it's `at` | |
+| `orders` | each order's `name`, and how many units of its `items` it wants | |
 | `cart_metres` | how close two carts can get | 1 |
 | `pick_seconds` | the time to pick a unit, which a picker can override | 5 |
 | `handover_seconds` | the time to take a cart | 2 |
@@ -118,25 +214,27 @@ For its van, an order is finished when the desk records it, whenever its picker 
 slow radio can make it late. The report's first line gives when the last cart leaves the line, which
 can be later than the last order's finish.
 
-The report lists orders in the order that they started. If the plan has a van, it also has:
-- how many of the vans' orders were on time, and how many late
-- a table "Vans", by leaving time, and a table "Late orders", with "Late by" rounded up to a second
-- how many are late with the proposed lineup, if that differs. That rerun keeps `start_orders`, and
-  chooses its orders afresh.
-- if orders start as listed, how the shift goes with the proposed lineup and `by_urgency`, even when
-  that's no better. That's one more run, with the same seed.
+The report lists orders in the order that they started. If the plan has a van, it says more.
+- It counts the vans' orders that were on time, and those that were late.
+- It has a table "Vans", by leaving time, and a table "Late orders", with "Late by" rounded up to a
+  second.
+- If the proposed lineup differs, it says how many are late with that. The rerun keeps
+  `start_orders`, and chooses its orders afresh.
+- If orders start as listed, it says how the shift goes with the proposed lineup and `by_urgency`,
+  even when that's no better. That's one more run, with the same seed.
 
 An unknown van, two vans with one name or any other `start_orders` makes a plan wrong.
 
-## How the nodes work
+## How the handhelds and the desk work
 A picker is *responsible* for a cart while their handheld has its list and a lease that hasn't run
 out. A dispatch desk gives out new orders, and renews each lease for 30 s whenever it hears a
 report. A picker who takes a cart scans it, and their handheld asks for the list until it comes. The
 handheld that has it gives it up and sends it straight over. If that one is dead or out of reach,
 the desk waits for the lease to run out and sends its own copy, with each open unit up to the cart's
-place flagged for recount. An item's open units count as being at the first of its shelves that the
-desk hasn't heard is empty. Once flagged, they aren't picked at a later shelf, since they may be in
-the cart already. All the nodes read the same clock.
+place flagged for recount. A unit is *open* until it's picked, missing or flagged. An item's open
+units count as being at the first of its shelves that the desk hasn't heard is empty. Once flagged,
+they're never picked, even at a later shelf, since they may be in the cart already. The desk and the
+handhelds all read the same clock.
 
 Within one unbroken wait for their handheld, all the time that an outage names a picker is added up.
 When that reaches 30 s, they park their cart and leave the line. A gap between outages only pauses
@@ -144,10 +242,6 @@ the count, which starts afresh when the wait ends. A teammate takes the cart, an
 the reason as `no radio`. They come back in at packing once no outage names them, and their time off
 the line counts as Radio. Nobody leaves for an outage that names no picker, or for lost or slow
 messages.
-
-The nodes' rules are in src/handheld.stet and src/desk.stet, the simulated network is in
-src/radio.stet and src/network.stet, and the people and carts are in src/shift.stet. Which order
-starts is in src/backlog.stet, and which are late in src/lateness.stet.
 
 ## What's proved, and what's tested
 These are proved for any plan that the command accepts, however messages are lost, repeated or
@@ -188,11 +282,10 @@ delayed, and whenever people take breaks or batteries die.
   them have taken up 30 s of one wait for their handheld, whatever gaps there are between those.
   That they leave no sooner, and when they come back, are only tested.
 
-The main claims are on `Shift`, `run`, `Shift.tick`, `Shift.take_turn` and `Shift.proposal` in
-src/shift.stet, and on `Backlog`, `late_orders`, `Desk.receive` and `Radio`. The reasons are in
-src/custody.stet, src/ledger.stet, src/freshness.stet and src/true_pace.stet.
+The main claims are on `Shift`, `run`, `Shift.tick` and `Shift.take_turn` in src/shift.stet, and on
+`Shift.proposal`, `Backlog`, `late_orders`, `Desk.receive` and `Radio`.
 
-Where the proofs stop:
+The proofs stop short in these ways.
 - They don't say that a shift ends, that anyone makes progress, or that nothing panics. Indexes,
   overflow and a few conditions, such as that only the front cart leaves, are checked at run time.
 - They take each order's recorded start and finish on trust. It's only tested that those times are
@@ -204,7 +297,7 @@ Where the proofs stop:
 - The rules on paces leave out a shift with 36,000 years of picking in it, or of one person's
   pushing. That's far too long to simulate.
 
-Only tested, on random shifts with all kinds of faults:
+These are only tested, on random shifts with all kinds of faults.
 - A shift ends, and the handhelds then agree on the timings.
 - How long an outage outlasts a shift doesn't change its report.
 - Without dead batteries or radio faults, nothing is flagged for recount.
@@ -217,11 +310,29 @@ Only tested, on random shifts with all kinds of faults:
 - Each cell of the report says what those records and the lists do, and each guess has its line
   (src/report.tests).
 
-Tested on one plan with random breaks: a picker is away for as long as their breaks cover, and a
-break within another changes nothing in the report. Which shelves' names are too alike is tested on
-random names.
+One plan is tested with random breaks, to see that a picker is away for as long as their breaks
+cover, and that a break within another changes nothing in the report. Which shelves' names are too
+alike is tested on random names.
 
-Tested by examples: reading the plan, the radio's other faults and its counts, the report's layout,
-the exit codes, that ties keep their order, that each rerun has the right lineup, rule and seed,
-that the desk hears of an empty shelf, that handover points settle, and how long large plans take
-(test/scaling.py).
+The rest is tested by examples. That covers reading the plan, the radio's other faults and its
+counts, the report's layout, the exit codes, that ties keep their order, that each rerun has the
+right lineup, rule and seed, that the desk hears of an empty shelf, that handover points settle, and
+how long large plans take (test/scaling.py).
+
+## Find your way around the code
+`stet prove` proves the claims, and `stet test --scripts` runs the tests. NOTES.md has the rules
+that must always hold, and the finer ones that this page leaves out.
+
+| Files in src/ | What's there |
+|-|-|
+| main, report | the command, and the report that it prints |
+| plan, plan_file | a plan, and how it's read from JSON |
+| shift, lane, timesheet | the people and the carts. shift's parts have walking, picking, absences and the proposal |
+| handheld, desk, messages, pick_list | the rules that the handhelds and the desk follow, and what they send |
+| network, radio, airwaves | the simulated network |
+| backlog, lateness, pace | which order starts, which are late, and the paces and the lineup |
+| custody, ledger, freshness, true_pace, shift_terms | the reasons and terms for the proofs, which never run |
+
+A module's tests are beside it, and rules.tests and records.tests watch random shifts. The tests in
+src/end_to_end/ run the command, with a file for each subject, and the scripts in test/ run the
+built program on large plans.

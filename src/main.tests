@@ -183,3 +183,12 @@ test "spelling out the defaults for vans and arrivals changes nothing in a repor
     .replace(`"items"`, `"arrives": 0, "items"`)
   expect_report(spelled_out, small_report)
 }
+
+const readme: [u8] = embed "../README.md"
+
+test "the README's first example gives the report that it shows" with scenarios {
+  page = readme.utf8_lossy()
+  input = try page.cut_text("<<'PLAN'\n").1
+  report = try page.cut_text("```text\n").1
+  expect_report(input.cut_text("PLAN\n").0, report.cut_text("```").0)
+}
