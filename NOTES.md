@@ -25,9 +25,7 @@ line.
     that it takes.
 
 ## Other rules that a user would notice
-- Time moves in steps of 0.1 s, and the same plan and seed always give the same report.
-- While a cart's list is in the air or on a dead handheld, nobody is responsible for the cart, and
-  it stands still until somebody is.
+- Time moves in steps of 0.1 s.
 - An order can start in the very step that it arrives. Urgency counts the units that were ordered,
   whatever is in stock.
 - No shelf is restocked.
@@ -43,17 +41,14 @@ line.
 - A break or dead battery can run while someone is off the line for an outage, and counts as Away.
   They come back when all are over. Anyone who left for a break or a battery comes back when that's
   over, even during an outage.
-- An outage loses each message that's sent during it, or that would arrive during it. The second
-  kind is counted as lost when it's due, so not at all if the shift has ended by then.
+- A message that would arrive during an outage is counted as lost when it's due, so not at all if
+  the shift has ended by then.
 - A dead battery stops its picker at once. It wipes the handheld's lists, but not its timings.
 - Someone who leaves parks their cart where it stands, and comes back in at packing. Unless their
   battery died, their handheld keeps the cart's list until someone takes it.
 - A picker who's held up by a parked cart leaves their own and takes that one.
 - Taking a shelf's last unit doesn't show that it's empty. That takes one more reach, if the order
   still needs a unit.
-- A recovery flags all that's open up to the cart's place. An item's open units count as being at
-  the first of its shelves that the desk hasn't heard is empty. A flagged unit is never picked, even
-  if the recount would show that it isn't in the cart, and a later shelf has it.
 - In "Units to follow up", items whose first shelves are at one place go as the order names them.
 - A picker waits at packing until the desk has confirmed the order.
 - Waiting at the start for room counts as Blocked if an order is waiting, and waiting for one's
@@ -61,16 +56,10 @@ line.
 - Someone who has set off for a parked cart doesn't turn back for an order that arrives.
 - Waiting for a teammate's cart counts as Radio while they wait for their handheld, whatever the
   cause, and as Handover while they finish a pick or take hold of the cart.
-- "Handover points" covers only the handovers where two pickers met. With an even count, the median
-  is halfway between the middle two.
-- A pace is the time that a picker would need for an average order alone, from their measured
-  walking and picking.
-- A lineup is only proposed, so a shift keeps the one that it began with.
+- In "Handover points", the median of an even count is halfway between the middle two.
 - Pickers who tie on pace keep their order. With no orders, every pace is "not measured", and none
   is called a guess.
 - Someone who held a cart but never moved it counts as never having pushed one.
-- Finding a shelf empty counts as a timed pick. If the plan orders no units, never picking doesn't
-  make a pace a guess.
 - The proposal is made after the shift, once every handheld has heard every other's timings. No
   outage affects those last messages, and they aren't in the report's count.
 - Each rerun with the proposed lineup has the same seed, and each picker keeps their breaks and
