@@ -235,7 +235,7 @@ pub spec fn keeps_inputs(before: Network, after: Network) -> Bool {
 
 // Moves the clock on, delivers what has arrived, and lets each handheld send what's due.
 pub fn Network.tick(edit self) {
-  claim keeps_inputs(old self, self)
+  claim keeps_inputs(old self, self) and @now >= old @now
 
   @now += tick_length
   @radio.look_ahead(@now)
