@@ -135,7 +135,8 @@ pub fn Radio.send(edit self, sender: Node, take envelope: Envelope, now: Duratio
 // What becomes of one copy of a message. It's dropped if it's due to arrive during an outage.
 type Fate = on_its_way | dropped(due: Duration)
 
-fn Radio.launch(edit self, take envelope: Envelope, now: Duration) -> Fate {
+// This runs for every message, and is worth inlining.
+inline fn Radio.launch(edit self, take envelope: Envelope, now: Duration) -> Fate {
   proved require @has_looked_ahead_to(now)
 
   delay = min_delay + 1ms * @rng.between(0, @conditions.max_delay.ms())
